@@ -1,0 +1,15 @@
+# Notes
+
+## Open questions
+SPEC.md is a short brief, so these were decided here. README.md describes the result.
+- **What are the handhelds?** An invented 8-bit processor with 64 KiB of memory and one serial port. It has no interrupts, so a program polls its port or sleeps on it.
+- **Is a transfer complete if nobody was listening?** No. Real handhelds report one as complete and read 0xff, but that would break "swaps both bytes exactly", so here it ends as unanswered.
+- **How seldom is "as seldom as it can"?** The scheduler never undoes work and never reads a program ahead of time. Within that, it switches only where rule 5 says.
+
+## Rules that must always hold
+1. Running in batches gives me the same machines and the same wire log as alternating one cycle at a time.
+2. When either handheld is told that a transfer is done, so is the other, and each has exactly the byte that the other offered.
+3. If the cable comes out before the eighth pulse, nobody is told that the byte arrived, even if it goes straight back in.
+4. If one handheld sends while the other listens, and nothing interrupts them, the transfer completes.
+5. A handheld runs on until it reads something that the other could still change, or has given a large backlog of port commands.
+6. No bytes that I load as a program can crash or hang the emulator.
