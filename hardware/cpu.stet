@@ -1,0 +1,243 @@
+// The handheld's processor. An instruction takes one cycle for each of its bytes, and does all of
+// its work in the first of them.
+
+import ./serial { Command, busy_code }
+
+pub const memory_size = 1 << 16
+
+// A run is at most this many cycles, which leaves room to count past its end.
+pub const max_cycles = 1 << 62
+
+// An opcode's byte is its position here. An operand of two bytes has the low one first.
+pub table Opcode | operand_size: Int {
+  halt           | 0
+  nop            | 0
+  set            | 1
+  load           | 2
+  store          | 2
+  point          | 2
+  load_x         | 0
+  store_x        | 0
+  inc_x          | 0
+  swap           | 0
+  add            | 1
+  compare        | 1
+  add_b          | 0
+  sub_b          | 0
+  and_b          | 0
+  or_b           | 0
+  xor_b          | 0
+  shift_left     | 0
+  shift_right    | 0
+  count          | 1
+  repeat         | 2
+  jump           | 2
+  jump_zero      | 2
+  jump_nonzero   | 2
+  jump_carry     | 2
+  call           | 2
+  ret            | 0
+  send           | 0
+  listen         | 0
+  stop           | 0
+  status         | 0
+  wait           | 0
+  receive        | 0
+}
+
+pub data Registers {
+  a: u8 = 0,
+  b: u8 = 0,
+  c: u8 = 0,
+  x: u16 = 0,
+  sp: u16 = 0,
+  pc: u16 = 0,
+  is_zero: Bool = false,
+  has_carry: Bool = false,
+}
+
+// A handheld crashes on a byte that isn't an opcode.
+pub type Activity = running | halted | crashed
+
+// `cycle` is when the instruction at `registers.pc` starts, or when it halted or crashed.
+pub data Cpu {
+  registers: Registers = Registers {},
+  memory: Box<[u8; memory_size]>,
+  cycle: Int = 0,
+  activity: Activity = :running,
+}
+
+pub fn Cpu.new(program: [u8]) -> Cpu {
+  require program.size <= memory_size
+
+  var memory = Box.of([u8(0); memory_size])
+  memory.value[..program.size].copy_from(program)
+  Cpu { memory }
+}
+
+// A value that the port is known to have in every cycle before `until`.
+pub data Reading { value: u8 = 0, until: Int = 0 }
+
+// What the processor can read without asking. It knows nothing by default.
+pub data View { status: Reading = Reading {}, register: Reading = Reading {} }
+
+// The instruction that has to know about the port before it can go on.
+pub type Read = status | wait | register
+
+// Why `run` returned. After `gave`, the processor is one cycle past the command.
+pub type Pause = finished | needs(Read) | gave(Command)
+
+// Runs the instructions that start before the cycle `end`, for as long as `view` is enough.
+pub fn Cpu.run(edit self, end: Int, view: View) -> Pause {
+  require end <= max_cycles
+
+  if @activity != :running { return :finished }
+
+  // These are local so that they stay in the host's registers.
+  var r = @registers, cycle = @cycle, pause = Pause.finished
+  edit memory = @memory.value
+  while cycle < end {
+    opcode = Opcode.all.get(memory[r.pc]) else {
+      @activity = :crashed
+      break
+    }
+
+    // Each arm steps by a constant. Looking the size up would make every instruction wait for the
+    // last one's fetch.
+    match opcode {
+      :halt => {
+        @activity = :halted
+        break
+      }
+      :nop => {}
+      :set => r.a = r.next_byte(memory, edit cycle)
+      :load => r.a = memory[r.next_address(memory, edit cycle)]
+      :store => {
+        address = r.next_address(memory, edit cycle)
+        memory[address] = r.a
+      }
+      :point => r.x = r.next_address(memory, edit cycle)
+      :load_x => r.a = memory[r.x]
+      :store_x => memory[r.x] = r.a
+      :inc_x => r.x = r.x +% 1
+      :swap => (r.a, r.b) = (r.b, r.a)
+      :add => {
+        operand = r.next_byte(memory, edit cycle)
+        r.set_result(r.a +% operand, r.a > 0xff - operand)
+      }
+      :compare => {
+        operand = r.next_byte(memory, edit cycle)
+        (r.is_zero, r.has_carry) = (r.a == operand, r.a < operand)
+      }
+      :add_b => r.set_result(r.a +% r.b, r.a > 0xff - r.b)
+      :sub_b => r.set_result(r.a -% r.b, r.a < r.b)
+      :and_b => r.set_result(r.a & r.b, false)
+      :or_b => r.set_result(r.a | r.b, false)
+      :xor_b => r.set_result(r.a ^ r.b, false)
+      :shift_left => r.set_result(r.a <<% 1, r.a >= 0x80)
+      :shift_right => r.set_result(r.a >> 1, (r.a & 1) == 1)
+      :count => r.c = r.next_byte(memory, edit cycle)
+      :repeat => {
+        r.c = r.c -% 1
+        if r.jump_if(r.c != 0, memory, edit cycle) { continue }
+      }
+      :jump => if r.jump_if(true, memory, edit cycle) { continue }
+      :jump_zero => if r.jump_if(r.is_zero, memory, edit cycle) { continue }
+      :jump_nonzero => if r.jump_if(not r.is_zero, memory, edit cycle) { continue }
+      :jump_carry => if r.jump_if(r.has_carry, memory, edit cycle) { continue }
+      :call => {
+        back = r.pc +% 3
+        _ = r.jump_if(true, memory, edit cycle)
+        r.sp = r.sp -% 2
+        (memory[r.sp], memory[r.sp +% 1]) = (u8.wrap(back), u8(back >> 8))
+        continue
+      }
+      :ret => {
+        r.pc = address_at(memory, r.sp)
+        r.sp = r.sp +% 2
+        cycle += 1
+        continue
+      }
+      :send | :listen | :stop => {
+        pause = :gave(
+          if opcode == :send {
+            :send(r.a)
+          } else if opcode == :listen {
+            :listen(r.a)
+          } else {
+            :stop
+          }
+        )
+        r.pc = r.pc +% 1
+        cycle += 1
+        break
+      }
+      :status => {
+        if cycle >= view.status.until {
+          pause = :needs(:status)
+          break
+        }
+
+        r.set_result(view.status.value, false)
+      }
+      :wait => {
+        if view.status.value == busy_code { cycle = max(cycle, min(view.status.until, end)) }
+        if cycle == end { break }
+        if cycle >= view.status.until {
+          pause = :needs(:wait)
+          break
+        }
+
+        r.set_result(view.status.value, false)
+      }
+      :receive => {
+        if cycle >= view.register.until {
+          pause = :needs(:register)
+          break
+        }
+
+        r.a = view.register.value
+      }
+    }
+
+    r.pc = r.pc +% 1
+    cycle += 1
+  }
+
+  (@registers, @cycle) = (r, cycle)
+  pause
+}
+
+inline fn Registers.set_result(edit self, value: u8, has_carry: Bool) {
+  (@a, @is_zero, @has_carry) = (value, value == 0, has_carry)
+}
+
+// This and `next_address` leave pc at the instruction's last byte.
+inline fn Registers.next_byte(edit self, memory: [u8; memory_size], edit cycle: Int) -> u8 {
+  @pc = @pc +% 1
+  cycle += 1
+  memory[@pc]
+}
+
+inline fn Registers.next_address(edit self, memory: [u8; memory_size], edit cycle: Int) -> u16 {
+  address = address_at(memory, @pc +% 1)
+  @pc = @pc +% 2
+  cycle += 2
+  address
+}
+
+// Returns true if it jumped, which finishes the instruction.
+inline fn Registers.jump_if(
+  edit self,
+  condition: Bool,
+  memory: [u8; memory_size],
+  edit cycle: Int,
+) -> Bool {
+  target = @next_address(memory, edit cycle)
+  if condition { (@pc, cycle) = (target, cycle + 1) }
+  condition
+}
+
+inline fn address_at(memory: [u8; memory_size], at: u16) -> u16 {
+  u16(memory[at]) | (u16(memory[at +% 1]) << 8)
+}
