@@ -11,6 +11,16 @@ pub data Pull { at: Duration, lasting: Duration? = none }
 // `invalid_pull` holds a position in the list of pulls.
 pub type TimingError = negative_duration | too_long | invalid_pull(Size)
 
+pub TimingError is Shown {
+  fn text(self) -> Text {
+    match self {
+      :negative_duration => "a run can't have a negative duration"
+      :too_long => "a run can't be longer than 2^62 cycles"
+      :invalid_pull(position) => "pulls[{position}] has a negative time"
+    }
+  }
+}
+
 // A tick is 1 / (left hertz * right hertz) of a second, so every cycle starts on one. Each tick has
 // three instants, which settle ties: one for the cable, then one for left and one for right.
 pub type Instant = i128

@@ -1,0 +1,59 @@
+import ./assembler { assemble }
+
+fn pair(left: Str, right: Str) -> Setup {
+  Setup {
+    left: Handheld { program: assemble(left), hertz: 4_194_304 },
+    right: Handheld { program: assemble(right), hertz: 4_190_000 },
+  }
+}
+
+// Offers a byte, and then leaves the status at 0x100 and the shift register at 0x101.
+fn one_byte(command: Str, byte: u8) -> Text {
+  "set {byte}\n{command}\nwait\nstore 0x100\nreceive\nstore 0x101"
+}
+
+fn report(state: State) -> (u8, u8) { (state.memory[0x100], state.memory[0x101]) }
+
+test "a transfer swaps both bytes, whichever side sends" (a: u8, b: u8, is_left_sending: Bool) {
+  (left, right) = if is_left_sending { ("send", "listen") } else { ("listen", "send") }
+  outcome = run(pair(one_byte(left, a), one_byte(right, b)), 1s)
+  expect report(outcome.left) == (0, b) and report(outcome.right) == (0, a)
+  expect outcome.log.size == 9
+}
+
+test "a pull leaves both with half a byte, and tells them so" {
+  setup = pair(one_byte("send", 0xa5), one_byte("listen", 0x3c))
+  outcome = run(Setup { ..setup, pulls: [Pull { at: 500us, lasting: 10us }] }, 1s)
+  expect report(outcome.left) == (4, 0x53) and report(outcome.right) == (4, 0xca)
+  expect outcome.log[5] == :cut_off(CutOff { sender: :left, pulses: 4 })
+}
+
+test "two senders are both unanswered" {
+  outcome = run(pair(one_byte("send", 1), one_byte("send", 2)), 1s)
+  expect report(outcome.left) == (3, 0xff) and report(outcome.right) == (3, 0xff)
+}
+
+test "a port carries on after its handheld has halted" {
+  outcome = run(pair("set 1\nsend", "set 2\nlisten"), 1s)
+  expect outcome.left.port.register == 2 and outcome.right.port.register == 1
+  expect outcome.left.activity == :halted and outcome.left.cycle == 3
+}
+
+test "handhelds that never use their ports run once each" {
+  outcome = run(pair("spin: jump spin", "spin: jump spin"), 10ms)
+  expect outcome.switches == 1 and outcome.log == []
+  expect (outcome.left.cycle, outcome.right.cycle) == (41_946, 41_901)
+}
+
+test "a run of no time does nothing" {
+  outcome = run(pair("send", "send"), 0s)
+  expect outcome.left.cycle == 0 and outcome.left.port.mode == :idle and outcome.switches == 0
+}
+
+test "a program that's larger than memory is refused" {
+  var setup = pair("", "")
+  setup.right.program = List.filled(memory_size, u8(1))
+  expect run(setup, 1us) succeeds
+  setup.right.program.push(1)
+  expect run(setup, 1us) fails ProgramTooLarge { side: :right }
+}
