@@ -1,0 +1,73 @@
+// Makes up setups that use the cable heavily, and in every way that a program could.
+
+import cablelink { Handheld, Hertz, Pull, Setup }
+import random { Rng }
+import ../assembler { assemble }
+
+pub data Case { setup: Setup, duration: Duration }
+
+// Clocks near 1 MHz often tie with each other and with the pulls, which are in microseconds.
+pub fn any_case(edit rng: Rng) -> Case {
+  span = one_of(edit rng, [30, 200, 600])
+  pulls = List.filled_by(one_of(edit rng, [0, 0, 1, 3, 10]), _ => Pull {
+    at: rng.below(span + 1) * 1us,
+    lasting: if rng.chance(0.05) { none } else { rng.below(one_of(edit rng, [3, 30])) * 1us },
+  })
+
+  setup = Setup {
+    left: any_handheld(edit rng),
+    right: any_handheld(edit rng),
+    pulls,
+    cycles_per_pulse: u32(one_of(edit rng, [1, 1, 2, 3, 7])),
+  }
+
+  Case { setup, duration: span * 1us }
+}
+
+fn one_of(edit rng: Rng, choices: [Int]) -> Int { choices[rng.below(choices.size)] }
+
+fn any_handheld(edit rng: Rng) -> Handheld {
+  hertz = one_of(edit rng, [1_000_000, 1_000_000, 999_999, 1_010_000, 1_500_000, 3_000_001, 90_000])
+  program = if rng.chance(0.15) { any_opcodes(edit rng) } else { any_dialog(edit rng) }
+  Handheld { program, hertz: Hertz(hertz) }
+}
+
+// Most operands here are small too, so jumps and stores often land in the program itself.
+fn any_opcodes(edit rng: Rng) -> List<u8> {
+  var program: List<u8> = [2, u8(rng.below(256)), 9, 2, u8(rng.below(256))]
+  for _ in 0..40 {
+    opcode = u8(rng.between(1, 33))
+    program.push(opcode)
+    if opcode is 3..=5 | 20..=25 { program.extend([u8(rng.below(60)), 0]) }
+  }
+
+  program
+}
+
+// Everything that it reads is written down, so that a wrong answer can't be forgotten.
+fn any_dialog(edit rng: Rng) -> List<u8> {
+  note = "store_x\ninc_x"
+  sends_often = rng.chance(0.5)
+  var source = "point 0x1000\ntop:\n"
+  for at in 0..rng.between(1, 8) {
+    command = if sends_often == rng.chance(0.85) { "send" } else { "listen" }
+    start = "add {rng.below(256)}\n{command}"
+    source.add(match rng.below(12) {
+      0 | 1 => start
+      2 | 3 => "{start}\nwait\n{note}\nreceive\n{note}"
+      4 => "{start}\npoll{at}: status\n{note}\ncompare 2\njump_zero poll{at}"
+      5 => "{start}\ncount {rng.between(1, 9)}\npeek{at}: receive\n{note}\nrepeat peek{at}"
+      6 => "count {rng.between(1, 12)}\ndelay{at}: repeat delay{at}"
+      7 => "status\n{note}"
+      8 => "receive\n{note}"
+      9 => "wait"
+      10 => "stop"
+      else => "nop"
+    })
+
+    source.add("\n")
+  }
+
+  if rng.chance(0.9) { source.add("jump top") }
+  assemble(source) catch e { panic("{e}") }
+}
