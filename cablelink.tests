@@ -57,3 +57,35 @@ test "a program that's larger than memory is refused" {
   setup.right.program.push(1)
   expect run(setup, 1us) fails ProgramTooLarge { side: :right }
 }
+
+fn switches_in(setup: Setup, duration: Duration) -> Int { run(setup, duration).switches }
+
+test "handhelds that sleep on their ports switch once a byte" {
+  outcome = run(pair("top: nop\nsend\nwait\njump top", "top: listen\nwait\njump top"), 100ms)
+  expect outcome.log.count(event => event is :swapped(_)) == 102
+  expect 102 <= outcome.switches <= 104
+}
+
+test "two polling listeners leapfrog a whole byte's time, and not at all with the cable out" {
+  poll = "top: listen\npoll: status\ncompare 2\njump_zero poll\njump top"
+  setup = pair(poll, poll)
+  expect switches_in(setup, 100ms) == 103  // 100 ms is 102.4 times a byte's 4,096 cycles.
+  expect switches_in(Setup { ..setup, pulls: [Pull { at: 0s }] }, 100ms) == 1
+}
+
+test "a handheld that only gives commands stops for its backlog alone" {
+  // That's 104,858 commands, and the backlog holds 65,536.
+  expect switches_in(pair("top: listen\njump top", "spin: jump spin"), 100ms) == 2
+}
+
+test "sleeping through a year costs nothing" {
+  outcome = run(pair("listen\nwait", "listen\nwait"), 365 * 24h)
+  expect outcome.left.cycle == 365 * 86_400 * 4_194_304 and outcome.switches <= 3
+}
+
+test "a sender doesn't stop for a handheld that's too slow to have listened again" {
+  var setup = pair("count 9\nfirst: send\nrepeat first\nwait", "spin: jump spin")
+  setup.cycles_per_pulse = 1
+  setup.right.hertz = 1000
+  expect switches_in(setup, 10ms) == 1
+}

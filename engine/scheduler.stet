@@ -2,8 +2,10 @@
 //
 // Only its port can tell a handheld that the other exists, so it runs alone between the
 // instructions that use the port. The shared wire is never advanced past the handheld that's
-// behind. The one that's ahead leaves its commands in a backlog, and has to stop when it reads.
+// behind. The one that's ahead leaves its commands in a backlog, reads from a forecast, and stops
+// only where that's in doubt.
 
+import ./forecast { Forecast }
 import ../hardware/cpu { Cpu, Reading, View }
 import ../hardware/serial { Command, Side }
 import ../hardware/timeline { Instant, Timeline, never_instant }
@@ -61,26 +63,38 @@ fn Scheduler.position(self, side: Side) -> Instant {
 fn Scheduler.run_batch(edit self, side: Side) {
   end = @timeline.cycle_from(side, @timeline.end)
   other_position = @position(side.other())
-  var view = View {}
+  var view = View {}, ahead: Forecast? = none
   loop {
-    match @cpus[Int(side)].run(end, view) {
-      :finished => return
-      :needs(_) => {
-        now = @position(side)
-        if now > other_position { return }
-        @catch_up(now)
+    pause = @cpus[Int(side)].run(end, view)
+    if pause == :finished { return }
+
+    cycle = @cpus[Int(side)].cycle - Int(pause is :gave(_))
+    now = @timeline.instant_of(side, cycle)
+    if ahead is none {
+      @catch_up(min(now, other_position))
+      if now > other_position {
+        ahead =
+          Forecast(@timeline, @wire, side, other_position, @cpus[Int(side.other())].is_waiting())
+      }
+    }
+
+    match pause {
+      :finished => never
+      :needs(wanted) => if edit ahead is some(future) {
+        future.advance(@timeline, now)
+        view = future.view(@timeline)
+        if view.reading(wanted).until <= cycle { return }
+      } else {
         view = @present_view(side, other_position)
       }
       :gave(command) => {
-        cycle = @cpus[Int(side)].cycle - 1
-        now = @timeline.instant_of(side, cycle)
         view = View {}
-        @catch_up(min(now, other_position))
-        if now < other_position {
-          @wire.obey(@timeline, side, cycle, command)
-        } else {
+        if edit ahead is some(future) {
+          future.obey(@timeline, cycle, command)
           @backlog.push_back(Order { side, cycle, instant: now, command })
           if @backlog.size >= @backlog_limit { return }
+        } else {
+          @wire.obey(@timeline, side, cycle, command)
         }
       }
     }

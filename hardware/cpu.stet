@@ -75,14 +75,23 @@ pub fn Cpu.new(program: [u8]) -> Cpu {
   Cpu { memory }
 }
 
+// Whether it will do nothing more until its port stops being busy.
+pub fn Cpu.is_waiting(self) -> Bool { Int(@memory.value[@registers.pc]) == Int(Opcode.wait) }
+
 // A value that the port is known to have in every cycle before `until`.
 pub data Reading { value: u8 = 0, until: Int = 0 }
 
 // What the processor can read without asking. It knows nothing by default.
 pub data View { status: Reading = Reading {}, register: Reading = Reading {} }
 
-// The instruction that has to know about the port before it can go on.
-pub type Read = status | wait | register
+pub type Read = status | register
+
+pub fn View.reading(self, wanted: Read) -> Reading {
+  match wanted {
+    :status => @status
+    :register => @register
+  }
+}
 
 // Why `run` returned. After `gave`, the processor is one cycle past the command.
 pub type Pause = finished | needs(Read) | gave(Command)
@@ -184,7 +193,7 @@ pub fn Cpu.run(edit self, end: Int, view: View) -> Pause {
         if view.status.value == busy_code { cycle = max(cycle, min(view.status.until, end)) }
         if cycle == end { break }
         if cycle >= view.status.until {
-          pause = :needs(:wait)
+          pause = :needs(:status)
           break
         }
 

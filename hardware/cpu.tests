@@ -62,7 +62,7 @@ test "a wait sleeps for as long as the port is known to be busy" {
   var cpu = Cpu.new([op(:wait)])
   busy = View { status: Reading { value: busy_code, until: 500 } }
   expect cpu.run(300, busy) == :finished and cpu.cycle == 300
-  expect cpu.run(900, busy) == :needs(:wait) and cpu.cycle == 500
+  expect cpu.run(900, busy) == :needs(:status) and cpu.cycle == 500
   expect cpu.run(900, View { status: Reading { value: 0, until: 501 } }) == :finished
   expect cpu.registers.is_zero and cpu.cycle == 501
 }
