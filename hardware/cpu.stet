@@ -43,6 +43,7 @@ pub table Opcode | operand_size: Int {
   status         | 0
   wait           | 0
   receive        | 0
+  swap_xy        | 0
 }
 
 pub data Registers {
@@ -50,6 +51,7 @@ pub data Registers {
   b: u8 = 0,
   c: u8 = 0,
   x: u16 = 0,
+  y: u16 = 0,
   sp: u16 = 0,
   pc: u16 = 0,
   is_zero: Bool = false,
@@ -130,6 +132,7 @@ pub fn Cpu.run(edit self, end: Int, view: View) -> Pause {
       :store_x => memory[r.x] = r.a
       :inc_x => r.x = r.x +% 1
       :swap => (r.a, r.b) = (r.b, r.a)
+      :swap_xy => (r.x, r.y) = (r.y, r.x)
       :add => {
         operand = r.next_byte(memory, edit cycle)
         r.set_result(r.a +% operand, r.a > 0xff - operand)

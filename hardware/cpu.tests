@@ -30,6 +30,12 @@ test "a loop takes one cycle for each byte that it runs" {
   expect cpu.cycle == 2 + 10 * 5 + 3 and cpu.activity == :halted
 }
 
+test "a byte can be copied from one pointer to the other" {
+  cpu = ran([op(:point), 0, 1, op(:swap_xy), op(:load_x), op(:swap_xy), op(:store_x)])
+  expect cpu.memory.value[0x100] == op(:point)
+  expect (cpu.registers.x, cpu.registers.y) == (0x100, 0)
+}
+
 test "a call comes back, by a stack at the top of memory" {
   cpu = ran([op(:call), 4, 0, op(:halt), op(:set), 7, op(:ret)])
   expect cpu.registers == Registers { a: 7, pc: 3 }

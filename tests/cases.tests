@@ -36,7 +36,7 @@ fn any_handheld(edit rng: Rng) -> Handheld {
 fn any_opcodes(edit rng: Rng) -> List<u8> {
   var program: List<u8> = [2, u8(rng.below(256)), 9, 2, u8(rng.below(256))]
   for _ in 0..40 {
-    opcode = u8(rng.between(1, 33))
+    opcode = u8(rng.between(1, 34))
     program.push(opcode)
     if opcode is 3..=5 | 20..=25 { program.extend([u8(rng.below(60)), 0]) }
   }

@@ -139,7 +139,7 @@ fn World.execute(self, edit machine: Machine) {
   (a, b) = (Int(r.a), Int(r.b))
   r.pc = r.pc +% u16(size)
   match opcode {
-    0 | 33..=255 => {
+    0 | 34..=255 => {
       state.activity = if opcode == 0 { :halted } else { :crashed }
       return
     }
@@ -195,6 +195,7 @@ fn World.execute(self, edit machine: Machine) {
       settle(edit r, status_of(state.port))
     }
     32 => r.a = state.port.register
+    33 => (r.x, r.y) = (r.y, r.x)
   }
 
   state.registers = r
