@@ -89,3 +89,9 @@ test "a sender doesn't stop for a handheld that's too slow to have listened agai
   setup.right.hertz = 1000
   expect switches_in(setup, 10ms) == 1
 }
+
+test "a refusal says what's wrong" {
+  expect "{ProgramTooLarge { side: :left }}" == "the left program doesn't fit in 65536 bytes"
+  expect "{TimingError.invalid_pull(2)}" == "pulls[2] has a negative time"
+  expect run(pair("", ""), -1s) fails :negative_duration
+}

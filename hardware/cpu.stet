@@ -102,12 +102,17 @@ pub type Pause = finished | needs(Read) | gave(Command)
 pub fn Cpu.run(edit self, end: Int, view: View) -> Pause {
   require end <= max_cycles
 
+  claim never panics
+  claim terminates
+
   if @activity != :running { return :finished }
 
   // These are local so that they stay in the host's registers.
   var r = @registers, cycle = @cycle, pause = Pause.finished
   edit memory = @memory.value
   while cycle < end {
+    decreases end - cycle
+
     opcode = Opcode.all.get(memory[r.pc]) else {
       @activity = :crashed
       break

@@ -49,6 +49,11 @@ pub fn Serial.port(self, side: Side) -> Port { @ports[Int(side)] }
 pub fn Serial.obey(edit self, side: Side, command: Command) {
   claim @port(side.other()) == (old self).port(side.other())
   claim @port(side).mode != :done
+  claim if (old self).port(side).mode == :sending {
+    @port(side) == (old self).port(side)
+  } else if command is :send(byte) | :listen(byte) {
+    @port(side).offered == byte
+  }
 
   if @port(side).mode == :sending { return }
 
@@ -73,6 +78,8 @@ pub fn Serial.pulse(edit self, sender: Side) -> Bits {
     @port(sender).register == (old self).port(sender.other()).offered
       and @port(sender.other()).register == (old self).port(sender).offered
   }
+
+  claim every side: Side { @port(side).offered == (old self).port(side).offered }
 
   var near = @port(sender), far = @port(sender.other())
   is_answered = far.mode == :receiving or (far.mode == :listening and near.pulses == 0)
@@ -104,6 +111,7 @@ fn Port.shift_in(edit self, bit: Bool) {
 
 // Both ports sense a pull at once. Their registers keep whatever had been shifted so far.
 pub fn Serial.unplug(edit self) {
+  claim every side: Side { @port(side).register == (old self).port(side).register }
   claim every side: Side {
     @port(side).mode
       == if (old self).port(side).is_busy() { :pulled } else { (old self).port(side).mode }
