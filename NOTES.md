@@ -13,3 +13,13 @@ SPEC.md is a short brief, so these were decided here. README.md describes the re
 4. If one handheld sends while the other listens, and nothing interrupts them, the transfer completes.
 5. A handheld runs on until it reads something that the other could still change, or has given a large backlog of port commands.
 6. No bytes that I load as a program can crash or hang the emulator.
+
+## Other rules
+- A run covers what starts before its duration has passed. A pull at that very time isn't in it.
+- When things happen at the same time, the cable goes first, then left, then right. In one handheld's cycle, its pulse comes before its instruction.
+- A sender's first pulse comes `cycles_per_pulse` cycles after its `send`.
+- Pulls may be in any order. Those that overlap or touch count as one, and one that lasts no time still breaks a transfer.
+- A `send` with the cable out puts nothing in the log.
+- A port carries on after its handheld has halted or crashed.
+- Left runs the first batch, and starting it isn't counted as a switch.
+- A run is refused if a program is larger than memory, a time is negative, or a clock would count more than 2^62 cycles.
