@@ -3,11 +3,11 @@
 
 pub module
 
-import ./engine/scheduler { Scheduler }
+import ./engine/scheduler { Machine, Scheduler }
 import ./hardware/cpu { Cpu }
 import ./hardware/serial
 import ./hardware/timeline { Timeline }
-import ./hardware/wire { Wire }
+import ./hardware/wire
 
 pub type PulseCount = serial.PulseCount
 
@@ -60,16 +60,15 @@ ProgramTooLarge is Shown {
 
 // Turns both handhelds on together, and runs everything that happens before `duration` has passed.
 pub fn run(setup: Setup, duration: Duration) -> Outcome fails ProgramTooLarge | TimingError {
-  cpus = [load(setup.left, :left), load(setup.right, :right)]
+  (left, right) = (load(setup.left, :left), load(setup.right, :right))
   times = Timeline.new(setup.left.hertz, setup.right.hertz, setup.pulls, duration)
-  cable = Wire.new(times, setup.cycles_per_pulse)
-  var link = Scheduler.new(times, cable, cpus)
+  var link = Scheduler.new(times, setup.cycles_per_pulse, left, right)
   link.run()
 
   Outcome {
-    left: state_of(link, :left),
-    right: state_of(link, :right),
-    log: replace(edit link.log, []),
+    left: state_of(link.left),
+    right: state_of(link.right),
+    log: link.log.events.take(),
     switches: link.switches,
   }
 }
@@ -79,13 +78,12 @@ fn load(handheld: Handheld, side: Side) -> Cpu {
   Cpu.new(handheld.program)
 }
 
-fn state_of(link: Scheduler, side: Side) -> State {
-  processor = link.cpus[Int(side)]
+fn state_of(machine: Machine) -> State {
   State {
-    memory: copy processor.memory.value[..],
-    registers: processor.registers,
-    port: link.wire.serial.port(side),
-    activity: processor.activity,
-    cycle: processor.cycle,
+    memory: copy machine.cpu.memory.value[..],
+    registers: machine.cpu.registers,
+    port: machine.final_port,
+    activity: machine.cpu.activity,
+    cycle: machine.cpu.cycle,
   }
 }

@@ -27,7 +27,9 @@ fn time(manner: Manner, work: Work, cycles_per_pulse: PulseCycles, duration: Dur
   middle = Clock.monotonic()
   Console.print("{outcome.log.size} events, {outcome.switches} switches, digest {digest(outcome)}")
   (running, reading) = ((middle - start).ms(), (Clock.monotonic() - middle).ms())
-  Log.line("{duration} at {cycles_per_pulse} cycles a pulse: {running} ms, and {reading} ms to read the log")
+  Log.line(
+    "{duration} at {cycles_per_pulse} cycles a pulse: {running} ms, and {reading} ms to read the log"
+  )
 }
 
 fn main() {

@@ -1,124 +1,117 @@
 // Decides which handheld runs, and for how long.
 //
-// Only its port can tell a handheld that the other exists, so it runs alone between the
-// instructions that use the port. The shared wire is never advanced past the handheld that's
-// behind. The one that's ahead leaves its commands in a backlog, reads from a forecast, and stops
-// only where that's in doubt.
+// Only its port can tell a handheld that the other exists, so it runs alone between its commands,
+// which are left on its line. It stops only at a read that the lookahead says is in doubt.
 
-import ./forecast { Forecast }
-import ../hardware/cpu { Cpu, Reading, View }
-import ../hardware/serial { Command, Side }
-import ../hardware/timeline { Instant, Timeline, never_instant }
-import ../hardware/wire { Event, Wire }
+import ./line { Line, never_cycle }
+import ./log { WireLog }
+import ./lookahead { port_at, register_at, view_of }
+import ../hardware/cpu { Cpu }
+import ../hardware/serial { Port }
+import ../hardware/timeline { Timeline }
+import ../hardware/wire { PulseCycles }
 
-// A handheld stops when it's this many commands ahead. Otherwise one that never read its port would
-// use memory for as long as it ran.
-pub const default_backlog_limit = 1 << 16
+// A handheld stops when it's `backlog` commands ahead. Otherwise one that never read its port would
+// use memory for as long as it ran. The log is written when a line has `unlogged` new commands.
+pub data Limits { backlog: Size = 1 << 16, unlogged: Size = 256 }
 
-data Order { side: Side, cycle: Int, instant: Instant, command: Command }
+pub data Machine { cpu: Cpu, line: Line, final_port: Port = Port {}, write_log_at: Size = 0 }
 
-pub type Scheduler {
-  timeline: Timeline,
-  backlog: Deque<Order> = Deque(),
-  backlog_limit: Size,
-  pub readonly wire: Wire,
-  pub readonly cpus: [Cpu; 2],
-  pub log: List<Event> = [],
-  pub readonly switches: Int = 0,
+pub data Scheduler {
+  left: Machine,
+  right: Machine,
+  log: WireLog,
+  limits: Limits,
+  switches: Int = 0,
 }
 
 pub fn Scheduler.new(
-  take timeline: Timeline,
-  wire: Wire,
-  take cpus: [Cpu; 2],
-  backlog_limit: Size = default_backlog_limit,
+  timeline: Timeline,
+  gap: PulseCycles,
+  take left: Cpu,
+  take right: Cpu,
+  limits: Limits = Limits {},
 ) -> Scheduler {
-  Scheduler { timeline, wire, cpus, backlog_limit }
+  Scheduler {
+    left: Machine { cpu: left, line: Line.new(timeline, :left, gap) },
+    right: Machine { cpu: right, line: Line.new(timeline, :right, gap) },
+    log: WireLog { changes: timeline.changes },
+    limits,
+  }
 }
 
 // The handheld that's behind can always go on, so every batch after the first makes progress.
 pub fn Scheduler.run(edit self) {
-  var side = Side.left
+  @right.park()
   loop {
-    @run_batch(side)
-    side = side.other()
-    if @position(side) == never_instant { break }
+    @left.run_batch(edit @right, edit @log, @limits)
+    if @right.line.position == never_cycle { break }
+    @switches += 1
+
+    @right.run_batch(edit @left, edit @log, @limits)
+    if @left.line.position == never_cycle { break }
     @switches += 1
   }
 
-  @catch_up(@timeline.end)
-}
-
-// The instant of a handheld's next instruction, if it has one in this run.
-fn Scheduler.position(self, side: Side) -> Instant {
-  instant = @timeline.instant_of(side, @cpus[Int(side)].cycle)
-  if @cpus[Int(side)].activity == :running and instant <= @timeline.end {
-    instant
-  } else {
-    never_instant
-  }
+  @left.final_port = port_at(edit @left.line, edit @right.line, @left.line.end).0
+  @right.final_port = port_at(edit @right.line, edit @left.line, @right.line.end).0
+  @log.catch_up(edit @left.line, edit @right.line)
 }
 
 // Runs one handheld until it has finished, or has to let the other catch up.
-fn Scheduler.run_batch(edit self, side: Side) {
-  end = @timeline.cycle_from(side, @timeline.end)
-  other_position = @position(side.other())
-  var view = View {}, ahead: Forecast? = none
-  loop {
-    pause = @cpus[Int(side)].run(end, view)
-    if pause == :finished { return }
-
-    cycle = @cpus[Int(side)].cycle - Int(pause is :gave(_))
-    now = @timeline.instant_of(side, cycle)
-    if ahead is none {
-      @catch_up(min(now, other_position))
-      if now > other_position {
-        ahead =
-          Forecast(@timeline, @wire, side, other_position, @cpus[Int(side.other())].is_waiting())
-      }
+fn Machine.run_batch(edit self, edit other: Machine, edit log: WireLog, limits: Limits) {
+  ahead_from = other.line.cycle_there(other.line.position)
+  var backlog = 0
+  while backlog < limits.backlog {
+    var view = view_of(edit @line, edit other.line)
+    sure_until = view.register.until
+    var pause = @cpu.run(@line.end, view)
+    while pause == :needs(:register) and @cpu.cycle < sure_until {
+      view.register = register_at(edit @line, edit other.line, @cpu.cycle, sure_until)
+      pause = @cpu.run(@line.end, view)
     }
 
-    match pause {
-      :finished => never
-      :needs(wanted) => if edit ahead is some(future) {
-        future.advance(@timeline, now)
-        view = future.view(@timeline)
-        if view.reading(wanted).until <= cycle { return }
-      } else {
-        view = @present_view(side, other_position)
-      }
-      :gave(command) => {
-        view = View {}
-        if edit ahead is some(future) {
-          future.obey(@timeline, cycle, command)
-          @backlog.push_back(Order { side, cycle, instant: now, command })
-          if @backlog.size >= @backlog_limit { return }
-        } else {
-          @wire.obey(@timeline, side, cycle, command)
-        }
-      }
+    :gave(command) = pause else break
+    cycle = @cpu.cycle - 1
+    @line.obey(other.line, cycle, command)
+    backlog += Int(cycle >= ahead_from)
+    if @line.sends.size + @line.listens.size > @write_log_at {
+      @write_log(edit other, edit log, limits)
     }
   }
+
+  @park()
 }
 
-// Advances the shared wire through `instant`, with the commands that were left for it.
-fn Scheduler.catch_up(edit self, instant: Instant) {
-  while @backlog.first() is some(order) and order.instant <= instant {
-    @wire.advance(@timeline, order.instant, event => @log.push(event))
-    @wire.obey(@timeline, order.side, order.cycle, order.command)
-    @backlog.pop_front()
+// Tells the line where the processor has got to.
+inline fn Machine.park(edit self) {
+  has_finished = @cpu.activity != :running or @cpu.cycle >= @line.end
+  @line.position = if has_finished { never_cycle } else { @cpu.cycle }
+  @line.is_waiting = @cpu.is_waiting()
+}
+
+fn Machine.write_log(edit self, edit other: Machine, edit log: WireLog, limits: Limits) {
+  @park()
+  settle(edit @line, edit other.line)
+  settle(edit other.line, edit @line)
+  if @line.side == :left {
+    log.catch_up(edit @line, edit other.line)
+  } else {
+    log.catch_up(edit other.line, edit @line)
   }
 
-  @wire.advance(@timeline, instant, event => @log.push(event))
+  // What's left is a backlog, and waiting for it to double keeps the cost of each command constant.
+  kept = max(@line.sends.size + @line.listens.size, other.line.sends.size + other.line.listens.size)
+  @write_log_at = 2 * kept + limits.unlogged
+  other.write_log_at = @write_log_at
 }
 
-// The port as it is on the shared wire, which holds until anything else happens there.
-fn Scheduler.present_view(self, side: Side, other_position: Instant) -> View {
-  next_order = @backlog.first()?.instant else other_position
-  until = @timeline.cycle_from(side, min(@wire.next_event(), next_order))
-  present = @wire.serial.port(side)
-  View {
-    status: Reading { value: present.mode.code, until },
-    register: Reading { value: present.register, until },
+// Keeps the result of a task that's certainly over, since the log is about to drop its records.
+fn settle(edit near: Line, edit far: Line) {
+  view = view_of(edit near, edit far)
+  cycle = min(near.position, near.end)
+  (now, _) = port_at(edit near, edit far, cycle)
+  if not now.is_busy() and min(view.status.until, view.register.until) >= near.end {
+    near.task = :settled(now)
   }
 }

@@ -1,68 +1,35 @@
 import random
 import ../tests/cases { Case, any_case }
+import ../tests/plain/cpu as plain_cpu
+import ../tests/plain/scheduler as plain_scheduler
+import ../tests/plain/wire as plain_wire
 
-fn scheduler_for(sample: Case, backlog_limit: Size = default_backlog_limit) -> Scheduler {
-  (left, right) = (sample.setup.left, sample.setup.right)
+fn expect_same_as_plain(sample: Case, limits: Limits) {
+  (left, right, gap) = (sample.setup.left, sample.setup.right, sample.setup.cycles_per_pulse)
   times = Timeline.new(left.hertz, right.hertz, sample.setup.pulls, sample.duration)
-  cable = Wire.new(times, sample.setup.cycles_per_pulse)
-  Scheduler.new(times, cable, [Cpu.new(left.program), Cpu.new(right.program)], backlog_limit)
+  var fast = Scheduler.new(times, gap, Cpu.new(left.program), Cpu.new(right.program), limits)
+  cpus = [plain_cpu.Cpu.new(left.program), plain_cpu.Cpu.new(right.program)]
+  var plain =
+    plain_scheduler.Scheduler.new(times, plain_wire.Wire.new(times, gap), cpus, limits.backlog)
+  fast.run()
+  plain.run()
+
+  expect fast.switches == plain.switches
+  expect fast.log.events == plain.log
+  expect [fast.left.final_port, fast.right.final_port] == plain.wire.serial.ports
+  expect_same_processor(fast.left.cpu, plain.cpus[0])
+  expect_same_processor(fast.right.cpu, plain.cpus[1])
 }
 
-// What a stopped handheld would read if the other gave just this command, at this cycle. It's none
-// if the other would still be asleep then.
-fn Scheduler.answer_after(self, side: Side, cycle: Int, command: Command) -> u8? {
-  other = side.other()
-  var trial = self, is_asleep = @cpus[Int(other)].is_waiting()
-  for earlier in @cpus[Int(other)].cycle..=cycle {
-    trial.catch_up(@timeline.instant_of(other, earlier))
-    if not trial.wire.serial.port(other).is_busy() { is_asleep = false }
-  }
-
-  if is_asleep { return none }
-
-  trial.wire.obey(@timeline, other, cycle, command)
-  trial.answer(side)
+fn expect_same_processor(fast: Cpu, plain: plain_cpu.Cpu) {
+  expect (fast.registers, fast.cycle, fast.activity)
+    == (plain.registers, plain.cycle, plain.activity)
+  expect fast.memory == plain.memory
 }
 
-// What a stopped handheld reads if the other gives no more commands.
-fn Scheduler.answer(take self, side: Side) -> u8 {
-  @catch_up(@position(side))
-  near = @wire.serial.port(side)
-  end = @cpus[Int(side)].cycle + 1
-  if @cpus[Int(side)].run(end, View {}) == :needs(:status) { near.mode.code } else { near.register }
-}
-
-// Searches the other's possible futures for one that changes the answer.
-fn Scheduler.could_be_affected(self, side: Side) -> Bool {
-  usual = @answer(side)
-  for cycle in @cpus[Int(side.other())].cycle..@timeline.cycle_from(side.other(), @position(side)) {
-    for command in [Command.stop, :listen(0x00), :send(0x00), :send(0xff)] {
-      if @answer_after(side, cycle, command) is some(answer) and answer != usual { return true }
-    }
-  }
-
-  false
-}
-
-test "a handheld only stops at a read that the other could still change" (seed: u64) {
+test "it switches as often as the plain scheduler, whatever the limits" (seed: u64) {
   var rng = random.new(seed)
-  for _ in 0..5 {
-    var link = scheduler_for(any_case(edit rng)), side = Side.left
-    while link.position(side) != never_instant {
-      link.run_batch(side)
-      expect link.position(side) == never_instant or link.could_be_affected(side)
-      side = side.other()
-    }
-  }
-}
-
-test "a full backlog changes nothing but the switches" (seed: u64) {
-  var rng = random.new(seed)
-  for limit in 1..=8 {
-    sample = any_case(edit rng)
-    var roomy = scheduler_for(sample), tight = scheduler_for(sample, limit)
-    roomy.run()
-    tight.run()
-    expect tight.log == roomy.log and tight.wire == roomy.wire and tight.cpus == roomy.cpus
+  for backlog in [1, 2, 5, 30, 1 << 16, 1 << 16, 1 << 16] {
+    expect_same_as_plain(any_case(edit rng), Limits { backlog, unlogged: rng.below(4) })
   }
 }

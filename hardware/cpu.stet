@@ -80,20 +80,14 @@ pub fn Cpu.new(program: [u8]) -> Cpu {
 // Whether it will do nothing more until its port stops being busy.
 pub fn Cpu.is_waiting(self) -> Bool { Int(@memory.value[@registers.pc]) == Int(Opcode.wait) }
 
-// A value that the port is known to have in every cycle before `until`.
-pub data Reading { value: u8 = 0, until: Int = 0 }
+// A value that's known to hold from the cycle `from` until just before `until`.
+pub data Reading { value: u8 = 0, from: Int = 0, until: Int = 0 }
 
-// What the processor can read without asking. It knows nothing by default.
+// What the processor can read without asking, which by default is nothing. The port is busy until
+// `status.from`.
 pub data View { status: Reading = Reading {}, register: Reading = Reading {} }
 
 pub type Read = status | register
-
-pub fn View.reading(self, wanted: Read) -> Reading {
-  match wanted {
-    :status => @status
-    :register => @register
-  }
-}
 
 // Why `run` returned. After `gave`, the processor is one cycle past the command.
 pub type Pause = finished | needs(Read) | gave(Command)
@@ -195,10 +189,10 @@ pub fn Cpu.run(edit self, end: Int, view: View) -> Pause {
           break
         }
 
-        r.set_result(view.status.value, false)
+        r.set_result(if cycle < view.status.from { busy_code } else { view.status.value }, false)
       }
       :wait => {
-        if view.status.value == busy_code { cycle = max(cycle, min(view.status.until, end)) }
+        cycle = max(cycle, min(min(view.status.from, view.status.until), end))
         if cycle == end { break }
         if cycle >= view.status.until {
           pause = :needs(:status)
@@ -208,7 +202,7 @@ pub fn Cpu.run(edit self, end: Int, view: View) -> Pause {
         r.set_result(view.status.value, false)
       }
       :receive => {
-        if cycle >= view.register.until {
+        if not (view.register.from <= cycle < view.register.until) {
           pause = :needs(:register)
           break
         }

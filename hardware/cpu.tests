@@ -66,7 +66,7 @@ test "it pauses after a command, and before a read that it can't answer" {
 
 test "a wait sleeps for as long as the port is known to be busy" {
   var cpu = Cpu.new([op(:wait)])
-  busy = View { status: Reading { value: busy_code, until: 500 } }
+  busy = View { status: Reading { from: 800, until: 500 } }
   expect cpu.run(300, busy) == :finished and cpu.cycle == 300
   expect cpu.run(900, busy) == :needs(:status) and cpu.cycle == 500
   expect cpu.run(900, View { status: Reading { value: 0, until: 501 } }) == :finished

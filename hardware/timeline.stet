@@ -82,6 +82,33 @@ fn instant_at(time: Duration, left: Hertz, right: Hertz) -> Instant {
   (i128(time.micros()) * left * right + 999_999) / 1_000_000 * instants_per_tick
 }
 
+// Converts one side's cycles to the other's without dividing. The other's clock is faster by a
+// factor of `whole + fraction / 2^64`.
+pub type Converter { own: u64, other: u64, bias: u64, whole: u64, fraction: u64, end: Int }
+
+pub fn Timeline.converter(self, side: Side) -> Converter {
+  own = u64(@instants_per_cycle[Int(side.other())] / instants_per_tick)
+  other = u64(@instants_per_cycle[Int(side)] / instants_per_tick)
+  Converter {
+    own,
+    other,
+    bias: if side == :left { own - 1 } else { own },
+    whole: other / own,
+    fraction: u64((i128(other % own) << 64) / own),
+    end: @cycle_from(side, @end),
+  }
+}
+
+// The other side's first cycle after this one. If this one is past the end, then so is that.
+pub inline fn Converter.cycle_after(self, cycle: Int) -> Int {
+  // It's `(cycle * other + bias) / own`. The estimate is at most 2 too low, so the remainder is
+  // small, and is exact even though the products wrap.
+  count = u64(min(cycle, @end))
+  estimate = count * @whole + count.mul_high(@fraction)
+  remainder = count *% @other -% estimate *% @own +% @bias
+  Int(estimate) + Int(remainder >= @own) + Int(remainder >= 2 * @own)
+}
+
 pub fn Timeline.instant_of(self, side: Side, cycle: Int) -> Instant {
   i128(cycle) * @instants_per_cycle[Int(side)] + 1 + Int(side)
 }

@@ -41,3 +41,12 @@ test "impossible times are refused" {
   expect Timeline.new(1, 1, [Pull { at: 0s }, Pull { at: -1us }], 1s) fails :invalid_pull(1)
   expect Timeline.new(1, 1, [Pull { at: 0s, lasting: -1us }], 1s) fails :invalid_pull(0)
 }
+
+test "a converter agrees with the instants" (left: Hertz, right: Hertz, side: Side, place: u64) {
+  timeline = Timeline.new(left, right, [], 30 * 365 * 24h)
+  cycle = Int(place % u64(timeline.cycle_from(side, timeline.end)))
+  (now, after) = (timeline.instant_of(side, cycle), timeline.converter(side).cycle_after(cycle))
+  expect timeline.instant_of(side.other(), after - 1)
+    < now
+    < timeline.instant_of(side.other(), after)
+}

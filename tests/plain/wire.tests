@@ -1,4 +1,4 @@
-import ./timeline { Pull }
+import /hardware/timeline { Pull }
 
 // At 1 MHz, left sends 0xc5 in cycle 5 to a listener with 0x3a. Pulses are due at 15, 25, … 85 us.
 fn log_of_one_byte(pulls: [Pull]) -> List<Event> {

@@ -3,10 +3,10 @@
 // A forecast runs a copy of the wire as if the other handheld gave no more commands, and works out
 // the first instant at which a command could make that wrong. Until then, it's the truth.
 
-import ../hardware/cpu { Reading, View }
-import ../hardware/serial { Command, Side }
-import ../hardware/timeline { Instant, Timeline, never_instant }
-import ../hardware/wire { Wire }
+import ./cpu { Reading, View }
+import /hardware/serial { Command, Side }
+import /hardware/timeline { Instant, Timeline, never_instant }
+import ./wire { Wire }
 
 // The first instants at which the other handheld could change what a read returns.
 data Doubts { status: Instant = never_instant, register: Instant = never_instant }
