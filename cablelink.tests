@@ -95,3 +95,9 @@ test "a refusal says what's wrong" {
   expect "{TimingError.invalid_pull(2)}" == "pulls[2] has a negative time"
   expect run(pair("", ""), -1s) fails :negative_duration
 }
+
+test "polling through a year costs nothing" {
+  outcome = run(pair("poll: status\njump poll", "nop\npoll: status\njump poll"), 365 * 24h)
+  expect outcome.left.cycle == 365 * 86_400 * 4_194_304 and outcome.switches == 1
+  expect outcome.right.cycle == 365 * 86_400 * 4_190_000 + 1
+}

@@ -61,12 +61,14 @@ pub data Registers {
 // A handheld crashes on a byte that isn't an opcode.
 pub type Activity = running | halted | crashed
 
-// `cycle` is when the instruction at `registers.pc` starts, or when it halted or crashed.
+// `cycle` is when the instruction at `registers.pc` starts, or when it halted or crashed. `changes`
+// goes up whenever memory changes, so that a loop that gets nowhere can be recognized.
 pub data Cpu {
   registers: Registers = Registers {},
   memory: Box<[u8; memory_size]>,
   cycle: Int = 0,
   activity: Activity = :running,
+  changes: u64 = 0,
 }
 
 pub fn Cpu.new(program: [u8]) -> Cpu {
@@ -102,7 +104,8 @@ pub fn Cpu.run(edit self, end: Int, view: View) -> Pause {
   if @activity != :running { return :finished }
 
   // These are local so that they stay in the host's registers.
-  var r = @registers, cycle = @cycle, pause = Pause.finished
+  var r = @registers, cycle = @cycle, changes = @changes, pause = Pause.finished
+  var last_poll = no_poll, polled_at = 0
   edit memory = @memory.value
   while cycle < end {
     decreases end - cycle
@@ -124,11 +127,11 @@ pub fn Cpu.run(edit self, end: Int, view: View) -> Pause {
       :load => r.a = memory[r.next_address(memory, edit cycle)]
       :store => {
         address = r.next_address(memory, edit cycle)
-        memory[address] = r.a
+        write(edit memory, address, r.a, edit changes)
       }
       :point => r.x = r.next_address(memory, edit cycle)
       :load_x => r.a = memory[r.x]
-      :store_x => memory[r.x] = r.a
+      :store_x => write(edit memory, r.x, r.a, edit changes)
       :inc_x => r.x = r.x +% 1
       :swap => (r.a, r.b) = (r.b, r.a)
       :swap_xy => (r.x, r.y) = (r.y, r.x)
@@ -160,7 +163,8 @@ pub fn Cpu.run(edit self, end: Int, view: View) -> Pause {
         back = r.pc +% 3
         _ = r.jump_if(true, memory, edit cycle)
         r.sp = r.sp -% 2
-        (memory[r.sp], memory[r.sp +% 1]) = (u8.wrap(back), u8(back >> 8))
+        write(edit memory, r.sp, u8.wrap(back), edit changes)
+        write(edit memory, r.sp +% 1, u8(back >> 8), edit changes)
         continue
       }
       :ret => {
@@ -189,9 +193,22 @@ pub fn Cpu.run(edit self, end: Int, view: View) -> Pause {
           break
         }
 
-        r.set_result(if cycle < view.status.from { busy_code } else { view.status.value }, false)
+        is_busy = cycle < view.status.from
+        poll = Poll.new(r, changes, is_busy)
+        if poll == last_poll {
+          until = if is_busy { min(view.status.from, view.status.until) } else { view.status.until }
+          skipped = idle_cycles(cycle - polled_at, until - cycle, end - cycle)
+          if skipped > 0 {
+            (cycle, last_poll) = (cycle + skipped, no_poll)
+            continue
+          }
+        }
+
+        (last_poll, polled_at) = (poll, cycle)
+        r.set_result(if is_busy { busy_code } else { view.status.value }, false)
       }
       :wait => {
+        last_poll = no_poll
         cycle = max(cycle, min(min(view.status.from, view.status.until), end))
         if cycle == end { break }
         if cycle >= view.status.until {
@@ -202,6 +219,7 @@ pub fn Cpu.run(edit self, end: Int, view: View) -> Pause {
         r.set_result(view.status.value, false)
       }
       :receive => {
+        last_poll = no_poll
         if not (view.register.from <= cycle < view.register.until) {
           pause = :needs(:register)
           break
@@ -215,8 +233,34 @@ pub fn Cpu.run(edit self, end: Int, view: View) -> Pause {
     cycle += 1
   }
 
-  (@registers, @cycle) = (r, cycle)
+  (@registers, @cycle, @changes) = (r, cycle, changes)
   pause
+}
+
+// All that decides what a program does after a `status`, which overwrites `a` and the flags. If
+// it's the same twice running, the program will go round that loop until the status changes.
+data Poll { place: u32, registers: u64, changes: u64 }
+
+const no_poll = Poll { place: u32.max_value(), registers: 0, changes: 0 }
+
+inline fn Poll.new(r: Registers, changes: u64, is_busy: Bool) -> Poll {
+  pointers = (u64(r.x) << 32) | (u64(r.y) << 16) | u64(r.sp)
+  registers = (u64(r.b) << 56) | (u64(r.c) << 48) | pointers
+  Poll { place: u32(r.pc) * 2 + u32(is_busy), registers, changes }
+}
+
+// The whole turns of a loop that take it to a change in `to_change` cycles, but not past the end.
+inline fn idle_cycles(period: Int, to_change: Int, to_end: Int) -> Int {
+  if to_change <= to_end - period {
+    to_change.ceil_div(period) * period
+  } else {
+    min(to_change, to_end) / period * period
+  }
+}
+
+inline fn write(edit memory: [u8; memory_size], at: u16, value: u8, edit changes: u64) {
+  changes = changes +% u64(memory[at] != value)
+  memory[at] = value
 }
 
 inline fn Registers.set_result(edit self, value: u8, has_carry: Bool) {

@@ -11,14 +11,14 @@ pub fn any_case(edit rng: Rng) -> Case {
   span = one_of(edit rng, [30, 200, 600])
   pulls = List.filled_by(one_of(edit rng, [0, 0, 1, 3, 10]), _ => Pull {
     at: rng.below(span + 1) * 1us,
-    lasting: if rng.chance(0.05) { none } else { rng.below(one_of(edit rng, [3, 30])) * 1us },
+    lasting: if rng.chance(0.05) { none } else { rng.below(one_of(edit rng, [3, 30, 300])) * 1us },
   })
 
   setup = Setup {
     left: any_handheld(edit rng),
     right: any_handheld(edit rng),
     pulls,
-    cycles_per_pulse: u32(one_of(edit rng, [1, 1, 2, 3, 7])),
+    cycles_per_pulse: u32(one_of(edit rng, [1, 1, 2, 3, 7, 20])),
   }
 
   Case { setup, duration: span * 1us }
@@ -44,6 +44,23 @@ fn any_opcodes(edit rng: Rng) -> List<u8> {
   program
 }
 
+// Something for a waiting loop to do, which may or may not leave the handheld as it was.
+fn any_filler(edit rng: Rng) -> Str {
+  fillers: [Str; 10] = [
+    "",
+    "",
+    "nop",
+    "store 0x800",
+    "swap",
+    "swap_xy",
+    "inc_x",
+    "stop",
+    "receive\nswap\nadd_b\nswap",
+    "load 0x800\nadd 1\nstore 0x800",
+  ]
+  fillers[rng.below(fillers.size)]
+}
+
 // Everything that it reads is written down, so that a wrong answer can't be forgotten.
 fn any_dialog(edit rng: Rng) -> List<u8> {
   note = "store_x\ninc_x"
@@ -52,7 +69,7 @@ fn any_dialog(edit rng: Rng) -> List<u8> {
   for at in 0..rng.between(1, 8) {
     command = if sends_often == rng.chance(0.85) { "send" } else { "listen" }
     start = "add {rng.below(256)}\n{command}"
-    source.add(match rng.below(12) {
+    source.add(match rng.below(15) {
       0 | 1 => start
       2 | 3 => "{start}\nwait\n{note}\nreceive\n{note}"
       4 => "{start}\npoll{at}: status\n{note}\ncompare 2\njump_zero poll{at}"
@@ -62,6 +79,9 @@ fn any_dialog(edit rng: Rng) -> List<u8> {
       8 => "receive\n{note}"
       9 => "wait"
       10 => "stop"
+      11 | 12 =>
+        "{start}\nidle{at}: {any_filler(edit rng)}\nstatus\ncompare 2\njump_zero idle{at}\n{note}"
+      13 => "retry{at}: set {rng.below(256)}\n{command}\n{any_filler(edit rng)}\nwait\njump_nonzero retry{at}"
       else => "nop"
     })
 
