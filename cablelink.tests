@@ -101,3 +101,9 @@ test "polling through a year costs nothing" {
   expect outcome.left.cycle == 365 * 86_400 * 4_194_304 and outcome.switches == 1
   expect outcome.right.cycle == 365 * 86_400 * 4_190_000 + 1
 }
+
+test "retrying through a day with the cable out costs nothing" {
+  retry = "top: stop\nsend\nwait\njump_nonzero top"
+  outcome = run(Setup { ..pair(retry, "halt"), pulls: [Pull { at: 0s }] }, 24h)
+  expect outcome.left.cycle == 86_400 * 4_194_304 and outcome.log == [:unplugged(0s)]
+}

@@ -6,6 +6,7 @@
 import ./line { Line, never_cycle }
 import ./log { WireLog }
 import ./lookahead { port_at, register_at, view_of }
+import ./retries { Retries }
 import ../hardware/cpu { Cpu }
 import ../hardware/serial { Port }
 import ../hardware/timeline { Timeline }
@@ -61,7 +62,7 @@ pub fn Scheduler.run(edit self) {
 // Runs one handheld until it has finished, or has to let the other catch up.
 fn Machine.run_batch(edit self, edit other: Machine, edit log: WireLog, limits: Limits) {
   ahead_from = other.line.cycle_there(other.line.position)
-  var backlog = 0
+  var backlog = 0, retries = Retries {}
   while backlog < limits.backlog {
     var view = view_of(edit @line, edit other.line)
     sure_until = view.register.until
@@ -74,7 +75,23 @@ fn Machine.run_batch(edit self, edit other: Machine, edit log: WireLog, limits: 
     :gave(command) = pause else break
     cycle = @cpu.cycle - 1
     @line.obey(other.line, cycle, command)
-    backlog += Int(cycle >= ahead_from)
+    is_ahead = cycle >= ahead_from
+    backlog += Int(is_ahead)
+    if cycle >= @line.cut() {
+      // Commands that are ahead still count toward the backlog, even though they're skipped.
+      until = min(
+        @line.outages[@line.outage].until,
+        if is_ahead { @line.end } else { min(ahead_from, @line.end) },
+      )
+      skipped = retries.skip(
+        edit @cpu,
+        @line.outage,
+        until,
+        if is_ahead { limits.backlog - backlog } else { never_cycle },
+      )
+      if is_ahead { backlog += skipped }
+    }
+
     if @line.sends.size + @line.listens.size > @write_log_at {
       @write_log(edit other, edit log, limits)
     }

@@ -1,0 +1,38 @@
+// Skips a program's retries while the cable is out. A command then replaces all of the port's state
+// and reaches nobody, so a handheld that gives one in the same state twice is in a loop.
+
+import ../hardware/cpu { Cpu, Registers }
+
+data Snapshot { registers: Registers, changes: u64, outage: Size }
+
+// `commands` have been given since the snapshot, which was taken in `cycle`. A new one is taken
+// after twice as many each time, which finds a loop of any length.
+pub data Retries {
+  snapshot: Snapshot? = none,
+  cycle: Int = 0,
+  commands: Int = 0,
+  patience: Int = 1,
+}
+
+// Call this after each command in an outage. It skips at most `most_commands`, all of them before
+// the cycle `until`, and returns how many.
+pub fn Retries.skip(edit self, edit cpu: Cpu, outage: Size, until: Int, most_commands: Int) -> Int {
+  now = Snapshot { registers: cpu.registers, changes: cpu.changes, outage }
+  @commands += 1
+  if @snapshot == now {
+    period = cpu.cycle - @cycle
+    turns = min((until - cpu.cycle) / period, most_commands / @commands)
+    skipped = turns * @commands
+    cpu.cycle += turns * period
+    (@cycle, @commands) = (cpu.cycle, 0)
+    return skipped
+  }
+
+  if @snapshot?.outage != outage {
+    self = Retries { snapshot: now, cycle: cpu.cycle }
+  } else if @commands >= @patience {
+    self = Retries { snapshot: now, cycle: cpu.cycle, patience: 2 * @patience }
+  }
+
+  0
+}
