@@ -5,6 +5,8 @@ import ./serial { Command, busy_code }
 
 pub const memory_size = 1 << 16
 
+pub type Memory = [u8; memory_size]
+
 // A run is at most this many cycles, which leaves room to count past its end.
 pub const max_cycles = 1 << 62
 
@@ -65,7 +67,7 @@ pub type Activity = running | halted | crashed
 // goes up whenever memory changes, so that a loop that gets nowhere can be recognized.
 pub data Cpu {
   registers: Registers = Registers {},
-  memory: Box<[u8; memory_size]>,
+  memory: Box<Memory>,
   cycle: Int = 0,
   activity: Activity = :running,
   changes: u64 = 0,
@@ -258,7 +260,7 @@ inline fn idle_cycles(period: Int, to_change: Int, to_end: Int) -> Int {
   }
 }
 
-inline fn write(edit memory: [u8; memory_size], at: u16, value: u8, edit changes: u64) {
+inline fn write(edit memory: Memory, at: u16, value: u8, edit changes: u64) {
   changes = changes +% u64(memory[at] != value)
   memory[at] = value
 }
@@ -268,13 +270,13 @@ inline fn Registers.set_result(edit self, value: u8, has_carry: Bool) {
 }
 
 // This and `next_address` leave pc at the instruction's last byte.
-inline fn Registers.next_byte(edit self, memory: [u8; memory_size], edit cycle: Int) -> u8 {
+inline fn Registers.next_byte(edit self, memory: Memory, edit cycle: Int) -> u8 {
   @pc = @pc +% 1
   cycle += 1
   memory[@pc]
 }
 
-inline fn Registers.next_address(edit self, memory: [u8; memory_size], edit cycle: Int) -> u16 {
+inline fn Registers.next_address(edit self, memory: Memory, edit cycle: Int) -> u16 {
   address = address_at(memory, @pc +% 1)
   @pc = @pc +% 2
   cycle += 2
@@ -285,7 +287,7 @@ inline fn Registers.next_address(edit self, memory: [u8; memory_size], edit cycl
 inline fn Registers.jump_if(
   edit self,
   condition: Bool,
-  memory: [u8; memory_size],
+  memory: Memory,
   edit cycle: Int,
 ) -> Bool {
   target = @next_address(memory, edit cycle)
@@ -293,6 +295,6 @@ inline fn Registers.jump_if(
   condition
 }
 
-inline fn address_at(memory: [u8; memory_size], at: u16) -> u16 {
+inline fn address_at(memory: Memory, at: u16) -> u16 {
   u16(memory[at]) | (u16(memory[at +% 1]) << 8)
 }
