@@ -1,0 +1,74 @@
+// Computes a formula for up to 256 turns of a loop at once. A column has one byte for each turn.
+
+import ./graph { Operation }
+
+pub const most_turns = 256
+
+pub type Turns = Int where 0 <= it <= most_turns
+pub type Column = [u8; most_turns]
+
+// A position in a list of columns.
+pub type Slot = u16
+
+pub data Calculation { operation: Operation, out: Slot, p: Slot, q: Slot, r: Slot }
+
+// Each turn of `entry` is the turn before's `exit`.
+pub data Carry { entry: Slot, exit: Slot }
+
+pub inline fn calculate(edit columns: [Column], step: Calculation) {
+  match step.operation {
+    :add => calculate_as(edit columns, step, :add)
+    :subtract => calculate_as(edit columns, step, :subtract)
+    :both => calculate_as(edit columns, step, :both)
+    :either => calculate_as(edit columns, step, :either)
+    :differ => calculate_as(edit columns, step, :differ)
+    :halve => calculate_as(edit columns, step, :halve)
+    :equal => calculate_as(edit columns, step, :equal)
+    :less => calculate_as(edit columns, step, :less)
+    :choose => calculate_as(edit columns, step, :choose)
+  }
+}
+
+// Whole columns take only a few vector instructions, so it isn't worth stopping at the last turn.
+inline fn calculate_as(edit columns: [Column], step: Calculation, operation: Operation) {
+  for block in 0..4 {
+    var row = [u8(0); 64]
+    for k in 0..64 {
+      at = block * 64 + k
+      row[k] = operation.of(columns[step.p][at], columns[step.q][at], columns[step.r][at])
+    }
+
+    for k in 0..64 { columns[step.out][block * 64 + k] = row[k] }
+  }
+}
+
+// Fills all of `entry` but its first turn, when `exit` doesn't depend on it.
+pub inline fn delay(edit columns: [Column], carry: Carry) {
+  for start in [0, 64, 128, 191] {
+    var row = [u8(0); 64]
+    for k in 0..64 { row[k] = columns[carry.exit][start + k] }
+    for k in 0..64 { columns[carry.entry][start + k + 1] = row[k] }
+  }
+}
+
+// Does the same when the exits do depend on the entries, so that the turns have to go one by one.
+pub fn recur(edit columns: [Column], steps: [Calculation], carries: [Carry], turns: Turns) {
+  for turn in 1..turns {
+    at = turn - 1
+    for step in steps {
+      (p, q, r) = (columns[step.p][at], columns[step.q][at], columns[step.r][at])
+      columns[step.out][at] = step.operation.of(p, q, r)
+    }
+
+    for carry in carries { columns[carry.entry][turn] = columns[carry.exit][at] }
+  }
+}
+
+// The first turn in which a condition is false, or `most_turns`.
+pub inline fn first_false(column: Column) -> Turns { column.find_or_end(0) }
+
+pub inline fn count_true(column: Column, turns: Turns) -> Int {
+  var count: u16 = 0
+  for byte in column[..turns] { count = count +% u16(byte & 1) }
+  count
+}

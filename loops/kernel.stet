@@ -1,0 +1,262 @@
+// Runs many turns of a loop side by side, and leaves the processor just as the interpreter would.
+
+import ./columns {
+  Column, Slot, Turns, calculate, count_true, delay, first_false, most_turns, recur,
+}
+import ./graph { Cell, yes }
+import ./plan { Planner, Step, Stream, stride_of }
+import ./trace { Base, Place, Turn, repeats_after, trace_turn }
+import ./trace { a_cell, b_cell, c_cell, carry_cell, first_memory_cell, goes_on_cell, zero_cell }
+import ../hardware/cpu { Cpu, Memory, Registers, memory_size }
+
+// The addresses that the first turn uses, as offsets from a base.
+data Span { base: Base, from: Int, until: Int, stride: Int = 0, is_written: Bool }
+
+data Code { at: Size, bytes: List<u8> }
+
+// `is_followed` is the column of turns that keep to the traced paths, and `goes_on` of those that
+// aren't the last. Each is none if it needn't be computed. `results` are for cells that stay put,
+// and `stores` for those that move, in the order to write them.
+pub type Kernel {
+  after: u16,
+  code: List<Code>,
+  x: Place,
+  y: Place,
+  is_counted: Bool,
+  moving_spans: List<Span>,
+  fixed_spans: List<Span>,
+  streams: List<Stream>,
+  steps: List<Step>,
+  columns: List<Column>,
+  is_followed: Slot?,
+  goes_on: Slot?,
+  results: List<(Slot, Cell)>,
+  stores: List<(Slot, Stream)>,
+  cycles: Int,
+  most_cycles: Int,
+  extras: List<(Slot, Int)>,
+}
+
+// The loop starts at `top`, and the instruction at `bottom` jumps back there.
+pub fn Kernel.new(memory: Memory, top: u16, bottom: u16) -> Kernel? {
+  turn = try trace_turn(memory, top, bottom)
+  path = turn.path
+  code = code_at(memory, path.code.keys().sorted())
+  spans = spans_of(turn)
+  var fixed_spans = spans.filter(span => span.base == :fixed)
+  for span in fixed_spans {
+    if span.is_written and path.code.has(u16(span.from)) { return none }
+  }
+
+  for piece in code {
+    until = piece.at + piece.bytes.size
+    fixed_spans.push(Span { base: :fixed, from: piece.at, until, is_written: false })
+  }
+
+  var planner = try Planner.new(turn)
+  var results = List<(Slot, Cell)>(), stores = List<(Slot, Stream)>()
+  for cell, id in path.values {
+    if cell == goes_on_cell or planner.graph.nodes[id] == :entry(cell) { continue }
+
+    slot = planner.column_for(id)
+    if planner.streams.get(cell - first_memory_cell) is some(stream) and stream.stride > 0 {
+      stores.push((slot, stream))
+    } else {
+      results.push((slot, cell))
+    }
+  }
+
+  // A later turn reaches an address by a lower offset, and has to win.
+  stores.sort_by(((_, stream)) => -stream.place.offset)
+
+  (count, goes_on) = (planner.graph.entry(c_cell), path.values[goes_on_cell])
+  is_counted = goes_on == repeats_after(edit planner.graph, count)
+    and path.values.get(c_cell) == planner.graph.apply(:add, count, yes)
+  goes_on_slot = if is_counted or goes_on == yes { none } else { planner.column_for(goes_on) }
+  is_followed = if path.condition == yes { none } else { planner.column_for(path.condition) }
+  extras = path.extras.map(extra => (planner.column_for(extra.condition), extra.cycles))
+  Kernel {
+    after: bottom +% 3,
+    code,
+    x: path.x,
+    y: path.y,
+    is_counted,
+    moving_spans: spans.filter(span => span.base != :fixed),
+    fixed_spans,
+    streams: planner.streams,
+    steps: planner.steps,
+    columns: planner.columns,
+    is_followed,
+    goes_on: goes_on_slot,
+    results,
+    stores,
+    cycles: path.cycles,
+    most_cycles: path.most_cycles,
+    extras,
+  }
+}
+
+fn code_at(memory: Memory, addresses: [u16]) -> List<Code> {
+  var code = List<Code>()
+  for at in addresses {
+    if edit code.last() is some(last) and last.at + last.bytes.size == at {
+      last.bytes.push(memory[at])
+    } else {
+      code.push(Code { at, bytes: [memory[at]] })
+    }
+  }
+
+  code
+}
+
+// Each pointer gets one span, and each fixed address its own.
+fn spans_of(turn: Turn) -> List<Span> {
+  var spans = List<Span>()
+  for at, place in turn.places {
+    (base, from, until) = (place.base, place.offset, place.offset + 1)
+    is_written = turn.path.values.has(first_memory_cell + at)
+    if edit spans.first_where(span => span.base == base and base != :fixed) is some(span) {
+      (span.from, span.until) = (min(span.from, from), max(span.until, until))
+      span.is_written = span.is_written or is_written
+    } else {
+      spans.push(Span { base, from, until, stride: stride_of(turn, base), is_written })
+    }
+  }
+
+  spans
+}
+
+// Whether the program still has the code that this was made from.
+pub inline fn Kernel.matches(self, memory: Memory) -> Bool {
+  @code.all(piece => memory[piece.at..piece.at + piece.bytes.size] == piece.bytes)
+}
+
+// About how many of the handheld's cycles the interpreter runs in the time of one call.
+pub fn Kernel.overhead(self) -> Int { 30 + 4 * @steps.size }
+
+// Runs whole turns that end by the cycle `end`, which may be none. The processor is at the loop's
+// top.
+pub simd fn Kernel.run(edit self, edit cpu: Cpu, end: Int) {
+  edit r = cpu.registers
+  edit memory = cpu.memory.value
+
+  // A loop that points x or y at a fixed place must find it there, or the first turn is different.
+  if (@x.base == :fixed and r.x != @x.offset) or (@y.base == :fixed and r.y != @y.offset) { return }
+
+  // A call's two bytes are under `sp`, so an empty stack is at the top and not at 0.
+  bases = [0, Int(r.x), Int(r.y), if r.sp == 0 { memory_size } else { Int(r.sp) }]
+  count = Int(r.c -% 1) + 1
+  var most = @turns_apart(bases, if @is_counted { count } else { most_turns })
+  if end - cpu.cycle < most * @most_cycles { most = (end - cpu.cycle) / @most_cycles }
+  if most <= 0 { return }
+
+  var turns = Turns(most)
+  edit columns = @columns[..]
+  for step in @steps {
+    match step {
+      :spread(out, cell) => columns[out] = [value_in(r, memory, bases, @streams, cell); most_turns]
+      :start(out, cell) => columns[out][0] = value_in(r, memory, bases, @streams, cell)
+      :load(out, stream) =>
+        load(edit columns[out], memory, address_of(stream.place, bases), stream.stride, turns)
+      :calculate(calculation) => calculate(edit columns, calculation)
+      :delay(carry) => delay(edit columns, carry)
+      :recur(steps, carries) => recur(edit columns, steps, carries, turns)
+    }
+  }
+
+  if @is_followed is some(slot) { turns = min(turns, first_false(columns[slot])) }
+  var has_ended = @is_counted and turns == count
+  if @goes_on is some(slot) {
+    last = first_false(columns[slot])
+    if last < turns { (turns, has_ended) = (last + 1, true) }
+  }
+
+  if turns == 0 { return }
+
+  for (slot, stream) in @stores {
+    store(columns[slot], edit memory, address_of(stream.place, bases), stream.stride, turns)
+  }
+
+  for (slot, cell) in @results {
+    value = columns[slot][turns - 1]
+    match cell {
+      trace.a_cell => r.a = value
+      trace.b_cell => r.b = value
+      trace.c_cell => r.c = value
+      trace.zero_cell => r.is_zero = value != 0
+      trace.carry_cell => r.has_carry = value != 0
+      else => memory[address_of(@streams[cell - first_memory_cell].place, bases)] = value
+    }
+  }
+
+  if @x.base == :x { r.x = u16.wrap(r.x + turns * @x.offset) }
+  if @y.base == :y { r.y = u16.wrap(r.y + turns * @y.offset) }
+  if has_ended { r.pc = @after }
+  cpu.cycle += turns * @cycles
+  for (slot, cycles) in @extras { cpu.cycle += cycles * count_true(columns[slot], turns) }
+  cpu.changes = cpu.changes +% 1
+}
+
+inline fn address_of(place: Place, bases: [Int; 4]) -> Int { bases[Int(place.base)] + place.offset }
+
+// How many turns can run, up to `most`, before a span wraps around memory or meets another that it
+// mustn't. Two that are only read may overlap.
+inline fn Kernel.turns_apart(self, bases: [Int; 4], most: Int) -> Int {
+  var turns = most
+  for at, span in @moving_spans {
+    (from, until) = (bases[Int(span.base)] + span.from, bases[Int(span.base)] + span.until)
+    if from < 0 { return 0 }
+
+    var ceiling = memory_size
+    for other in @fixed_spans {
+      if (span.is_written | other.is_written) & (other.until > from) {
+        ceiling = min(ceiling, other.from)
+      }
+    }
+
+    for other_at, other in @moving_spans {
+      base = bases[Int(other.base)]
+      if (other_at != at) & (span.is_written | other.is_written) & (base + other.until > from) {
+        ceiling = min(ceiling, base + other.from)
+      }
+    }
+
+    if until > ceiling { return 0 }
+    if until + (turns - 1) * span.stride > ceiling { turns = (ceiling - until) / span.stride + 1 }
+  }
+
+  turns
+}
+
+inline fn value_in(
+  r: Registers,
+  memory: Memory,
+  bases: [Int; 4],
+  streams: [Stream],
+  cell: Cell,
+) -> u8 {
+  match cell {
+    trace.a_cell => r.a
+    trace.b_cell => r.b
+    trace.c_cell => r.c
+    trace.zero_cell => if r.is_zero { 0xff } else { 0 }
+    trace.carry_cell => if r.has_carry { 0xff } else { 0 }
+    else => memory[address_of(streams[cell - first_memory_cell].place, bases)]
+  }
+}
+
+inline fn load(edit column: Column, memory: Memory, from: Int, stride: Int, turns: Turns) {
+  if stride == 1 and from <= memory_size - most_turns {
+    column.copy_from(memory[from..from + most_turns])
+  } else {
+    for turn in 0..turns { column[turn] = memory[from + turn * stride] }
+  }
+}
+
+inline fn store(column: Column, edit memory: Memory, from: Int, stride: Int, turns: Turns) {
+  if stride == 1 {
+    memory[from..from + turns].copy_from(column[..turns])
+  } else {
+    for turn in 0..turns { memory[from + turn * stride] = column[turn] }
+  }
+}

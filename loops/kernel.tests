@@ -1,0 +1,43 @@
+import random
+import ../assembler { assemble }
+import ../tests/any_loop { any_loop }
+import ../tests/plain/cpu as plain_cpu
+
+test "a kernel leaves the processor as the plain one does" (seed: u64) {
+  var rng = random.new(seed)
+  for _ in 0..10 {
+    sample = any_loop(edit rng)
+    var fast = Cpu.new(sample.program), plain = plain_cpu.Cpu.new(sample.program)
+    (fast.registers, plain.registers) = (sample.registers, sample.registers)
+    var kernel = Kernel.new(fast.memory.value, sample.registers.pc, sample.bottom) else continue
+    end = if rng.chance(0.2) { rng.below(500) } else { 1 << 20 }
+    kernel.run(edit fast, end)
+
+    _ = plain.run(fast.cycle, plain_cpu.View {})
+    expect fast.cycle <= end
+    expect (fast.registers, fast.cycle) == (plain.registers, plain.cycle)
+    expect fast.memory == plain.memory
+  }
+}
+
+// How many turns a kernel does of a loop of 200, with `x` at 0x1000.
+fn turns_run(body: Str, y: u16) -> Int {
+  program = assemble("{body}\nrepeat 0") catch e { panic("{e}") }
+  var cpu = Cpu.new(program)
+  (cpu.registers.c, cpu.registers.x, cpu.registers.y) = (200, 0x1000, y)
+  var kernel = Kernel.new(cpu.memory.value, 0, u16(program.size - 3)) else return 0
+  kernel.run(edit cpu, 1 << 20)
+  200 - cpu.registers.c
+}
+
+test "a copy runs whole, or up to where it would read its own output, wrap or hit its code" {
+  move = "load_x\ninc_x\nswap_xy\nstore_x\ninc_x\nswap_xy"
+  expect turns_run(move, 0x2000) == 200
+  expect turns_run(move, 0x1010) == 16
+  expect turns_run(move, 0xfff0) == 16
+  expect turns_run(move, 4) == 0
+}
+
+test "a loop that writes to its own code isn't run" {
+  expect turns_run("add 1\nstore 1", 0) == 0 and turns_run("add 1\nstore 8", 0) == 200
+}

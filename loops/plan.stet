@@ -1,0 +1,213 @@
+// Turns a loop's formulas into steps on columns. Only what's used is computed, and only the
+// formulas that feed themselves from turn to turn are left to go one turn at a time.
+
+import ./columns { Calculation, Carry, Column, Slot, most_turns }
+import ./graph { Cell, Graph, Id }
+import ./trace { Base, Place, Turn, first_memory_cell }
+
+// A place, and how far it moves in each turn.
+pub data Stream { place: Place, stride: Int }
+
+// `spread` gives every turn a cell's first value, and `start` gives it to just the first turn.
+pub type Step =
+  | spread(Slot, Cell)
+  | start(Slot, Cell)
+  | load(Slot, Stream)
+  | calculate(Calculation)
+  | delay(Carry)
+  | recur(List<Calculation>, List<Carry>)
+
+// Sets of cells are the bits of a u64.
+const most_cells = 64
+
+// `feeders` has the node that each cell starts the next turn with, if the loop writes it. `inputs`
+// has the cells that each node uses, and `sources` those that each cell comes to depend on in any
+// number of turns.
+pub type Planner {
+  pub graph: Graph,
+  pub readonly streams: List<Stream>,
+  feeders: List<Id?>,
+  inputs: List<u64> = [],
+  sources: List<u64> = [],
+  slots: Map<Id, Slot> = Map(),
+  pub steps: List<Step> = [],
+  pub columns: List<Column> = [],
+}
+
+// It's none if a turn reads what was written two or more turns before.
+pub fn Planner.new(turn: Turn) -> Planner? {
+  cell_count = first_memory_cell + turn.places.size
+  if cell_count > most_cells { return none }
+
+  streams = turn.places.map(place => Stream { place, stride: stride_of(turn, place.base) })
+  var graph = turn.graph, feeders = List.filled_by(cell_count, cell => turn.path.values.get(cell))
+  for at, stream in streams {
+    if stream.stride == 0 { continue }
+
+    cell = first_memory_cell + at
+    feeders[cell] = none
+    if not graph.nodes.has(:entry(cell)) { continue }
+
+    for other_at, other in turn.places {
+      distance = other.offset - stream.place.offset
+      if other.base != stream.place.base or distance <= 0 or distance % stream.stride != 0 {
+        continue
+      }
+
+      written = turn.path.values.get(first_memory_cell + other_at) else continue
+      if distance != stream.stride { return none }
+      feeders[cell] = written
+    }
+  }
+
+  var planner = Planner { graph, streams, feeders }
+  planner.find_sources()
+  planner
+}
+
+// How far a base moves in each turn.
+pub fn stride_of(turn: Turn, base: Base) -> Int {
+  if turn.path.x.base == base and base == :x { return turn.path.x.offset }
+  if turn.path.y.base == base and base == :y { return turn.path.y.offset }
+  0
+}
+
+fn bit(cell: Cell) -> u64 { u64(1) << cell }
+
+fn Planner.inputs_of(edit self, id: Id) -> u64 {
+  while @inputs.size <= id {
+    @inputs.push(match @graph.nodes[@inputs.size] {
+      :constant(_) => 0
+      :entry(cell) => bit(cell)
+      :formula(formula) => @inputs[formula.p] | @inputs[formula.q] | @inputs[formula.r]
+    })
+  }
+
+  @inputs[id]
+}
+
+fn Planner.find_sources(edit self) {
+  for feeder in copy @feeders {
+    direct = if feeder is some(id) { @inputs_of(id) } else { 0 }
+    @sources.push(direct)
+  }
+
+  for via in 0..@sources.size {
+    for cell in 0..@sources.size {
+      if (@sources[cell] & bit(via)) != 0 { @sources[cell] |= @sources[via] }
+    }
+  }
+}
+
+// Adds the steps that compute a node, and returns its column.
+pub fn Planner.column_for(edit self, id: Id) -> Slot {
+  if @slots.get(id) is some(slot) { return slot }
+
+  match copy @graph.nodes[id] {
+    :constant(value) => @slots[id] = @new_column(value)
+    :formula(formula) => {
+      // allow(may-not-terminate): operands come before their node, and a circle is planned whole.
+      (p, q, r) = (@column_for(formula.p), @column_for(formula.q), @column_for(formula.r))
+      if @slots.has(id) { return @slots[id] }  // A recurrence that it feeds needed it too.
+
+      out = @new_column()
+      @slots[id] = out
+      @steps.push(:calculate(Calculation { operation: formula.operation, out, p, q, r }))
+    }
+    :entry(cell) => @plan_entry(id, cell)
+  }
+
+  @slots[id]
+}
+
+fn Planner.new_column(edit self, value: u8 = 0) -> Slot {
+  @columns.push([value; most_turns])
+  Slot(@columns.size - 1)
+}
+
+fn Planner.plan_entry(edit self, id: Id, cell: Cell) {
+  stream = @streams.get(cell - first_memory_cell)
+  feeder = @feeders[cell] else id
+  if feeder == id {
+    out = @new_column()
+    @slots[id] = out
+    is_moving = @feeders[cell] is none and (stream?.stride else 0) > 0
+    @steps.push(
+      if is_moving and stream is some(from) { :load(out, from) } else { :spread(out, cell) }
+    )
+  } else if (@sources[cell] & bit(cell)) == 0 {
+    exit = @column_for(feeder)
+    entry = @start(cell)
+    @steps.push(:delay(Carry { entry, exit }))
+  } else {
+    @plan_recurrence(cell)
+  }
+}
+
+fn Planner.start(edit self, cell: Cell) -> Slot {
+  (id, slot) = (@graph.entry(cell), @new_column())
+  @slots[id] = slot
+  @steps.push(:start(slot, cell))
+  slot
+}
+
+// Plans the entries of a cell that depends on itself, and of the others on that circle.
+fn Planner.plan_recurrence(edit self, first: Cell) {
+  var cells = List<Cell>(), circle: u64 = 0
+  for cell in 0..@sources.size {
+    if (@sources[first] & bit(cell)) != 0 and (@sources[cell] & bit(first)) != 0 {
+      cells.push(cell)
+      circle |= bit(cell)
+    }
+  }
+
+  exits = cells.map(cell => @feeders[cell] else never)
+  (inside, outside) = @split(exits, circle)
+  var slots = Map<Id, Slot>()
+  for id in outside { slots[id] = @column_for(id) }
+  for cell in cells {
+    id = @graph.entry(cell)
+    slots[id] = @start(cell)
+  }
+
+  steps = @calculations(inside, edit slots)
+  var carries = List<Carry>()
+  for at, cell in cells {
+    id = @graph.entry(cell)
+    carries.push(Carry { entry: slots[id], exit: slots[exits[at]] })
+  }
+
+  @steps.push(:recur(steps, carries))
+}
+
+// The formulas behind `exits` that use the cells of `circle`, in order, and the other nodes that
+// those use.
+fn Planner.split(edit self, exits: [Id], circle: u64) -> (List<Id>, List<Id>) {
+  var wanted = Set.of(exits), inside = List<Id>(), outside = List<Id>()
+  for id in reverse 0..=(exits.max() else 0) {
+    if not wanted.has(id) { continue }
+
+    if (@inputs_of(id) & circle) == 0 {
+      outside.push(id)
+    } else if @graph.nodes[id] is :formula(formula) {
+      inside.push(id)
+      wanted.extend(formula.operands())
+    }
+  }
+
+  inside.reverse()
+  (inside, outside)
+}
+
+// Gives each formula a new column. `slots` has those of the nodes that they use.
+fn Planner.calculations(edit self, formulas: [Id], edit slots: Map<Id, Slot>) -> List<Calculation> {
+  var steps = List<Calculation>()
+  for id in formulas {
+    :formula(formula) = copy @graph.nodes[id] else never
+    (p, q, r, out) = (slots[formula.p], slots[formula.q], slots[formula.r], @new_column())
+    slots[id] = out
+    steps.push(Calculation { operation: formula.operation, out, p, q, r })
+  }
+
+  steps
+}
