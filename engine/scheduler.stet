@@ -8,15 +8,22 @@ import ./log { WireLog }
 import ./lookahead { port_at, register_at, view_of }
 import ./retries { Retries }
 import ../hardware/cpu { Cpu }
-import ../hardware/serial { Port }
+import ../hardware/serial { Command, Port }
 import ../hardware/timeline { Timeline }
 import ../hardware/wire { PulseCycles }
+import ../loops/hot { HotLoops }
 
 // A handheld stops when it's `backlog` commands ahead. Otherwise one that never read its port would
 // use memory for as long as it ran. The log is written when a line has `unlogged` new commands.
 pub data Limits { backlog: Size = 1 << 16, unlogged: Size = 256 }
 
-pub data Machine { cpu: Cpu, line: Line, final_port: Port = Port {}, write_log_at: Size = 0 }
+pub data Machine {
+  cpu: Cpu,
+  line: Line,
+  loops: HotLoops = HotLoops {},
+  final_port: Port = Port {},
+  write_log_at: Size = 0,
+}
 
 pub data Scheduler {
   left: Machine,
@@ -64,15 +71,7 @@ fn Machine.run_batch(edit self, edit other: Machine, edit log: WireLog, limits: 
   ahead_from = other.line.cycle_there(other.line.position)
   var backlog = 0, retries = Retries {}
   while backlog < limits.backlog {
-    var view = view_of(edit @line, edit other.line)
-    sure_until = view.register.until
-    var pause = @cpu.run(@line.end, view)
-    while pause == :needs(:register) and @cpu.cycle < sure_until {
-      view.register = register_at(edit @line, edit other.line, @cpu.cycle, sure_until)
-      pause = @cpu.run(@line.end, view)
-    }
-
-    :gave(command) = pause else break
+    command = @next_command(edit other.line) else break
     cycle = @cpu.cycle - 1
     @line.obey(other.line, cycle, command)
     is_ahead = cycle >= ahead_from
@@ -98,6 +97,21 @@ fn Machine.run_batch(edit self, edit other: Machine, edit log: WireLog, limits: 
   }
 
   @park()
+}
+
+// Runs the processor up to its next command, unless it finishes or comes to a doubt first.
+inline fn Machine.next_command(edit self, edit far: Line) -> Command? {
+  var view = view_of(edit @line, edit far)
+  sure_until = view.register.until
+  loop {
+    match @cpu.run(@line.end, view) {
+      :gave(command) => return command
+      :hot_loop(bottom) => @loops.run(edit @cpu, bottom, @line.end)
+      :needs(:register) if @cpu.cycle < sure_until =>
+        view.register = register_at(edit @line, edit far, @cpu.cycle, sure_until)
+      :needs(_) | :finished => return none
+    }
+  }
 }
 
 // Tells the line where the processor has got to.

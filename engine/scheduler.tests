@@ -1,13 +1,23 @@
 import random
+import ../hardware/timeline { Pull }
+import ../hardware/cpu { default_warm_up }
+import ../tests/any_loop { any_loop }
+import ../tests/traders { Manner, Work, session }
 import ../tests/cases { Case, any_case }
 import ../tests/plain/cpu as plain_cpu
 import ../tests/plain/scheduler as plain_scheduler
 import ../tests/plain/wire as plain_wire
 
-fn expect_same_as_plain(sample: Case, limits: Limits) {
+fn expect_same_as_plain(sample: Case, limits: Limits = Limits {}, warm_up: u16 = default_warm_up) {
   (left, right, gap) = (sample.setup.left, sample.setup.right, sample.setup.cycles_per_pulse)
   times = Timeline.new(left.hertz, right.hertz, sample.setup.pulls, sample.duration)
-  var fast = Scheduler.new(times, gap, Cpu.new(left.program), Cpu.new(right.program), limits)
+  var fast = Scheduler.new(
+    times,
+    gap,
+    Cpu.new(left.program, warm_up),
+    Cpu.new(right.program, warm_up),
+    limits,
+  )
   cpus = [plain_cpu.Cpu.new(left.program), plain_cpu.Cpu.new(right.program)]
   var plain =
     plain_scheduler.Scheduler.new(times, plain_wire.Wire.new(times, gap), cpus, limits.backlog)
@@ -30,6 +40,23 @@ fn expect_same_processor(fast: Cpu, plain: plain_cpu.Cpu) {
 test "it switches as often as the plain scheduler, whatever the limits" (seed: u64) {
   var rng = random.new(seed)
   for backlog in [1, 2, 5, 30, 1 << 16, 1 << 16, 1 << 16] {
-    expect_same_as_plain(any_case(edit rng), Limits { backlog, unlogged: rng.below(4) })
+    expect_same_as_plain(
+      any_case(edit rng),
+      Limits { backlog, unlogged: rng.below(4) },
+      u16(rng.below(30)),
+    )
   }
+}
+
+test "so it does with loops that run side by side, or change their own code" (seed: u64) {
+  var rng = random.new(seed), sample = any_case(edit rng)
+  sample.setup.left.program = any_loop(edit rng).program
+  sample.setup.left.hertz = 30_000_000
+  expect_same_as_plain(sample, warm_up: u16(rng.below(3)))
+}
+
+test "so it does in a trading session" {
+  var setup = session(each(Manner.all), each(Work.all), 16, 0s)
+  setup.pulls = [Pull { at: 3ms, lasting: 5us }, Pull { at: 5ms, lasting: 1ms }]
+  expect_same_as_plain(Case { setup, duration: 70ms }, warm_up: 300)
 }

@@ -71,14 +71,27 @@ pub data Cpu {
   cycle: Int = 0,
   activity: Activity = :running,
   changes: u64 = 0,
+  countdowns: [u16; countdown_count],
+  last_poll: Poll = no_poll,
+  polled_at: Int = 0,
 }
 
-pub fn Cpu.new(program: [u8]) -> Cpu {
+// Each loop has a countdown of its turns, by the low bits of its top's address. At 0, it's hot.
+const countdown_count = 1 << 12
+
+// A loop has to turn this often before it's worth looking into.
+pub const default_warm_up: u16 = 4000
+
+pub fn Cpu.set_countdown(edit self, top: u16, turns: u16) {
+  @countdowns[top % countdown_count] = turns
+}
+
+pub fn Cpu.new(program: [u8], warm_up: u16 = default_warm_up) -> Cpu {
   require program.size <= memory_size
 
   var memory = Box.of([u8(0); memory_size])
   memory.value[..program.size].copy_from(program)
-  Cpu { memory }
+  Cpu { memory, countdowns: [warm_up; countdown_count] }
 }
 
 // Whether it will do nothing more until its port stops being busy.
@@ -93,8 +106,9 @@ pub data View { status: Reading = Reading {}, register: Reading = Reading {} }
 
 pub type Read = status | register
 
-// Why `run` returned. After `gave`, the processor is one cycle past the command.
-pub type Pause = finished | needs(Read) | gave(Command)
+// Why `run` returned. After `gave`, the processor is one cycle past the command. After
+// `hot_loop`, it's at the top of one, and has come from the jump at this address or from a `count`.
+pub type Pause = finished | needs(Read) | gave(Command) | hot_loop(u16?)
 
 // Runs the instructions that start before the cycle `end`, for as long as `view` is enough.
 pub fn Cpu.run(edit self, end: Int, view: View) -> Pause {
@@ -105,150 +119,269 @@ pub fn Cpu.run(edit self, end: Int, view: View) -> Pause {
 
   if @activity != :running { return :finished }
 
-  // These are local so that they stay in the host's registers.
-  var r = @registers, cycle = @cycle, changes = @changes, pause = Pause.finished
-  var last_poll = no_poll, polled_at = 0
+  // These are separate locals so that they stay in the host's registers. `flags` is the last
+  // result, with its carry above the low byte, and `left` is the cycles until the end.
+  r = @registers
+  var a = r.a, b = r.b, c = r.c, x = r.x, y = r.y, pc = r.pc, left = end - @cycle
+  var flags = u32(not r.is_zero) + 256 * u32(r.has_carry), pause = Pause.finished
   edit memory = @memory.value
-  while cycle < end {
-    decreases end - cycle
+  @last_poll.place = no_poll.place
 
-    opcode = Opcode.all.get(memory[r.pc]) else {
-      @activity = :crashed
-      break
-    }
+  // Each arm steps by a constant. Looking the size up would make every instruction wait for the
+  // last one's fetch. Opcodes are matched by number, since only then does each arm get its own
+  // dispatch.
+  while left > 0 {
+    decreases left
 
-    // Each arm steps by a constant. Looking the size up would make every instruction wait for the
-    // last one's fetch.
-    match opcode {
-      :halt => {
-        @activity = :halted
+    match memory[pc] {
+      1 => step(edit pc, edit left, 1)  // nop
+      2 => {                            // set
+        a = memory[pc +% 1]
+        step(edit pc, edit left, 2)
+      }
+      3 => {  // load
+        a = memory[address_at(memory, pc +% 1)]
+        step(edit pc, edit left, 3)
+      }
+      4 => {  // store
+        address = address_at(memory, pc +% 1)
+        write(edit memory, address, a, edit @changes)
+        step(edit pc, edit left, 3)
+      }
+      5 => {  // point
+        x = address_at(memory, pc +% 1)
+        step(edit pc, edit left, 3)
+      }
+      6 => {  // load_x
+        a = memory[x]
+        step(edit pc, edit left, 1)
+      }
+      7 => {  // store_x
+        write(edit memory, x, a, edit @changes)
+        step(edit pc, edit left, 1)
+      }
+      8 => {  // inc_x
+        x = x +% 1
+        step(edit pc, edit left, 1)
+      }
+      9 => {  // swap
+        (a, b) = (b, a)
+        step(edit pc, edit left, 1)
+      }
+      10 => {  // add
+        flags = u32(a) + memory[pc +% 1]
+        a = u8.wrap(flags)
+        step(edit pc, edit left, 2)
+      }
+      11 => {  // compare
+        flags = u32(a) -% u32(memory[pc +% 1])
+        step(edit pc, edit left, 2)
+      }
+      12 => {  // add_b
+        flags = u32(a) + b
+        a = u8.wrap(flags)
+        step(edit pc, edit left, 1)
+      }
+      13 => {  // sub_b
+        flags = u32(a) -% u32(b)
+        a = u8.wrap(flags)
+        step(edit pc, edit left, 1)
+      }
+      14 => {  // and_b
+        flags = u32(a & b)
+        a = u8.wrap(flags)
+        step(edit pc, edit left, 1)
+      }
+      15 => {  // or_b
+        flags = u32(a | b)
+        a = u8.wrap(flags)
+        step(edit pc, edit left, 1)
+      }
+      16 => {  // xor_b
+        flags = u32(a ^ b)
+        a = u8.wrap(flags)
+        step(edit pc, edit left, 1)
+      }
+      17 => {  // shift_left
+        flags = u32(a) * 2
+        a = u8.wrap(flags)
+        step(edit pc, edit left, 1)
+      }
+      18 => {  // shift_right
+        flags = u32(a).rotate_right(1)
+        a = u8.wrap(flags)
+        step(edit pc, edit left, 1)
+      }
+      19 => {  // count
+        c = memory[pc +% 1]
+        step(edit pc, edit left, 2)
+        if @countdowns[pc % countdown_count] == 0 {
+          pause = :hot_loop(none)
+          break
+        }
+      }
+      20 => {  // repeat
+        c = c -% 1
+        if not go_if(c != 0, memory, edit pc, edit left, edit @countdowns, edit pause) { break }
+      }
+      21 => {  // jump
+        if not go_if(true, memory, edit pc, edit left, edit @countdowns, edit pause) { break }
+      }
+      22 => {  // jump_zero
+        if not go_if(
+          u8.wrap(flags) == 0,
+          memory,
+          edit pc,
+          edit left,
+          edit @countdowns,
+          edit pause,
+        ) {
+          break
+        }
+      }
+      23 => {  // jump_nonzero
+        if not go_if(
+          u8.wrap(flags) != 0,
+          memory,
+          edit pc,
+          edit left,
+          edit @countdowns,
+          edit pause,
+        ) {
+          break
+        }
+      }
+      24 => {  // jump_carry
+        if not go_if(flags > 0xff, memory, edit pc, edit left, edit @countdowns, edit pause) {
+          break
+        }
+      }
+      25 => {  // call
+        (back, sp) = (pc +% 3, @registers.sp -% 2)
+        (pc, left, @registers.sp) = (address_at(memory, pc +% 1), left - 3, sp)
+        write(edit memory, sp, u8.wrap(back), edit @changes)
+        write(edit memory, sp +% 1, u8(back >> 8), edit @changes)
+      }
+      26 => {  // ret
+        (pc, left) = (address_at(memory, @registers.sp), left - 1)
+        @registers.sp = @registers.sp +% 2
+      }
+      27..=29 => {  // send, listen and stop
+        opcode = memory[pc]
+        pause =
+          :gave(if opcode == 27 { :send(a) } else if opcode == 28 { :listen(a) } else { :stop })
+        step(edit pc, edit left, 1)
         break
       }
-      :nop => {}
-      :set => r.a = r.next_byte(memory, edit cycle)
-      :load => r.a = memory[r.next_address(memory, edit cycle)]
-      :store => {
-        address = r.next_address(memory, edit cycle)
-        write(edit memory, address, r.a, edit changes)
-      }
-      :point => r.x = r.next_address(memory, edit cycle)
-      :load_x => r.a = memory[r.x]
-      :store_x => write(edit memory, r.x, r.a, edit changes)
-      :inc_x => r.x = r.x +% 1
-      :swap => (r.a, r.b) = (r.b, r.a)
-      :swap_xy => (r.x, r.y) = (r.y, r.x)
-      :add => {
-        operand = r.next_byte(memory, edit cycle)
-        r.set_result(r.a +% operand, r.a > 0xff - operand)
-      }
-      :compare => {
-        operand = r.next_byte(memory, edit cycle)
-        (r.is_zero, r.has_carry) = (r.a == operand, r.a < operand)
-      }
-      :add_b => r.set_result(r.a +% r.b, r.a > 0xff - r.b)
-      :sub_b => r.set_result(r.a -% r.b, r.a < r.b)
-      :and_b => r.set_result(r.a & r.b, false)
-      :or_b => r.set_result(r.a | r.b, false)
-      :xor_b => r.set_result(r.a ^ r.b, false)
-      :shift_left => r.set_result(r.a <<% 1, r.a >= 0x80)
-      :shift_right => r.set_result(r.a >> 1, (r.a & 1) == 1)
-      :count => r.c = r.next_byte(memory, edit cycle)
-      :repeat => {
-        r.c = r.c -% 1
-        if r.jump_if(r.c != 0, memory, edit cycle) { continue }
-      }
-      :jump => if r.jump_if(true, memory, edit cycle) { continue }
-      :jump_zero => if r.jump_if(r.is_zero, memory, edit cycle) { continue }
-      :jump_nonzero => if r.jump_if(not r.is_zero, memory, edit cycle) { continue }
-      :jump_carry => if r.jump_if(r.has_carry, memory, edit cycle) { continue }
-      :call => {
-        back = r.pc +% 3
-        _ = r.jump_if(true, memory, edit cycle)
-        r.sp = r.sp -% 2
-        write(edit memory, r.sp, u8.wrap(back), edit changes)
-        write(edit memory, r.sp +% 1, u8(back >> 8), edit changes)
-        continue
-      }
-      :ret => {
-        r.pc = address_at(memory, r.sp)
-        r.sp = r.sp +% 2
-        cycle += 1
-        continue
-      }
-      :send | :listen | :stop => {
-        pause = :gave(
-          if opcode == :send {
-            :send(r.a)
-          } else if opcode == :listen {
-            :listen(r.a)
-          } else {
-            :stop
-          }
-        )
-        r.pc = r.pc +% 1
-        cycle += 1
-        break
-      }
-      :status => {
+      30 => {  // status
+        cycle = end - left
         if cycle >= view.status.until {
           pause = :needs(:status)
           break
         }
 
         is_busy = cycle < view.status.from
-        poll = Poll.new(r, changes, is_busy)
-        if poll == last_poll {
+        poll = Poll.new(pc, is_busy, b, c, x, y, @registers.sp, @changes)
+        if poll == @last_poll {
           until = if is_busy { min(view.status.from, view.status.until) } else { view.status.until }
-          skipped = idle_cycles(cycle - polled_at, until - cycle, end - cycle)
+          skipped = idle_cycles(cycle - @polled_at, until - cycle, left)
           if skipped > 0 {
-            (cycle, last_poll) = (cycle + skipped, no_poll)
+            (left, @last_poll.place) = (left - skipped, no_poll.place)
             continue
           }
         }
 
-        (last_poll, polled_at) = (poll, cycle)
-        r.set_result(if is_busy { busy_code } else { view.status.value }, false)
+        (@last_poll, @polled_at) = (poll, cycle)
+        a = if is_busy { busy_code } else { view.status.value }
+        flags = u32(a)
+        step(edit pc, edit left, 1)
       }
-      :wait => {
-        last_poll = no_poll
-        cycle = max(cycle, min(min(view.status.from, view.status.until), end))
-        if cycle == end { break }
-        if cycle >= view.status.until {
+      31 => {  // wait
+        left = min(left, end - min(min(view.status.from, view.status.until), end))
+        if left == 0 { break }
+        if end - left >= view.status.until {
           pause = :needs(:status)
           break
         }
 
-        r.set_result(view.status.value, false)
+        (a, flags, @last_poll.place) = (view.status.value, u32(view.status.value), no_poll.place)
+        step(edit pc, edit left, 1)
       }
-      :receive => {
-        last_poll = no_poll
-        if not (view.register.from <= cycle < view.register.until) {
+      32 => {  // receive
+        if not (view.register.from <= end - left < view.register.until) {
           pause = :needs(:register)
           break
         }
 
-        r.a = view.register.value
+        (a, @last_poll.place) = (view.register.value, no_poll.place)
+        step(edit pc, edit left, 1)
+      }
+      33 => {  // swap_xy
+        (x, y) = (y, x)
+        step(edit pc, edit left, 1)
+      }
+      else => {
+        @activity = if memory[pc] == 0 { :halted } else { :crashed }
+        break
       }
     }
-
-    r.pc = r.pc +% 1
-    cycle += 1
   }
 
-  (@registers, @cycle, @changes) = (r, cycle, changes)
+  (is_zero, has_carry) = (u8.wrap(flags) == 0, flags > 0xff)
+  @registers = Registers { a, b, c, x, y, sp: @registers.sp, pc, is_zero, has_carry }
+  @cycle = end - left
   pause
+}
+
+inline fn step(edit pc: u16, edit left: Int, size: u16) { (pc, left) = (pc +% size, left - size) }
+
+// Finishes a jump. It returns false, and sets `pause`, if that went back to the top of a hot loop.
+inline fn go_if(
+  condition: Bool,
+  memory: Memory,
+  edit pc: u16,
+  edit left: Int,
+  edit countdowns: [u16; countdown_count],
+  edit pause: Pause,
+) -> Bool {
+  from = pc
+  left -= 3
+  if not condition {
+    pc = pc +% 3
+    return true
+  }
+
+  pc = address_at(memory, from +% 1)
+  if pc > from { return true }
+
+  edit countdown = countdowns[pc % countdown_count]
+  if countdown == 0 {
+    pause = :hot_loop(from)
+    return false
+  }
+
+  countdown -= 1
+  true
 }
 
 // All that decides what a program does after a `status`, which overwrites `a` and the flags. If
 // it's the same twice running, the program will go round that loop until the status changes.
-data Poll { place: u32, registers: u64, changes: u64 }
+pub data Poll { place: u32, registers: u64, changes: u64 }
 
 const no_poll = Poll { place: u32.max_value(), registers: 0, changes: 0 }
 
-inline fn Poll.new(r: Registers, changes: u64, is_busy: Bool) -> Poll {
-  pointers = (u64(r.x) << 32) | (u64(r.y) << 16) | u64(r.sp)
-  registers = (u64(r.b) << 56) | (u64(r.c) << 48) | pointers
-  Poll { place: u32(r.pc) * 2 + u32(is_busy), registers, changes }
+inline fn Poll.new(
+  pc: u16,
+  is_busy: Bool,
+  b: u8,
+  c: u8,
+  x: u16,
+  y: u16,
+  sp: u16,
+  changes: u64,
+) -> Poll {
+  registers = (u64(b) << 56) | (u64(c) << 48) | (u64(x) << 32) | (u64(y) << 16) | u64(sp)
+  Poll { place: u32(pc) * 2 + u32(is_busy), registers, changes }
 }
 
 // The whole turns of a loop that take it to a change in `to_change` cycles, but not past the end.
@@ -263,36 +396,6 @@ inline fn idle_cycles(period: Int, to_change: Int, to_end: Int) -> Int {
 inline fn write(edit memory: Memory, at: u16, value: u8, edit changes: u64) {
   changes = changes +% u64(memory[at] != value)
   memory[at] = value
-}
-
-inline fn Registers.set_result(edit self, value: u8, has_carry: Bool) {
-  (@a, @is_zero, @has_carry) = (value, value == 0, has_carry)
-}
-
-// This and `next_address` leave pc at the instruction's last byte.
-inline fn Registers.next_byte(edit self, memory: Memory, edit cycle: Int) -> u8 {
-  @pc = @pc +% 1
-  cycle += 1
-  memory[@pc]
-}
-
-inline fn Registers.next_address(edit self, memory: Memory, edit cycle: Int) -> u16 {
-  address = address_at(memory, @pc +% 1)
-  @pc = @pc +% 2
-  cycle += 2
-  address
-}
-
-// Returns true if it jumped, which finishes the instruction.
-inline fn Registers.jump_if(
-  edit self,
-  condition: Bool,
-  memory: Memory,
-  edit cycle: Int,
-) -> Bool {
-  target = @next_address(memory, edit cycle)
-  if condition { (@pc, cycle) = (target, cycle + 1) }
-  condition
 }
 
 inline fn address_at(memory: Memory, at: u16) -> u16 {

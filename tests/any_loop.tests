@@ -1,5 +1,5 @@
-// Makes up loops with branches, calls, inner loops and exits, whose pointers often collide with each
-// other, the variables, the stack, the code and the end of memory.
+// Makes up loops with branches, calls, inner loops and exits, whose pointers often collide with
+// each other, the variables, the stack, the code and the end of memory.
 
 import cablelink { Registers }
 import random { Rng }
@@ -10,7 +10,8 @@ pub data Loop { program: List<u8>, registers: Registers, bottom: u16 }
 
 pub fn any_loop(edit rng: Rng) -> Loop {
   body = "top:\n{any_body(edit rng, "b", 2)}\n{any_ending(edit rng)} top"
-  rest = "out: halt\nhelper:\n{any_body(edit rng, "h", 0)}\nret"
+  rest =
+    "out: point 0x500\nswap_xy\npoint 0x200\njump top\nhelper:\n{any_body(edit rng, "h", 0)}\nret"
   var program = assembled("{body}\n{rest}")
   bottom = u16(assembled("{body}\nout:\nhelper:").size - 3)
   while program.size < 0x800 { program.push(any_byte(edit rng)) }
@@ -30,7 +31,9 @@ pub fn any_loop(edit rng: Rng) -> Loop {
   Loop { program, registers, bottom }
 }
 
-fn assembled(source: Str) -> List<u8> { assemble(source) catch e { panic("{e}") } }
+fn assembled(source: Str) -> List<u8> {
+  assemble(source) catch e { panic("{e}") }
+}
 
 fn one_of(edit rng: Rng, choices: [Str]) -> Text { choices[rng.below(choices.size)] }
 
@@ -56,12 +59,18 @@ fn any_body(edit rng: Rng, name: Str, depth: Int) -> Text {
     source.add(match if depth > 0 { rng.below(20) } else { 0 } {
       1..=3 => "{jump} {label}\n{any_body(edit rng, label, depth - 1)}\n{label}:"
       4 => {
-        (first, second) = (any_body(edit rng, "{label}a", depth - 1), any_body(edit rng, "{label}b", 0))
+        (first, second) =
+          (any_body(edit rng, "{label}a", depth - 1), any_body(edit rng, "{label}b", 0))
         "{jump} {label}\n{first}\njump {label}z\n{label}: {second}\n{label}z:"
       }
       5 => "call helper"
-      6 => one_of(edit rng, ["compare 1\njump_zero out", "jump_zero top", "{jump} {label}\nstatus\n{label}:"])
-      7 if rng.chance(0.3) => "count 3\n{label}: {any_body(edit rng, label, depth - 1)}\nrepeat {label}"
+      6 => one_of(edit rng, [
+        "compare 1\njump_zero out",
+        "jump_zero top",
+        "{jump} {label}\nstatus\n{label}:",
+      ])
+      7 if rng.chance(0.3) =>
+        "count 3\n{label}: {any_body(edit rng, label, depth - 1)}\nrepeat {label}"
       else => any_statement(edit rng)
     })
 
@@ -74,7 +83,8 @@ fn any_body(edit rng: Rng, name: Str, depth: Int) -> Text {
 fn any_statement(edit rng: Rng) -> Text {
   (byte, variable) = (any_byte(edit rng), 0x300 + rng.below(3))
   match rng.below(12) {
-    0..=2 => one_of(edit rng, ["add_b", "sub_b", "and_b", "or_b", "xor_b", "shift_left", "shift_right"])
+    0..=2 =>
+      one_of(edit rng, ["add_b", "sub_b", "and_b", "or_b", "xor_b", "shift_left", "shift_right"])
     3 => one_of(edit rng, ["add {byte}", "compare {byte}", "set {byte}"])
     4 | 5 => one_of(edit rng, ["load_x", "load_x\ninc_x", "store_x", "store_x\ninc_x", "inc_x"])
     6 => "swap_xy\n{one_of(edit rng, ["load_x", "store_x"])}\ninc_x\nswap_xy"

@@ -1,0 +1,66 @@
+// Keeps a kernel for each hot loop, and leaves a loop to the interpreter when that doesn't pay.
+// Whatever it decides, only the speed changes.
+
+import ./kernel { Kernel }
+import ../hardware/cpu { Cpu }
+
+// How many turns a loop is left alone for, after its kernel has been no use.
+const long_rest = u16.max_value()
+
+// When there are this many, a new loop takes the place of an old one.
+const most_loops = 64
+
+// `credit` is about how many cycles' time the kernel has saved lately. With no kernel, the loop is
+// traced again after `rests_left` more rests, in case its code has changed.
+data HotLoop { kernel: Kernel?, credit: Int = first_credit, rests_left: Int = 16 }
+
+const first_credit = 1000
+const most_credit = 20_000
+
+// `tops` has the address of each of `loops`.
+pub data HotLoops { tops: List<u16> = [], loops: List<HotLoop> = [], evictions: Int = 0 }
+
+// Runs turns of the loop that the processor is at the top of, if it can. Only the jump back from
+// `bottom` can start a new kernel.
+pub fn HotLoops.run(edit self, edit cpu: Cpu, bottom: u16?, end: Int) {
+  top = cpu.registers.pc
+  at = @tops.find(top) else return if bottom is some(jump) { @add(edit cpu, jump) }
+
+  edit hot = @loops[at]
+  if edit hot.kernel is some(kernel) {
+    if kernel.matches(cpu.memory.value) {
+      start = cpu.cycle
+      kernel.run(edit cpu, end)
+      hot.credit = min(hot.credit + (cpu.cycle - start) - kernel.overhead(), most_credit)
+      if hot.credit >= 0 { return }
+
+      hot.credit = first_credit
+    } else {
+      hot = HotLoop { kernel: none }
+    }
+  } else if hot.rests_left > 0 {
+    hot.rests_left -= 1
+  } else {
+    return @remove(at)
+  }
+
+  cpu.set_countdown(top, long_rest)
+}
+
+fn HotLoops.add(edit self, edit cpu: Cpu, bottom: u16) {
+  if @tops.size == most_loops {
+    at = @evictions % most_loops
+    cpu.set_countdown(@tops[at], long_rest)
+    @remove(at)
+    @evictions += 1
+  }
+
+  top = cpu.registers.pc
+  @tops.push(top)
+  @loops.push(HotLoop { kernel: Kernel.new(cpu.memory.value, top, bottom) })
+}
+
+fn HotLoops.remove(edit self, at: Size) {
+  @tops.swap_remove(at)
+  @loops.swap_remove(at)
+}
