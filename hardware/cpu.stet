@@ -125,7 +125,6 @@ pub fn Cpu.run(edit self, end: Int, view: View) -> Pause {
   var a = r.a, b = r.b, c = r.c, x = r.x, y = r.y, pc = r.pc, left = end - @cycle
   var flags = u32(not r.is_zero) + 256 * u32(r.has_carry), pause = Pause.finished
   edit memory = @memory.value
-  @last_poll.place = no_poll.place
 
   // Each arm steps by a constant. Looking the size up would make every instruction wait for the
   // last one's fetch. Opcodes are matched by number, since only then does each arm get its own
@@ -330,6 +329,7 @@ pub fn Cpu.run(edit self, end: Int, view: View) -> Pause {
   (is_zero, has_carry) = (u8.wrap(flags) == 0, flags > 0xff)
   @registers = Registers { a, b, c, x, y, sp: @registers.sp, pc, is_zero, has_carry }
   @cycle = end - left
+  if pause is not :hot_loop(_) { @last_poll.place = no_poll.place }
   pause
 }
 

@@ -64,6 +64,61 @@ pub fn recur(edit columns: [Column], steps: [Calculation], carries: [Carry], tur
   }
 }
 
+// This and `running_xor` do the same when each turn only combines its entry with an input, which is
+// in `carry.exit`. They take eight turns at a time, as the bytes of a u64.
+pub inline fn running_sum(edit columns: [Column], carry: Carry, turns: Turns) {
+  // The even and odd bytes are added apart, so that there's room for what they carry.
+  (evens, each_lane) = (u64(0x00ff_00ff_00ff_00ff), u64(0x0001_0001_0001_0001))
+  var total = u64(columns[carry.entry][0])
+  for word in 0..turns.ceil_div(8) {
+    inputs = columns[carry.exit].load_le64(word * 8)
+    (even, odd) = (inputs & evens, (inputs >> 8) & evens)
+    pairs = (even +% odd) *% each_lane
+    before = (pairs <<% 16) +% (total & 0xff) *% each_lane
+    columns[carry.entry].store_le64(word * 8, (before & evens) | (((before +% even) & evens) <<% 8))
+    total = total +% (pairs >> 48)
+  }
+}
+
+pub inline fn running_xor(edit columns: [Column], carry: Carry, turns: Turns) {
+  each_byte = u64(0x0101_0101_0101_0101)
+  var total = u64(columns[carry.entry][0])
+  for word in 0..turns.ceil_div(8) {
+    var sums = columns[carry.exit].load_le64(word * 8)
+    for shift in [8, 16, 32] { sums ^= sums <<% shift }
+    columns[carry.entry].store_le64(word * 8, (sums <<% 8) ^ (total *% each_byte))
+    total ^= sums >> 56
+  }
+}
+
+// A cell's next value, by a turn's input and then by its last value.
+pub type Table = [Column; 256]
+
+pub simd fn tabulate(
+  edit columns: [Column],
+  steps: [Calculation],
+  carry: Carry,
+  input: Slot?,
+) -> Box<Table> {
+  var answers = Box.of([[u8(0); most_turns]; 256])
+  for value, edit byte in columns[carry.entry] { byte = u8(value) }
+  for value, edit row in answers.value {
+    if input is some(slot) { columns[slot] = [u8(value); most_turns] }
+    for step in steps { calculate(edit columns, step) }
+    row = columns[carry.exit]
+  }
+
+  answers
+}
+
+pub inline fn look_up(edit columns: [Column], carry: Carry, answers: Table, turns: Turns) {
+  var value = columns[carry.entry][0]
+  for turn in 1..turns {
+    value = answers[columns[carry.exit][turn - 1]][value]
+    columns[carry.entry][turn] = value
+  }
+}
+
 // The first turn in which a condition is false, or `most_turns`.
 pub inline fn first_false(column: Column) -> Turns { column.find_or_end(0) }
 

@@ -62,6 +62,7 @@ pub fn Graph.apply(edit self, operation: Operation, p: Id, q: Id = no, r: Id = n
     :both if q == yes => p
     :choose if p == q or r == yes => p
     :choose if r == no => q
+    :choose if p == yes and q == no => r
     else => @id_of(:formula(Formula { operation, p, q, r }))
   }
 }

@@ -3,6 +3,7 @@
 import ./columns {
   Column, Slot, Turns, calculate, count_true, delay, first_false, most_turns, recur,
 }
+import ./columns { look_up, running_sum, running_xor }
 import ./graph { Cell, yes }
 import ./plan { Planner, Step, Stream, stride_of }
 import ./trace { Base, Place, Turn, repeats_after, trace_turn }
@@ -11,6 +12,9 @@ import ../hardware/cpu { Cpu, Memory, Registers, memory_size }
 
 // The addresses that the first turn uses, as offsets from a base.
 data Span { base: Base, from: Int, until: Int, stride: Int = 0, is_written: Bool }
+
+// A cell ends with the last turn's `value`, of the turns in `is_written` if there's such a column.
+data Result { cell: Cell, value: Slot, is_written: Slot? = none }
 
 data Code { at: Size, bytes: List<u8> }
 
@@ -23,6 +27,7 @@ pub type Kernel {
   x: Place,
   y: Place,
   is_counted: Bool,
+  writes_memory: Bool,
   moving_spans: List<Span>,
   fixed_spans: List<Span>,
   streams: List<Stream>,
@@ -30,7 +35,7 @@ pub type Kernel {
   columns: List<Column>,
   is_followed: Slot?,
   goes_on: Slot?,
-  results: List<(Slot, Cell)>,
+  results: List<Result>,
   stores: List<(Slot, Stream)>,
   cycles: Int,
   most_cycles: Int,
@@ -54,15 +59,17 @@ pub fn Kernel.new(memory: Memory, top: u16, bottom: u16) -> Kernel? {
   }
 
   var planner = try Planner.new(turn)
-  var results = List<(Slot, Cell)>(), stores = List<(Slot, Stream)>()
+  var results = List<Result>(), stores = List<(Slot, Stream)>()
   for cell, id in path.values {
     if cell == goes_on_cell or planner.graph.nodes[id] == :entry(cell) { continue }
 
-    slot = planner.column_for(id)
     if planner.streams.get(cell - first_memory_cell) is some(stream) and stream.stride > 0 {
-      stores.push((slot, stream))
+      stores.push((planner.column_for(id), stream))
+    } else if planner.overwrite_of(cell) is some((condition, written)) {
+      (value, is_written) = (planner.column_for(written), planner.column_for(condition))
+      results.push(Result { cell, value, is_written })
     } else {
-      results.push((slot, cell))
+      results.push(Result { cell, value: planner.column_for(id) })
     }
   }
 
@@ -81,6 +88,7 @@ pub fn Kernel.new(memory: Memory, top: u16, bottom: u16) -> Kernel? {
     x: path.x,
     y: path.y,
     is_counted,
+    writes_memory: spans.any(span => span.is_written),
     moving_spans: spans.filter(span => span.base != :fixed),
     fixed_spans,
     streams: planner.streams,
@@ -160,6 +168,9 @@ pub simd fn Kernel.run(edit self, edit cpu: Cpu, end: Int) {
         load(edit columns[out], memory, address_of(stream.place, bases), stream.stride, turns)
       :calculate(calculation) => calculate(edit columns, calculation)
       :delay(carry) => delay(edit columns, carry)
+      :running_sum(carry) => running_sum(edit columns, carry, turns)
+      :running_xor(carry) => running_xor(edit columns, carry, turns)
+      :look_up(carry, answers) => look_up(edit columns, carry, answers.value, turns)
       :recur(steps, carries) => recur(edit columns, steps, carries, turns)
     }
   }
@@ -177,8 +188,13 @@ pub simd fn Kernel.run(edit self, edit cpu: Cpu, end: Int) {
     store(columns[slot], edit memory, address_of(stream.place, bases), stream.stride, turns)
   }
 
-  for (slot, cell) in @results {
-    value = columns[slot][turns - 1]
+  for outcome in @results {
+    var last = turns - 1
+    if outcome.is_written is some(slot) {
+      last = columns[slot][..turns].find_last(0xff) else continue
+    }
+
+    (cell, value) = (outcome.cell, columns[outcome.value][last])
     match cell {
       trace.a_cell => r.a = value
       trace.b_cell => r.b = value
@@ -194,7 +210,7 @@ pub simd fn Kernel.run(edit self, edit cpu: Cpu, end: Int) {
   if has_ended { r.pc = @after }
   cpu.cycle += turns * @cycles
   for (slot, cycles) in @extras { cpu.cycle += cycles * count_true(columns[slot], turns) }
-  cpu.changes = cpu.changes +% 1
+  cpu.changes = cpu.changes +% u64(@writes_memory)
 }
 
 inline fn address_of(place: Place, bases: [Int; 4]) -> Int { bases[Int(place.base)] + place.offset }

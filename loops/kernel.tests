@@ -41,3 +41,26 @@ test "a copy runs whole, or up to where it would read its own output, wrap or hi
 test "a loop that writes to its own code isn't run" {
   expect turns_run("add 1\nstore 1", 0) == 0 and turns_run("add 1\nstore 8", 0) == 200
 }
+
+// The steps that go from turn to turn, in a loop over the bytes at `x`.
+fn carried_by(body: Str) -> List<Str> {
+  program = assemble("load_x\ninc_x\n{body}\nrepeat 0") catch e { panic("{e}") }
+  kernel = Kernel.new(Cpu.new(program).memory.value, 0, u16(program.size - 3)) else panic("none")
+  kernel.steps.filter_map(step => match step {
+    :running_sum(_) => "sum"
+    :running_xor(_) => "xor"
+    :look_up(_, _) => "table"
+    :recur(_, _) => "one by one"
+    else => none
+  })
+}
+
+test "each kind of running value gets its quickest step" {
+  expect carried_by("add_b\nswap") == ["sum"]
+  expect carried_by("shift_left\njump_carry on\nstore 0x100\non:") == []
+  expect carried_by("xor_b\nswap") == ["xor"]
+  expect carried_by("shift_left\njump_carry on\nload 0x100\nadd 1\nstore 0x100\non:") == ["sum"]
+  expect carried_by("add_b\njump_carry on\nadd 255\non: swap") == ["table"]
+  expect carried_by("add_b\nswap\nload 0x100\nadd_b\nstore 0x100") == ["sum", "sum"]
+  expect carried_by("add_b\nswap\nload 0x100\nxor_b\nstore 0x100\nswap") == ["one by one"]
+}

@@ -1,20 +1,25 @@
 // Turns a loop's formulas into steps on columns. Only what's used is computed, and only the
 // formulas that feed themselves from turn to turn are left to go one turn at a time.
 
-import ./columns { Calculation, Carry, Column, Slot, most_turns }
-import ./graph { Cell, Graph, Id }
+import ./columns { Calculation, Carry, Column, Slot, Table, most_turns, tabulate }
+import ./graph { Cell, Formula, Graph, Id, Operation, no, yes }
 import ./trace { Base, Place, Turn, first_memory_cell }
 
 // A place, and how far it moves in each turn.
 pub data Stream { place: Place, stride: Int }
 
-// `spread` gives every turn a cell's first value, and `start` gives it to just the first turn.
+// `spread` gives every turn a cell's first value, and `start` gives it to just the first turn. In
+// the running steps and `look_up`, the carry's `exit` is the input that takes each entry to the
+// next.
 pub type Step =
   | spread(Slot, Cell)
   | start(Slot, Cell)
   | load(Slot, Stream)
   | calculate(Calculation)
   | delay(Carry)
+  | running_sum(Carry)
+  | running_xor(Carry)
+  | look_up(Carry, Box<Table>)
   | recur(List<Calculation>, List<Carry>)
 
 // Sets of cells are the bits of a u64.
@@ -163,6 +168,8 @@ fn Planner.plan_recurrence(edit self, first: Cell) {
 
   exits = cells.map(cell => @feeders[cell] else never)
   (inside, outside) = @split(exits, circle)
+  if cells.size == 1 and (@plan_running(first, inside) or @plan_table(first, outside)) { return }
+
   var slots = Map<Id, Slot>()
   for id in outside { slots[id] = @column_for(id) }
   for cell in cells {
@@ -178,6 +185,123 @@ fn Planner.plan_recurrence(edit self, first: Cell) {
   }
 
   @steps.push(:recur(steps, carries))
+}
+
+// Plans a cell that each turn only adds something to, or xors something into, if it's one.
+fn Planner.plan_running(edit self, cell: Cell, inside: [Id]) -> Bool {
+  for operation in [Operation.add, :differ] {
+    change = @change_to(cell, inside, operation) else continue
+    if @graph.value_of(change) is some(step) and operation == :add {
+      // A counter is its first value plus a column that's known already.
+      (id, first, ramp, out) = (@graph.entry(cell), @new_column(), @new_column(), @new_column())
+      for turn, edit byte in @columns[ramp] { byte = u8(turn) *% step }
+      @steps.push(:spread(first, cell))
+      @steps.push(:calculate(Calculation { operation, out, p: first, q: ramp, r: ramp }))
+      @slots[id] = out
+    } else {
+      exit = @column_for(change)
+      carry = Carry { entry: @start(cell), exit }
+      @steps.push(if operation == :add { :running_sum(carry) } else { :running_xor(carry) })
+    }
+
+    return true
+  }
+
+  false
+}
+
+// A formula that doesn't use the cell, and that a turn combines with it by `wanted`. `inside` has
+// the formulas that do use it, which end with its exit.
+fn Planner.change_to(edit self, cell: Cell, inside: [Id], wanted: Operation) -> Id? {
+  var changes = Map.of_pairs([(@graph.entry(cell), no)])
+  for id in inside {
+    :formula(formula) = copy @graph.nodes[id] else never
+    (operation, p, q, r) = (formula.operation, formula.p, formula.q, formula.r)
+    is_alike = operation == wanted or (operation == :subtract and wanted == :add)
+    changes[id] = match (changes.get(p), changes.get(q)) {
+      (some(first), none) if is_alike => @graph.apply(operation, first, q)
+      (none, some(second)) if operation == wanted => @graph.apply(operation, p, second)
+      (some(first), some(second)) if operation == :choose and not changes.has(r) =>
+        @graph.apply(:choose, first, second, r)
+      else => return none
+    }
+  }
+
+  changes.get(try inside.last())
+}
+
+// For a cell that each turn either overwrites or leaves alone, the condition of a write and its
+// value. A call inside a branch treats the stack so.
+pub fn Planner.overwrite_of(edit self, cell: Cell) -> (Id, Id)? {
+  (inside, _) = @split([try @feeders[cell]], bit(cell))
+  var writes = Map.of_pairs([(@graph.entry(cell), (no, no))])
+  for id in inside {
+    :formula(Formula { operation: :choose, p, q, r }) = copy @graph.nodes[id] else return none
+    if writes.has(r) { return none }
+
+    (first, second) = (writes.get(p) else (yes, p), writes.get(q) else (yes, q))
+    is_written = @graph.apply(:choose, first.0, second.0, r)
+    writes[id] = (
+      is_written,
+      if first.0 == no {
+        second.1
+      } else if second.0 == no {
+        first.1
+      } else {
+        @graph.apply(:choose, first.1, second.1, r)
+      },
+    )
+  }
+
+  writes.get(try inside.last())
+}
+
+// Plans a cell whose next value comes from its last and just one other byte, if it's one. However
+// many formulas and branches that takes, it's then a single look-up in each turn.
+fn Planner.plan_table(edit self, cell: Cell, outside: [Id]) -> Bool {
+  input = @common_input(outside) else return false
+  (entry, exit) = (@graph.entry(cell), @feeders[cell] else never)
+
+  // The table is computed by columns too, with a turn for each value of the cell.
+  var wanted = Set.of([exit]), formulas = List<Id>(), slots = Map<Id, Slot>()
+  column_count = @columns.size
+  for id in reverse 0..=exit {
+    if not wanted.has(id) { continue }
+
+    if id != input and @graph.nodes[id] is :formula(formula) {
+      formulas.push(id)
+      wanted.extend(formula.operands())
+    } else {
+      slots[id] = @new_column(@graph.value_of(id) else 0)
+    }
+  }
+
+  formulas.reverse()
+  steps = @calculations(formulas, edit slots)
+  input_slot = if input == no { none } else { slots[input] }
+  answers =
+    tabulate(edit @columns, steps, Carry { entry: slots[entry], exit: slots[exit] }, input_slot)
+  @columns.truncate(column_count)
+
+  inputs = @column_for(input)
+  carry = Carry { entry: @start(cell), exit: inputs }
+  @steps.push(:look_up(carry, answers))
+  true
+}
+
+// One node that all of these can be computed from, with constants.
+fn Planner.common_input(self, nodes: [Id]) -> Id? {
+  var inputs = nodes.filter(id => @graph.value_of(id) is none)
+  while inputs.size > 1 {
+    latest = try inputs.filter(id => @graph.nodes[id] is :formula(_)).max()
+    :formula(formula) = @graph.nodes[latest] else never
+    inputs.retain(id => id != latest)
+    for id in formula.operands() {
+      if @graph.value_of(id) is none { inputs.push_unique(id) }
+    }
+  }
+
+  inputs.first() else no
 }
 
 // The formulas behind `exits` that use the cells of `circle`, in order, and the other nodes that

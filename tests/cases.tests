@@ -45,8 +45,8 @@ fn any_opcodes(edit rng: Rng) -> List<u8> {
 }
 
 // Something for a waiting loop to do, which may or may not leave the handheld as it was.
-fn any_filler(edit rng: Rng) -> Str {
-  fillers: [Str; 10] = [
+fn any_filler(edit rng: Rng, at: Int) -> Text {
+  fillers: [Text; 11] = [
     "",
     "",
     "nop",
@@ -55,6 +55,7 @@ fn any_filler(edit rng: Rng) -> Str {
     "swap_xy",
     "inc_x",
     "stop",
+    "count 9\npause{at}: repeat pause{at}",
     "receive\nswap\nadd_b\nswap",
     "load 0x800\nadd 1\nstore 0x800",
   ]
@@ -79,9 +80,8 @@ fn any_dialog(edit rng: Rng) -> List<u8> {
       8 => "receive\n{note}"
       9 => "wait"
       10 => "stop"
-      11 | 12 =>
-        "{start}\nidle{at}: {any_filler(edit rng)}\nstatus\ncompare 2\njump_zero idle{at}\n{note}"
-      13 => "retry{at}: set {rng.below(256)}\n{command}\n{any_filler(edit rng)}\nwait\njump_nonzero retry{at}"
+      11 | 12 => "{start}\nidle{at}: {any_filler(edit rng, at)}\nstatus\ncompare 2\njump_zero idle{at}\n{note}"
+      13 => "retry{at}: set {rng.below(256)}\n{command}\n{any_filler(edit rng, at)}\nwait\njump_nonzero retry{at}"
       else => "nop"
     })
 
