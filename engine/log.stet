@@ -1,7 +1,8 @@
 // Writes the wire log from the two lines, behind both handhelds, and drops what it has used up.
 
 import ./line { Line, Send, listen_for, never_cycle }
-import ../hardware/serial { PulseCount }
+import ../hardware/serial { PulseCount, Side }
+import ../hardware/transfer { Transfer }
 import ../hardware/timeline { CableChange }
 import ../hardware/wire { CutOff, Event, Pulse, Swap }
 
@@ -59,15 +60,17 @@ fn WireLog.write_pulses(edit self, near: Line, far: Line, limit: Int) {
   while near.sends.get(place.send) is some(send) and send.outage == @outage {
     transfer = near.transfer(far, send, listen_for(send, far.listens, edit place.listen))
     pulses = near.pulses_before(send, limit)
+    if pulses - place.pulses == 8 and transfer.answered == 8 {
+      @write_swap(sender, send.first, gap, transfer)
+      place.send += 1
+      continue
+    }
+
     for at in place.pulses..pulses {
       mask = u8(0x80) >> at
       answer = if at < transfer.answered { (transfer.answer & mask) != 0 } else { none }
-      @events.push(:pulse(Pulse {
-        sender,
-        cycle: send.first + at * gap,
-        sent: (send.byte & mask) != 0,
-        answer,
-      }))
+      sent = (send.byte & mask) != 0
+      @events.push(:pulse(Pulse { sender, cycle: send.first + at * gap, sent, answer }))
     }
 
     if pulses < 8 {
@@ -81,6 +84,17 @@ fn WireLog.write_pulses(edit self, near: Line, far: Line, limit: Int) {
   }
 
   @places[Int(sender)] = place
+}
+
+// Writes a whole byte that was answered, as most are, in a loop that can be unrolled.
+inline fn WireLog.write_swap(edit self, sender: Side, first: Int, gap: Int, transfer: Transfer) {
+  for at in 0..8 {
+    mask = u8(0x80) >> at
+    (sent, answer) = ((transfer.sent & mask) != 0, (transfer.answer & mask) != 0)
+    @events.push(:pulse(Pulse { sender, cycle: first + at * gap, sent, answer }))
+  }
+
+  @events.push(:swapped(Swap { sender, sent: transfer.sent, answer: transfer.answer }))
 }
 
 // Nothing happens on the wire while the cable is out, so its return is written at once.

@@ -16,16 +16,31 @@ pub inline fn view_of(edit near: Line, edit far: Line) -> View {
       send = near.sends[near.sends.size - 1]
       partner = listen_for(send, far.listens, edit far.next_listen)
       transfer = near.transfer(far, send, partner)
-      final = pulled(transfer.sender_after(near.pulses_before(send, never_cycle)))
       doubts = sender_doubts(edit near, far, send, partner)
-      view_ending(final, near.sending_until, doubts)
+      if send.last < send.cut {
+        return view_ending(transfer.sender_after(8), send.last, doubts)
+      }
+
+      view_ending(
+        pulled(transfer.sender_after(near.pulses_before(send, send.cut))),
+        send.cut,
+        doubts,
+      )
     }
     :listening => {
       listen = near.listens[near.listens.size - 1]
       if far.send_open_at(listen.from) is some(send) {
         // A sender ignores commands, so there's no doubt.
-        final = pulled(joined(send, listen).listener_after(far.pulses_before(send, never_cycle)))
-        view_ending(final, min(send.done_at, near.cut()), Doubts {})
+        transfer = joined(send, listen)
+        if send.last < send.cut {
+          return view_ending(transfer.listener_after(8), send.done_at, Doubts {})
+        }
+
+        view_ending(
+          pulled(transfer.listener_after(far.pulses_before(send, send.cut))),
+          near.cut(),
+          Doubts {},
+        )
       } else {
         view_ending(pulled(unjoined(listen)), near.cut(), listener_doubts(edit near, far, listen))
       }

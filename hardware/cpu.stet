@@ -280,17 +280,25 @@ pub fn Cpu.run(edit self, end: Int, view: View) -> Pause {
         }
 
         is_busy = cycle < view.status.from
-        poll = Poll.new(pc, is_busy, b, c, x, y, @registers.sp, @changes)
-        if poll == @last_poll {
-          until = if is_busy { min(view.status.from, view.status.until) } else { view.status.until }
-          skipped = idle_cycles(cycle - @polled_at, until - cycle, left)
-          if skipped > 0 {
-            (left, @last_poll.place) = (left - skipped, no_poll.place)
-            continue
+        until = if is_busy { min(view.status.from, view.status.until) } else { view.status.until }
+        var skipped = 0
+        if is_busy and is_plain_poll(memory, pc) {
+          skipped = idle_cycles(plain_poll_size, until - cycle, left)
+          if skipped > 0 { (a, flags) = (busy_code, 0) }
+        } else {
+          poll = Poll.new(pc, is_busy, b, c, x, y, @registers.sp, @changes)
+          if poll == @last_poll {
+            skipped = idle_cycles(cycle - @polled_at, until - cycle, left)
           }
+
+          (@last_poll, @polled_at) = (poll, cycle)
         }
 
-        (@last_poll, @polled_at) = (poll, cycle)
+        if skipped > 0 {
+          (left, @last_poll.place) = (left - skipped, no_poll.place)
+          continue
+        }
+
         a = if is_busy { busy_code } else { view.status.value }
         flags = u32(a)
         step(edit pc, edit left, 1)
@@ -382,6 +390,17 @@ inline fn Poll.new(
 ) -> Poll {
   registers = (u64(b) << 56) | (u64(c) << 48) | (u64(x) << 32) | (u64(y) << 16) | u64(sp)
   Poll { place: u32(pc) * 2 + u32(is_busy), registers, changes }
+}
+
+const plain_poll_size = 6
+
+// Whether the `status` at `pc` starts the shortest polling loop, which needs no watching: it's
+// followed by `compare 2` and a `jump_zero` back.
+inline fn is_plain_poll(memory: Memory, pc: u16) -> Bool {
+  memory[pc +% 1] == Int(Opcode.compare)
+    and memory[pc +% 2] == busy_code
+    and memory[pc +% 3] == Int(Opcode.jump_zero)
+    and address_at(memory, pc +% 4) == pc
 }
 
 // The whole turns of a loop that take it to a change in `to_change` cycles, but not past the end.

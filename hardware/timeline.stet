@@ -82,31 +82,35 @@ fn instant_at(time: Duration, left: Hertz, right: Hertz) -> Instant {
   (i128(time.micros()) * left * right + 999_999) / 1_000_000 * instants_per_tick
 }
 
-// Converts one side's cycles to the other's without dividing. The other's clock is faster by a
-// factor of `whole + fraction / 2^64`.
-pub type Converter { own: u64, other: u64, bias: u64, whole: u64, fraction: u64, end: Int }
+// Converts one side's cycles to the other's without dividing. The ratio of the clocks is
+// `whole + high / 2^64 + low / 2^128`, but for an error that's too small to matter except in a tie.
+// Left wins ties because its ratio is just too low, and right's is never too low.
+pub type Converter { whole: u32, high: u64, low: u64, is_right: Bool, end: Int }
 
 pub fn Timeline.converter(self, side: Side) -> Converter {
-  own = u64(@instants_per_cycle[Int(side.other())] / instants_per_tick)
-  other = u64(@instants_per_cycle[Int(side)] / instants_per_tick)
+  own = i128(@instants_per_cycle[Int(side.other())] / instants_per_tick)
+  other = i128(@instants_per_cycle[Int(side)] / instants_per_tick)
+
+  // This is long division, of `other` or of what's 2^-128 less, in digits of 64 bits.
+  is_right = side == :right
+  (first, digit) = if is_right { (other, i128(0)) } else { (other - 1, i128(u64.max_value())) }
+  second = ((first % own) << 64) + digit
+  third = ((second % own) << 64) + if is_right { own - 1 } else { digit }
   Converter {
-    own,
-    other,
-    bias: if side == :left { own - 1 } else { own },
-    whole: other / own,
-    fraction: u64((i128(other % own) << 64) / own),
+    whole: u32(first / own),
+    high: u64(second / own),
+    low: u64(third / own),
+    is_right,
     end: @cycle_from(side, @end),
   }
 }
 
 // The other side's first cycle after this one. If this one is past the end, then so is that.
 pub inline fn Converter.cycle_after(self, cycle: Int) -> Int {
-  // It's `(cycle * other + bias) / own`. The estimate is at most 2 too low, so the remainder is
-  // small, and is exact even though the products wrap.
   count = u64(min(cycle, @end))
-  estimate = count * @whole + count.mul_high(@fraction)
-  remainder = count *% @other -% estimate *% @own +% @bias
-  Int(estimate) + Int(remainder >= @own) + Int(remainder >= 2 * @own)
+  fraction = count *% @high
+  carry = u64(fraction +% count.mul_high(@low) < fraction)
+  Int(count * @whole + count.mul_high(@high) + carry + u64(@is_right | (count > 0)))
 }
 
 pub fn Timeline.instant_of(self, side: Side, cycle: Int) -> Instant {

@@ -50,3 +50,12 @@ test "a converter agrees with the instants" (left: Hertz, right: Hertz, side: Si
     < now
     < timeline.instant_of(side.other(), after)
 }
+
+test "a converter settles ties, however late they come" {
+  (left, right) =
+    each((3, 2), (7, 7), (4_194_304, 4_190_000), (0xffff_ffff, 0xffff_fffe), (1, 0xffff_ffff))
+  timeline = Timeline.new(Hertz(left), Hertz(right), [], 30 * 365 * 24h)
+  second = each(0, 1, 946_079_999)
+  expect timeline.converter(:left).cycle_after(second * left) == second * right
+  expect timeline.converter(:right).cycle_after(second * right) == second * left + 1
+}

@@ -31,14 +31,15 @@ pub inline fn calculate(edit columns: [Column], step: Calculation) {
 
 // Whole columns take only a few vector instructions, so it isn't worth stopping at the last turn.
 inline fn calculate_as(edit columns: [Column], step: Calculation, operation: Operation) {
+  (out, p, q, r) = (step.out, step.p, step.q, step.r)
   for block in 0..4 {
     var row = [u8(0); 64]
     for k in 0..64 {
       at = block * 64 + k
-      row[k] = operation.of(columns[step.p][at], columns[step.q][at], columns[step.r][at])
+      row[k] = operation.of(columns[p][at], columns[q][at], columns[r][at])
     }
 
-    for k in 0..64 { columns[step.out][block * 64 + k] = row[k] }
+    for k in 0..64 { columns[out][block * 64 + k] = row[k] }
   }
 }
 
@@ -123,7 +124,16 @@ pub inline fn look_up(edit columns: [Column], carry: Carry, answers: Table, turn
 pub inline fn first_false(column: Column) -> Turns { column.find_or_end(0) }
 
 pub inline fn count_true(column: Column, turns: Turns) -> Int {
-  var count: u16 = 0
-  for byte in column[..turns] { count = count +% u16(byte & 1) }
+  var count = 0
+  for block in 0..4 {
+    var bits: u64 = 0
+    for k in 0..64 {
+      bits |= if column[block * 64 + k] != 0 { u64(1) << k } else { 0 }
+    }
+
+    wanted = (turns - block * 64).clamp(0, 64)
+    count += (if wanted == 64 { bits } else { bits & ((u64(1) << wanted) - 1) }).count_ones()
+  }
+
   count
 }
