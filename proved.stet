@@ -1,6 +1,7 @@
 // Rules about whole transfers, each as a function that makes the calls. The package's users can't
 // import this file.
-import ./hardware/serial { Command, Serial, Side }
+import ./hardware/serial { Command, PulseCount, Serial, Side }
+import ./hardware/transfer { Transfer, pulled }
 
 // Whatever came before, a send and a listen that nothing interrupts swap their bytes.
 pub fn swap_bytes(edit serial: Serial, sender: Side, sent: u8, answer: u8) {
@@ -46,4 +47,57 @@ pub fn pull_then_carry_on(edit serial: Serial, side: Side, happenings: [Happenin
       :other_commands(command) => serial.obey(side.other(), command)
     }
   }
+}
+
+// The engine reads the ports from a Transfer. That gives what the shift registers do, at any pulse
+// and whenever the listener leaves, and so does a pull at that point.
+pub fn step_through(
+  edit serial: Serial,
+  sender: Side,
+  whole: Transfer,
+  pulses: PulseCount,
+  is_pulled: Bool,
+) {
+  require serial.is_plugged_in, serial.ports.all(each_port => each_port.mode != :sending)
+
+  claim never panics
+  claim serial.port(sender)
+    == if is_pulled { pulled(whole.sender_after(pulses)) } else { whole.sender_after(pulses) }
+  claim if pulses <= whole.answered {
+    serial.port(sender.other())
+      == if is_pulled { pulled(whole.listener_after(pulses)) } else { whole.listener_after(pulses) }
+  }
+
+  serial.obey(sender.other(), :listen(whole.answer))
+  serial.obey(sender, :send(whole.sent))
+  for count in 0..pulses {
+    invariant is_after(serial, sender, whole, count)
+
+    pulse_once(edit serial, sender, whole, count)
+  }
+
+  if is_pulled { serial.unplug() }
+}
+
+fn pulse_once(edit serial: Serial, sender: Side, whole: Transfer, count: PulseCount) {
+  require count < 8, is_after(serial, sender, whole, count)
+
+  claim never panics
+  claim is_after(serial, sender, whole, count + 1)
+
+  prove whole.sender_after(count + 1).register
+    == (whole.sender_after(count).register <<% 1)
+      | u8(count >= whole.answered or whole.listener_after(count).register >= 0x80) by bits
+  prove whole.listener_after(count + 1).register
+    == (whole.listener_after(count).register <<% 1)
+      | u8(whole.sender_after(count).register >= 0x80) by bits
+
+  if count == whole.answered { serial.obey(sender.other(), :stop) }
+  _ = serial.pulse(sender)
+}
+
+fn is_after(serial: Serial, sender: Side, whole: Transfer, count: PulseCount) -> Bool {
+  far = serial.port(sender.other())
+  serial.port(sender) == whole.sender_after(count)
+    and if count <= whole.answered { far == whole.listener_after(count) } else { far.mode == :idle }
 }

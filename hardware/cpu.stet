@@ -73,7 +73,7 @@ pub data Cpu {
   changes: u64 = 0,
   countdowns: [u16; countdown_count],
   last_poll: Poll = no_poll,
-  polled_at: Int = 0,
+  polled_at: Int = -1,
 }
 
 // Each loop has a countdown of its turns, by the low bits of its top's address. At 0, it's hot.
@@ -112,10 +112,11 @@ pub type Pause = finished | needs(Read) | gave(Command) | hot_loop(u16?)
 
 // Runs the instructions that start before the cycle `end`, for as long as `view` is enough.
 pub fn Cpu.run(edit self, end: Int, view: View) -> Pause {
-  require end <= max_cycles
+  require 0 <= end <= max_cycles, -1 <= @polled_at < @cycle
 
   claim never panics
   claim terminates
+  claim -1 <= @polled_at < @cycle
 
   if @activity != :running { return :finished }
 
@@ -131,6 +132,7 @@ pub fn Cpu.run(edit self, end: Int, view: View) -> Pause {
   // dispatch.
   while left > 0 {
     decreases left
+    invariant -1 <= @polled_at < end - left and left <= end
 
     match memory[pc] {
       1 => step(edit pc, edit left, 1)  // nop
@@ -304,7 +306,8 @@ pub fn Cpu.run(edit self, end: Int, view: View) -> Pause {
         step(edit pc, edit left, 1)
       }
       31 => {  // wait
-        left = min(left, end - min(min(view.status.from, view.status.until), end))
+        wake = min(min(view.status.from, view.status.until), end)
+        if wake > end - left { left = end - wake }
         if left == 0 { break }
         if end - left >= view.status.until {
           pause = :needs(:status)

@@ -12,6 +12,10 @@ pub data Transfer { sent: u8, answer: u8 = 0, answered: PulseCount = 0 }
 pub fn Transfer.heard(self) -> u8 { @answer | u8(u32(0xff) >> @answered) }
 
 pub fn Transfer.sender_after(self, pulses: PulseCount) -> Port {
+  // It's done only if all eight bits were swapped, and then it has the listener's byte.
+  claim (result.mode == :done) == (pulses == 8 and @answered == 8)
+  claim if result.mode == :done { result.register == @answer }
+
   Port {
     mode: if pulses < 8 { :sending } else if @answered == 8 { :done } else { :unanswered },
     offered: @sent,
@@ -22,6 +26,9 @@ pub fn Transfer.sender_after(self, pulses: PulseCount) -> Port {
 
 // This is for a listener that's still taking part.
 pub fn Transfer.listener_after(self, pulses: PulseCount) -> Port {
+  claim (result.mode == :done) == (pulses == 8)
+  claim if result.mode == :done { result.register == @sent }
+
   Port {
     mode: if pulses == 0 { :listening } else if pulses < 8 { :receiving } else { :done },
     offered: @answer,
