@@ -80,10 +80,10 @@ fn load(handheld: Handheld, side: Side) -> Cpu {
 
 fn state_of(machine: Machine) -> State {
   State {
-    memory: copy machine.cpu.memory.value[..],
-    registers: machine.cpu.registers,
+    memory: copy machine.processor.cpu.memory.value[..],
+    registers: machine.processor.cpu.registers,
     port: machine.final_port,
-    activity: machine.cpu.activity,
-    cycle: machine.cpu.cycle,
+    activity: machine.processor.cpu.activity,
+    cycle: machine.processor.cpu.cycle,
   }
 }

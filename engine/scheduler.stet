@@ -3,24 +3,38 @@
 // Only its port can tell a handheld that the other exists, so it runs alone between its commands,
 // which are left on its line. It stops only at a read that the lookahead says is in doubt.
 
+import hint
+import parallel
 import ./line { Line, never_cycle }
 import ./log { WireLog }
 import ./lookahead { port_at, register_at, view_of }
+import ./processor { Processor }
 import ./retries { Retries }
-import ../hardware/cpu { Cpu }
+import ../hardware/cpu { Cpu, Pause, View }
 import ../hardware/serial { Command, Port }
 import ../hardware/timeline { Timeline }
 import ../hardware/wire { PulseCycles }
-import ../loops/hot { HotLoops }
 
 // A handheld stops when it's `backlog` commands ahead. Otherwise one that never read its port would
 // use memory for as long as it ran. The log is written when a line has `unlogged` new commands.
-pub data Limits { backlog: Size = 1 << 16, unlogged: Size = 256 }
+//
+// Using a second core costs some microseconds. So it's done when a handheld has gone `quiet` cycles
+// without a command and both did `least_work` the last time, or else after `long_quiet` more
+// cycles.
+pub data Limits {
+  backlog: Size = 1 << 16,
+  unlogged: Size = 256,
+  quiet: Size = 4000,
+  least_work: Size = 16_000,
+  long_quiet: Size = 1 << 21,
+}
 
+// `early_command` is one that the processor reached before its batch, and that the line hasn't had
+// yet.
 pub data Machine {
-  cpu: Cpu,
+  processor: Processor,
   line: Line,
-  loops: HotLoops = HotLoops {},
+  early_command: Command? = none,
   final_port: Port = Port {},
   write_log_at: Size = 0,
 }
@@ -41,8 +55,8 @@ pub fn Scheduler.new(
   limits: Limits = Limits {},
 ) -> Scheduler {
   Scheduler {
-    left: Machine { cpu: left, line: Line.new(timeline, :left, gap) },
-    right: Machine { cpu: right, line: Line.new(timeline, :right, gap) },
+    left: Machine { processor: Processor { cpu: left }, line: Line.new(timeline, :left, gap) },
+    right: Machine { processor: Processor { cpu: right }, line: Line.new(timeline, :right, gap) },
     log: WireLog { changes: timeline.changes },
     limits,
   }
@@ -71,8 +85,8 @@ fn Machine.run_batch(edit self, edit other: Machine, edit log: WireLog, limits: 
   ahead_from = other.line.cycle_there(other.line.position)
   var backlog = 0, retries = Retries {}
   while backlog < limits.backlog {
-    command = @next_command(edit other.line) else break
-    cycle = @cpu.cycle - 1
+    command = @next_command(edit other, limits) else break
+    cycle = @processor.cpu.cycle - 1
     @line.obey(other.line, cycle, command)
     is_ahead = cycle >= ahead_from
     backlog += Int(is_ahead)
@@ -83,7 +97,7 @@ fn Machine.run_batch(edit self, edit other: Machine, edit log: WireLog, limits: 
         if is_ahead { @line.end } else { min(ahead_from, @line.end) },
       )
       skipped = retries.skip(
-        edit @cpu,
+        edit @processor.cpu,
         @line.outage,
         until,
         if is_ahead { limits.backlog - backlog } else { never_cycle },
@@ -100,25 +114,62 @@ fn Machine.run_batch(edit self, edit other: Machine, edit log: WireLog, limits: 
 }
 
 // Runs the processor up to its next command, unless it finishes or comes to a doubt first.
-inline fn Machine.next_command(edit self, edit far: Line) -> Command? {
-  var view = view_of(edit @line, edit far)
+inline fn Machine.next_command(edit self, edit other: Machine, limits: Limits) -> Command? {
+  if @early_command.take() is some(command) { return command }
+
+  var view = view_of(edit @line, edit other.line)
   sure_until = view.register.until
+  var until = min(@processor.wakes_at(view) + limits.quiet, @line.end)
   loop {
-    match @cpu.run(@line.end, view) {
+    var pause = @processor.run(view, until, @line.end)
+    if pause == :finished and until < @line.end and @processor.cpu.activity == :running {
+      until = @line.end
+      pause = @run_beside(edit other, view, limits)
+    }
+
+    match pause {
       :gave(command) => return command
-      :hot_loop(bottom) => @loops.run(edit @cpu, bottom, @line.end)
-      :needs(:register) if @cpu.cycle < sure_until =>
-        view.register = register_at(edit @line, edit far, @cpu.cycle, sure_until)
-      :needs(_) | :finished => return none
+      :needs(:register) if @processor.cpu.cycle < sure_until =>
+        view.register = register_at(edit @line, edit other.line, @processor.cpu.cycle, sure_until)
+      else => return none
     }
   }
 }
 
+// Goes on with a handheld that has been quiet for a while, as the other runs on another core if
+// that's likely to pay. The other stops before its next command takes effect, and its line isn't
+// told that it has moved, so every batch ends just where it would have.
+fn Machine.run_beside(edit self, edit other: Machine, view: View, limits: Limits) -> Pause {
+  hint.no_inline()
+  (end, other_end) = (@line.end, other.line.end)
+  if min(@processor.last_work, other.processor.last_work) < limits.least_work {
+    until = min(@processor.cpu.cycle + limits.long_quiet, end)
+    pause = @processor.timed_run(view, until, end)
+    if pause != :finished or until == end or @processor.cpu.activity != :running { return pause }
+  }
+
+  is_other_behind = other.processor.cpu.cycle < @line.cycle_there(@processor.cpu.cycle)
+  if not is_other_behind or other.early_command is not none {
+    return @processor.timed_run(view, end, end)
+  }
+
+  @park()
+  other_view = view_of(edit other.line, edit @line)
+  edit near = @processor
+  edit far = other.processor
+  (pause, other_pause) = parallel.both_complete(
+    () => near.timed_run(view, end, end),
+    () => far.timed_run(other_view, other_end, other_end),
+  )
+  if other_pause is :gave(command) { other.early_command = command }
+  pause
+}
+
 // Tells the line where the processor has got to.
 inline fn Machine.park(edit self) {
-  has_finished = @cpu.activity != :running or @cpu.cycle >= @line.end
-  @line.position = if has_finished { never_cycle } else { @cpu.cycle }
-  @line.is_waiting = @cpu.is_waiting()
+  has_finished = @processor.cpu.activity != :running or @processor.cpu.cycle >= @line.end
+  @line.position = if has_finished { never_cycle } else { @processor.cpu.cycle }
+  @line.is_waiting = @processor.cpu.is_waiting()
 }
 
 fn Machine.write_log(edit self, edit other: Machine, edit log: WireLog, limits: Limits) {

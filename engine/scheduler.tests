@@ -27,8 +27,8 @@ fn expect_same_as_plain(sample: Case, limits: Limits = Limits {}, warm_up: u16 =
   expect fast.switches == plain.switches
   expect fast.log.events == plain.log
   expect [fast.left.final_port, fast.right.final_port] == plain.wire.serial.ports
-  expect_same_processor(fast.left.cpu, plain.cpus[0])
-  expect_same_processor(fast.right.cpu, plain.cpus[1])
+  expect_same_processor(fast.left.processor.cpu, plain.cpus[0])
+  expect_same_processor(fast.right.processor.cpu, plain.cpus[1])
 }
 
 fn expect_same_processor(fast: Cpu, plain: plain_cpu.Cpu) {
@@ -59,4 +59,13 @@ test "so it does in a trading session" {
   var setup = session(each(Manner.all), each(Work.all), 16, 0s)
   setup.pulls = [Pull { at: 3ms, lasting: 5us }, Pull { at: 5ms, lasting: 1ms }]
   expect_same_as_plain(Case { setup, duration: 70ms }, warm_up: 300)
+}
+
+test "so it does when the other handheld runs early at every chance" (seed: u64) {
+  var rng = random.new(seed)
+  for backlog in [3, 1 << 16, 1 << 16, 1 << 16] {
+    (quiet, least_work) = (rng.between(1, 8), rng.below(2) * 10)
+    limits = Limits { backlog, unlogged: 2, quiet, least_work, long_quiet: 5 }
+    expect_same_as_plain(any_case(edit rng), limits)
+  }
 }

@@ -17,8 +17,13 @@ data HotLoop { kernel: Kernel?, credit: Int = first_credit, rests_left: Int = 16
 const first_credit = 1000
 const most_credit = 20_000
 
-// `tops` has the address of each of `loops`.
-pub data HotLoops { tops: List<u16> = [], loops: List<HotLoop> = [], evictions: Int = 0 }
+// `tops` has the address of each of `loops`, and `saved` is all of the time that they've saved.
+pub data HotLoops {
+  tops: List<u16> = [],
+  loops: List<HotLoop> = [],
+  evictions: Int = 0,
+  saved: Int = 0,
+}
 
 // Runs turns of the loop that the processor is at the top of, if it can. Only the jump back from
 // `bottom` can start a new kernel.
@@ -30,8 +35,10 @@ pub fn HotLoops.run(edit self, edit cpu: Cpu, bottom: u16?, end: Int) {
   if edit hot.kernel is some(kernel) {
     if kernel.matches(cpu.memory.value) {
       start = cpu.cycle
-      kernel.run(edit cpu, end)
-      hot.credit = min(hot.credit + (cpu.cycle - start) - kernel.overhead(), most_credit)
+      cost = kernel.run(edit cpu, end)
+      saving = cpu.cycle - start - cost
+      @saved += saving
+      hot.credit = min(hot.credit + saving, most_credit)
       if hot.credit >= 0 { return }
 
       hot.credit = first_credit

@@ -31,6 +31,7 @@ pub type Kernel {
   moving_spans: List<Span>,
   fixed_spans: List<Span>,
   streams: List<Stream>,
+  turn_cost: Int,
   steps: List<Step>,
   columns: List<Column>,
   is_followed: Slot?,
@@ -92,6 +93,7 @@ pub fn Kernel.new(memory: Memory, top: u16, bottom: u16) -> Kernel? {
     moving_spans: spans.filter(span => span.base != :fixed),
     fixed_spans,
     streams: planner.streams,
+    turn_cost: planner.steps.sum(cost_per_turn),
     steps: planner.steps,
     columns: planner.columns,
     is_followed,
@@ -139,25 +141,38 @@ pub inline fn Kernel.matches(self, memory: Memory) -> Bool {
   @code.all(piece => memory[piece.at..piece.at + piece.bytes.size] == piece.bytes)
 }
 
-// About how many of the handheld's cycles the interpreter runs in the time of one call.
-pub fn Kernel.overhead(self) -> Int { 30 + 4 * @steps.size }
+// About how many cycles the interpreter would run in the time that a step takes for each turn.
+fn cost_per_turn(step: Step) -> Int {
+  match step {
+    :look_up(_, _) => 3
+    :recur(steps, _) => 2 * steps.size
+    else => 0
+  }
+}
+
+// The same, for a call that finds nothing to do and for each of the steps.
+const call_cost = 40
+const step_cost = 6
 
 // Runs whole turns that end by the cycle `end`, which may be none. The processor is at the loop's
-// top.
-pub simd fn Kernel.run(edit self, edit cpu: Cpu, end: Int) {
+// top. It returns about how many cycles the interpreter would have run in the time.
+pub simd fn Kernel.run(edit self, edit cpu: Cpu, end: Int) -> ignorable Int {
   edit r = cpu.registers
   edit memory = cpu.memory.value
 
   // A loop that points x or y at a fixed place must find it there, or the first turn is different.
-  if (@x.base == :fixed and r.x != @x.offset) or (@y.base == :fixed and r.y != @y.offset) { return }
+  if (@x.base == :fixed and r.x != @x.offset) or (@y.base == :fixed and r.y != @y.offset) {
+    return call_cost
+  }
 
   // A call's two bytes are under `sp`, so an empty stack is at the top and not at 0.
   bases = [0, Int(r.x), Int(r.y), if r.sp == 0 { memory_size } else { Int(r.sp) }]
   count = Int(r.c -% 1) + 1
   var most = @turns_apart(bases, if @is_counted { count } else { most_turns })
   if end - cpu.cycle < most * @most_cycles { most = (end - cpu.cycle) / @most_cycles }
-  if most <= 0 { return }
+  if most <= 0 { return call_cost }
 
+  cost = call_cost + step_cost * @steps.size + most * @turn_cost
   var turns = Turns(most)
   edit columns = @columns[..]
   for step in @steps {
@@ -182,7 +197,7 @@ pub simd fn Kernel.run(edit self, edit cpu: Cpu, end: Int) {
     if last < turns { (turns, has_ended) = (last + 1, true) }
   }
 
-  if turns == 0 { return }
+  if turns == 0 { return cost }
 
   for (slot, stream) in @stores {
     store(columns[slot], edit memory, address_of(stream.place, bases), stream.stride, turns)
@@ -211,6 +226,7 @@ pub simd fn Kernel.run(edit self, edit cpu: Cpu, end: Int) {
   cpu.cycle += turns * @cycles
   for (slot, cycles) in @extras { cpu.cycle += cycles * count_true(columns[slot], turns) }
   cpu.changes = cpu.changes +% u64(@writes_memory)
+  cost
 }
 
 inline fn address_of(place: Place, bases: [Int; 4]) -> Int { bases[Int(place.base)] + place.offset }

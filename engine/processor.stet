@@ -1,0 +1,28 @@
+// The interpreter and the kernels of its hot loops, working as one.
+
+import ../hardware/cpu { Cpu, Pause, View }
+import ../loops/hot { HotLoops }
+
+// `last_work` is about how long the last `timed_run` took, in cycles of the interpreter.
+pub data Processor { cpu: Cpu, loops: HotLoops = HotLoops {}, last_work: Int = 0 }
+
+// Runs at least to the cycle `until` unless it pauses first, but starts nothing from `end` on.
+pub inline fn Processor.run(edit self, view: View, until: Int, end: Int) -> Pause {
+  loop {
+    pause = @cpu.run(until, view)
+    :hot_loop(bottom) = pause else return pause
+    @loops.run(edit @cpu, bottom, end)
+  }
+}
+
+pub fn Processor.timed_run(edit self, view: View, until: Int, end: Int) -> Pause {
+  (start, saved) = (@wakes_at(view), @loops.saved)
+  pause = @run(view, until, end)
+  @last_work = max(@cpu.cycle - start - (@loops.saved - saved), 0)
+  pause
+}
+
+// The cycle until which it may be doing nothing but wait for its port.
+pub fn Processor.wakes_at(self, view: View) -> Int {
+  max(@cpu.cycle, min(view.status.from, view.status.until))
+}
