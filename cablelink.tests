@@ -107,3 +107,10 @@ test "retrying through a day with the cable out costs nothing" {
   outcome = run(Setup { ..pair(retry, "halt"), pulls: [Pull { at: 0s }] }, 24h)
   expect outcome.left.cycle == 86_400 * 4_194_304 and outcome.log == [:unplugged(0s)]
 }
+
+test "a listener that's too slow to read its port again still gets the pulses before a pull" {
+  var setup = pair("listen\nspin: jump spin", "set 0xff\nsend")
+  (setup.left.hertz, setup.right.hertz, setup.cycles_per_pulse) = (1, 1000, 10)
+  setup.pulls = [Pull { at: 30ms }]
+  expect run(setup, 1s).left.port == Port { mode: :pulled, offered: 0, register: 3, pulses: 2 }
+}

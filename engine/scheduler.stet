@@ -193,7 +193,7 @@ fn settle(edit near: Line, edit far: Line) {
   view = view_of(edit near, edit far)
   cycle = min(near.position, near.end)
   (now, _) = port_at(edit near, edit far, cycle)
-  if not now.is_busy() and min(view.status.until, view.register.until) >= near.end {
+  if not now.is_busy() and min(view.status.until, view.register.until) == never_cycle {
     near.task = :settled(now)
   }
 }
