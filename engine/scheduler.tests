@@ -1,4 +1,5 @@
 import random
+import ../assembler { assemble }
 import ../hardware/timeline { Pull }
 import ../hardware/cpu { default_warm_up }
 import ../tests/any_loop { any_loop }
@@ -68,4 +69,22 @@ test "so it does when the other handheld runs early at every chance" (seed: u64)
     limits = Limits { backlog, unlogged: 2, quiet, least_work, long_quiet: 5 }
     expect_same_as_plain(any_case(edit rng), limits)
   }
+}
+
+fn alone(source: Str, duration: Duration) -> Case {
+  var setup = session(:sleeping, :usual, 16, 0s)
+  setup.left.program = assemble(source) catch e { panic("{e}") }
+  setup.right.program = []
+  Case { setup, duration }
+}
+
+test "so it does with more hot loops than it keeps" {
+  loops = List.filled_by(70, at => "count 40\nloop{at}: add {at}\nstore_x\ninc_x\nrepeat loop{at}")
+  expect_same_as_plain(alone("top: point 0x1000\n{loops.join("\n")}\njump top", 20ms), warm_up: 5)
+}
+
+test "so it does when a hot loop is rewritten between its runs" {
+  source =
+    "top: count 50\npoint 0x1000\nnext: add 1\nstore_x\ninc_x\nrepeat next\nstore 6\njump top"
+  expect_same_as_plain(alone(source, 1s), warm_up: 5)
 }

@@ -39,33 +39,26 @@ pub type Planner {
   pub columns: List<Column> = [],
 }
 
-// It's none if a turn reads what was written two or more turns before.
+// It's none if the loop has too many cells.
 pub fn Planner.new(turn: Turn) -> Planner? {
   cell_count = first_memory_cell + turn.places.size
   if cell_count > most_cells { return none }
 
   streams = turn.places.map(place => Stream { place, stride: stride_of(turn, place.base) })
-  var graph = turn.graph, feeders = List.filled_by(cell_count, cell => turn.path.values.get(cell))
+  var feeders = List.filled_by(cell_count, cell => turn.path.values.get(cell))
   for at, stream in streams {
     if stream.stride == 0 { continue }
 
-    cell = first_memory_cell + at
-    feeders[cell] = none
-    if not graph.nodes.has(:entry(cell)) { continue }
-
-    for other_at, other in turn.places {
-      distance = other.offset - stream.place.offset
-      if other.base != stream.place.base or distance <= 0 or distance % stream.stride != 0 {
-        continue
-      }
-
-      written = turn.path.values.get(first_memory_cell + other_at) else continue
-      if distance != stream.stride { return none }
-      feeders[cell] = written
+    // Pointers only go up, so a turn can reach no further than where the next one starts.
+    next = turn.places.find(Place { ..stream.place, offset: stream.place.offset + stream.stride })
+    feeders[first_memory_cell + at] = if next is some(ahead) {
+      turn.path.values.get(first_memory_cell + ahead)
+    } else {
+      none
     }
   }
 
-  var planner = Planner { graph, streams, feeders }
+  var planner = Planner { graph: turn.graph, streams, feeders }
   planner.find_sources()
   planner
 }

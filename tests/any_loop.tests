@@ -23,7 +23,7 @@ pub fn any_loop(edit rng: Rng) -> Loop {
     c: u8(rng.below(256)),
     x,
     y: if rng.chance(0.2) { x +% u16(rng.below(40)) -% 20 } else { any_address(edit rng) },
-    sp: if rng.chance(0.8) { 0 } else { any_address(edit rng) },
+    sp: if rng.chance(0.8) { u16(rng.chance(0.1)) } else { any_address(edit rng) },
     is_zero: rng.chance(0.5),
     has_carry: rng.chance(0.5),
   }
