@@ -4,7 +4,7 @@
 SPEC.md is a short brief, so these were decided here. README.md describes the result.
 - **What are the handhelds?** An invented 8-bit processor with 64 KiB of memory and one serial port. It has no interrupts, so a program polls its port or sleeps on it.
 - **Is a transfer complete if nobody was listening?** No. Real handhelds report one as complete and read 0xff, but that would break "swaps both bytes exactly", so here it ends as unanswered.
-- **How seldom is "as seldom as it can"?** The scheduler never undoes work and never reads a program ahead of time. Within that, it switches only where rule 5 says.
+- **How seldom is "as seldom as it can"?** The scheduler never undoes work and never reads a program to find out what it will do to its port. Within that, it switches only where rule 5 says.
 
 ## Rules that must always hold
 1. Running in batches gives me the same machines and the same wire log as alternating one cycle at a time.
@@ -21,5 +21,5 @@ SPEC.md is a short brief, so these were decided here. README.md describes the re
 - Pulls may be in any order. Those that overlap or touch count as one, and one that lasts no time still breaks a transfer.
 - A `send` with the cable out puts nothing in the log.
 - A port carries on after its handheld has halted or crashed.
-- Left runs the first batch, and starting it isn't counted as a switch.
+- Left runs the first batch, and starting it isn't counted as a switch. Nor is computing ahead on a second core, so the count is the same on any machine.
 - A run is refused if a program is larger than memory, a time is negative, or a clock would count more than 2^62 cycles.

@@ -70,28 +70,48 @@ It has 64 KiB of memory with the program at 0, the bytes `a`, `b` and `c`, the p
 Any other opcode crashes that handheld, and the other carries on. The assembler also takes `label:`, `; comments` and `bytes 1 2 0xff`.
 
 ## How far a handheld runs
-The one that's ahead queues its commands, and reads its port from a forecast of the wire. It stops only at a read that the other could still change, whatever the other's program is, or when it's 65,536 commands ahead. So a listener can poll for a whole byte's time past the other side, and no new doubt arises while the cable is out or the other side is asleep on its port.
+The one that's ahead leaves its commands for the other, and reads its port as if the other gave no more. It stops only at a read that the other could still change, whatever the other's program is, or when it's 65,536 commands ahead. So a listener can poll for a whole byte's time past the other side, and no new doubt arises while the cable is out or the other side is asleep on its port.
 
-bench/main.stet runs 10 emulated seconds at about 4.19 MHz. Alternating single cycles takes 83.8 million switches and about 430 ms. On the same machine:
+## Speed
+None of these changes a result or the number of switches:
+- A transfer is worked out whole, and not a pulse at a time (engine/).
+- A loop that polls the port, or retries while the cable is out, is skipped if its turns change nothing.
+- A hot loop that doesn't use the port runs up to 256 turns side by side, with its branches and calls (loops/). Its pointers have to move alike in every turn, and it mustn't write to its own code. Anything else is interpreted.
+- When both handhelds have a lot to compute, they do it at once on two cores. `STET_CORES=1` prevents that.
+
+bench/sessions.stet trades blocks of 200 bytes at about 4.19 MHz, with 170,000 cycles of work between blocks and a pull each second. It runs ten minutes asleep, ten polling, and two polling at 16 cycles a pulse. The peak is 85 MB, nearly all of it the log, at 16 bytes an event. These times are from a noisy machine:
+
+| Work between blocks | Time | Plain scheduler |
+|-|-:|-:|
+| `usual`: copies, sums, and a branch and a call for each byte | 0.5 to 0.9 s | 16 s |
+| `bitwise`: a CRC | 0.6 to 1 s | 18 s |
+| `chained`: each byte depends on the last | 0.7 to 1.2 s | 17 s |
+| `tangled`: two running values feed each other | 1.3 to 2.3 s | 17 s |
+| `irregular`: a loop that has to be interpreted | 1.4 to 2.3 s | 17 s |
+
+bench/main.stet runs 10 emulated seconds. Alternating single cycles takes 83.8 million switches and about a second.
 
 | Programs | Switches | Time |
 |-|-:|-:|
-| Computing, with no traffic | 1 | 62 ms |
-| Trading 10,000 bytes with `wait` | 10,223 | 5 ms |
-| The same, by polling | 20,404 | 68 ms |
-| Polling, with a pulse every 8 cycles | 1,047,502 | 320 ms |
+| Computing, with no traffic | 1 | 5 ms |
+| Trading 10,000 bytes with `wait` | 10,223 | 2 ms |
+| The same, by polling | 20,404 | 2 ms |
+| Polling, with a pulse every 8 cycles | 1,047,502 | 110 ms |
 
 ## What's proved, and what's tested
-Proved of the pair of ports, for any order of commands, pulses and pulls (hardware/serial.stet and proved.stet):
+Proved of the pair of shift registers, for any order of commands, pulses and pulls (hardware/serial.stet and proved.stet):
 - A transfer is done on both sides or on neither, and each register then holds exactly the byte that the other side offered.
 - A port that's busy when the cable is pulled says `pulled` until its own program gives another command, even if the cable goes back in.
 - If the cable is in and neither port is already sending, a listen, a send and eight pulses complete a transfer.
 
-It's also proved that the processor's loop can't panic or hang, whatever is in memory.
+A run doesn't step those registers, but reads the ports from a formula for the whole transfer (hardware/transfer.stet). It's proved that after a listen and a send, the formula gives what the registers would hold at each pulse, even if the listener stops or the cable is then pulled. Finding which listen joins which send, and how many pulses have passed, is only tested. So the three rules above are only tested of a whole run.
+
+It's also proved that the interpreter's loop can't panic or hang, whatever is in memory. What it requires of its clock is checked on every call.
 
 Only tested:
 - Batches give the same states and log as single cycles. They're compared with an independent plain version, tests/lockstep.stet, on generated programs, clocks and pulls.
-- No switch is needless. At each one in a generated run, a test finds something that the other handheld could have done to change the read.
+- No switch is needless. The engine switches as often as the plain scheduler in tests/plain. At each of that one's switches in a generated run, a test finds something that the other handheld could have done to change the read.
+- Skipping loops, running turns side by side and using two cores change nothing, and can't panic or hang. They're compared with the plain scheduler and processor, on generated programs and on the long sessions.
 - When pulses and pulls happen, what's written in the log, what each instruction does, and the assembler.
 
-Outside the ports and the processor's loop, indexes and sums are checked at run time.
+Outside the ports and the interpreter's loop, indexes and sums are checked at run time.

@@ -3,7 +3,6 @@
 // Only its port can tell a handheld that the other exists, so it runs alone between its commands,
 // which are left on its line. It stops only at a read that the lookahead says is in doubt.
 
-import hint
 import parallel
 import ./line { Line, never_cycle }
 import ./log { WireLog }
@@ -140,7 +139,6 @@ inline fn Machine.next_command(edit self, edit other: Machine, limits: Limits) -
 // that's likely to pay. The other stops before its next command takes effect, and its line isn't
 // told that it has moved, so every batch ends just where it would have.
 fn Machine.run_beside(edit self, edit other: Machine, view: View, limits: Limits) -> Pause {
-  hint.no_inline()
   (end, other_end) = (@line.end, other.line.end)
   if min(@processor.last_work, other.processor.last_work) < limits.least_work {
     until = min(@processor.cpu.cycle + limits.long_quiet, end)
