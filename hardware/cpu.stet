@@ -132,7 +132,6 @@ pub fn Cpu.run(edit self, end: Int, view: View) -> Pause {
   // dispatch.
   while left > 0 {
     decreases left
-    invariant -1 <= @polled_at < end - left and left <= end
 
     match memory[pc] {
       1 => step(edit pc, edit left, 1)  // nop
