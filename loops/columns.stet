@@ -57,12 +57,29 @@ pub fn recur(edit columns: [Column], steps: [Calculation], carries: [Carry], tur
   for turn in 1..turns {
     at = turn - 1
     for step in steps {
-      (p, q, r) = (columns[step.p][at], columns[step.q][at], columns[step.r][at])
-      columns[step.out][at] = step.operation.of(p, q, r)
+      // An arm for each operation reads only the operands that it needs.
+      match step.operation {
+        :add => calculate_one(edit columns, step, :add, at)
+        :subtract => calculate_one(edit columns, step, :subtract, at)
+        :both => calculate_one(edit columns, step, :both, at)
+        :either => calculate_one(edit columns, step, :either, at)
+        :differ => calculate_one(edit columns, step, :differ, at)
+        :halve => calculate_one(edit columns, step, :halve, at)
+        :equal => calculate_one(edit columns, step, :equal, at)
+        :less => calculate_one(edit columns, step, :less, at)
+        :choose => calculate_one(edit columns, step, :choose, at)
+      }
     }
 
     for carry in carries { columns[carry.entry][turn] = columns[carry.exit][at] }
   }
+}
+
+inline fn calculate_one(edit columns: [Column], step: Calculation, operation: Operation, at: Int) {
+  p = columns[step.p][at]
+  q = if operation == :halve { 0 } else { columns[step.q][at] }
+  r = if operation == :choose { columns[step.r][at] } else { 0 }
+  columns[step.out][at] = operation.of(p, q, r)
 }
 
 // This and `running_xor` do the same when each turn only combines its entry with an input, which is

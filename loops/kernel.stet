@@ -1,5 +1,6 @@
 // Runs many turns of a loop side by side, and leaves the processor just as the interpreter would.
 
+import cpu/simd512
 import ./columns {
   Column, Slot, Turns, calculate, count_true, delay, first_false, most_turns, recur,
 }
@@ -157,6 +158,7 @@ const step_cost = 6
 // Runs whole turns that end by the cycle `end`, which may be none. The processor is at the loop's
 // top. It returns about how many cycles the interpreter would have run in the time.
 pub simd fn Kernel.run(edit self, edit cpu: Cpu, end: Int) -> ignorable Int {
+  simd512.enable()
   edit r = cpu.registers
   edit memory = cpu.memory.value
 
