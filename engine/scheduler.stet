@@ -29,11 +29,12 @@ pub data Limits {
 }
 
 // `early_command` is one that the processor reached before its batch, and that the line hasn't had
-// yet.
+// yet. `has_run_early` lets a test see that it got as far as using a second core.
 pub data Machine {
   processor: Processor,
   line: Line,
   early_command: Command? = none,
+  has_run_early: Bool = false,
   final_port: Port = Port {},
   write_log_at: Size = 0,
 }
@@ -159,6 +160,7 @@ fn Machine.run_beside(edit self, edit other: Machine, view: View, limits: Limits
     () => near.timed_run(view, end, end),
     () => far.timed_run(other_view, other_end, other_end),
   )
+  other.has_run_early = true
   if other_pause is :gave(command) { other.early_command = command }
   pause
 }

@@ -1,6 +1,6 @@
 import cablelink { Handheld, Setup }
 import random
-import ./cases { any_case }
+import ./cases { any_case, any_long_case }
 import ./lockstep
 
 fn expect_same(setup: Setup, duration: Duration) {
@@ -19,6 +19,13 @@ test "batches give the same result as single cycles" (seed: u64) {
     sample = any_case(edit rng)
     expect_same(sample.setup, sample.duration)
   }
+}
+
+test "so do long runs, whose loops get hot" (seed: u64) {
+  set_time_limit(120s)
+  var rng = random.new(seed)
+  sample = any_long_case(edit rng)
+  expect_same(sample.setup, min(sample.duration, 40ms))
 }
 
 test "so do any bytes at all" (left: List<u8>, right: List<u8>) {

@@ -12,9 +12,8 @@ pub fn any_loop(edit rng: Rng) -> Loop {
   body = "top:\n{any_body(edit rng, "b", 2)}\n{any_ending(edit rng)} top"
   rest =
     "out: point 0x500\nswap_xy\npoint 0x200\njump top\nhelper:\n{any_body(edit rng, "h", 0)}\nret"
-  var program = assembled("{body}\n{rest}")
+  program = with_data(edit rng, "{body}\n{rest}")
   bottom = u16(assembled("{body}\nout:\nhelper:").size - 3)
-  while program.size < 0x800 { program.push(any_byte(edit rng)) }
 
   x = any_address(edit rng)
   registers = Registers {
@@ -29,6 +28,35 @@ pub fn any_loop(edit rng: Rng) -> Loop {
   }
 
   Loop { program, registers, bottom }
+}
+
+// Source that runs a made-up loop some number of times, and then carries on.
+pub fn any_work(edit rng: Rng) -> Text {
+  """
+    set {rng.between(1, 120)}
+    store 0x1f0
+    round: point {any_address(edit rng)}
+    swap_xy
+    point {any_address(edit rng)}
+    count {rng.below(256)}
+    top: {any_body(edit rng, "b", 2)}
+    {any_ending(edit rng)} top
+    out: load 0x1f0
+    add 255
+    store 0x1f0
+    jump_nonzero round
+    jump rested
+    helper: {any_body(edit rng, "h", 0)}
+    ret
+    rested:
+    """
+}
+
+// Assembles a program, and fills the memory that its loops work on.
+pub fn with_data(edit rng: Rng, source: Str) -> List<u8> {
+  var program = assembled(source)
+  while program.size < 0x800 { program.push(any_byte(edit rng)) }
+  program
 }
 
 fn assembled(source: Str) -> List<u8> {

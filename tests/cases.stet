@@ -2,7 +2,9 @@
 
 import cablelink { Handheld, Hertz, Pull, Setup }
 import random { Rng }
+import ./any_loop { any_work, with_data }
 import ../assembler { assemble }
+import ../hardware/cpu { Opcode }
 
 pub data Case { setup: Setup, duration: Duration }
 
@@ -22,6 +24,80 @@ pub fn any_case(edit rng: Rng) -> Case {
   }
 
   Case { setup, duration: span * 1us }
+}
+
+// A run that's long enough for loops to get hot, for a second core to pay and for a backlog to
+// fill, at the limits that `run` uses.
+pub fn any_long_case(edit rng: Rng) -> Case {
+  span = one_of(edit rng, [40_000, 100_000, 250_000])
+  pulls = List.filled_by(one_of(edit rng, [0, 1, 5, 40]), _ => Pull {
+    at: rng.below(span + 1) * 1us,
+    lasting: rng.below(one_of(edit rng, [3, 300, 3000, 30_000])) * 1us,
+  })
+
+  // A pair that's made to keep in step has its quiet spells together.
+  (left_part, right_part) = match rng.below(4) {
+    0 => (in_step("send"), in_step("listen"))
+    1 => (in_step("listen"), in_step("send"))
+    else => (any_exchanges(edit rng), any_exchanges(edit rng))
+  }
+
+  setup = Setup {
+    left: any_worker(edit rng, left_part),
+    right: any_worker(edit rng, right_part),
+    pulls,
+    cycles_per_pulse: u32(one_of(edit rng, [1, 3, 16, 100, 512, 512, 5000])),
+  }
+
+  Case { setup, duration: span * 1us }
+}
+
+// Swaps two bytes, with 26,000 cycles of interpreted work in between. That's enough for what comes
+// next to be given two cores.
+fn in_step(command: Str) -> Text {
+  """
+    first: {command}
+    wait
+    jump_nonzero first
+    set 20
+    spell: swap
+    busy: receive
+    nop
+    repeat busy
+    swap
+    add 255
+    jump_nonzero spell
+    second: load 0x300
+    {command}
+    wait
+    jump_nonzero second
+    receive
+    store 0x301
+    store_x
+    """
+}
+
+// Most of these talk and compute by turns.
+fn any_worker(edit rng: Rng, talk: Str) -> Handheld {
+  hertz =
+    Hertz(one_of(edit rng, [4_194_304, 4_194_304, 4_190_000, 4_000_000, 1_048_576, 8_388_608]))
+  if rng.chance(0.2) { return Handheld { ..any_handheld(edit rng), hertz } }
+
+  // Each talk rewrites its `point`, so that its notes go in a page of their own.
+  source = """
+    talk: load 0x1f1
+    add 1
+    store 0x1f1
+    store page
+    bytes {Int(Opcode.point)} 0
+    page: bytes 0
+    {talk}
+    {any_work(edit rng)}
+    jump talk
+    """
+  var program = with_data(edit rng, source)
+  program[0x1f1] = 0x10
+  Handheld { program, hertz }
 }
 
 fn one_of(edit rng: Rng, choices: [Int]) -> Int { choices[rng.below(choices.size)] }
@@ -62,11 +138,17 @@ fn any_filler(edit rng: Rng, at: Int) -> Text {
   fillers[rng.below(fillers.size)]
 }
 
-// Everything that it reads is written down, so that a wrong answer can't be forgotten.
 fn any_dialog(edit rng: Rng) -> List<u8> {
+  var source = "point 0x1000\ntop:\n{any_exchanges(edit rng)}"
+  if rng.chance(0.9) { source.add("jump top") }
+  assemble(source) catch e { panic("{e}") }
+}
+
+// Everything that it reads is written down at `x`, so that a wrong answer can't be forgotten.
+fn any_exchanges(edit rng: Rng) -> Text {
   note = "store_x\ninc_x"
   sends_often = rng.chance(0.5)
-  var source = "point 0x1000\ntop:\n"
+  var source = ""
   for at in 0..rng.between(1, 8) {
     command = if sends_often == rng.chance(0.85) { "send" } else { "listen" }
     start = "add {rng.below(256)}\n{command}"
@@ -88,6 +170,5 @@ fn any_dialog(edit rng: Rng) -> List<u8> {
     source.add("\n")
   }
 
-  if rng.chance(0.9) { source.add("jump top") }
-  assemble(source) catch e { panic("{e}") }
+  source
 }
