@@ -1,27 +1,52 @@
 import random
 import ../assembler { assemble }
-import ../hardware/timeline { Pull }
+import ../hardware/timeline { Pull, never_instant }
+import ../hardware/serial { Side }
 import ../hardware/cpu { default_warm_up }
 import ../tests/any_loop { any_loop }
 import ../tests/traders { Manner, Work, session }
-import ../tests/cases { Case, any_case }
+import ../tests/cases { Case, any_case, any_long_case, any_lopsided_case }
 import ../tests/plain/cpu as plain_cpu
 import ../tests/plain/scheduler as plain_scheduler
 import ../tests/plain/wire as plain_wire
 
-fn expect_same_as_plain(sample: Case, limits: Limits = Limits {}, warm_up: u16 = default_warm_up) {
+fn both_for(sample: Case, limits: Limits, warm_up: u16) -> (Scheduler, plain_scheduler.Scheduler) {
   (left, right, gap) = (sample.setup.left, sample.setup.right, sample.setup.cycles_per_pulse)
   times = Timeline.new(left.hertz, right.hertz, sample.setup.pulls, sample.duration)
-  var fast = Scheduler.new(
-    times,
-    gap,
-    Cpu.new(left.program, warm_up),
-    Cpu.new(right.program, warm_up),
-    limits,
-  )
+  (left_cpu, right_cpu) = (Cpu.new(left.program, warm_up), Cpu.new(right.program, warm_up))
   cpus = [plain_cpu.Cpu.new(left.program), plain_cpu.Cpu.new(right.program)]
-  var plain =
-    plain_scheduler.Scheduler.new(times, plain_wire.Wire.new(times, gap), cpus, limits.backlog)
+  (
+    Scheduler.new(times, gap, left_cpu, right_cpu, limits),
+    plain_scheduler.Scheduler.new(times, plain_wire.Wire.new(times, gap), cpus, limits.backlog),
+  )
+}
+
+// The plain scheduler's own tests show that none of its stops is needless.
+fn expect_same_stops(sample: Case, limits: Limits, warm_up: u16) {
+  var (fast, plain) = both_for(sample, limits, warm_up)
+  var side = Side.left
+  fast.right.park()
+  while plain.position(side) != never_instant {
+    fast.run_batch(side)
+    plain.run_batch(side)
+    has_finished = plain.position(side) == never_instant
+    expect (if side == :left { fast.left } else { fast.right }).line.position
+      == if has_finished { never_cycle } else { plain.cpus[Int(side)].cycle }
+    side = side.other()
+  }
+}
+
+fn Scheduler.run_batch(edit self, side: Side) {
+  match side {
+    :left => @left.run_batch(edit @right, edit @log, @limits)
+    :right => @right.run_batch(edit @left, edit @log, @limits)
+  }
+}
+
+fn expect_same_as_plain(sample: Case, limits: Limits = Limits {}, warm_up: u16 = default_warm_up) {
+  expect_same_stops(sample, limits, warm_up)
+
+  var (fast, plain) = both_for(sample, limits, warm_up)
   fast.run()
   plain.run()
 
@@ -38,7 +63,7 @@ fn expect_same_processor(fast: Cpu, plain: plain_cpu.Cpu) {
   expect fast.memory == plain.memory
 }
 
-test "it switches as often as the plain scheduler, whatever the limits" (seed: u64) {
+test "it switches just where the plain scheduler does, whatever the limits" (seed: u64) {
   var rng = random.new(seed)
   for backlog in [1, 2, 5, 30, 1 << 16, 1 << 16, 1 << 16] {
     expect_same_as_plain(
@@ -54,6 +79,20 @@ test "so it does with loops that run side by side, or change their own code" (se
   sample.setup.left.program = any_loop(edit rng).program
   sample.setup.left.hertz = 30_000_000
   expect_same_as_plain(sample, warm_up: u16(rng.below(3)))
+}
+
+test "so it does in long runs, at the limits that `run` uses" (seed: u64) {
+  set_time_limit(120s)
+  var rng = random.new(seed)
+  sample = any_long_case(edit rng)
+  expect_same_as_plain(Case { ..sample, duration: min(sample.duration, 40ms) })
+}
+
+test "so it does when one clock is far slower than the other" (seed: u64) {
+  var rng = random.new(seed)
+  for _ in 0..5 {
+    expect_same_as_plain(any_lopsided_case(edit rng), Limits { unlogged: 0 })
+  }
 }
 
 test "so it does in a trading session" {

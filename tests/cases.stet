@@ -26,6 +26,15 @@ pub fn any_case(edit rng: Rng) -> Case {
   Case { setup, duration: span * 1us }
 }
 
+// One handheld gets only a few cycles, so that whole bytes and pulls fall between two of them, or
+// after its last.
+pub fn any_lopsided_case(edit rng: Rng) -> Case {
+  var sample = any_case(edit rng)
+  edit slow = if rng.chance(0.5) { sample.setup.left } else { sample.setup.right }
+  slow.hertz = Hertz(rng.between(1, 30) * 1_000_000 / sample.duration.micros())
+  sample
+}
+
 // A run that's long enough for loops to get hot, for a second core to pay and for a backlog to
 // fill, at the limits that `run` uses.
 pub fn any_long_case(edit rng: Rng) -> Case {

@@ -1,6 +1,6 @@
 import cablelink { Handheld, Setup }
 import random
-import ./cases { any_case, any_long_case }
+import ./cases { any_case, any_long_case, any_lopsided_case }
 import ./lockstep
 
 fn expect_same(setup: Setup, duration: Duration) {
@@ -26,6 +26,14 @@ test "so do long runs, whose loops get hot" (seed: u64) {
   var rng = random.new(seed)
   sample = any_long_case(edit rng)
   expect_same(sample.setup, min(sample.duration, 40ms))
+}
+
+test "so do runs in which one clock is far slower than the other" (seed: u64) {
+  var rng = random.new(seed)
+  for _ in 0..10 {
+    sample = any_lopsided_case(edit rng)
+    expect_same(sample.setup, sample.duration)
+  }
 }
 
 test "so do any bytes at all" (left: List<u8>, right: List<u8>) {

@@ -52,7 +52,7 @@ pub fn Scheduler.run(edit self) {
 }
 
 // The instant of a handheld's next instruction, if it has one in this run.
-fn Scheduler.position(self, side: Side) -> Instant {
+pub fn Scheduler.position(self, side: Side) -> Instant {
   instant = @timeline.instant_of(side, @cpus[Int(side)].cycle)
   if @cpus[Int(side)].activity == :running and instant <= @timeline.end {
     instant
@@ -62,7 +62,7 @@ fn Scheduler.position(self, side: Side) -> Instant {
 }
 
 // Runs one handheld until it has finished, or has to let the other catch up.
-fn Scheduler.run_batch(edit self, side: Side) {
+pub fn Scheduler.run_batch(edit self, side: Side) {
   end = @timeline.cycle_from(side, @timeline.end)
   other_position = @position(side.other())
   var view = View {}, ahead: Forecast? = none
