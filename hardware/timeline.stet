@@ -1,5 +1,9 @@
 // Puts both handhelds' cycles and the cable's pulls in one exact order, with no rounding.
 
+must not panic
+
+part proofs/timeline
+
 import ./cpu { max_cycles }
 import ./serial { Side }
 
@@ -33,10 +37,15 @@ pub data CableChange { instant: Instant, time: Duration, is_plugged_in: Bool }
 
 // `end` is the last instant of the run, and `changes` are in order and alternate out and in.
 pub type Timeline {
-  instants_per_cycle: [Int; 2],
+  hertz: [Hertz; 2],
   pub readonly end: Instant,
   pub readonly changes: List<CableChange>,
 }
+  claim 0 <= @end <= instants_per_tick * max_cycles * min(@hertz[0], @hertz[1])
+  claim every change in @changes { change.instant >= 0 }
+  claim every later in 0..@changes.size {
+    every at in 0..later { @changes[at].instant <= @changes[later].instant }
+  }
 
 pub fn Timeline.new(left: Hertz, right: Hertz, pulls: [Pull], duration: Duration) -> Timeline
     fails TimingError {
@@ -47,56 +56,123 @@ pub fn Timeline.new(left: Hertz, right: Hertz, pulls: [Pull], duration: Duration
   }
 
   var changes = List<CableChange>()
-  for (from, until) in outages(pulls, duration) {
-    for (time, is_plugged_in) in [(from, false), (until, true)] {
-      if time < duration {
-        changes.push(CableChange { instant: instant_at(time, left, right), time, is_plugged_in })
-      }
+  times = outages(pulls, duration)
+  for at, time in times {
+    invariant every change in changes { change.instant >= 0 }
+    invariant changes.size == at
+    invariant every done in 0..at {
+      changes[done].instant == instant_for(times[done], left, right)
     }
+
+    if time >= duration { break }
+    instant = instant_at(time, left, right)
+    changes.push(CableChange { instant, time, is_plugged_in: at % 2 == 1 })
   }
 
-  Timeline {
-    instants_per_cycle: [Int(right) * instants_per_tick, Int(left) * instants_per_tick],
-    end: instant_at(duration, left, right),
-    changes,
-  }
+  Timeline { hertz: [left, right], end: instant_at(duration, left, right), changes }
 }
 
-// When the cable is out, in order. Pulls that overlap or touch become one.
-fn outages(pulls: [Pull], duration: Duration) -> List<(Duration, Duration)> {
-  var merged = List<(Duration, Duration)>()
+// When the cable comes out and goes in, by turns. Pulls that overlap or touch become one.
+fn outages(pulls: [Pull], duration: Duration) -> List<Duration> {
+  proved require duration >= 0s,
+    every pull in pulls { pull.at >= 0s and (pull.lasting else 0s) >= 0s }
+  claim every time in result { time >= 0s }
+  claim every later in 0..result.size {
+    every at in 0..later { result[at] <= result[later] }
+  }
+
+  var times = List<Duration>()
   for pull in pulls.sorted_by(pull => pull.at) {
+    invariant every time in times { time >= 0s }
+    invariant every later in 0..times.size {
+      every at in 0..later { times[at] <= times[later] }
+    }
+
     until = pull.at + (pull.lasting else duration)
-    if edit merged.last() is some(last) and pull.at <= last.1 {
-      last.1 = max(last.1, until)
+    if edit times.last() is some(last) and pull.at <= last {
+      last = max(last, until)
     } else {
-      merged.push((pull.at, until))
+      times.push(pull.at)
+      times.push(until)
     }
   }
 
-  merged
+  times
 }
 
 // Rounding up to a tick keeps the order, since the cable goes first in its tick.
 fn instant_at(time: Duration, left: Hertz, right: Hertz) -> Instant {
+  proved require time >= 0s
+  claim result == instant_for(time, left, right)
+
   (i128(time.micros()) * left * right + 999_999) / 1_000_000 * instants_per_tick
+}
+
+spec fn instant_for(time: Duration, left: Int, right: Int) -> Int {
+  (time.micros() * left * right + 999_999) / 1_000_000 * instants_per_tick
+}
+
+fn Timeline.instants_per_cycle(self, side: Side) -> Int {
+  Int(@hertz[Int(side.other())]) * instants_per_tick
+}
+
+pub fn Timeline.instant_of(self, side: Side, cycle: Int) -> Instant {
+  i128(cycle) * @instants_per_cycle(side) + 1 + Int(side)
+}
+
+// The side's first cycle that isn't before `instant`. Past the end of the run, it's the first cycle
+// that won't be run.
+pub fn Timeline.cycle_from(self, side: Side, instant: Instant) -> Int {
+  require instant >= 0
+
+  claim 0 <= result <= max_cycles
+  claim @instant_of(side, result - 1) < min(instant, @end) <= @instant_of(side, result)
+
+  step = @instants_per_cycle(side)
+  Int((min(instant, @end) + (step - 2 - Int(side))) / step)
 }
 
 // Converts one side's cycles to the other's without dividing. The ratio of the clocks is
 // `whole + high / 2^64 + low / 2^128`, but for an error that's too small to matter except in a tie.
 // Left wins ties because its ratio is just too low, and right's is never too low.
-pub type Converter { whole: u32, high: u64, low: u64, is_right: Bool, end: Int }
+pub type Converter {
+  own: Hertz,
+  other: Hertz,
+  whole: u32,
+  high: u64,
+  low: u64,
+  is_right: Bool,
+  pub readonly end: Int,
+}
+  claim 0 <= @end <= max_cycles, (@end - 1) * @other <= max_cycles * @own
+  claim is_close(ratio(@whole, @high, @low) * @own - (@other << 128), @is_right)
+
+spec fn ratio(whole: Int, high: Int, low: Int) -> Int { (whole << 128) + (high << 64) + low }
+
+spec fn is_close(error: Int, is_right: Bool) -> Bool {
+  if is_right { 0 <= error < 1 << 32 } else { -(1 << 32) < error < 0 }
+}
 
 pub fn Timeline.converter(self, side: Side) -> Converter {
-  own = i128(@instants_per_cycle[Int(side.other())] / instants_per_tick)
-  other = i128(@instants_per_cycle[Int(side)] / instants_per_tick)
+  claim result.end == @cycle_from(side, @end)
+  claim (result.own, result.other) == (@hertz[Int(side)], @hertz[Int(side.other())])
+  claim result.is_right == (side == :right)
+
+  (own, other) = (@hertz[Int(side)], @hertz[Int(side.other())])
 
   // This is long division, of `other` or of what's 2^-128 less, in digits of 64 bits.
   is_right = side == :right
-  (first, digit) = if is_right { (other, i128(0)) } else { (other - 1, i128(u64.max_value())) }
-  second = ((first % own) << 64) + digit
-  third = ((second % own) << 64) + if is_right { own - 1 } else { digit }
+  (first, digit) = if is_right {
+    (i128(other), i128(0))
+  } else {
+    (i128(other) - 1, i128(u64.max_value()))
+  }
+
+  second = (first % own) * (1 << 64) + digit
+  third = (second % own) * (1 << 64) + if is_right { i128(own) - 1 } else { digit }
   Converter {
+    own,
+    other,
     whole: u32(first / own),
     high: u64(second / own),
     low: u64(third / own),
@@ -105,23 +181,44 @@ pub fn Timeline.converter(self, side: Side) -> Converter {
   }
 }
 
+// Whether this side's `cycle` comes before the other's `there`. Left goes first in a tie.
+spec fn Converter.precedes(self, cycle: Int, there: Int) -> Bool {
+  cycle * @other + Int(@is_right) <= there * @own
+}
+
+// What `cycle_after` means, with a division.
+pub spec fn Converter.after(self, cycle: Int) -> Int {
+  opaque
+
+  claim 0 <= result <= max_cycles + (1 << 33)
+
+  (cycle.clamp(0, @end) * @other + Int(@is_right) + @own - 1) / @own
+}
+
 // The other side's first cycle after this one. If this one is past the end, then so is that.
 pub inline fn Converter.cycle_after(self, cycle: Int) -> Int {
+  require cycle >= 0
+
+  claim result == @after(cycle)
+
   count = u64(min(cycle, @end))
   fraction = count *% @high
   carry = u64(fraction +% count.mul_high(@low) < fraction)
+  proof product_is_exact(self, cycle, count, count.mul_high(@high) + carry)
   Int(count * @whole + count.mul_high(@high) + carry + u64(@is_right | (count > 0)))
 }
 
-pub fn Timeline.instant_of(self, side: Side, cycle: Int) -> Instant {
-  i128(cycle) * @instants_per_cycle[Int(side)] + 1 + Int(side)
+// Whether the two convert between the same clocks, in opposite directions.
+pub spec fn Converter.is_opposite_of(self, far: Converter) -> Bool {
+  opaque
+
+  (@own, @other, @is_right) == (far.other, far.own, not far.is_right)
+    and @precedes(@end - 1, far.end)
+    and far.precedes(far.end - 1, @end)
 }
 
-// The side's first cycle that isn't before `instant`. Past the end of the run, it's the first cycle
-// that won't be run.
-pub fn Timeline.cycle_from(self, side: Side, instant: Instant) -> Int {
-  require instant >= 0
-
-  step = @instants_per_cycle[Int(side)]
-  Int((min(instant, @end) + (step - 2 - Int(side))) / step)
+// Whether a moment that falls just before this side's `cycle` falls just before the other's
+// `there`.
+pub spec fn Converter.meets(self, cycle: Int, there: Int) -> Bool {
+  (cycle <= 0 or @after(cycle - 1) <= there) and there <= @after(cycle)
 }

@@ -1,0 +1,72 @@
+// Why a converter is exact, and the facts about it that the engine's proofs use.
+
+part of timeline
+
+// `after` is the first of the other's cycles that comes after this one.
+proof fn after_is_first(near: Converter, cycle: Int, there: Int) {
+  claim (near.after(cycle) <= there) == near.precedes(cycle.clamp(0, near.end), there)
+}
+
+// A later cycle is never converted to an earlier one.
+pub proof fn after_keeps_order(near: Converter, early: Int, late: Int) {
+  require early <= late
+
+  claim near.after(early) <= near.after(late)
+
+  after_is_first(near, early, near.after(late))
+  after_is_first(near, late, near.after(late))
+}
+
+// The two sides agree on which of two cycles comes first, unless both are past the end.
+pub proof fn sides_agree(near: Converter, far: Converter, cycle: Int, there: Int) {
+  require near.is_opposite_of(far), cycle >= 0, there >= 0, cycle < near.end or there < far.end
+
+  claim (near.after(cycle) <= there) == (cycle < far.after(there))
+
+  after_is_first(near, cycle, there)
+  after_is_first(far, there, cycle)
+}
+
+// Each side's first cycle from an instant is the same moment, and so is the end.
+pub proof fn instants_meet(timeline: Timeline, side: Side, instant: Instant) {
+  require instant >= 0
+
+  claim timeline.converter(side)
+    .meets(timeline.cycle_from(side, instant), timeline.cycle_from(side.other(), instant))
+
+  near = timeline.converter(side)
+  (cycle, there) = (timeline.cycle_from(side, instant), timeline.cycle_from(side.other(), instant))
+  cycles_keep_order(timeline, side, min(instant, timeline.end), timeline.end)
+  after_is_first(near, cycle - 1, there)
+  after_is_first(near, cycle, there - 1)
+}
+
+pub proof fn cycles_keep_order(timeline: Timeline, side: Side, early: Instant, late: Instant) {
+  require 0 <= early <= late
+
+  claim timeline.cycle_from(side, early) <= timeline.cycle_from(side, late)
+}
+
+pub proof fn converters_are_opposite(timeline: Timeline, side: Side) {
+  claim timeline.converter(side).is_opposite_of(timeline.converter(side.other()))
+}
+
+// The ratio is out by less than 2^-96, so over 2^62 cycles it never reaches the next cycle.
+proof fn product_is_exact(near: Converter, cycle: Int, count: Int, high_part: Int) {
+  require cycle >= 0, count == min(cycle, near.end)
+  require high_part == (count * near.high + count * near.low / (1 << 64)) / (1 << 64)
+
+  claim count * near.whole + high_part + Int(near.is_right or count > 0) == near.after(cycle)
+
+  exact = ratio(near.whole, near.high, near.low)
+  error = exact * near.own - (near.other << 128)
+  floor = count * near.whole + high_part
+  prove floor << 128 <= count * exact < (floor + 1) << 128
+  prove (floor << 128) * near.own <= count * exact * near.own < ((floor + 1) << 128) * near.own
+  prove count * exact * near.own == count * (near.other << 128) + count * error
+  prove -(1 << 94) <= count * error <= 1 << 94
+  prove if near.is_right { count * error >= 0 } else if count > 0 { count * error < 0 }
+  after_is_first(near, cycle, floor - 1)
+  after_is_first(near, cycle, floor)
+  after_is_first(near, cycle, floor + 1)
+}
