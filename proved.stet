@@ -88,9 +88,10 @@ fn pulse_once(edit serial: Serial, sender: Side, whole: Transfer, count: PulseCo
   prove whole.sender_after(count + 1).register
     == (whole.sender_after(count).register <<% 1)
       | u8(count >= whole.answered or whole.listener_after(count).register >= 0x80) by bits
-  prove whole.listener_after(count + 1).register
-    == (whole.listener_after(count).register <<% 1)
-      | u8(whole.sender_after(count).register >= 0x80) by bits
+  prove count >= whole.answered
+    or whole.listener_after(count + 1).register
+      == (whole.listener_after(count).register <<% 1)
+        | u8(whole.sender_after(count).register >= 0x80) by bits
 
   if count == whole.answered { serial.obey(sender.other(), :stop) }
   _ = serial.pulse(sender)

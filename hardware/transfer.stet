@@ -24,16 +24,18 @@ pub fn Transfer.sender_after(self, pulses: PulseCount) -> Port {
   }
 }
 
-// This is for a listener that's still taking part.
+// A listener that has left is shown as it was after its last pulse.
 pub fn Transfer.listener_after(self, pulses: PulseCount) -> Port {
-  claim (result.mode == :done) == (pulses == 8)
+  // It's done only if the sender is, and then it has the sender's byte.
+  claim (result.mode == :done) == (pulses == 8 and @answered == 8)
   claim if result.mode == :done { result.register == @sent }
 
+  taken = min(pulses, @answered)
   Port {
-    mode: if pulses == 0 { :listening } else if pulses < 8 { :receiving } else { :done },
+    mode: if taken == 0 { :listening } else if taken < 8 { :receiving } else { :done },
     offered: @answer,
-    register: shifted(@answer, @sent, pulses),
-    pulses,
+    register: shifted(@answer, @sent, taken),
+    pulses: taken,
   }
 }
 
