@@ -3,164 +3,289 @@
 // Whether a port is sending never depends on the other handheld, so a command never has to wait.
 // What came of it is worked out from the two lines, a whole byte at a time.
 
-import ../hardware/serial { Command, Port, PulseCount, Side }
-import ../hardware/timeline { Converter, Timeline }
+must not panic
+
+import ./timing { Cycle, Timing, never_cycle }
+import ../hardware/serial { Command, Port, PulseCount }
+import ../hardware/timeline { after_keeps_order, sides_agree }
 import ../hardware/transfer { Transfer }
-import ../hardware/wire { PulseCycles }
-
-// This is after every cycle of any run, and leaves room to add a byte's time.
-pub const never_cycle = 3 << 61
-
-// The cable is out from the cycle `from` until just before `until`.
-pub data Outage { from: Int = never_cycle, until: Int = never_cycle }
 
 // `first` and `last` are when its pulses are due, and `cut` is when the outage numbered `outage`
 // starts. The other times are on the other handheld's clock: a listen joins this send if it starts
 // in `open_from..open_until` and lasts to the end of that, and it's done in the cycle `done_at`.
 pub data Send {
   byte: u8,
-  first: Int,
-  last: Int,
-  cut: Int,
+  first: Cycle,
+  last: Cycle,
+  cut: Cycle,
   outage: Size,
-  open_from: Int,
-  open_until: Int,
-  done_at: Int,
+  open_from: Cycle,
+  open_until: Cycle,
+  done_at: Cycle,
 }
 
 // It lasts until the handheld's next command.
-pub data Listen { byte: u8, from: Int, until: Int = never_cycle }
+pub data Listen { byte: u8, from: Cycle, until: Cycle = never_cycle }
 
 // What the port is doing about its latest command: the last of `sends` or of `listens`, or nothing.
 pub type Task = sending | listening | settled(Port)
 
-// `outages` ends with one that never comes, and `outage` is the first that wasn't over at the
-// latest command. While the other handheld runs, `position` is the cycle of this one's next
-// instruction, and `is_waiting` says whether that's a `wait`. `next_send` and `next_listen` are
-// where to resume the searches of those lists.
-pub data Line {
-  side: Side,
-  gap: PulseCycles,
-  end: Int,
-  converter: Converter,
-  outages: List<Outage>,
-  outage: Size = 0,
-  plugged_in_at: Int = 0,
-  sends: List<Send> = [],
-  listens: List<Listen> = [],
-  task: Task = :settled(Port {}),
-  sending_until: Int = 0,
-  last_open_until: Int = 0,
-  position: Int = 0,
-  is_waiting: Bool = false,
-  next_send: Size = 0,
-  next_listen: Size = 0,
+// `outage` is the first that wasn't over at the latest command. No command will come before
+// `position`. While the other handheld runs, that's the cycle of this one's next instruction, and
+// `is_waiting` says whether that's a `wait`.
+pub type Line {
+  pub readonly timing: Timing,
+  pub readonly outage: Size = 0,
+  pub readonly sends: List<Send> = [],
+  pub readonly listens: List<Listen> = [],
+  pub readonly task: Task = :settled(Port {}),
+  pub readonly sending_until: Cycle = 0,
+  pub readonly position: Cycle = 0,
+  pub readonly is_waiting: Bool = false,
+  pub readonly last_open_until: Cycle = 0,
 }
-
-pub fn Line.new(timeline: Timeline, side: Side, gap: PulseCycles) -> Line {
-  var outages = List<Outage>()
-  for changes in timeline.changes.chunks(2) {
-    until = changes.get(1).map(change => timeline.cycle_from(side, change.instant)) else never_cycle
-    outages.push(Outage { from: timeline.cycle_from(side, changes[0].instant), until })
+  claim @outage < @timing.outages.size and @timing.plugged_in(@outage).here <= @position
+  claim @last_open_until <= @timing.converter.after(@position + @timing.gap)
+  claim @last_open_until <= @timing.outages[@outage].from.there
+  claim every send in @sends {
+    send.is_timed_by(@timing) and send.open_until <= @last_open_until
+  }
+  claim every listen in @listens {
+    listen.from <= listen.until
+      and listen.from <= @position
+      and listen.from < @timing.end()
+      and (listen.until == never_cycle
+        or (listen.until <= @position and listen.until < @timing.end()))
   }
 
-  outages.push(Outage {})
-  end = timeline.cycle_from(side, timeline.end)
-  Line { side, gap, end, converter: timeline.converter(side), outages }
+  // A listen can't join two sends, or a send be joined by two listens.
+  claim every later in 0..@sends.size {
+    every at in 0..later { @sends[at].open_until <= @sends[later].open_from }
+  }
+  claim every later in 0..@listens.size {
+    every at in 0..later { @listens[at].until <= @listens[later].from }
+  }
+
+  claim match @task {
+    :sending => @sends.size > 0 and @sends[@sends.size - 1].outage == @outage
+    :listening => @listens.size > 0
+      and @listens[@listens.size - 1].until == never_cycle
+      and @timing.plugged_in(@outage).here <= @listens[@listens.size - 1].from
+      and @listens[@listens.size - 1].from < @timing.outages[@outage].from.here
+    :settled(final) => not final.is_busy()
+  }
+
+// It was given while the cable was in. It's open to listens until its first pulse, but not across
+// a pull.
+pub spec fn Send.is_timed_by(self, timing: Timing) -> Bool {
+  @outage < timing.outages.size
+    and @cut == timing.outages[@outage].from.here
+    and timing.plugged_in(@outage).here <= @first - timing.gap < min(@cut, timing.end())
+    and @last == @first + 7 * timing.gap
+    and timing.plugged_in(@outage).there <= @open_from <= @open_until
+    and @open_until == min(timing.converter.after(@first), timing.outages[@outage].from.there)
+    and @done_at == timing.converter.after(@last)
 }
 
-// The other handheld's first cycle after this one's `cycle`.
-pub inline fn Line.cycle_there(self, cycle: Int) -> Int { @converter.cycle_after(cycle) }
+pub fn Send.is_open_at(self, cycle: Int) -> Bool { @open_from <= cycle < @open_until }
+
+pub fn Listen.joins(self, send: Send) -> Bool {
+  send.is_open_at(@from) and send.open_until <= @until
+}
+
+// Whether they swap all eight bits: neither the listener nor the cable leaves before the last.
+pub spec fn Listen.completes(self, send: Send) -> Bool {
+  @joins(send) and send.done_at <= @until and send.last < send.cut
+}
+
+pub fn Line.new(take timing: Timing) -> Line { Line { timing } }
 
 // When the cable comes out, or came out, for the latest command.
-pub fn Line.cut(self) -> Int { @outages[@outage].from }
+pub fn Line.cut(self) -> Cycle { @timing.outages[@outage].from.here }
 
-pub inline fn Line.obey(edit self, far: Line, cycle: Int, command: Command) {
+pub inline fn Line.last_send(self) -> Send {
+  require @task is :sending
+
+  @sends[@sends.size - 1]
+}
+
+pub inline fn Line.last_listen(self) -> Listen {
+  require @task is :listening
+
+  @listens[@listens.size - 1]
+}
+
+pub inline fn Line.move_to(edit self, position: Cycle, is_waiting: Bool) {
+  proved require position >= @position
+
+  proof after_keeps_order(@timing.converter, @position + @timing.gap, position + @timing.gap)
+  (@position, @is_waiting) = (position, is_waiting)
+}
+
+pub inline fn Line.obey(edit self, cycle: Cycle, command: Command) {
+  proved require @position <= cycle < @timing.end()
+
+  claim terminates
+  claim @position == cycle
+  claim cycle < old @sending_until or cycle < @timing.outages[@outage].until.here
+
+  // No command can leave a port saying that it's done.
+  claim if cycle >= old @sending_until and @task is :settled(final) { final.mode != :done }
+
+  @move_to(cycle, false)
   if cycle < @sending_until { return }
-  if edit @listens.last() is some(latest) { latest.until = min(latest.until, cycle) }
-  while @outages[@outage].until <= cycle {
-    @plugged_in_at = far.outages[@outage].until
-    @outage += 1
-  }
 
+  @stop_at(cycle)
   match command {
-    :stop => @task = :settled(Port {})
+    :stop => {}
     :send(byte) | :listen(byte) if cycle >= @cut() =>
       @task = :settled(Port { mode: :pulled, offered: byte, register: byte })
     :listen(byte) => {
       @listens.push(Listen { byte, from: cycle })
       @task = :listening
     }
-    :send(byte) => {
-      (first, last) = (cycle + @gap, cycle + 8 * Int(@gap))
-      open_from = max(@last_open_until, @plugged_in_at)
-      open_until = min(@cycle_there(first), far.outages[@outage].from)
-      done_at = @cycle_there(last)
-      @sends.push(Send {
-        byte,
-        first,
-        last,
-        cut: @cut(),
-        outage: @outage,
-        open_from,
-        open_until,
-        done_at,
-      })
-
-      (@task, @sending_until, @last_open_until) = (:sending, min(last, @cut()), open_until)
-    }
+    :send(byte) => @start_send(byte)
   }
 }
 
-// How many of a send's pulses come before `cycle`.
+// Drops what the port was doing, and moves on past the outages that are over.
+inline fn Line.stop_at(edit self, cycle: Cycle) {
+  proved require @position == cycle < @timing.end()
+
+  claim @task == :settled(Port {}) and cycle < @timing.outages[@outage].until.here
+  claim @outage >= old @outage
+  claim @listens.size == old @listens.size
+  claim every at, listen in old @listens {
+    @listens[at] == Listen { ..listen, until: min(listen.until, cycle) }
+  }
+
+  @task = :settled(Port {})
+  if edit @listens.last() is some(latest) { latest.until = min(latest.until, cycle) }
+  while @timing.outages[@outage].until.here <= cycle {
+    invariant old @outage <= @outage < @timing.outages.size
+    invariant @timing.plugged_in(@outage).here <= cycle
+    decreases @timing.outages.size - @outage
+
+    @outage += 1
+  }
+}
+
+inline fn Line.start_send(edit self, byte: u8) {
+  proved require @position < min(@timing.end(), @cut())
+
+  (first, last) = (@position + @timing.gap, @position + 8 * Int(@timing.gap))
+  cut = @timing.outages[@outage].from
+  open_from = max(@last_open_until, @timing.plugged_in(@outage).there)
+  open_until = min(@timing.cycle_there(first), cut.there)
+  done_at = @timing.cycle_there(last)
+  proof after_keeps_order(@timing.converter, @timing.plugged_in(@outage).here, first)
+  @sends.push(Send {
+    byte,
+    first,
+    last,
+    cut: cut.here,
+    outage: @outage,
+    open_from,
+    open_until,
+    done_at,
+  })
+
+  (@task, @sending_until, @last_open_until) = (:sending, min(last, cut.here), open_until)
+}
+
+// Keeps the result of the latest command, so that its records can be dropped.
+pub fn Line.settle(edit self, final: Port) {
+  proved require not final.is_busy()
+
+  @task = :settled(final)
+}
+
+pub fn Line.drop_sends(edit self, count: Size) {
+  proved require count + Int(@task is :sending) <= @sends.size
+
+  claim @sends == (old @sends)[count..]
+
+  @sends.remove_range(0, count)
+}
+
+// Drops the listens that ended before `cycle`, except for one that joins `send`.
+pub fn Line.drop_listens(edit self, cycle: Cycle, send: Send?) {
+  @listens.retain(listen => listen.until >= cycle or (send is some(next) and listen.joins(next)))
+}
+
+// How many of a send's pulses come before `cycle`. None comes once the cable is out.
 pub fn Line.pulses_before(self, send: Send, cycle: Int) -> PulseCount {
-  limit = min(cycle, min(send.cut, @end))
+  proved require send.last == send.first + 7 * @timing.gap
+
+  spec until = min(cycle, min(send.cut, @timing.end()))
+  claim (result == 8) == (send.last < until)
+  claim result == 0 or send.first + (result - 1) * @timing.gap < until
+  claim result == 8 or send.first + result * @timing.gap >= until
+
+  limit = min(cycle, min(send.cut, @timing.end()))
   if limit > send.last {
     8
   } else if limit <= send.first {
     0
   } else {
-    (limit - send.first).ceil_div(@gap)
+    (limit - send.first).ceil_div(@timing.gap)
   }
 }
 
 // The send that a listen of the other's joins if it starts in `cycle`, of those given so far.
-pub inline fn Line.send_open_at(edit self, cycle: Int) -> Send? {
-  while @sends.get(@next_send) is some(send) {
-    if cycle < send.open_until {
-      return if send.open_from <= cycle { send } else { none }
-    }
-
-    @next_send += 1
+pub inline fn Line.send_open_at(self, cycle: Int, edit hint: Size) -> Send? {
+  claim if result is some(send) { @sends.has(send) and send.is_open_at(cycle) }
+  claim every send in @sends {
+    if send.is_open_at(cycle) { result == send }
   }
 
-  none
+  seek(@sends, edit hint, send => send.open_until <= cycle)
+  send = try @sends.get(hint)
+  if send.open_from <= cycle { send } else { none }
 }
 
-pub fn Listen.joins(self, send: Send) -> Bool {
-  send.open_from <= @from < send.open_until <= @until
-}
-
-// The listen that joins a send of the other's. The search starts at `next`, and moves it on.
-pub inline fn listen_for(send: Send, listens: [Listen], edit next: Size) -> Listen? {
-  while listens.get(next) is some(listen) {
-    if listen.until >= send.open_until {
-      return if listen.joins(send) { listen } else { none }
-    }
-
-    next += 1
+// The listen that joins a send of the other's, of those given so far.
+pub inline fn Line.listen_for(self, send: Send, edit hint: Size) -> Listen? {
+  claim if result is some(listen) { @listens.has(listen) and listen.joins(send) }
+  claim every listen in @listens {
+    if listen.joins(send) { result == listen }
   }
 
-  none
+  seek(@listens, edit hint, listen => listen.until < send.open_until)
+  listen = try @listens.get(hint)
+  if listen.joins(send) { listen } else { none }
+}
+
+// Moves `at` to the first item that isn't early. It can start anywhere, but it's quick from where
+// the last search ended.
+inline fn seek<T>(items: [T], edit at: Size, is_early: pure fn(T) -> Bool) {
+  at = min(at, items.size)
+  while at > 0 and not is_early(items[at - 1]) { at -= 1 }
+  while at < items.size and is_early(items[at]) {
+    invariant at <= items.size and (at == 0 or is_early(items[at - 1]))
+
+    at += 1
+  }
 }
 
 // What one of this line's sends comes to, if the other handheld gives no more commands.
 pub inline fn Line.transfer(self, far: Line, send: Send, partner: Listen?) -> Transfer {
+  proved require @timing.faces(far.timing), send.is_timed_by(@timing)
+  proved require if partner is some(listen) { far.listens.has(listen) }
+
+  claim result.sent == send.byte
+  claim match partner {
+    some(listen) =>
+      result.answer == listen.byte and (result.answered == 8) == (send.done_at <= listen.until)
+    none => result.answered == 0
+  }
+
   listen = partner else return Transfer { sent: send.byte }
   answered = if listen.until >= send.done_at {
     8
   } else {
-    @pulses_before(send, far.cycle_there(listen.until))
+    proof sides_agree(@timing.converter, far.timing.converter, send.last, listen.until)
+    @pulses_before(send, far.timing.cycle_there(listen.until))
   }
 
   Transfer { sent: send.byte, answer: listen.byte, answered }

@@ -1,6 +1,7 @@
 // Writes the wire log from the two lines, behind both handhelds, and drops what it has used up.
 
-import ./line { Line, Send, listen_for, never_cycle }
+import ./line { Line, Send }
+import ./timing { never_cycle }
 import ../hardware/serial { PulseCount, Side }
 import ../hardware/transfer { Transfer }
 import ../hardware/timeline { CableChange }
@@ -20,45 +21,42 @@ pub data WireLog {
 
 // The first of `near`'s cycles that isn't behind both handhelds.
 fn horizon(near: Line, far: Line) -> Int {
-  min(min(near.position, near.end), far.cycle_there(far.position))
+  min(min(near.position, near.timing.end()), far.timing.cycle_there(far.position))
 }
 
 // Writes all that has happened before both lines' positions.
-pub fn WireLog.catch_up(edit self, edit left: Line, edit right: Line) {
+pub fn WireLog.catch_up(edit self, left: Line, right: Line) {
   (left_horizon, right_horizon) = (horizon(left, right), horizon(right, left))
   loop {
     (left_pulse, right_pulse) = (@next_pulse(left), @next_pulse(right))
     if left_pulse == never_cycle and right_pulse == never_cycle {
-      if left_horizon < left.outages[@outage].from { break }
-      if right_horizon < right.outages[@outage].from { break }
+      if left_horizon < left.timing.outages[@outage].from.here { break }
+      if right_horizon < right.timing.outages[@outage].from.here { break }
       @write_outage(left, right)
-    } else if left_pulse < right.cycle_there(right_pulse) {
+    } else if left_pulse < right.timing.cycle_there(right_pulse) {
       if left_pulse >= left_horizon { break }
-      @write_pulses(left, right, min(left_horizon, right.cycle_there(right_pulse)))
+      @write_pulses(left, right, min(left_horizon, right.timing.cycle_there(right_pulse)))
     } else {
       if right_pulse >= right_horizon { break }
-      @write_pulses(right, left, min(right_horizon, left.cycle_there(left_pulse)))
+      @write_pulses(right, left, min(right_horizon, left.timing.cycle_there(left_pulse)))
     }
   }
-
-  @drop_written(edit left, edit right, right_horizon)
-  @drop_written(edit right, edit left, left_horizon)
 }
 
 // The cycle of a line's next pulse, if it has one before the next outage.
 inline fn WireLog.next_pulse(self, near: Line) -> Int {
-  place = @places[Int(near.side)]
+  place = @places[Int(near.timing.side)]
   send = near.sends.get(place.send) else return never_cycle
-  cycle = send.first + place.pulses * near.gap
+  cycle = send.first + place.pulses * near.timing.gap
   if send.outage == @outage and cycle < send.cut { cycle } else { never_cycle }
 }
 
 // Writes a line's pulses up to the cycle `limit` or the next outage, and how each byte ended.
 fn WireLog.write_pulses(edit self, near: Line, far: Line, limit: Int) {
-  (sender, gap) = (near.side, Int(near.gap))
+  (sender, gap) = (near.timing.side, Int(near.timing.gap))
   var place = @places[Int(sender)]
   while near.sends.get(place.send) is some(send) and send.outage == @outage {
-    transfer = near.transfer(far, send, listen_for(send, far.listens, edit place.listen))
+    transfer = near.transfer(far, send, far.listen_for(send, edit place.listen))
     pulses = near.pulses_before(send, limit)
     if pulses - place.pulses == 8 and transfer.answered == 8 {
       @write_swap(sender, send.first, gap, transfer)
@@ -107,20 +105,17 @@ fn WireLog.write_outage(edit self, left: Line, right: Line) {
 }
 
 fn WireLog.write_cut_off(edit self, near: Line) {
-  edit place = @places[Int(near.side)]
+  edit place = @places[Int(near.timing.side)]
   if near.sends.get(place.send)?.outage != @outage { return }
 
-  @events.push(:cut_off(CutOff { sender: near.side, pulses: place.pulses }))
+  @events.push(:cut_off(CutOff { sender: near.timing.side, pulses: place.pulses }))
   (place.send, place.pulses) = (place.send + 1, 0)
 }
 
 // Drops `near`'s sends that are written, and `far`'s listens that no other send could need.
-fn WireLog.drop_written(edit self, edit near: Line, edit far: Line, far_horizon: Int) {
-  edit place = @places[Int(near.side)]
-  near.sends.remove_range(0, place.send)
-  next = near.sends.first()
-  far.listens.retain(
-    listen => listen.until >= far_horizon or (next is some(send) and listen.joins(send))
-  )
-  (place.send, place.listen, near.next_send, far.next_listen) = (0, 0, 0, 0)
+pub fn WireLog.drop_written(edit self, edit near: Line, edit far: Line) {
+  edit place = @places[Int(near.timing.side)]
+  near.drop_sends(place.send)
+  far.drop_listens(horizon(far, near), near.sends.first())
+  (place.send, place.listen) = (0, 0)
 }

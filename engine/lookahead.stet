@@ -3,20 +3,24 @@
 // It assumes that the other gives no more commands, and works out the first cycle in which a
 // command could make that wrong. Until then, it's the truth.
 
-import ./line { Line, Listen, Send, listen_for, never_cycle }
+import ./line { Line, Listen, Send }
+import ./timing { never_cycle }
 import ../hardware/cpu { Reading, View }
 import ../hardware/serial { Port }
 import ../hardware/transfer { Transfer, pulled }
 
+// Where each search of the lines last ended. They only make the next search quicker.
+pub data Hints { own_send: Size = 0, far_send: Size = 0, far_listen: Size = 0 }
+
 // All that can be read until the next command, apart from the register of a busy port.
-pub inline fn view_of(edit near: Line, edit far: Line) -> View {
+pub inline fn view_of(near: Line, far: Line, edit hints: Hints) -> View {
   match near.task {
     :settled(final) => view_ending(final, 0, Doubts {})
     :sending => {
-      send = near.sends[near.sends.size - 1]
-      partner = listen_for(send, far.listens, edit far.next_listen)
+      send = near.last_send()
+      partner = far.listen_for(send, edit hints.far_listen)
       transfer = near.transfer(far, send, partner)
-      doubts = sender_doubts(edit near, far, send, partner)
+      doubts = sender_doubts(near, far, send, partner, other_free_from(near, far, edit hints))
       if send.last < send.cut {
         return view_ending(transfer.sender_after(8), send.last, doubts)
       }
@@ -28,8 +32,8 @@ pub inline fn view_of(edit near: Line, edit far: Line) -> View {
       )
     }
     :listening => {
-      listen = near.listens[near.listens.size - 1]
-      if far.send_open_at(listen.from) is some(send) {
+      listen = near.last_listen()
+      if far.send_open_at(listen.from, edit hints.far_send) is some(send) {
         // A sender ignores commands, so there's no doubt.
         transfer = joined(send, listen)
         if send.last < send.cut {
@@ -42,15 +46,22 @@ pub inline fn view_of(edit near: Line, edit far: Line) -> View {
           Doubts {},
         )
       } else {
-        view_ending(pulled(unjoined(listen)), near.cut(), listener_doubts(edit near, far, listen))
+        doubts = listener_doubts(near, far, listen, other_free_from(near, far, edit hints))
+        view_ending(pulled(unjoined(listen)), near.cut(), doubts)
       }
     }
   }
 }
 
 // The register in `cycle`, which holds until the next pulse. `sure_until` is when it's in doubt.
-pub fn register_at(edit near: Line, edit far: Line, cycle: Int, sure_until: Int) -> Reading {
-  (now, next_pulse) = port_at(edit near, edit far, cycle)
+pub fn register_at(
+  near: Line,
+  far: Line,
+  cycle: Int,
+  sure_until: Int,
+  edit hints: Hints,
+) -> Reading {
+  (now, next_pulse) = port_at(near, far, cycle, edit hints)
   Reading {
     value: now.register,
     until: if now.is_busy() { min(next_pulse, sure_until) } else { sure_until },
@@ -59,23 +70,23 @@ pub fn register_at(edit near: Line, edit far: Line, cycle: Int, sure_until: Int)
 
 // The port as an instruction in `cycle` finds it, and the cycle of its next pulse. At the end of
 // the run, it's the port's final state.
-pub fn port_at(edit near: Line, edit far: Line, cycle: Int) -> (Port, Int) {
+pub fn port_at(near: Line, far: Line, cycle: Int, edit hints: Hints) -> (Port, Int) {
   (uncut, next_pulse) = match near.task {
     :settled(final) => (final, never_cycle)
     :sending => {
-      send = near.sends[near.sends.size - 1]
-      partner = listen_for(send, far.listens, edit far.next_listen)
+      send = near.last_send()
+      partner = far.listen_for(send, edit hints.far_listen)
       transfer = near.transfer(far, send, partner)
       pulses = near.pulses_before(send, cycle + 1)
-      (transfer.sender_after(pulses), send.first + pulses * near.gap)
+      (transfer.sender_after(pulses), send.first + pulses * near.timing.gap)
     }
     :listening => {
-      listen = near.listens[near.listens.size - 1]
-      if far.send_open_at(listen.from) is some(send) {
-        pulses = far.pulses_before(send, near.cycle_there(cycle))
+      listen = near.last_listen()
+      if far.send_open_at(listen.from, edit hints.far_send) is some(send) {
+        pulses = far.pulses_before(send, near.timing.cycle_there(cycle))
         (
           joined(send, listen).listener_after(pulses),
-          far.cycle_there(send.first + pulses * far.gap),
+          far.timing.cycle_there(send.first + pulses * far.timing.gap),
         )
       } else {
         (unjoined(listen), never_cycle)
@@ -106,40 +117,49 @@ inline fn view_ending(final: Port, from: Int, doubts: Doubts) -> View {
 
 // The first of the other's cycles in which it could start or drop a transfer. It's held while it's
 // sending, while it's asleep on a busy port, and while the cable is out.
-inline fn other_free_from(edit near: Line, far: Line) -> Int {
+inline fn other_free_from(near: Line, far: Line, edit hints: Hints) -> Int {
   var held_until = far.sending_until
   if far.is_waiting and far.task is :listening {
-    send = near.send_open_at(far.listens[far.listens.size - 1].from)
+    send = near.send_open_at(far.last_listen().from, edit hints.own_send)
     held_until = min(send?.done_at else never_cycle, far.cut())
   }
 
-  max(max(far.position, near.plugged_in_at), held_until)
+  max(max(far.position, near.timing.plugged_in(near.outage).there), held_until)
 }
 
 // The other could send as soon as it's free. A listener's register would change at the first pulse,
 // but its status not until the eighth. A pull ends the doubt about any pulse that comes after it.
-inline fn listener_doubts(edit near: Line, far: Line, listen: Listen) -> Doubts {
-  first = max(other_free_from(edit near, far) + far.gap, near.cycle_there(listen.from))
-  (last, cut) = (first + 7 * Int(far.gap), far.outages[near.outage].from)
+inline fn listener_doubts(near: Line, far: Line, listen: Listen, free_from: Int) -> Doubts {
+  first = max(free_from + far.timing.gap, near.timing.cycle_there(listen.from))
+  (last, cut) = (first + 7 * Int(far.timing.gap), near.timing.outages[near.outage].from.there)
   Doubts {
-    status: if last < cut { far.cycle_there(last) } else { never_cycle },
-    register: if first < cut { far.cycle_there(first) } else { never_cycle },
+    status: if last < cut { far.timing.cycle_there(last) } else { never_cycle },
+    register: if first < cut { far.timing.cycle_there(first) } else { never_cycle },
   }
 }
 
 // The other could join before the first pulse, or leave after it. Either way, a sender stays busy
 // until the eighth.
-inline fn sender_doubts(edit near: Line, far: Line, send: Send, partner: Listen?) -> Doubts {
-  free_from = other_free_from(edit near, far)
+inline fn sender_doubts(
+  near: Line,
+  far: Line,
+  send: Send,
+  partner: Listen?,
+  free_from: Int,
+) -> Doubts {
   var register = send.first
   if max(free_from, send.open_from) >= send.open_until {
     listen = partner else return Doubts {}
     if listen.until != never_cycle or free_from >= send.done_at { return Doubts {} }
 
     // The line floats high, so leaving doesn't show until the other would have sent a 0.
-    pulses = near.pulses_before(send, far.cycle_there(free_from))
+    pulses = near.pulses_before(send, far.timing.cycle_there(free_from))
     sure_pulses = pulses + (~u8.wrap(u32(listen.byte) << pulses)).leading_zeros()
-    register = if sure_pulses < 8 { send.first + sure_pulses * near.gap } else { never_cycle }
+    register = if sure_pulses < 8 {
+      send.first + sure_pulses * near.timing.gap
+    } else {
+      never_cycle
+    }
   }
 
   Doubts {

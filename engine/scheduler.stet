@@ -4,11 +4,12 @@
 // which are left on its line. It stops only at a read that the lookahead says is in doubt.
 
 import parallel
-import ./line { Line, never_cycle }
+import ./line { Line }
 import ./log { WireLog }
-import ./lookahead { port_at, register_at, view_of }
+import ./lookahead { Hints, port_at, register_at, view_of }
 import ./processor { Processor }
 import ./retries { Retries }
+import ./timing { never_cycle, timings }
 import ../hardware/cpu { Cpu, Pause, View }
 import ../hardware/serial { Command, Port }
 import ../hardware/timeline { Timeline }
@@ -33,6 +34,7 @@ pub data Limits {
 pub data Machine {
   processor: Processor,
   line: Line,
+  hints: Hints = Hints {},
   early_command: Command? = none,
   has_run_early: Bool = false,
   final_port: Port = Port {},
@@ -54,9 +56,10 @@ pub fn Scheduler.new(
   take right: Cpu,
   limits: Limits = Limits {},
 ) -> Scheduler {
+  (left_timing, right_timing) = timings(timeline, gap)
   Scheduler {
-    left: Machine { processor: Processor { cpu: left }, line: Line.new(timeline, :left, gap) },
-    right: Machine { processor: Processor { cpu: right }, line: Line.new(timeline, :right, gap) },
+    left: Machine { processor: Processor { cpu: left }, line: Line.new(left_timing) },
+    right: Machine { processor: Processor { cpu: right }, line: Line.new(right_timing) },
     log: WireLog { changes: timeline.changes },
     limits,
   }
@@ -75,26 +78,27 @@ pub fn Scheduler.run(edit self) {
     @switches += 1
   }
 
-  @left.final_port = port_at(edit @left.line, edit @right.line, @left.line.end).0
-  @right.final_port = port_at(edit @right.line, edit @left.line, @right.line.end).0
-  @log.catch_up(edit @left.line, edit @right.line)
+  @left.final_port = port_at(@left.line, @right.line, @left.line.timing.end(), edit @left.hints).0
+  @right.final_port =
+    port_at(@right.line, @left.line, @right.line.timing.end(), edit @right.hints).0
+  @log.catch_up(@left.line, @right.line)
 }
 
 // Runs one handheld until it has finished, or has to let the other catch up.
 fn Machine.run_batch(edit self, edit other: Machine, edit log: WireLog, limits: Limits) {
-  ahead_from = other.line.cycle_there(other.line.position)
+  ahead_from = other.line.timing.cycle_there(other.line.position)
   var backlog = 0, retries = Retries {}
   while backlog < limits.backlog {
     command = @next_command(edit other, limits) else break
     cycle = @processor.cpu.cycle - 1
-    @line.obey(other.line, cycle, command)
+    @line.obey(cycle, command)
     is_ahead = cycle >= ahead_from
     backlog += Int(is_ahead)
     if cycle >= @line.cut() {
       // Commands that are ahead still count toward the backlog, even though they're skipped.
       until = min(
-        @line.outages[@line.outage].until,
-        if is_ahead { @line.end } else { min(ahead_from, @line.end) },
+        @line.timing.outages[@line.outage].until.here,
+        if is_ahead { @line.timing.end() } else { min(ahead_from, @line.timing.end()) },
       )
       skipped = retries.skip(
         edit @processor.cpu,
@@ -117,20 +121,20 @@ fn Machine.run_batch(edit self, edit other: Machine, edit log: WireLog, limits: 
 inline fn Machine.next_command(edit self, edit other: Machine, limits: Limits) -> Command? {
   if @early_command.take() is some(command) { return command }
 
-  var view = view_of(edit @line, edit other.line)
+  var view = view_of(@line, other.line, edit @hints)
   sure_until = view.register.until
-  var until = min(@processor.wakes_at(view) + limits.quiet, @line.end)
+  var until = min(@processor.wakes_at(view) + limits.quiet, @line.timing.end())
   loop {
-    var pause = @processor.run(view, until, @line.end)
-    if pause == :finished and until < @line.end and @processor.cpu.activity == :running {
-      until = @line.end
+    var pause = @processor.run(view, until, @line.timing.end())
+    if pause == :finished and until < @line.timing.end() and @processor.cpu.activity == :running {
+      until = @line.timing.end()
       pause = @run_beside(edit other, view, limits)
     }
 
     match pause {
       :gave(command) => return command
-      :needs(:register) if @processor.cpu.cycle < sure_until =>
-        view.register = register_at(edit @line, edit other.line, @processor.cpu.cycle, sure_until)
+      :needs(:register) if @processor.cpu.cycle < sure_until => view.register =
+        register_at(@line, other.line, @processor.cpu.cycle, sure_until, edit @hints)
       else => return none
     }
   }
@@ -140,20 +144,20 @@ inline fn Machine.next_command(edit self, edit other: Machine, limits: Limits) -
 // that's likely to pay. The other stops before its next command takes effect, and its line isn't
 // told that it has moved, so every batch ends just where it would have.
 fn Machine.run_beside(edit self, edit other: Machine, view: View, limits: Limits) -> Pause {
-  (end, other_end) = (@line.end, other.line.end)
+  (end, other_end) = (@line.timing.end(), other.line.timing.end())
   if min(@processor.last_work, other.processor.last_work) < limits.least_work {
     until = min(@processor.cpu.cycle + limits.long_quiet, end)
     pause = @processor.timed_run(view, until, end)
     if pause != :finished or until == end or @processor.cpu.activity != :running { return pause }
   }
 
-  is_other_behind = other.processor.cpu.cycle < @line.cycle_there(@processor.cpu.cycle)
+  is_other_behind = other.processor.cpu.cycle < @line.timing.cycle_there(@processor.cpu.cycle)
   if not is_other_behind or other.early_command is not none {
     return @processor.timed_run(view, end, end)
   }
 
   @park()
-  other_view = view_of(edit other.line, edit @line)
+  other_view = view_of(other.line, @line, edit other.hints)
   edit near = @processor
   edit far = other.processor
   (pause, other_pause) = parallel.both_complete(
@@ -167,20 +171,23 @@ fn Machine.run_beside(edit self, edit other: Machine, view: View, limits: Limits
 
 // Tells the line where the processor has got to.
 inline fn Machine.park(edit self) {
-  has_finished = @processor.cpu.activity != :running or @processor.cpu.cycle >= @line.end
-  @line.position = if has_finished { never_cycle } else { @processor.cpu.cycle }
-  @line.is_waiting = @processor.cpu.is_waiting()
+  has_finished = @processor.cpu.activity != :running or @processor.cpu.cycle >= @line.timing.end()
+  position = if has_finished { never_cycle } else { @processor.cpu.cycle }
+  @line.move_to(position, @processor.cpu.is_waiting())
 }
 
 fn Machine.write_log(edit self, edit other: Machine, edit log: WireLog, limits: Limits) {
   @park()
-  settle(edit @line, edit other.line)
-  settle(edit other.line, edit @line)
-  if @line.side == :left {
-    log.catch_up(edit @line, edit other.line)
+  settle(edit @line, other.line, edit @hints)
+  settle(edit other.line, @line, edit other.hints)
+  if @line.timing.side == :left {
+    log.catch_up(@line, other.line)
   } else {
-    log.catch_up(edit other.line, edit @line)
+    log.catch_up(other.line, @line)
   }
+
+  log.drop_written(edit @line, edit other.line)
+  log.drop_written(edit other.line, edit @line)
 
   // What's left is a backlog, and waiting for it to double keeps the cost of each command constant.
   kept = max(@line.sends.size + @line.listens.size, other.line.sends.size + other.line.listens.size)
@@ -189,11 +196,11 @@ fn Machine.write_log(edit self, edit other: Machine, edit log: WireLog, limits: 
 }
 
 // Keeps the result of a task that's certainly over, since the log is about to drop its records.
-fn settle(edit near: Line, edit far: Line) {
-  view = view_of(edit near, edit far)
-  cycle = min(near.position, near.end)
-  (now, _) = port_at(edit near, edit far, cycle)
+fn settle(edit near: Line, far: Line, edit hints: Hints) {
+  view = view_of(near, far, edit hints)
+  cycle = min(near.position, near.timing.end())
+  (now, _) = port_at(near, far, cycle, edit hints)
   if not now.is_busy() and min(view.status.until, view.register.until) == never_cycle {
-    near.task = :settled(now)
+    near.settle(now)
   }
 }
