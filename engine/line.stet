@@ -98,6 +98,36 @@ pub spec fn Listen.completes(self, send: Send) -> Bool {
   @joins(send) and send.done_at <= @until and send.last < send.cut
 }
 
+// Each pull is over before both the send and the listen, or else it comes after the last pulse.
+pub proof fn no_pull_interrupts(timing: Timing, send: Send, listen: Listen, at: Size) {
+  require send.is_timed_by(timing), listen.completes(send), at < timing.outages.size
+
+  spec outage = timing.outages[at]
+  claim (outage.until.here <= send.first - timing.gap and outage.until.there <= listen.from)
+    or (outage.from.here > send.last and outage.from.there >= send.done_at)
+
+  if at < send.outage {
+    prove outage.until.is_by(timing.plugged_in(send.outage))
+  } else {
+    prove timing.outages[send.outage].from.is_by(outage.from)
+  }
+}
+
+// A listener and the send that it joins are cut by the same pull.
+pub proof fn share_an_outage(near: Line, far: Line, send: Send) {
+  require near.timing.faces(far.timing), near.task is :listening
+  require send.is_timed_by(far.timing), send.is_open_at(near.last_listen().from)
+
+  claim send.outage == near.outage
+
+  outages = near.timing.outages
+  if send.outage < near.outage {
+    prove outages[send.outage].from.is_by(outages[near.outage - 1].until)
+  } else if send.outage > near.outage {
+    prove outages[near.outage].from.is_by(outages[send.outage - 1].until)
+  }
+}
+
 pub fn Line.new(take timing: Timing) -> Line { Line { timing } }
 
 // When the cable comes out, or came out, for the latest command.

@@ -3,17 +3,60 @@
 // It assumes that the other gives no more commands, and works out the first cycle in which a
 // command could make that wrong. Until then, it's the truth.
 
-import ./line { Line, Listen, Send }
-import ./timing { never_cycle }
+must not panic
+
+import ./line { Line, Listen, Send, share_an_outage }
+import ./timing { Cycle, never_cycle }
 import ../hardware/cpu { Reading, View }
-import ../hardware/serial { Port }
+import ../hardware/serial { Port, done_code }
 import ../hardware/transfer { Transfer, pulled }
 
 // Where each search of the lines last ended. They only make the next search quicker.
 pub data Hints { own_send: Size = 0, far_send: Size = 0, far_listen: Size = 0 }
 
+// The first of `near`'s cycles that `far` could still affect.
+pub spec fn frontier(near: Line, far: Line) -> Int {
+  min(far.timing.converter.after(far.position), near.timing.end())
+}
+
+// From the cycle `from`, the port says that it's done and holds `byte`.
+pub spec fn tells_done(view: View, from: Int, byte: u8) -> Bool {
+  (view.status.value, view.status.from, view.register.value, view.register.from)
+    == (done_code, from, byte, from)
+}
+
 // All that can be read until the next command, apart from the register of a busy port.
 pub inline fn view_of(near: Line, far: Line, edit hints: Hints) -> View {
+  proved require near.timing.faces(far.timing)
+
+  claim terminates
+
+  // A sender is told that it's done just if a listen completes its send, and gets that one's byte.
+  claim if near.task is :sending {
+    (result.status.value == done_code)
+        == far.listens.any(listen => listen.completes(near.last_send()))
+      and every listen in far.listens {
+        if listen.completes(near.last_send()) {
+          tells_done(result, near.last_send().last, listen.byte)
+        }
+      }
+  }
+
+  // A listener is told so by the same test, at the same pulse.
+  claim if near.task is :listening {
+    (result.status.value == done_code) == far.sends.any(send => near.last_listen().completes(send))
+      and every send in far.sends {
+        if near.last_listen().completes(send) { tells_done(result, send.done_at, send.byte) }
+      }
+  }
+
+  // A busy port is done before the next pull or not at all.
+  claim if near.task is not :settled(_) { result.status.from <= near.cut() }
+
+  // There's no doubt about a cycle that the other has got past.
+  claim min(result.status.until, result.register.until) >= frontier(near, far)
+  claim 0 <= result.status.from <= never_cycle and result.register.until <= never_cycle
+
   match near.task {
     :settled(final) => view_ending(final, 0, Doubts {})
     :sending => {
@@ -35,6 +78,7 @@ pub inline fn view_of(near: Line, far: Line, edit hints: Hints) -> View {
       listen = near.last_listen()
       if far.send_open_at(listen.from, edit hints.far_send) is some(send) {
         // A sender ignores commands, so there's no doubt.
+        proof share_an_outage(near, far, send)
         transfer = joined(send, listen)
         if send.last < send.cut {
           return view_ending(transfer.listener_after(8), send.done_at, Doubts {})
@@ -61,6 +105,10 @@ pub fn register_at(
   sure_until: Int,
   edit hints: Hints,
 ) -> Reading {
+  proved require near.timing.faces(far.timing), 0 <= cycle < min(sure_until, near.timing.end())
+
+  claim result.from <= cycle < result.until
+
   (now, next_pulse) = port_at(near, far, cycle, edit hints)
   Reading {
     value: now.register,
@@ -71,6 +119,37 @@ pub fn register_at(
 // The port as an instruction in `cycle` finds it, and the cycle of its next pulse. At the end of
 // the run, it's the port's final state.
 pub fn port_at(near: Line, far: Line, cycle: Int, edit hints: Hints) -> (Port, Int) {
+  proved require near.timing.faces(far.timing), 0 <= cycle <= near.timing.end()
+
+  claim terminates
+
+  // It says that it's done by the same test as `view_of`, once the last pulse has come.
+  claim if near.task is :sending {
+    (result.0.mode == :done)
+        == (near.last_send().last < min(cycle + 1, near.timing.end())
+          and far.listens.any(listen => listen.completes(near.last_send())))
+      and every listen in far.listens {
+        if result.0.mode == :done and listen.completes(near.last_send()) {
+          result.0.register == listen.byte
+        }
+      }
+  }
+
+  claim if near.task is :listening {
+    (result.0.mode == :done) == far.sends.any(
+      send => near.last_listen().completes(send)
+        and send.done_at <= cycle
+        and send.last < far.timing.end()
+    )
+      and every send in far.sends {
+        if result.0.mode == :done and near.last_listen().completes(send) {
+          result.0.register == send.byte
+        }
+      }
+  }
+
+  claim if result.0.is_busy() and cycle < near.timing.end() { result.1 > cycle }
+
   (uncut, next_pulse) = match near.task {
     :settled(final) => (final, never_cycle)
     :sending => {
@@ -83,6 +162,7 @@ pub fn port_at(near: Line, far: Line, cycle: Int, edit hints: Hints) -> (Port, I
     :listening => {
       listen = near.last_listen()
       if far.send_open_at(listen.from, edit hints.far_send) is some(send) {
+        proof share_an_outage(near, far, send)
         pulses = far.pulses_before(send, near.timing.cycle_there(cycle))
         (
           joined(send, listen).listener_after(pulses),
@@ -106,7 +186,7 @@ fn unjoined(listen: Listen) -> Port {
 }
 
 // The first cycles in which the other handheld could change what a read returns.
-data Doubts { status: Int = never_cycle, register: Int = never_cycle }
+data Doubts { status: Cycle = never_cycle, register: Cycle = never_cycle }
 
 inline fn view_ending(final: Port, from: Int, doubts: Doubts) -> View {
   View {
@@ -118,6 +198,10 @@ inline fn view_ending(final: Port, from: Int, doubts: Doubts) -> View {
 // The first of the other's cycles in which it could start or drop a transfer. It's held while it's
 // sending, while it's asleep on a busy port, and while the cable is out.
 inline fn other_free_from(near: Line, far: Line, edit hints: Hints) -> Int {
+  proved require near.timing.faces(far.timing)
+
+  claim far.position <= result <= never_cycle
+
   var held_until = far.sending_until
   if far.is_waiting and far.task is :listening {
     send = near.send_open_at(far.last_listen().from, edit hints.own_send)
@@ -130,6 +214,10 @@ inline fn other_free_from(near: Line, far: Line, edit hints: Hints) -> Int {
 // The other could send as soon as it's free. A listener's register would change at the first pulse,
 // but its status not until the eighth. A pull ends the doubt about any pulse that comes after it.
 inline fn listener_doubts(near: Line, far: Line, listen: Listen, free_from: Int) -> Doubts {
+  proved require near.timing.faces(far.timing), far.position <= free_from <= never_cycle
+
+  claim min(result.status, result.register) >= frontier(near, far)
+
   first = max(free_from + far.timing.gap, near.timing.cycle_there(listen.from))
   (last, cut) = (first + 7 * Int(far.timing.gap), near.timing.outages[near.outage].from.there)
   Doubts {
@@ -147,6 +235,11 @@ inline fn sender_doubts(
   partner: Listen?,
   free_from: Int,
 ) -> Doubts {
+  proved require near.timing.faces(far.timing), far.position <= free_from <= never_cycle
+  proved require send.is_timed_by(near.timing)
+
+  claim min(result.status, result.register) >= frontier(near, far)
+
   var register = send.first
   if max(free_from, send.open_from) >= send.open_until {
     listen = partner else return Doubts {}

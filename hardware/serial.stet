@@ -20,6 +20,7 @@ pub table Mode | code: u8 {
   pulled       | 4
 }
 
+pub const done_code: u8 = 0
 pub const busy_code: u8 = 2
 
 pub type Command = send(u8) | listen(u8) | stop

@@ -9,6 +9,8 @@ proof fn after_is_first(near: Converter, cycle: Int, there: Int) {
 
 // A later cycle is never converted to an earlier one.
 pub proof fn after_keeps_order(near: Converter, early: Int, late: Int) {
+  about near.after(early), near.after(late)
+
   require early <= late
 
   claim near.after(early) <= near.after(late)
@@ -19,6 +21,8 @@ pub proof fn after_keeps_order(near: Converter, early: Int, late: Int) {
 
 // The two sides agree on which of two cycles comes first, unless both are past the end.
 pub proof fn sides_agree(near: Converter, far: Converter, cycle: Int, there: Int) {
+  about near.is_opposite_of(far), near.after(cycle), far.after(there)
+
   require near.is_opposite_of(far), cycle >= 0, there >= 0, cycle < near.end or there < far.end
 
   claim (near.after(cycle) <= there) == (cycle < far.after(there))
