@@ -133,6 +133,28 @@ pub fn Line.new(take timing: Timing) -> Line { Line { timing } }
 // When the cable comes out, or came out, for the latest command.
 pub fn Line.cut(self) -> Cycle { @timing.outages[@outage].from.here }
 
+// The first of this line's cycles that isn't behind both handhelds.
+pub fn Line.horizon(self, far: Line) -> Cycle {
+  min(min(@position, @timing.end()), far.timing.cycle_there(far.position))
+}
+
+// Whether both handhelds have got past the send's last pulse, or the pull that cut it off.
+pub spec fn Line.is_past(self, far: Line, send: Send) -> Bool {
+  send.last < min(send.cut, @horizon(far))
+    or (send.outage < @timing.outages.size
+      and send.cut <= @horizon(far)
+      and @timing.outages[send.outage].from.there <= far.horizon(self))
+}
+
+// Whether the latest command is part of a send that both have got past.
+pub spec fn Line.is_task_past(self, far: Line) -> Bool {
+  match @task {
+    :sending => @is_past(far, @last_send())
+    :listening => far.sends.any(send => @last_listen().joins(send) and far.is_past(self, send))
+    :settled(_) => false
+  }
+}
+
 pub inline fn Line.last_send(self) -> Send {
   require @task is :sending
 
@@ -240,6 +262,11 @@ pub fn Line.drop_sends(edit self, count: Size) {
 
 // Drops the listens that ended before `cycle`, except for one that joins `send`.
 pub fn Line.drop_listens(edit self, cycle: Cycle, send: Send?) {
+  claim every listen in @listens { (old @listens).has(listen) }
+  claim every listen in old @listens {
+    if listen.until >= cycle or (send is some(next) and listen.joins(next)) { @listens.has(listen) }
+  }
+
   @listens.retain(listen => listen.until >= cycle or (send is some(next) and listen.joins(next)))
 }
 

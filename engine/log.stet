@@ -1,15 +1,17 @@
 // Writes the wire log from the two lines, behind both handhelds, and drops what it has used up.
 
+must not panic
+
 import ./line { Line, Send }
-import ./timing { never_cycle }
+import ./timing { Cycle, Timing, never_cycle }
 import ../hardware/serial { PulseCount, Side }
 import ../hardware/transfer { Transfer }
 import ../hardware/timeline { CableChange }
-import ../hardware/wire { CutOff, Event, Pulse, Swap }
+import ../hardware/wire { CutOff, Event, Pulse, PulseCycles, Swap }
 
 // How far the log has got through one line: the send that's next, how many of its pulses are
 // written, and where to resume the search for its listener.
-data Place { send: Size = 0, pulses: PulseCount = 0, listen: Size = 0 }
+pub data Place { send: Size = 0, pulses: PulseCount = 0, listen: Size = 0 } where pulses < 8
 
 // `outage` is the first that isn't written yet.
 pub data WireLog {
@@ -19,15 +21,70 @@ pub data WireLog {
   places: [Place; 2] = [Place {}; 2],
 }
 
-// The first of `near`'s cycles that isn't behind both handhelds.
-fn horizon(near: Line, far: Line) -> Int {
-  min(min(near.position, near.timing.end()), far.timing.cycle_there(far.position))
+pub spec fn WireLog.is_for(self, timing: Timing) -> Bool {
+  @outage < timing.outages.size == (@changes.size + 1) / 2 + 1
+}
+
+// How many of a line's sends are written whole.
+pub spec fn WireLog.written(self, near: Line) -> Int { @places[Int(near.timing.side)].send }
+
+// Whether the log has kept behind both handhelds in writing `near`'s sends.
+pub spec fn WireLog.is_behind(self, near: Line, far: Line) -> Bool {
+  @written(near) <= near.sends.size
+    and every at in 0..@written(near) { near.is_past(far, near.sends[at]) }
+}
+
+// The swaps that a log reports for one sender.
+pub spec fn swaps_in(events: [Event], sender: Side) -> [Swap] {
+  events.flat_map(event => if event is :swapped(swap) and swap.sender == sender {
+    [swap]
+  } else {
+    []
+  })
+}
+
+// The swaps that `near`'s sends in `from..until` come to.
+pub spec fn swaps_between(near: Line, far: Line, from: Int, until: Int) -> [Swap] {
+  if not 0 <= from <= until <= near.sends.size { return [] }
+  near.sends[from..until].flat_map(send => swap_of(near, far, send))
+}
+
+pub spec fn swap_of(near: Line, far: Line, send: Send) -> [Swap] {
+  opaque
+
+  listen = far.listens.first_where(listen => listen.completes(send)) else return []
+  [Swap { sender: near.timing.side, sent: send.byte, answer: listen.byte }]
+}
+
+// Whether the log has the swaps of `near`'s written sends, after the `earlier` ones, and no others.
+pub spec fn WireLog.reports(self, near: Line, far: Line, earlier: [Swap]) -> Bool {
+  swaps_in(@events, near.timing.side) == earlier + swaps_between(near, far, 0, @written(near))
+}
+
+spec fn WireLog.pulses_left(self, near: Line) -> Int {
+  8 * (near.sends.size - @written(near)) - @places[Int(near.timing.side)].pulses + 8
 }
 
 // Writes all that has happened before both lines' positions.
 pub fn WireLog.catch_up(edit self, left: Line, right: Line) {
-  (left_horizon, right_horizon) = (horizon(left, right), horizon(right, left))
+  proved require left.timing.faces(right.timing), @is_for(left.timing)
+  proved require @written(left) == 0, @written(right) == 0
+
+  spec left_swaps = swaps_in(old @events, left.timing.side)
+  spec right_swaps = swaps_in(old @events, right.timing.side)
+
+  claim terminates
+  claim @is_for(left.timing) and @is_behind(left, right) and @is_behind(right, left)
+
+  // It says `swapped` for each send that a listen completes, with both bytes, and for no other.
+  claim @reports(left, right, left_swaps) and @reports(right, left, right_swaps)
+
+  (left_horizon, right_horizon) = (left.horizon(right), right.horizon(left))
   loop {
+    invariant @is_for(left.timing) and @is_behind(left, right) and @is_behind(right, left)
+    invariant @reports(left, right, left_swaps) and @reports(right, left, right_swaps)
+    decreases (left.timing.outages.size - @outage, @pulses_left(left) + @pulses_left(right))
+
     (left_pulse, right_pulse) = (@next_pulse(left), @next_pulse(right))
     if left_pulse == never_cycle and right_pulse == never_cycle {
       if left_horizon < left.timing.outages[@outage].from.here { break }
@@ -44,7 +101,7 @@ pub fn WireLog.catch_up(edit self, left: Line, right: Line) {
 }
 
 // The cycle of a line's next pulse, if it has one before the next outage.
-inline fn WireLog.next_pulse(self, near: Line) -> Int {
+inline fn WireLog.next_pulse(self, near: Line) -> Cycle {
   place = @places[Int(near.timing.side)]
   send = near.sends.get(place.send) else return never_cycle
   cycle = send.first + place.pulses * near.timing.gap
@@ -53,69 +110,152 @@ inline fn WireLog.next_pulse(self, near: Line) -> Int {
 
 // Writes a line's pulses up to the cycle `limit` or the next outage, and how each byte ended.
 fn WireLog.write_pulses(edit self, near: Line, far: Line, limit: Int) {
-  (sender, gap) = (near.timing.side, Int(near.timing.gap))
+  proved require near.timing.faces(far.timing), @is_behind(near, far)
+  proved require @next_pulse(near) < limit <= near.horizon(far)
+
+  claim terminates
+  claim @is_behind(near, far) and @pulses_left(near) < (old self).pulses_left(near)
+  claim @places[Int(far.timing.side)] == old @places[Int(far.timing.side)]
+  claim swaps_in(@events, far.timing.side) == swaps_in(old @events, far.timing.side)
+  claim swaps_in(@events, near.timing.side)
+    == swaps_in(old @events, near.timing.side)
+      + swaps_between(near, far, (old self).written(near), @written(near))
+  claim @written(near) >= (old self).written(near)
+
+  sender = near.timing.side
   var place = @places[Int(sender)]
+  spec start = place
   while near.sends.get(place.send) is some(send) and send.outage == @outage {
+    invariant start.send <= place.send <= near.sends.size
+    invariant place.send > start.send or place.pulses == start.pulses
+    invariant place.send == start.send or place.pulses == 0
+    invariant every at in 0..place.send { near.is_past(far, near.sends[at]) }
+    invariant swaps_in(@events, far.timing.side) == swaps_in(old @events, far.timing.side)
+    invariant swaps_in(@events, sender)
+      == swaps_in(old @events, sender) + swaps_between(near, far, start.send, place.send)
+    decreases near.sends.size - place.send
+
     transfer = near.transfer(far, send, far.listen_for(send, edit place.listen))
     pulses = near.pulses_before(send, limit)
-    if pulses - place.pulses == 8 and transfer.answered == 8 {
-      @write_swap(sender, send.first, gap, transfer)
-      place.send += 1
-      continue
-    }
-
-    for at in place.pulses..pulses {
-      mask = u8(0x80) >> at
-      answer = if at < transfer.answered { (transfer.answer & mask) != 0 } else { none }
-      sent = (send.byte & mask) != 0
-      @events.push(:pulse(Pulse { sender, cycle: send.first + at * gap, sent, answer }))
-    }
-
+    write_byte(edit @events, sender, send.first, near.timing.gap, transfer, place.pulses, pulses)
     if pulses < 8 {
       place.pulses = pulses
       break
     }
 
-    swap = Swap { sender, sent: transfer.sent, answer: transfer.answer }
-    @events.push(if transfer.answered == 8 { :swapped(swap) } else { :unanswered(sender) })
+    prove swap_of(near, far, send)
+      == if transfer.answered == 8 {
+        [Swap { sender, sent: transfer.sent, answer: transfer.answer }]
+      } else {
+        []
+      }
+
     (place.send, place.pulses) = (place.send + 1, 0)
   }
 
   @places[Int(sender)] = place
 }
 
-// Writes a whole byte that was answered, as most are, in a loop that can be unrolled.
-inline fn WireLog.write_swap(edit self, sender: Side, first: Int, gap: Int, transfer: Transfer) {
-  for at in 0..8 {
-    mask = u8(0x80) >> at
-    (sent, answer) = ((transfer.sent & mask) != 0, (transfer.answer & mask) != 0)
-    @events.push(:pulse(Pulse { sender, cycle: first + at * gap, sent, answer }))
+// Writes the pulses in `from..until` of a byte whose first is in the cycle `first`, and how it
+// ended if that's all of them.
+inline fn write_byte(
+  edit events: List<Event>,
+  sender: Side,
+  first: Cycle,
+  gap: PulseCycles,
+  transfer: Transfer,
+  from: PulseCount,
+  until: PulseCount,
+) {
+  spec is_swapped = until == 8 and transfer.answered == 8
+  claim swaps_in(events, sender.other()) == swaps_in(old events, sender.other())
+  claim swaps_in(events, sender)
+    == swaps_in(old events, sender)
+      + if is_swapped {
+        [Swap { sender, sent: transfer.sent, answer: transfer.answer }]
+      } else {
+        []
+      }
+
+  swap = Swap { sender, sent: transfer.sent, answer: transfer.answer }
+  if until - from == 8 and transfer.answered == 8 {
+    // Most bytes are written whole and answered, and this loop can be unrolled.
+    for at in 0..8 {
+      invariant every side: Side { swaps_in(events, side) == swaps_in(old events, side) }
+
+      mask = u8(0x80) >> at
+      (sent, answer) = ((transfer.sent & mask) != 0, (transfer.answer & mask) != 0)
+      events.push(:pulse(Pulse { sender, cycle: first + at * gap, sent, answer }))
+    }
+
+    return events.push(:swapped(swap))
   }
 
-  @events.push(:swapped(Swap { sender, sent: transfer.sent, answer: transfer.answer }))
+  for at in from..until {
+    invariant every side: Side { swaps_in(events, side) == swaps_in(old events, side) }
+
+    mask = u8(0x80) >> at
+    answer = if at < transfer.answered { (transfer.answer & mask) != 0 } else { none }
+    sent = (transfer.sent & mask) != 0
+    events.push(:pulse(Pulse { sender, cycle: first + at * gap, sent, answer }))
+  }
+
+  if until == 8 {
+    events.push(if transfer.answered == 8 { :swapped(swap) } else { :unanswered(sender) })
+  }
 }
 
 // Nothing happens on the wire while the cable is out, so its return is written at once.
-fn WireLog.write_outage(edit self, left: Line, right: Line) {
+inline fn WireLog.write_outage(edit self, left: Line, right: Line) {
   @events.push(:unplugged(@changes[2 * @outage].time))
-  @write_cut_off(left)
-  @write_cut_off(right)
+  @write_cut_off(left, right)
+  @write_cut_off(right, left)
   if @changes.get(2 * @outage + 1) is some(change) { @events.push(:plugged_in(change.time)) }
   @outage += 1
 }
 
-fn WireLog.write_cut_off(edit self, near: Line) {
-  edit place = @places[Int(near.timing.side)]
-  if near.sends.get(place.send)?.outage != @outage { return }
+fn WireLog.write_cut_off(edit self, near: Line, far: Line) {
+  proved require near.timing.faces(far.timing), @is_for(near.timing), @is_behind(near, far)
+  proved require @next_pulse(near) == never_cycle
+  proved require near.timing.outages[@outage].from.here <= near.horizon(far)
+  proved require near.timing.outages[@outage].from.there <= far.horizon(near)
 
+  claim @is_behind(near, far)
+  claim @places[Int(far.timing.side)] == old @places[Int(far.timing.side)]
+  claim every side: Side { swaps_in(@events, side) == swaps_in(old @events, side) }
+  claim swaps_between(near, far, 0, @written(near))
+    == swaps_between(near, far, 0, (old self).written(near))
+
+  edit place = @places[Int(near.timing.side)]
+  send = near.sends.get(place.send) else return
+  if send.outage != @outage { return }
+
+  prove send.last >= send.cut
+  prove swap_of(near, far, send) == []
+  prove near.sends[..place.send + 1] == near.sends[..place.send] + [send]
   @events.push(:cut_off(CutOff { sender: near.timing.side, pulses: place.pulses }))
   (place.send, place.pulses) = (place.send + 1, 0)
 }
 
 // Drops `near`'s sends that are written, and `far`'s listens that no other send could need.
 pub fn WireLog.drop_written(edit self, edit near: Line, edit far: Line) {
+  proved require near.timing.faces(far.timing), @is_behind(near, far), not near.is_task_past(far)
+
+  claim @written(near) == 0
+  claim near.sends == (old near.sends)[(old self).written(near)..]
+  claim @places[Int(far.timing.side)] == old @places[Int(far.timing.side)]
+
+  // Each send that's left keeps its listener, and so would any that's given later.
+  claim every listen in old far.listens {
+    far.listens.has(listen)
+      or (listen.until < far.horizon(near) and every send in near.sends { not listen.joins(send) })
+  }
+
   edit place = @places[Int(near.timing.side)]
   near.drop_sends(place.send)
-  far.drop_listens(horizon(far, near), near.sends.first())
+
+  // The first send may be open for a very long time, so it keeps only the listen that joins it.
+  second_closes = near.sends.get(1)?.open_until else never_cycle
+  far.drop_listens(min(far.horizon(near), second_closes), near.sends.first())
   (place.send, place.listen) = (0, 0)
 }

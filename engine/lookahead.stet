@@ -55,6 +55,10 @@ pub inline fn view_of(near: Line, far: Line, edit hints: Hints) -> View {
 
   // There's no doubt about a cycle that the other has got past.
   claim min(result.status.until, result.register.until) >= frontier(near, far)
+  claim if near.is_task_past(far) {
+    min(result.status.until, result.register.until) == never_cycle
+  }
+
   claim 0 <= result.status.from <= never_cycle and result.register.until <= never_cycle
 
   match near.task {
@@ -148,6 +152,10 @@ pub fn port_at(near: Line, far: Line, cycle: Int, edit hints: Hints) -> (Port, I
       }
   }
 
+  claim if near.is_task_past(far) and cycle >= min(near.position, near.timing.end()) {
+    not result.0.is_busy()
+  }
+
   claim if result.0.is_busy() and cycle < near.timing.end() { result.1 > cycle }
 
   (uncut, next_pulse) = match near.task {
@@ -164,6 +172,14 @@ pub fn port_at(near: Line, far: Line, cycle: Int, edit hints: Hints) -> (Port, I
       if far.send_open_at(listen.from, edit hints.far_send) is some(send) {
         proof share_an_outage(near, far, send)
         pulses = far.pulses_before(send, near.timing.cycle_there(cycle))
+
+        // These are the cases of the proof that a task which is past isn't busy.
+        prove near.is_task_past(far) == far.is_past(near, send)
+        prove if cycle >= min(near.position, near.timing.end()) {
+          far.horizon(near) <= near.timing.converter.after(cycle)
+        }
+
+        prove near.cut() == far.timing.outages[send.outage].from.there
         (
           joined(send, listen).listener_after(pulses),
           far.timing.cycle_there(send.first + pulses * far.timing.gap),
@@ -175,6 +191,21 @@ pub fn port_at(near: Line, far: Line, cycle: Int, edit hints: Hints) -> (Port, I
   }
 
   (if cycle >= near.cut() { pulled(uncut) } else { uncut }, next_pulse)
+}
+
+// Keeps the result of a task that's certainly over, so that the log can drop its records.
+pub fn settle(edit near: Line, far: Line, edit hints: Hints) {
+  proved require near.timing.faces(far.timing)
+
+  claim not near.is_task_past(far)
+  claim near.task is :settled(_) or near.task == old near.task
+
+  view = view_of(near, far, edit hints)
+  cycle = min(near.position, near.timing.end())
+  (now, _) = port_at(near, far, cycle, edit hints)
+  if not now.is_busy() and min(view.status.until, view.register.until) == never_cycle {
+    near.settle(now)
+  }
 }
 
 fn joined(send: Send, listen: Listen) -> Transfer {
@@ -238,6 +269,7 @@ inline fn sender_doubts(
   proved require near.timing.faces(far.timing), far.position <= free_from <= never_cycle
   proved require send.is_timed_by(near.timing)
 
+  claim if near.is_past(far, send) { result == Doubts {} }
   claim min(result.status, result.register) >= frontier(near, far)
 
   var register = send.first

@@ -6,7 +6,7 @@
 import parallel
 import ./line { Line }
 import ./log { WireLog }
-import ./lookahead { Hints, port_at, register_at, view_of }
+import ./lookahead { Hints, port_at, register_at, settle, view_of }
 import ./processor { Processor }
 import ./retries { Retries }
 import ./timing { never_cycle, timings }
@@ -193,14 +193,4 @@ fn Machine.write_log(edit self, edit other: Machine, edit log: WireLog, limits: 
   kept = max(@line.sends.size + @line.listens.size, other.line.sends.size + other.line.listens.size)
   @write_log_at = 2 * kept + limits.unlogged
   other.write_log_at = @write_log_at
-}
-
-// Keeps the result of a task that's certainly over, since the log is about to drop its records.
-fn settle(edit near: Line, far: Line, edit hints: Hints) {
-  view = view_of(near, far, edit hints)
-  cycle = min(near.position, near.timing.end())
-  (now, _) = port_at(near, far, cycle, edit hints)
-  if not now.is_busy() and min(view.status.until, view.register.until) == never_cycle {
-    near.settle(now)
-  }
 }

@@ -11,7 +11,7 @@ proof fn after_is_first(near: Converter, cycle: Int, there: Int) {
 pub proof fn after_keeps_order(near: Converter, early: Int, late: Int) {
   about near.after(early), near.after(late)
 
-  require early <= late
+  require min(early, near.end) <= late
 
   claim near.after(early) <= near.after(late)
 
