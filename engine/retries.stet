@@ -23,7 +23,7 @@ pub fn Retries.skip(edit self, edit cpu: Cpu, outage: Size, until: Int, most_com
     period = cpu.cycle - @cycle
     turns = min((until - cpu.cycle) / period, most_commands / @commands)
     skipped = turns * @commands
-    cpu.cycle += turns * period
+    cpu.skip(turns * period)
     (@cycle, @commands) = (cpu.cycle, 0)
     return skipped
   }

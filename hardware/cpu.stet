@@ -1,6 +1,8 @@
 // The handheld's processor. An instruction takes one cycle for each of its bytes, and does all of
 // its work in the first of them.
 
+must not panic
+
 import ./serial { Command, busy_code }
 
 pub const memory_size = 1 << 16
@@ -65,16 +67,17 @@ pub type Activity = running | halted | crashed
 
 // `cycle` is when the instruction at `registers.pc` starts, or when it halted or crashed. `changes`
 // goes up whenever memory changes, so that a loop that gets nowhere can be recognized.
-pub data Cpu {
-  registers: Registers = Registers {},
-  memory: Box<Memory>,
-  cycle: Int = 0,
-  activity: Activity = :running,
-  changes: u64 = 0,
+pub type Cpu {
+  pub registers: Registers = Registers {},
+  pub memory: Box<Memory>,
+  pub readonly cycle: Int = 0,
+  pub readonly activity: Activity = :running,
+  pub changes: u64 = 0,
   countdowns: [u16; countdown_count],
   last_poll: Poll = no_poll,
   polled_at: Int = -1,
 }
+  claim -1 <= @polled_at < @cycle <= max_cycles + 2
 
 // Each loop has a countdown of its turns, by the low bits of its top's address. At 0, it's hot.
 const countdown_count = 1 << 12
@@ -94,6 +97,16 @@ pub fn Cpu.new(program: [u8], warm_up: u16 = default_warm_up) -> Cpu {
   Cpu { memory, countdowns: [warm_up; countdown_count] }
 }
 
+// Counts cycles whose work has been done some other way, or that change nothing.
+pub inline fn Cpu.skip(edit self, cycles: Int) {
+  proved require 0 <= cycles <= max_cycles - @cycle
+
+  @cycle += cycles
+}
+
+// Whether it has an instruction to run before the cycle `end`.
+pub fn Cpu.can_run(self, end: Int) -> Bool { @activity == :running and @cycle < end }
+
 // Whether it will do nothing more until its port stops being busy.
 pub fn Cpu.is_waiting(self) -> Bool { Int(@memory.value[@registers.pc]) == Int(Opcode.wait) }
 
@@ -110,13 +123,26 @@ pub type Read = status | register
 // `hot_loop`, it's at the top of one, and has come from the jump at this address or from a `count`.
 pub type Pause = finished | needs(Read) | gave(Command) | hot_loop(u16?)
 
+// Whether a processor that has run from the cycle `start` has a reason to pause like this.
+pub spec fn Cpu.explains(self, pause: Pause, start: Int, end: Int, view: View) -> Bool {
+  match pause {
+    :finished => not @can_run(end)
+    :needs(:status) => @can_run(end) and @cycle >= view.status.until
+    :needs(:register) => @can_run(end) and not (view.register.from <= @cycle < view.register.until)
+    :gave(_) => start < @cycle <= end
+    :hot_loop(_) => start < @cycle and start < end
+  }
+}
+
 // Runs the instructions that start before the cycle `end`, for as long as `view` is enough.
 pub fn Cpu.run(edit self, end: Int, view: View) -> Pause {
-  require 0 <= end <= max_cycles, -1 <= @polled_at < @cycle
+  require 0 <= end <= max_cycles
 
   claim never panics
   claim terminates
-  claim -1 <= @polled_at < @cycle
+  claim @cycle >= old @cycle and @explains(result, old @cycle, end, view)
+  claim (old self).can_run(end)
+    or (result == :finished and @cycle == old @cycle and @activity == old @activity)
 
   if @activity != :running { return :finished }
 
@@ -131,6 +157,9 @@ pub fn Cpu.run(edit self, end: Int, view: View) -> Pause {
   // last one's fetch. Opcodes are matched by number, since only then does each arm get its own
   // dispatch.
   while left > 0 {
+    invariant pause == :finished and @activity == :running
+    invariant min(end - old @cycle, -2) <= left <= end - old @cycle
+    invariant -1 <= @polled_at < end - left
     decreases left
 
     match memory[pc] {

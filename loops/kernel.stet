@@ -225,8 +225,9 @@ pub simd fn Kernel.run(edit self, edit cpu: Cpu, end: Int) -> ignorable Int {
   if @x.base == :x { r.x = u16.wrap(r.x + turns * @x.offset) }
   if @y.base == :y { r.y = u16.wrap(r.y + turns * @y.offset) }
   if has_ended { r.pc = @after }
-  cpu.cycle += turns * @cycles
-  for (slot, cycles) in @extras { cpu.cycle += cycles * count_true(columns[slot], turns) }
+  cpu.skip(
+    turns * @cycles + @extras.sum(((slot, cycles)) => cycles * count_true(columns[slot], turns))
+  )
   cpu.changes = cpu.changes +% u64(@writes_memory)
   cost
 }
