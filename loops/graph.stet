@@ -1,5 +1,7 @@
 // Formulas for the bytes that one turn of a loop computes. A condition is a byte too: 0xff or 0.
 
+must not panic
+
 pub type Operation = add | subtract | both | either | differ | halve | equal | less | choose
 
 // Only `choose` looks at `r`, and `halve` looks only at `p`.
@@ -47,7 +49,7 @@ pub fn Graph.constant(edit self, value: u8) -> Id { @id_of(:constant(value)) }
 pub fn Graph.entry(edit self, cell: Cell) -> Id { @id_of(:entry(cell)) }
 
 pub fn Graph.value_of(self, id: Id) -> u8? {
-  if @nodes[id] is :constant(value) { value } else { none }
+  if @nodes.get(id) is some(:constant(value)) { value } else { none }
 }
 
 pub fn Graph.apply(edit self, operation: Operation, p: Id, q: Id = no, r: Id = no) -> Id {
@@ -68,7 +70,8 @@ pub fn Graph.apply(edit self, operation: Operation, p: Id, q: Id = no, r: Id = n
 }
 
 pub fn Graph.opposite(edit self, condition: Id) -> Id {
-  if @nodes[condition] is :formula(Formula { operation: :differ, p, q, .. }) and q == yes {
+  if @nodes.get(condition) is some(:formula(Formula { operation: :differ, p, q, .. }))
+      and q == yes {
     return p
   }
 

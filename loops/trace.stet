@@ -5,12 +5,15 @@
 // the interpreter's job. Places with different bases are assumed not to overlap each other or the
 // code, which has to be checked each time the loop runs.
 
+must not panic
+
 import ./graph { Cell, Graph, Id, Operation, no, yes }
 import ../hardware/cpu { Memory, Opcode, memory_size }
 
 // An address, as an offset from 0 or from what a pointer held as the turn started.
 pub type Base = fixed | x | y | sp
-pub data Place { base: Base, offset: Int }
+pub type Offset = Int where -memory_size <= it < memory_size
+pub data Place { base: Base, offset: Offset }
 
 // The first cells. `goes_on` is whether there's another turn, and cells of memory come after it.
 pub const a_cell: Cell = 0
@@ -23,7 +26,8 @@ pub const first_memory_cell: Cell = 6
 
 // Turns that meet `condition` take this many more cycles, or fewer if it's negative. `merge`
 // tells apart two that are otherwise alike.
-pub data Extra { condition: Id, cycles: Int, merge: Int }
+pub data Extra { condition: Id, cycles: Int, merge: u64 }
+  where -longest_turn <= cycles <= longest_turn
 
 // `parent` is the condition of the path that branched.
 data Fork { parent: Id, condition: Id, is_taken: Bool }
@@ -42,14 +46,15 @@ pub type Path {
   pub extras: List<Extra> = [],
   returns: List<u16> = [],
   forks: List<Fork> = [],
-  repeats: Int = 0,
-}
+  repeats: Size = 0,
+} where 0 <= cycles <= most_cycles <= longest_turn and max(repeats, returns.size) <= most_cycles
 
 // `places` has the address of each cell of memory.
 pub data Turn { graph: Graph, places: List<Place>, path: Path }
 
 // A longer turn is left to the interpreter. It's probably an outer loop.
 const most_instructions = 300
+pub const longest_turn = 3 * most_instructions
 
 type Tracer {
   top: u16,
@@ -58,11 +63,13 @@ type Tracer {
   places: List<Place> = [],
   waiting: List<Path> = [],
   finished: Path? = none,
-  merges: Int = 0,
+  merges: u64 = 0,
 }
 
 // The loop starts at `top`, and the instruction at `bottom` jumps back there.
 pub fn trace_turn(memory: Memory, top: u16, bottom: u16) -> Turn? {
+  claim terminates
+
   var tracer = Tracer { top, bottom, graph: Graph.new(), waiting: [Path { pc: top }] }
   for _ in 0..most_instructions {
     // The path that's furthest behind goes first, so that the others wait for it where they meet.
@@ -78,10 +85,12 @@ fn Tracer.step(edit self, memory: Memory, take path: Path) {
   at = path.pc
   opcode = Opcode.all.get(memory[at]) else return
   size = 1 + opcode.operand_size
+  if path.most_cycles + size > longest_turn { return }
+
   for offset in 0..size { path.code.add(at +% u16(offset)) }
   path.pc = at +% u16(size)
-  path.cycles += size
   path.most_cycles += size
+  path.cycles += size
 
   address = u16(memory[at +% 1]) | (u16(memory[at +% 2]) << 8)
   (byte, fixed) = (@graph.constant(memory[at +% 1]), Place { base: :fixed, offset: address })
@@ -153,8 +162,9 @@ fn Tracer.value(edit self, path: Path, cell: Cell) -> Id {
 }
 
 fn Tracer.cell_at(edit self, place: Place) -> Cell {
-  @places.push_unique(place)
-  first_memory_cell + (@places.find(place) else never)
+  at = @places.find(place) else @places.size
+  if at == @places.size { @places.push(place) }
+  first_memory_cell + at
 }
 
 fn Tracer.calculate(edit self, edit path: Path, operation: Operation, p: Id, q: Id) {
@@ -241,7 +251,7 @@ fn Tracer.merge(edit self, take path: Path, other: Path) -> Path {
   // Each extra's condition includes the whole path so far, so it counts only turns that went by it.
   for extra in other.extras { path.extras.push_unique(extra) }
   if other.cycles != path.cycles {
-    @merges += 1
+    @merges = @merges +% 1
     cycles = other.cycles - path.cycles
     path.extras.push(Extra { condition: other.condition, cycles, merge: @merges })
   }
