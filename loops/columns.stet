@@ -1,5 +1,7 @@
 // Computes a formula for up to 256 turns of a loop at once. A column has one byte for each turn.
 
+must not panic
+
 import ./graph { Operation }
 
 pub const most_turns = 256
@@ -12,10 +14,17 @@ pub type Slot = u16
 
 pub data Calculation { operation: Operation, out: Slot, p: Slot, q: Slot, r: Slot }
 
+// Whether all of its slots are in a list of `count` columns.
+pub fn Calculation.fits(self, count: Size) -> Bool { max(max(@out, @p), max(@q, @r)) < count }
+
 // Each turn of `entry` is the turn before's `exit`.
 pub data Carry { entry: Slot, exit: Slot }
 
+pub fn Carry.fits(self, count: Size) -> Bool { max(@entry, @exit) < count }
+
 pub inline fn calculate(edit columns: [Column], step: Calculation) {
+  proved require step.fits(columns.size)
+
   match step.operation {
     :add => calculate_as(edit columns, step, :add)
     :subtract => calculate_as(edit columns, step, :subtract)
@@ -31,6 +40,8 @@ pub inline fn calculate(edit columns: [Column], step: Calculation) {
 
 // Whole columns take only a few vector instructions, so it isn't worth stopping at the last turn.
 inline fn calculate_as(edit columns: [Column], step: Calculation, operation: Operation) {
+  proved require step.fits(columns.size)
+
   (out, p, q, r) = (step.out, step.p, step.q, step.r)
   for block in 0..4 {
     var row = [u8(0); 64]
@@ -45,6 +56,8 @@ inline fn calculate_as(edit columns: [Column], step: Calculation, operation: Ope
 
 // Fills all of `entry` but its first turn, when `exit` doesn't depend on it.
 pub inline fn delay(edit columns: [Column], carry: Carry) {
+  proved require carry.fits(columns.size)
+
   for start in [0, 64, 128, 191] {
     var row = [u8(0); 64]
     for k in 0..64 { row[k] = columns[carry.exit][start + k] }
@@ -54,6 +67,9 @@ pub inline fn delay(edit columns: [Column], carry: Carry) {
 
 // Does the same when the exits do depend on the entries, so that the turns have to go one by one.
 pub fn recur(edit columns: [Column], steps: [Calculation], carries: [Carry], turns: Turns) {
+  proved require steps.all(step => step.fits(columns.size))
+  proved require carries.all(carry => carry.fits(columns.size))
+
   for turn in 1..turns {
     at = turn - 1
     for step in steps {
@@ -76,6 +92,8 @@ pub fn recur(edit columns: [Column], steps: [Calculation], carries: [Carry], tur
 }
 
 inline fn calculate_one(edit columns: [Column], step: Calculation, operation: Operation, at: Int) {
+  proved require step.fits(columns.size), 0 <= at < most_turns
+
   p = columns[step.p][at]
   q = if operation == :halve { 0 } else { columns[step.q][at] }
   r = if operation == :choose { columns[step.r][at] } else { 0 }
@@ -85,6 +103,8 @@ inline fn calculate_one(edit columns: [Column], step: Calculation, operation: Op
 // This and `running_xor` do the same when each turn only combines its entry with an input, which is
 // in `carry.exit`. They take eight turns at a time, as the bytes of a u64.
 pub inline fn running_sum(edit columns: [Column], carry: Carry, turns: Turns) {
+  proved require carry.fits(columns.size)
+
   // The even and odd bytes are added apart, so that there's room for what they carry.
   (evens, each_lane) = (u64(0x00ff_00ff_00ff_00ff), u64(0x0001_0001_0001_0001))
   var total = u64(columns[carry.entry][0])
@@ -99,6 +119,8 @@ pub inline fn running_sum(edit columns: [Column], carry: Carry, turns: Turns) {
 }
 
 pub inline fn running_xor(edit columns: [Column], carry: Carry, turns: Turns) {
+  proved require carry.fits(columns.size)
+
   each_byte = u64(0x0101_0101_0101_0101)
   var total = u64(columns[carry.entry][0])
   for word in 0..turns.ceil_div(8) {
@@ -118,6 +140,9 @@ pub simd fn tabulate(
   carry: Carry,
   input: Slot?,
 ) -> Box<Table> {
+  proved require steps.all(step => step.fits(columns.size))
+  proved require carry.fits(columns.size), (input else 0) < columns.size
+
   var answers = Box.of([[u8(0); most_turns]; 256])
   for value, edit byte in columns[carry.entry] { byte = u8(value) }
   for value, edit row in answers.value {
@@ -130,6 +155,8 @@ pub simd fn tabulate(
 }
 
 pub inline fn look_up(edit columns: [Column], carry: Carry, answers: Table, turns: Turns) {
+  proved require carry.fits(columns.size)
+
   var value = columns[carry.entry][0]
   for turn in 1..turns {
     value = answers[columns[carry.exit][turn - 1]][value]
@@ -141,6 +168,8 @@ pub inline fn look_up(edit columns: [Column], carry: Carry, answers: Table, turn
 pub inline fn first_false(column: Column) -> Turns { column.find_or_end(0) }
 
 pub inline fn count_true(column: Column, turns: Turns) -> Int {
+  claim 0 <= result <= most_turns
+
   var count = 0
   for block in 0..4 {
     var bits: u64 = 0

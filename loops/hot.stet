@@ -63,8 +63,11 @@ fn HotLoops.add(edit self, edit cpu: Cpu, bottom: u16) {
   }
 
   top = cpu.registers.pc
+
+  // The interpreter gives the same answers, so a plan that fails its checks costs only time.
+  kernel = Kernel.new(cpu.memory.value, top, bottom) catch _ { none }
   @tops.push(top)
-  @loops.push(HotLoop { kernel: Kernel.new(cpu.memory.value, top, bottom) })
+  @loops.push(HotLoop { kernel })
 }
 
 fn HotLoops.remove(edit self, at: Size) {

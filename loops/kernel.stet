@@ -12,7 +12,7 @@ import ./trace { a_cell, b_cell, c_cell, carry_cell, first_memory_cell, goes_on_
 import ../hardware/cpu { Cpu, Memory, Registers, memory_size }
 
 // The addresses that the first turn uses, as offsets from a base.
-data Span { base: Base, from: Int, until: Int, stride: Int = 0, is_written: Bool }
+data Span { base: Base, from: Int, until: Int, stride: u16 = 0, is_written: Bool }
 
 // A cell ends with the last turn's `value`, of the turns in `is_written` if there's such a column.
 data Result { cell: Cell, value: Slot, is_written: Slot? = none }
@@ -44,7 +44,8 @@ pub type Kernel {
   extras: List<(Slot, Int)>,
 }
 
-// The loop starts at `top`, and the instruction at `bottom` jumps back there.
+// The loop starts at `top`, and the instruction at `bottom` jumps back there. It's none if the loop
+// isn't of a kind that can run side by side.
 pub fn Kernel.new(memory: Memory, top: u16, bottom: u16) -> Kernel? {
   turn = try trace_turn(memory, top, bottom)
   path = turn.path
@@ -63,7 +64,7 @@ pub fn Kernel.new(memory: Memory, top: u16, bottom: u16) -> Kernel? {
   var planner = try Planner.new(turn)
   var results = List<Result>(), stores = List<(Slot, Stream)>()
   for cell, id in path.values {
-    if cell == goes_on_cell or planner.graph.nodes[id] == :entry(cell) { continue }
+    if cell == goes_on_cell or planner.node(id) == :entry(cell) { continue }
 
     if planner.streams.get(cell - first_memory_cell) is some(stream) and stream.stride > 0 {
       stores.push((planner.column_for(id), stream))

@@ -38,6 +38,12 @@ test "a copy runs whole, or up to where it would read its own output, wrap or hi
   expect turns_run(move, 4) == 0
 }
 
+test "the longest chain of formulas that a turn can hold is planned" {
+  expect turns_run("load_x\ninc_x\n{"shift_right\nadd 3\n".repeat(148)}store 0x3000", 0) == 200
+  links = List.filled_by(97, at => "add 77\njump_carry on{at}\nshift_right\non{at}:")
+  expect turns_run("load_x\ninc_x\n{links.join("\n")}\nstore 0x3000", 0) == 200
+}
+
 test "a loop that writes to its own code isn't run" {
   expect turns_run("add 1\nstore 1", 0) == 0 and turns_run("add 1\nstore 8", 0) == 200
 }
