@@ -4,7 +4,7 @@ import ../hardware/cpu { Cpu, Pause, View }
 import ../loops/hot { HotLoops }
 
 // `last_work` is about how long the last `timed_run` took, in cycles of the interpreter.
-pub data Processor { cpu: Cpu, loops: HotLoops = HotLoops {}, last_work: Int = 0 }
+pub data Processor { cpu: Cpu, loops: HotLoops = HotLoops.new(), last_work: Int = 0 }
 
 // Runs at least to the cycle `until` unless it pauses first, but starts nothing from `end` on.
 pub inline fn Processor.run(edit self, view: View, until: Int, end: Int) -> Pause {

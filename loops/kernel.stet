@@ -1,23 +1,32 @@
 // Runs many turns of a loop side by side, and leaves the processor just as the interpreter would.
 
+must not panic
+
 import cpu/simd512
 import ./columns {
   Column, Slot, Turns, calculate, count_true, delay, first_false, most_turns, recur,
 }
 import ./columns { look_up, running_sum, running_xor }
 import ./graph { Cell, yes }
-import ./plan { Planner, Step, Stream, stride_of }
-import ./trace { Base, Place, Turn, repeats_after, trace_turn }
+import ./plan { BadPlan, Planner, Step, Stream, holds_a_byte, stride_of }
+import ./trace { Base, Offset, Place, Turn, longest_turn, repeats_after, trace_turn }
 import ./trace { a_cell, b_cell, c_cell, carry_cell, first_memory_cell, goes_on_cell, zero_cell }
-import ../hardware/cpu { Cpu, Memory, Registers, memory_size }
+import ../hardware/cpu { Cpu, Memory, Registers, max_cycles, memory_size }
+
+type Address = Int where -memory_size <= it <= memory_size
+
+// The address of each Base.
+type Bases = [Address; 4]
 
 // The addresses that the first turn uses, as offsets from a base.
-data Span { base: Base, from: Int, until: Int, stride: u16 = 0, is_written: Bool }
+data Span { base: Base, from: Address, until: Address, stride: u16 = 0, is_written: Bool }
 
 // A cell ends with the last turn's `value`, of the turns in `is_written` if there's such a column.
 data Result { cell: Cell, value: Slot, is_written: Slot? = none }
 
-data Code { at: Size, bytes: List<u8> }
+data Code { at: u16, bytes: List<u8> } where at + bytes.size <= memory_size
+
+type TurnCycles = Int where -longest_turn <= it <= longest_turn
 
 // `is_followed` is the column of turns that keep to the traced paths, and `goes_on` of those that
 // aren't the last. Each is none if it needn't be computed. `results` are for cells that stay put,
@@ -32,28 +41,44 @@ pub type Kernel {
   moving_spans: List<Span>,
   fixed_spans: List<Span>,
   streams: List<Stream>,
-  turn_cost: Int,
+  turn_cost: u16,
   steps: List<Step>,
   columns: List<Column>,
   is_followed: Slot?,
   goes_on: Slot?,
   results: List<Result>,
   stores: List<(Slot, Stream)>,
-  cycles: Int,
-  most_cycles: Int,
-  extras: List<(Slot, Int)>,
+  cycles: TurnCycles,
+  most_cycles: TurnCycles,
+  extras: List<(Slot, TurnCycles)>,
+}
+  claim @most_cycles > 0
+  claim every step in @steps { step.fits(@columns.size, @streams.size) }
+  claim every outcome in @results { outcome.fits(@columns.size, @streams.size) }
+  claim every (slot, _) in @stores { slot < @columns.size }
+  claim every (slot, _) in @extras { slot < @columns.size }
+  claim fits(@is_followed, @columns.size) and fits(@goes_on, @columns.size)
+
+fn Result.fits(self, columns: Size, streams: Size) -> Bool {
+  holds_a_byte(@cell, streams) and @value < columns and fits(@is_written, columns)
+}
+
+fn fits(slot: Slot?, columns: Size) -> Bool {
+  if slot is some(at) { at < columns } else { true }
 }
 
 // The loop starts at `top`, and the instruction at `bottom` jumps back there. It's none if the loop
 // isn't of a kind that can run side by side.
 pub fn Kernel.new(memory: Memory, top: u16, bottom: u16) -> Kernel? {
+  claim terminates
+
   turn = try trace_turn(memory, top, bottom)
   path = turn.path
   code = code_at(memory, path.code.keys().sorted())
   spans = spans_of(turn)
   var fixed_spans = spans.filter(span => span.base == :fixed)
   for span in fixed_spans {
-    if span.is_written and path.code.has(u16(span.from)) { return none }
+    if span.is_written and path.code.has(u16.wrap(span.from)) { return none }
   }
 
   for piece in code {
@@ -79,12 +104,24 @@ pub fn Kernel.new(memory: Memory, top: u16, bottom: u16) -> Kernel? {
   // A later turn reaches an address by a lower offset, and has to win.
   stores.sort_by(((_, stream)) => -stream.place.offset)
 
-  (count, goes_on) = (planner.graph.entry(c_cell), path.values[goes_on_cell])
+  (count, goes_on) =
+    (planner.graph.entry(c_cell), path.values.get(goes_on_cell) else fail BadPlan {})
   is_counted = goes_on == repeats_after(edit planner.graph, count)
     and path.values.get(c_cell) == planner.graph.apply(:add, count, yes)
   goes_on_slot = if is_counted or goes_on == yes { none } else { planner.column_for(goes_on) }
   is_followed = if path.condition == yes { none } else { planner.column_for(path.condition) }
-  extras = path.extras.map(extra => (planner.column_for(extra.condition), extra.cycles))
+  extras = path.extras.map(extra => (planner.column_for(extra.condition), TurnCycles(extra.cycles)))
+
+  (column_count, stream_count) = (planner.columns.size, planner.streams.size)
+  is_sound = path.most_cycles > 0
+    and planner.steps.all(step => step.fits(column_count, stream_count))
+    and results.all(outcome => outcome.fits(column_count, stream_count))
+    and stores.all(((slot, _)) => slot < column_count)
+    and extras.all(((slot, _)) => slot < column_count)
+    and fits(is_followed, column_count)
+    and fits(goes_on_slot, column_count)
+  if not is_sound { fail BadPlan {} }
+
   Kernel {
     after: bottom +% 3,
     code,
@@ -95,7 +132,7 @@ pub fn Kernel.new(memory: Memory, top: u16, bottom: u16) -> Kernel? {
     moving_spans: spans.filter(span => span.base != :fixed),
     fixed_spans,
     streams: planner.streams,
-    turn_cost: planner.steps.sum(cost_per_turn),
+    turn_cost: cost_per_turn(planner.steps),
     steps: planner.steps,
     columns: planner.columns,
     is_followed,
@@ -143,13 +180,21 @@ pub inline fn Kernel.matches(self, memory: Memory) -> Bool {
   @code.all(piece => memory[piece.at..piece.at + piece.bytes.size] == piece.bytes)
 }
 
-// About how many cycles the interpreter would run in the time that a step takes for each turn.
-fn cost_per_turn(step: Step) -> Int {
-  match step {
-    :look_up(_, _) => 3
-    :recur(steps, _) => 2 * steps.size
-    else => 0
+// About how many cycles the interpreter would run in the time that the steps take for each turn.
+// A cost that's too large to count is far too large to pay.
+fn cost_per_turn(steps: [Step]) -> u16 {
+  var total: u16 = 0
+  for step in steps {
+    cost = match step {
+      :look_up(_, _) => 3
+      :recur(calculations, _) => 2 * calculations.size
+      else => 0
+    }
+
+    total = u16.of(total + cost) else u16.max_value()
   }
+
+  total
 }
 
 // The same, for a call that finds nothing to do and for each of the steps.
@@ -159,6 +204,12 @@ const step_cost = 6
 // Runs whole turns that end by the cycle `end`, which may be none. The processor is at the loop's
 // top. It returns about how many cycles the interpreter would have run in the time.
 pub simd fn Kernel.run(edit self, edit cpu: Cpu, end: Int) -> ignorable Int {
+  proved require 0 <= end <= max_cycles
+
+  claim terminates
+  claim old cpu.cycle <= cpu.cycle <= max(old cpu.cycle, end) and cpu.activity == old cpu.activity
+  claim 0 <= result <= 1 << 60
+
   simd512.enable()
   edit r = cpu.registers
   edit memory = cpu.memory.value
@@ -169,7 +220,7 @@ pub simd fn Kernel.run(edit self, edit cpu: Cpu, end: Int) -> ignorable Int {
   }
 
   // A call's two bytes are under `sp`, so an empty stack is at the top and not at 0.
-  bases = [0, Int(r.x), Int(r.y), if r.sp == 0 { memory_size } else { Int(r.sp) }]
+  bases: Bases = [0, Address(r.x), Address(r.y), if r.sp == 0 { memory_size } else { Int(r.sp) }]
   count = Int(r.c -% 1) + 1
   var most = @turns_apart(bases, if @is_counted { count } else { most_turns })
   if end - cpu.cycle < most * @most_cycles { most = (end - cpu.cycle) / @most_cycles }
@@ -200,7 +251,10 @@ pub simd fn Kernel.run(edit self, edit cpu: Cpu, end: Int) -> ignorable Int {
     if last < turns { (turns, has_ended) = (last + 1, true) }
   }
 
-  if turns == 0 { return cost }
+  // A wrong plan mustn't be able to stop the clock, turn it back or take it past the end.
+  var spent = turns * @cycles
+  for (slot, cycles) in @extras { spent = spent +% cycles * count_true(columns[slot], turns) }
+  if turns == 0 or not 0 < spent <= end - cpu.cycle { return cost }
 
   for (slot, stream) in @stores {
     store(columns[slot], edit memory, address_of(stream.place, bases), stream.stride, turns)
@@ -226,20 +280,26 @@ pub simd fn Kernel.run(edit self, edit cpu: Cpu, end: Int) -> ignorable Int {
   if @x.base == :x { r.x = u16.wrap(r.x + turns * @x.offset) }
   if @y.base == :y { r.y = u16.wrap(r.y + turns * @y.offset) }
   if has_ended { r.pc = @after }
-  cpu.skip(
-    turns * @cycles + @extras.sum(((slot, cycles)) => cycles * count_true(columns[slot], turns))
-  )
+  cpu.skip(spent)
   cpu.changes = cpu.changes +% u64(@writes_memory)
   cost
 }
 
-inline fn address_of(place: Place, bases: [Int; 4]) -> Int { bases[Int(place.base)] + place.offset }
+inline fn address_of(place: Place, bases: Bases) -> u16 {
+  u16.wrap(bases[Int(place.base)] + place.offset)
+}
 
 // How many turns can run, up to `most`, before a span wraps around memory or meets another that it
 // mustn't. Two that are only read may overlap.
-inline fn Kernel.turns_apart(self, bases: [Int; 4], most: Int) -> Int {
+inline fn Kernel.turns_apart(self, bases: Bases, most: Int) -> Int {
+  proved require 0 < most <= most_turns
+
+  claim 0 <= result <= most
+
   var turns = most
   for at, span in @moving_spans {
+    invariant 0 < turns <= most
+
     (from, until) = (bases[Int(span.base)] + span.from, bases[Int(span.base)] + span.until)
     if from < 0 { return 0 }
 
@@ -267,10 +327,12 @@ inline fn Kernel.turns_apart(self, bases: [Int; 4], most: Int) -> Int {
 inline fn value_in(
   r: Registers,
   memory: Memory,
-  bases: [Int; 4],
+  bases: Bases,
   streams: [Stream],
   cell: Cell,
 ) -> u8 {
+  proved require holds_a_byte(cell, streams.size)
+
   match cell {
     trace.a_cell => r.a
     trace.b_cell => r.b
@@ -281,18 +343,18 @@ inline fn value_in(
   }
 }
 
-inline fn load(edit column: Column, memory: Memory, from: Int, stride: Int, turns: Turns) {
+inline fn load(edit column: Column, memory: Memory, from: u16, stride: u16, turns: Turns) {
   if stride == 1 and from <= memory_size - most_turns {
-    column.copy_from(memory[from..from + most_turns])
+    column.copy_from(memory[from..Int(from) + most_turns])
   } else {
-    for turn in 0..turns { column[turn] = memory[from + turn * stride] }
+    for turn in 0..turns { column[turn] = memory[from +% u16(turn) *% stride] }
   }
 }
 
-inline fn store(column: Column, edit memory: Memory, from: Int, stride: Int, turns: Turns) {
-  if stride == 1 {
+inline fn store(column: Column, edit memory: Memory, from: u16, stride: u16, turns: Turns) {
+  if stride == 1 and from <= memory_size - turns {
     memory[from..from + turns].copy_from(column[..turns])
   } else {
-    for turn in 0..turns { memory[from + turn * stride] = column[turn] }
+    for turn in 0..turns { memory[from +% u16(turn) *% stride] = column[turn] }
   }
 }

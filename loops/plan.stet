@@ -8,7 +8,7 @@ must not panic
 
 import ./columns { Calculation, Carry, Column, Slot, Table, most_turns, tabulate }
 import ./graph { Cell, Formula, Graph, Id, Node, Operation, no, yes }
-import ./trace { Base, Place, Turn, first_memory_cell }
+import ./trace { Base, Place, Turn, first_memory_cell, goes_on_cell }
 
 // A place, and how far it moves in each turn.
 pub data Stream { place: Place, stride: u16 }
@@ -26,6 +26,24 @@ pub type Step =
   | running_xor(Carry)
   | look_up(Carry, Box<Table>)
   | recur(List<Calculation>, List<Carry>)
+
+// Whether a step uses only columns and streams that are there.
+pub fn Step.fits(self, columns: Size, streams: Size) -> Bool {
+  match self {
+    :spread(out, cell) | :start(out, cell) => out < columns and holds_a_byte(cell, streams)
+    :load(out, _) => out < columns
+    :calculate(calculation) => calculation.fits(columns)
+    :delay(carry) | :running_sum(carry) | :running_xor(carry) | :look_up(carry, _) =>
+      carry.fits(columns)
+    :recur(steps, carries) =>
+      steps.all(step => step.fits(columns)) and carries.all(carry => carry.fits(columns))
+  }
+}
+
+// Whether a cell is a register, a flag or one of the streams.
+pub fn holds_a_byte(cell: Cell, streams: Size) -> Bool {
+  cell != goes_on_cell and cell < first_memory_cell + streams
+}
 
 // Only a bug in the tracer or the planner causes this, so a test fails on it.
 pub data BadPlan {}
