@@ -46,6 +46,7 @@ pub type Line {
 }
   claim @outage < @timing.outages.size and @timing.plugged_in(@outage).here <= @position
   claim @last_open_until <= @timing.converter.after(@position + @timing.gap)
+  claim @sending_until <= @timing.outages[@outage].from.here
   claim @last_open_until <= @timing.outages[@outage].from.there
   claim every send in @sends {
     send.is_timed_by(@timing) and send.open_until <= @last_open_until
@@ -179,7 +180,7 @@ pub inline fn Line.obey(edit self, cycle: Cycle, command: Command) {
 
   claim terminates
   claim @position == cycle
-  claim cycle < old @sending_until or cycle < @timing.outages[@outage].until.here
+  claim cycle < @timing.outages[@outage].until.here
 
   // No command can leave a port saying that it's done.
   claim if cycle >= old @sending_until and @task is :settled(final) { final.mode != :done }

@@ -1,7 +1,9 @@
 // Skips a program's retries while the cable is out. A command then replaces all of the port's state
 // and reaches nobody, so a handheld that gives one in the same state twice is in a loop.
 
-import ../hardware/cpu { Cpu, Registers }
+must not panic
+
+import ../hardware/cpu { Cpu, Registers, max_cycles }
 
 data Snapshot { registers: Registers, changes: u64, outage: Size }
 
@@ -14,9 +16,19 @@ pub data Retries {
   patience: Int = 1,
 }
 
+// Whether it could be up to date with a processor whose next command is in `cycle` or later.
+pub spec fn Retries.is_before(self, cycle: Int) -> Bool {
+  0 <= @cycle and 0 <= @commands <= cycle - @cycle and 0 < @patience <= @cycle + 1
+}
+
 // Call this after each command in an outage. It skips at most `most_commands`, all of them before
 // the cycle `until`, and returns how many.
 pub fn Retries.skip(edit self, edit cpu: Cpu, outage: Size, until: Int, most_commands: Int) -> Int {
+  proved require @is_before(cpu.cycle - 1), cpu.cycle <= until <= max_cycles, most_commands >= 0
+
+  claim @is_before(cpu.cycle) and 0 <= result <= most_commands
+  claim old cpu.cycle <= cpu.cycle <= until and cpu.activity == old cpu.activity
+
   now = Snapshot { registers: cpu.registers, changes: cpu.changes, outage }
   @commands += 1
   if @snapshot == now {

@@ -3,10 +3,12 @@
 // Only its port can tell a handheld that the other exists, so it runs alone between its commands,
 // which are left on its line. It stops only at a read that the lookahead says is in doubt.
 
+must not panic
+
 import parallel
 import ./line { Line }
 import ./log { WireLog }
-import ./lookahead { Hints, port_at, register_at, settle, view_of }
+import ./lookahead { Hints, frontier, port_at, register_at, settle, view_of }
 import ./processor { Processor }
 import ./retries { Retries }
 import ./timing { never_cycle, timings }
@@ -27,7 +29,7 @@ pub data Limits {
   quiet: Size = 4000,
   least_work: Size = 16_000,
   long_quiet: Size = 1 << 21,
-}
+} where backlog > 0
 
 // `early_command` is one that the processor reached before its batch, and that the line hasn't had
 // yet. `has_run_early` lets a test see that it got as far as using a second core.
@@ -38,7 +40,40 @@ pub data Machine {
   early_command: Command? = none,
   has_run_early: Bool = false,
   final_port: Port = Port {},
-  write_log_at: Size = 0,
+  write_log_at: Int = 0,
+}
+
+// The first cycle in which it could give a command that its line hasn't had.
+spec fn Machine.next_cycle(self) -> Int { @processor.cpu.cycle - Int(@early_command is not none) }
+
+spec fn Machine.has_finished(self) -> Bool {
+  @early_command is none and not @processor.cpu.can_run(@line.timing.end())
+}
+
+// Its line may lag behind its processor, but is never ahead.
+spec fn Machine.is_sound(self) -> Bool {
+  (@line.position <= @next_cycle() or (@line.position == never_cycle and @has_finished()))
+    and (@early_command is none or @processor.cpu.cycle <= @line.timing.end())
+}
+
+// What holds between any two commands.
+spec fn are_linked(near: Machine, far: Machine, log: WireLog) -> Bool {
+  near.is_sound()
+    and far.is_sound()
+    and near.line.timing.faces(far.line.timing)
+    and far.line.timing.faces(near.line.timing)
+    and log.is_for(near.line.timing)
+    and log.written(near.line) == 0
+    and log.written(far.line) == 0
+}
+
+pub spec fn Scheduler.is_new(self) -> Bool {
+  are_linked(@left, @right, @log)
+    and @switches == 0
+    and @right.line.timing.converter.after(0) > 0
+    and @left.line.position == 0
+    and @right.line.position == 0
+    and @right.early_command is none
 }
 
 pub data Scheduler {
@@ -56,6 +91,8 @@ pub fn Scheduler.new(
   take right: Cpu,
   limits: Limits = Limits {},
 ) -> Scheduler {
+  claim result.is_new()
+
   (left_timing, right_timing) = timings(timeline, gap)
   Scheduler {
     left: Machine { processor: Processor { cpu: left }, line: Line.new(left_timing) },
@@ -67,8 +104,21 @@ pub fn Scheduler.new(
 
 // The handheld that's behind can always go on, so every batch after the first makes progress.
 pub fn Scheduler.run(edit self) {
+  proved require @is_new()
+
+  claim terminates
+
   @right.park()
   loop {
+    invariant are_linked(@left, @right, @log)
+    invariant @right.line.position == never_cycle
+      or (@right.line.position < @right.line.timing.end()
+        and @left.line.position < @right.line.timing.converter.after(@right.line.position))
+    invariant 0
+      <= @switches
+      <= @left.line.position + min(@right.line.position, @right.line.timing.end())
+    decreases never_cycle - @right.line.position
+
     @left.run_batch(edit @right, edit @log, @limits)
     if @right.line.position == never_cycle { break }
     @switches += 1
@@ -86,9 +136,28 @@ pub fn Scheduler.run(edit self) {
 
 // Runs one handheld until it has finished, or has to let the other catch up.
 fn Machine.run_batch(edit self, edit other: Machine, edit log: WireLog, limits: Limits) {
+  proved require are_linked(self, other, log)
+
+  claim terminates
+  claim are_linked(self, other, log)
+  claim @line.timing == old @line.timing and other.line.timing == old other.line.timing
+  claim other.line.position == old other.line.position and @line.position >= old @line.position
+
+  // It doesn't stop until it has finished or is ahead of the other.
+  claim @line.position == never_cycle
+    or other.line.timing.converter.after(other.line.position) <= @line.position < @line.timing.end()
+
   ahead_from = other.line.timing.cycle_there(other.line.position)
   var backlog = 0, retries = Retries {}
   while backlog < limits.backlog {
+    invariant are_linked(self, other, log) and retries.is_before(@next_cycle())
+    invariant @line.timing == old @line.timing and other.line.timing == old other.line.timing
+    invariant other.line.position == old other.line.position
+      and @line.position >= old @line.position
+    invariant 0 <= backlog <= limits.backlog
+    invariant backlog == 0 or (@early_command is none and @next_cycle() >= ahead_from)
+    decreases @line.timing.end() - @next_cycle()
+
     command = @next_command(edit other, limits) else break
     cycle = @processor.cpu.cycle - 1
     @line.obey(cycle, command)
@@ -119,12 +188,35 @@ fn Machine.run_batch(edit self, edit other: Machine, edit log: WireLog, limits: 
 
 // Runs the processor up to its next command, unless it finishes or comes to a doubt first.
 inline fn Machine.next_command(edit self, edit other: Machine, limits: Limits) -> Command? {
+  proved require @is_sound(), other.is_sound()
+  proved require @line.timing.faces(other.line.timing), other.line.timing.faces(@line.timing)
+
+  claim terminates
+  claim @is_sound() and other.is_sound() and @early_command is none
+  claim @line.timing == old @line.timing and other.line == old other.line
+  claim @line.position >= old @line.position
+  claim if result is not none {
+    max(@line.position, (old self).next_cycle()) < @processor.cpu.cycle <= @line.timing.end()
+  } else {
+    @has_finished() or @processor.cpu.cycle >= frontier(@line, other.line)
+  }
+
   if @early_command.take() is some(command) { return command }
 
   var view = view_of(@line, other.line, edit @hints)
   sure_until = view.register.until
   var until = min(@processor.wakes_at(view) + limits.quiet, @line.timing.end())
   loop {
+    invariant @is_sound() and other.is_sound() and @early_command is none
+    invariant @line.timing == old @line.timing and other.line == old other.line
+    invariant @line.position >= old @line.position
+      and @processor.cpu.cycle >= old @processor.cpu.cycle
+    invariant 0 <= until <= @line.timing.end() and view.status.until >= frontier(@line, other.line)
+    decreases (
+      @line.timing.end() - @processor.cpu.cycle,
+      Int(not (view.register.from <= @processor.cpu.cycle < view.register.until)),
+    )
+
     var pause = @processor.run(view, until, @line.timing.end())
     if pause == :finished and until < @line.timing.end() and @processor.cpu.activity == :running {
       until = @line.timing.end()
@@ -144,6 +236,20 @@ inline fn Machine.next_command(edit self, edit other: Machine, limits: Limits) -
 // that's likely to pay. The other stops before its next command takes effect, and its line isn't
 // told that it has moved, so every batch ends just where it would have.
 fn Machine.run_beside(edit self, edit other: Machine, view: View, limits: Limits) -> Pause {
+  proved require @is_sound(), other.is_sound(), @early_command is none
+  proved require other.line.timing.faces(@line.timing)
+
+  claim terminates
+  claim @is_sound() and other.is_sound()
+  claim @line.timing == old @line.timing and @line.position >= old @line.position
+  claim @processor.cpu.cycle >= old @processor.cpu.cycle and result is not :hot_loop(_)
+  claim @processor.cpu.explains(
+    result,
+    max(old @processor.cpu.cycle, @line.position),
+    @line.timing.end(),
+    view,
+  )
+
   (end, other_end) = (@line.timing.end(), other.line.timing.end())
   if min(@processor.last_work, other.processor.last_work) < limits.least_work {
     until = min(@processor.cpu.cycle + limits.long_quiet, end)
@@ -171,12 +277,25 @@ fn Machine.run_beside(edit self, edit other: Machine, view: View, limits: Limits
 
 // Tells the line where the processor has got to.
 inline fn Machine.park(edit self) {
-  has_finished = @processor.cpu.activity != :running or @processor.cpu.cycle >= @line.timing.end()
-  position = if has_finished { never_cycle } else { @processor.cpu.cycle }
+  proved require @is_sound(), @early_command is none
+
+  position = if @processor.cpu.can_run(@line.timing.end()) {
+    @processor.cpu.cycle
+  } else {
+    never_cycle
+  }
+
   @line.move_to(position, @processor.cpu.is_waiting())
 }
 
 fn Machine.write_log(edit self, edit other: Machine, edit log: WireLog, limits: Limits) {
+  proved require are_linked(self, other, log), @early_command is none
+
+  claim terminates
+  claim are_linked(self, other, log)
+  claim @line.timing == old @line.timing and other.line.timing == old other.line.timing
+  claim other.line.position == old other.line.position and @line.position >= old @line.position
+
   @park()
   settle(edit @line, other.line, edit @hints)
   settle(edit other.line, @line, edit other.hints)

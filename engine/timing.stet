@@ -62,6 +62,7 @@ pub spec fn Timing.faces(self, far: Timing) -> Bool {
 // Left's and right's.
 pub fn timings(timeline: Timeline, gap: PulseCycles) -> (Timing, Timing) {
   claim result.0.side == :left and result.0.faces(result.1) and result.1.faces(result.0)
+  claim result.1.converter.after(0) > 0  // Left's first cycle comes first.
   claim result.0.outages.size == (timeline.changes.size + 1) / 2 + 1
 
   proof converters_are_opposite(timeline, :left)

@@ -157,6 +157,7 @@ pub fn Timeline.converter(self, side: Side) -> Converter {
   claim result.end == @cycle_from(side, @end)
   claim (result.own, result.other) == (@hertz[Int(side)], @hertz[Int(side.other())])
   claim result.is_right == (side == :right)
+  claim result.after(0) == Int(side == :right)
 
   (own, other) = (@hertz[Int(side)], @hertz[Int(side.other())])
 
