@@ -4,6 +4,8 @@
 
 pub module
 
+must not panic
+
 import ./hardware/cpu { Opcode, memory_size }
 
 pub type Mistake =
@@ -36,9 +38,15 @@ AssemblyError is Shown {
 // Room that's been left for an operand, which is filled in once every label is known.
 data Gap { line_number: Int, word: Str, at: Size, size: Int }
 
+spec fn Gap.fits(self, program: [u8]) -> Bool { 0 <= @size <= program.size - @at }
+
 pub fn assemble(source: Str) -> List<u8> fails AssemblyError {
+  claim terminates
+
   var program = List<u8>(), labels = Map<Text, Int>(), gaps = List<Gap>()
   for index, line in source.lines() {
+    invariant every gap in gaps { gap.fits(program) }
+
     line_number = index + 1
     (label, words) = split_line(line)
     if label is some(name) {
@@ -67,6 +75,8 @@ pub fn assemble(source: Str) -> List<u8> fails AssemblyError {
     }
 
     for word in words[1..] {
+      invariant every gap in gaps { gap.fits(program) }
+
       gaps.push(Gap { line_number, word, at: program.size, size })
       program.grow_by(size, 0)
     }
@@ -96,6 +106,8 @@ fn is_label(name: Str) -> Bool {
 }
 
 fn fill(edit program: List<u8>, gap: Gap, labels: Map<Text, Int>) {
+  proved require gap.fits(program)
+
   line_number = gap.line_number
   number = if gap.word.strip_prefix("0x") is some(digits) {
     digits.parse_digits(16)

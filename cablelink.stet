@@ -3,6 +3,9 @@
 
 pub module
 
+must not panic
+must terminate
+
 import ./engine/scheduler { Machine, Scheduler }
 import ./hardware/cpu { Cpu }
 import ./hardware/serial
@@ -60,6 +63,8 @@ ProgramTooLarge is Shown {
 
 // Turns both handhelds on together, and runs everything that happens before `duration` has passed.
 pub fn run(setup: Setup, duration: Duration) -> Outcome fails ProgramTooLarge | TimingError {
+  claim terminates
+
   (left, right) = (load(setup.left, :left), load(setup.right, :right))
   times = Timeline.new(setup.left.hertz, setup.right.hertz, setup.pulls, duration)
   var link = Scheduler.new(times, setup.cycles_per_pulse, left, right)

@@ -79,9 +79,11 @@ fn any_ending(edit rng: Rng) -> Text {
 }
 
 // Its labels start with `name`, and its branches are nested up to `depth` deep.
-fn any_body(edit rng: Rng, name: Str, depth: Int) -> Text {
+fn any_body(edit rng: Rng, name: Str, depth: u8) -> Text {
+  decreases depth
+
   var source = ""
-  for at in 0..rng.between(1, 4 + 3 * depth) {
+  for at in 0..rng.between(1, 4 + 3 * Int(depth)) {
     label = "{name}_{at}"
     jump = one_of(edit rng, ["jump_carry", "jump_carry", "jump_zero", "jump_nonzero"])
     source.add(match if depth > 0 { rng.below(20) } else { 0 } {
