@@ -1,6 +1,10 @@
 // Rules about whole transfers, each as a function that makes the calls. The package's users can't
 // import this file.
-import ./hardware/serial { Command, PulseCount, Serial, Side }
+import ./engine/line { Line }
+import ./engine/lookahead { Hints, port_at, tells_done, view_of }
+import ./engine/timing { Cycle }
+import ./hardware/cpu { View }
+import ./hardware/serial { Command, PulseCount, Serial, Side, done_code }
 import ./hardware/transfer { Transfer, pulled }
 
 // Whatever came before, a send and a listen that nothing interrupts swap their bytes.
@@ -101,4 +105,62 @@ fn is_after(serial: Serial, sender: Side, whole: Transfer, count: PulseCount) ->
   far = serial.port(sender.other())
   serial.port(sender) == whole.sender_after(count)
     and if count <= whole.answered { far == whole.listener_after(count) } else { far.mode == :idle }
+}
+
+// The rest are about the engine's lines, from which a run's programs read their ports.
+
+// Whatever came before, a listen that's in time for a send's first pulse swaps bytes with it,
+// unless the cable is out at some time from either command to the last pulse. Then neither is told
+// that it's done. It returns what the sender and the listener can read.
+pub fn offer_bytes(
+  edit sender: Line,
+  edit listener: Line,
+  send_at: Cycle,
+  listen_at: Cycle,
+  sent: u8,
+  answer: u8,
+) -> (View, View) {
+  spec clock = old sender.timing
+  spec last_pulse = send_at + 8 * clock.gap
+  spec is_interrupted = clock.outages.any(
+    outage => outage.from.here <= last_pulse
+      and (outage.until.here > send_at or outage.until.there > listen_at)
+  )
+
+  proved require sender.timing.faces(listener.timing), listener.timing.faces(sender.timing)
+  proved require max(sender.position, sender.sending_until) <= send_at < sender.timing.end()
+  proved require max(listener.position, listener.sending_until) <= listen_at < listener.timing.end()
+  proved require sender.timing.converter.after(sender.sending_until)
+    <= listen_at
+    < sender.timing.converter.after(send_at + sender.timing.gap)
+
+  claim if is_interrupted {
+    result.0.status.value != done_code and result.1.status.value != done_code
+  } else {
+    tells_done(result.0, last_pulse, answer)
+      and tells_done(result.1, clock.converter.after(last_pulse), sent)
+  }
+
+  var hints = Hints {}
+  sender.obey(send_at, :send(sent))
+  listener.obey(listen_at, :listen(answer))
+  (view_of(sender, listener, edit hints), view_of(listener, sender, edit hints))
+}
+
+// What a program can read from a view is what its port holds in that cycle.
+pub fn view_shows_port(near: Line, far: Line, cycle: Cycle) -> Bool {
+  proved require near.timing.faces(far.timing), cycle < near.timing.end()
+
+  claim result
+
+  var hints = Hints {}
+  view = view_of(near, far, edit hints)
+  (now, _) = port_at(near, far, cycle, edit hints)
+  view.register.from == view.status.from
+    and if cycle < view.status.from {
+      now.is_busy()
+    } else {
+      not now.is_busy()
+        and (now.mode.code, now.register) == (view.status.value, view.register.value)
+    }
 }

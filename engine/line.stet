@@ -45,7 +45,7 @@ pub type Line {
   pub readonly last_open_until: Cycle = 0,
 }
   claim @outage < @timing.outages.size and @timing.plugged_in(@outage).here <= @position
-  claim @last_open_until <= @timing.converter.after(@position + @timing.gap)
+  claim @last_open_until <= @timing.converter.after(@sending_until)
   claim @sending_until <= @timing.outages[@outage].from.here
   claim @last_open_until <= @timing.outages[@outage].from.there
   claim every send in @sends {
@@ -157,13 +157,13 @@ pub spec fn Line.is_task_past(self, far: Line) -> Bool {
 }
 
 pub inline fn Line.last_send(self) -> Send {
-  require @task is :sending
+  proved require @task is :sending
 
   @sends[@sends.size - 1]
 }
 
 pub inline fn Line.last_listen(self) -> Listen {
-  require @task is :listening
+  proved require @task is :listening
 
   @listens[@listens.size - 1]
 }
@@ -171,7 +171,6 @@ pub inline fn Line.last_listen(self) -> Listen {
 pub inline fn Line.move_to(edit self, position: Cycle, is_waiting: Bool) {
   proved require position >= @position
 
-  proof after_keeps_order(@timing.converter, @position + @timing.gap, position + @timing.gap)
   (@position, @is_waiting) = (position, is_waiting)
 }
 
@@ -224,7 +223,7 @@ inline fn Line.stop_at(edit self, cycle: Cycle) {
 }
 
 inline fn Line.start_send(edit self, byte: u8) {
-  proved require @position < min(@timing.end(), @cut())
+  proved require @sending_until <= @position < min(@timing.end(), @cut())
 
   (first, last) = (@position + @timing.gap, @position + 8 * Int(@timing.gap))
   cut = @timing.outages[@outage].from

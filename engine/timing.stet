@@ -124,7 +124,7 @@ pub inline fn Timing.end(self) -> Int { @converter.end }
 
 // The other handheld's first cycle after this one's `cycle`.
 pub inline fn Timing.cycle_there(self, cycle: Int) -> Cycle {
-  require cycle >= 0
+  proved require cycle >= 0
 
   claim result == @converter.after(cycle)
 
@@ -133,7 +133,7 @@ pub inline fn Timing.cycle_there(self, cycle: Int) -> Cycle {
 
 // When the cable last went in before the outage numbered `outage`.
 pub inline fn Timing.plugged_in(self, outage: Size) -> Mark {
-  require outage < @outages.size
+  proved require outage < @outages.size
 
   if outage == 0 { Mark { here: 0, there: 0 } } else { @outages[outage - 1].until }
 }

@@ -198,7 +198,7 @@ pub spec fn Converter.after(self, cycle: Int) -> Int {
 
 // The other side's first cycle after this one. If this one is past the end, then so is that.
 pub inline fn Converter.cycle_after(self, cycle: Int) -> Int {
-  require cycle >= 0
+  proved require cycle >= 0
 
   claim result == @after(cycle)
 
