@@ -1,7 +1,7 @@
 // Rules about whole transfers, each as a function that makes the calls. The package's users can't
 // import this file.
 import ./engine/line { Line }
-import ./engine/lookahead { Hints, port_at, tells_done, view_of }
+import ./engine/lookahead { Hints, lookahead_is_safe, port_at, tells_done, view_of }
 import ./engine/timing { Cycle }
 import ./hardware/cpu { View }
 import ./hardware/serial { Command, PulseCount, Serial, Side, done_code }
@@ -144,6 +144,21 @@ pub fn offer_bytes(
   var hints = Hints {}
   sender.obey(send_at, :send(sent))
   listener.obey(listen_at, :listen(answer))
+  proof {
+    // The new send and the new listen can't have any partner but each other.
+    prove every send in old sender.sends { send.open_until <= listen_at }
+    prove every at in 0..(old listener.listens).size { listener.listens[at].until <= listen_at }
+    prove is_interrupted
+      == (sender.cut() <= last_pulse or clock.plugged_in(sender.outage).there > listen_at)
+    prove if not is_interrupted {
+      listener.outage == sender.outage and listen_at < listener.cut()
+    }
+
+    prove if sender.task is :sending and listener.task is :listening {
+      listener.last_listen().completes(sender.last_send()) == not is_interrupted
+    }
+  }
+
   (view_of(sender, listener, edit hints), view_of(listener, sender, edit hints))
 }
 
@@ -163,4 +178,32 @@ pub fn view_shows_port(near: Line, far: Line, cycle: Cycle) -> Bool {
       not now.is_busy()
         and (now.mode.code, now.register) == (view.status.value, view.register.value)
     }
+}
+
+// This is why one handheld can run ahead. Whatever command the other gives next, and whenever, it
+// changes no read that wasn't in doubt, and puts nothing more in doubt.
+pub fn command_from_behind(
+  near: Line,
+  edit far: Line,
+  at: Cycle,
+  command: Command,
+  cycle: Cycle,
+) -> Bool {
+  proved require near.timing.faces(far.timing), far.timing.faces(near.timing)
+  proved require far.position <= at < far.timing.end(), cycle < near.timing.end()
+
+  claim result
+
+  var hints = Hints {}
+  is_asleep = far.is_waiting and port_at(far, near, at, edit hints).0.is_busy()
+  if is_asleep { return true }
+
+  (view, before) = (view_of(near, far, edit hints), port_at(near, far, cycle, edit hints).0)
+  far.obey(at, command)
+  (next_view, after) = (view_of(near, far, edit hints), port_at(near, far, cycle, edit hints).0)
+  proof lookahead_is_safe(near, old far, far, cycle)
+  (cycle >= view.status.until or after.mode.code == before.mode.code)
+    and (cycle >= view.register.until or after.register == before.register)
+    and next_view.status.until >= view.status.until
+    and next_view.register.until >= view.register.until
 }

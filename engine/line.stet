@@ -5,6 +5,8 @@
 
 must not panic
 
+part proofs/line
+
 import ./timing { Cycle, Timing, never_cycle }
 import ../hardware/serial { Command, Port, PulseCount }
 import ../hardware/timeline { after_keeps_order, sides_agree }
@@ -46,6 +48,7 @@ pub type Line {
 }
   claim @outage < @timing.outages.size and @timing.plugged_in(@outage).here <= @position
   claim @last_open_until <= @timing.converter.after(@sending_until)
+  claim every listen in @listens { listen.until < never_cycle or @sending_until <= listen.from }
   claim @sending_until <= @timing.outages[@outage].from.here
   claim @last_open_until <= @timing.outages[@outage].from.there
   claim every send in @sends {
@@ -99,36 +102,6 @@ pub spec fn Listen.completes(self, send: Send) -> Bool {
   @joins(send) and send.done_at <= @until and send.last < send.cut
 }
 
-// Each pull is over before both the send and the listen, or else it comes after the last pulse.
-pub proof fn no_pull_interrupts(timing: Timing, send: Send, listen: Listen, at: Size) {
-  require send.is_timed_by(timing), listen.completes(send), at < timing.outages.size
-
-  spec outage = timing.outages[at]
-  claim (outage.until.here <= send.first - timing.gap and outage.until.there <= listen.from)
-    or (outage.from.here > send.last and outage.from.there >= send.done_at)
-
-  if at < send.outage {
-    prove outage.until.is_by(timing.plugged_in(send.outage))
-  } else {
-    prove timing.outages[send.outage].from.is_by(outage.from)
-  }
-}
-
-// A listener and the send that it joins are cut by the same pull.
-pub proof fn share_an_outage(near: Line, far: Line, send: Send) {
-  require near.timing.faces(far.timing), near.task is :listening
-  require send.is_timed_by(far.timing), send.is_open_at(near.last_listen().from)
-
-  claim send.outage == near.outage
-
-  outages = near.timing.outages
-  if send.outage < near.outage {
-    prove outages[send.outage].from.is_by(outages[near.outage - 1].until)
-  } else if send.outage > near.outage {
-    prove outages[near.outage].from.is_by(outages[send.outage - 1].until)
-  }
-}
-
 pub fn Line.new(take timing: Timing) -> Line { Line { timing } }
 
 // When the cable comes out, or came out, for the latest command.
@@ -168,6 +141,30 @@ pub inline fn Line.last_listen(self) -> Listen {
   @listens[@listens.size - 1]
 }
 
+// Whether this is `before` with one more command, given at `position`.
+pub spec fn Line.follows(self, before: Line) -> Bool {
+  (sends, listens) = (before.sends, before.listens)
+  @timing == before.timing
+    and not @is_waiting
+    and @position >= before.position
+    and @sending_until >= before.sending_until
+    and if @position < before.sending_until {
+      @sends == sends and @listens == listens
+    } else {
+      (@sends == sends
+          or (@sends.size == sends.size + 1
+            and @sends[..sends.size] == sends
+            and @sends[sends.size].first == @position + @timing.gap))
+        and (@listens.size == listens.size
+          or (@listens.size == listens.size + 1 and @listens[listens.size].from == @position))
+        and every at, listen in listens { @listens[at] == listen.ended_by(@position) }
+    }
+}
+
+pub spec fn Listen.ended_by(self, cycle: Cycle) -> Listen {
+  Listen { ..self, until: min(@until, cycle) }
+}
+
 pub inline fn Line.move_to(edit self, position: Cycle, is_waiting: Bool) {
   proved require position >= @position
 
@@ -178,7 +175,7 @@ pub inline fn Line.obey(edit self, cycle: Cycle, command: Command) {
   proved require @position <= cycle < @timing.end()
 
   claim terminates
-  claim @position == cycle
+  claim @position == cycle and @follows(old self)
   claim cycle < @timing.outages[@outage].until.here
 
   // No command can leave a port saying that it's done.
@@ -207,9 +204,7 @@ inline fn Line.stop_at(edit self, cycle: Cycle) {
   claim @task == :settled(Port {}) and cycle < @timing.outages[@outage].until.here
   claim @outage >= old @outage
   claim @listens.size == old @listens.size
-  claim every at, listen in old @listens {
-    @listens[at] == Listen { ..listen, until: min(listen.until, cycle) }
-  }
+  claim every at, listen in old @listens { @listens[at] == listen.ended_by(cycle) }
 
   @task = :settled(Port {})
   if edit @listens.last() is some(latest) { latest.until = min(latest.until, cycle) }
@@ -224,6 +219,7 @@ inline fn Line.stop_at(edit self, cycle: Cycle) {
 
 inline fn Line.start_send(edit self, byte: u8) {
   proved require @sending_until <= @position < min(@timing.end(), @cut())
+  proved require every listen in @listens { listen.until < never_cycle }
 
   (first, last) = (@position + @timing.gap, @position + 8 * Int(@timing.gap))
   cut = @timing.outages[@outage].from
@@ -291,6 +287,7 @@ pub fn Line.pulses_before(self, send: Send, cycle: Int) -> PulseCount {
 
 // The send that a listen of the other's joins if it starts in `cycle`, of those given so far.
 pub inline fn Line.send_open_at(self, cycle: Int, edit hint: Size) -> Send? {
+  claim result == @send_at(cycle)
   claim if result is some(send) { @sends.has(send) and send.is_open_at(cycle) }
   claim every send in @sends {
     if send.is_open_at(cycle) { result == send }
@@ -303,6 +300,7 @@ pub inline fn Line.send_open_at(self, cycle: Int, edit hint: Size) -> Send? {
 
 // The listen that joins a send of the other's, of those given so far.
 pub inline fn Line.listen_for(self, send: Send, edit hint: Size) -> Listen? {
+  claim result == @partner_of(send)
   claim if result is some(listen) { @listens.has(listen) and listen.joins(send) }
   claim every listen in @listens {
     if listen.joins(send) { result == listen }
@@ -311,6 +309,28 @@ pub inline fn Line.listen_for(self, send: Send, edit hint: Size) -> Listen? {
   seek(@listens, edit hint, listen => listen.until < send.open_until)
   listen = try @listens.get(hint)
   if listen.joins(send) { listen } else { none }
+}
+
+pub spec fn Line.send_at(self, cycle: Int) -> Send? {
+  opaque
+
+  claim if result is some(send) { @sends.has(send) and send.is_open_at(cycle) }
+  claim every send in @sends {
+    if send.is_open_at(cycle) { result == send }
+  }
+
+  @sends.first_where(send => send.is_open_at(cycle))
+}
+
+pub spec fn Line.partner_of(self, send: Send) -> Listen? {
+  opaque
+
+  claim if result is some(listen) { @listens.has(listen) and listen.joins(send) }
+  claim every listen in @listens {
+    if listen.joins(send) { result == listen }
+  }
+
+  @listens.first_where(listen => listen.joins(send))
 }
 
 // Moves `at` to the first item that isn't early. It can start anywhere, but it's quick from where

@@ -5,10 +5,12 @@
 
 must not panic
 
-import ./line { Line, Listen, Send, share_an_outage }
+part proofs/lookahead
+
+import ./line { Line, Listen, Send, partner_after, send_after, share_an_outage }
 import ./timing { Cycle, never_cycle }
 import ../hardware/cpu { Reading, View }
-import ../hardware/serial { Port, done_code }
+import ../hardware/serial { Port, PulseCount, done_code }
 import ../hardware/transfer { Transfer, pulled }
 
 // Where each search of the lines last ended. They only make the next search quicker.
@@ -52,6 +54,9 @@ pub inline fn view_of(near: Line, far: Line, edit hints: Hints) -> View {
 
   // A busy port is done before the next pull or not at all.
   claim if near.task is not :settled(_) { result.status.from <= near.cut() }
+
+  claim (result.status.until, result.register.until)
+    == (doubts_of(near, far).status, doubts_of(near, far).register)
 
   // There's no doubt about a cycle that the other has got past.
   claim min(result.status.until, result.register.until) >= frontier(near, far)
@@ -126,6 +131,8 @@ pub fn port_at(near: Line, far: Line, cycle: Int, edit hints: Hints) -> (Port, I
   proved require near.timing.faces(far.timing), 0 <= cycle <= near.timing.end()
 
   claim terminates
+
+  claim result.0 == port_of(near, far, cycle)
 
   // It says that it's done by the same test as `view_of`, once the last pulse has come.
   claim if near.task is :sending {
@@ -217,7 +224,7 @@ fn unjoined(listen: Listen) -> Port {
 }
 
 // The first cycles in which the other handheld could change what a read returns.
-data Doubts { status: Cycle = never_cycle, register: Cycle = never_cycle }
+pub data Doubts { status: Cycle = never_cycle, register: Cycle = never_cycle }
 
 inline fn view_ending(final: Port, from: Int, doubts: Doubts) -> View {
   View {
@@ -231,7 +238,7 @@ inline fn view_ending(final: Port, from: Int, doubts: Doubts) -> View {
 inline fn other_free_from(near: Line, far: Line, edit hints: Hints) -> Int {
   proved require near.timing.faces(far.timing)
 
-  claim far.position <= result <= never_cycle
+  claim result == free_cycle(near, far)
 
   var held_until = far.sending_until
   if far.is_waiting and far.task is :listening {
