@@ -171,6 +171,15 @@ pub fn view_shows_port(near: Line, far: Line, cycle: Cycle) -> Bool {
   var hints = Hints {}
   view = view_of(near, far, edit hints)
   (now, _) = port_at(near, far, cycle, edit hints)
+
+  // These are the cases.
+  prove now.is_busy() == (cycle < view.status.from) by { cases near.task }
+  prove if near.task is :listening
+      and far.send_at(near.last_listen().from) is some(send)
+      and cycle >= near.cut() {
+    far.pulses_before(send, near.timing.converter.after(cycle)) == far.pulses_before(send, send.cut)
+  }
+
   view.register.from == view.status.from
     and if cycle < view.status.from {
       now.is_busy()

@@ -258,6 +258,7 @@ pub fn Line.drop_sends(edit self, count: Size) {
 
 // Drops the listens that ended before `cycle`, except for one that joins `send`.
 pub fn Line.drop_listens(edit self, cycle: Cycle, send: Send?) {
+  claim if @task is :listening { @last_listen() == (old self).last_listen() }
   claim every listen in @listens { (old @listens).has(listen) }
   claim every listen in old @listens {
     if listen.until >= cycle or (send is some(next) and listen.joins(next)) { @listens.has(listen) }

@@ -240,10 +240,18 @@ fn WireLog.write_cut_off(edit self, near: Line, far: Line) {
 // Drops `near`'s sends that are written, and `far`'s listens that no other send could need.
 pub fn WireLog.drop_written(edit self, edit near: Line, edit far: Line) {
   proved require near.timing.faces(far.timing), @is_behind(near, far), not near.is_task_past(far)
+  proved require not far.is_task_past(near)
 
   claim @written(near) == 0
   claim near.sends == (old near.sends)[(old self).written(near)..]
   claim @places[Int(far.timing.side)] == old @places[Int(far.timing.side)]
+
+  // A port that's still listening keeps the send that it has joined.
+  claim if far.task is :listening {
+    far.last_listen() == (old far).last_listen() and every send in old near.sends {
+      if far.last_listen().joins(send) { near.sends.has(send) }
+    }
+  }
 
   // Each send that's left keeps its listener, and so would any that's given later.
   claim every listen in old far.listens {

@@ -205,7 +205,11 @@ pub fn settle(edit near: Line, far: Line, edit hints: Hints) {
   proved require near.timing.faces(far.timing)
 
   claim not near.is_task_past(far)
-  claim near.task is :settled(_) or near.task == old near.task
+
+  // What it keeps is what the port holds, and can no longer be changed.
+  claim near.task == old near.task
+    or (near.task == :settled(port_of(old near, far, min(near.position, near.timing.end())))
+      and doubts_of(old near, far) == Doubts {})
 
   view = view_of(near, far, edit hints)
   cycle = min(near.position, near.timing.end())

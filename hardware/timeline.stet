@@ -49,6 +49,22 @@ pub type Timeline {
 
 pub fn Timeline.new(left: Hertz, right: Hertz, pulls: [Pull], duration: Duration) -> Timeline
     fails TimingError {
+  // No pull is lost, however short it is and whatever it overlaps.
+  claim if succeeds {
+    every pull in pulls {
+      pull.at >= duration or any at in 0..result.changes.size {
+        at % 2 == 0
+          and result.changes[at].time <= pull.at
+          and (at + 1 == result.changes.size
+            or result.changes[at + 1].time >= pull.at + (pull.lasting else duration))
+      }
+    }
+  }
+
+  claim if succeeds {
+    every change in result.changes { change.instant == instant_for(change.time, left, right) }
+  }
+
   if duration < 0s { fail :negative_duration }
   if i128(duration.micros()) * max(left, right) > i128(max_cycles) * 1_000_000 { fail :too_long }
   if pulls.find_where(pull => pull.at < 0s or (pull.lasting else 0s) < 0s) is some(position) {
@@ -59,7 +75,7 @@ pub fn Timeline.new(left: Hertz, right: Hertz, pulls: [Pull], duration: Duration
   times = outages(pulls, duration)
   for at, time in times {
     invariant every change in changes { change.instant >= 0 }
-    invariant changes.size == at
+    invariant changes.size == at and every done in 0..at { changes[done].time == times[done] }
     invariant every done in 0..at {
       changes[done].instant == instant_for(times[done], left, right)
     }
@@ -76,13 +92,17 @@ pub fn Timeline.new(left: Hertz, right: Hertz, pulls: [Pull], duration: Duration
 fn outages(pulls: [Pull], duration: Duration) -> List<Duration> {
   proved require duration >= 0s,
     every pull in pulls { pull.at >= 0s and (pull.lasting else 0s) >= 0s }
+  claim result.size % 2 == 0 and every pull in pulls { covers(result, pull, duration) }
   claim every time in result { time >= 0s }
   claim every later in 0..result.size {
     every at in 0..later { result[at] <= result[later] }
   }
 
   var times = List<Duration>()
-  for pull in pulls.sorted_by(pull => pull.at) {
+  sorted = pulls.sorted_by(pull => pull.at)
+  for done, pull in sorted {
+    invariant times.size % 2 == 0 and every at in 0..done { covers(times, sorted[at], duration) }
+    invariant times.size == 0 or (done > 0 and times[times.size - 2] <= sorted[done - 1].at)
     invariant every time in times { time >= 0s }
     invariant every later in 0..times.size {
       every at in 0..later { times[at] <= times[later] }
@@ -95,9 +115,17 @@ fn outages(pulls: [Pull], duration: Duration) -> List<Duration> {
       times.push(pull.at)
       times.push(until)
     }
+
+    prove times[times.size - 2] <= pull.at and until <= times[times.size - 1]
   }
 
   times
+}
+
+spec fn covers(times: [Duration], pull: Pull, duration: Duration) -> Bool {
+  any at in 0..times.size - 1 {
+    at % 2 == 0 and times[at] <= pull.at and pull.at + (pull.lasting else duration) <= times[at + 1]
+  }
 }
 
 // Rounding up to a tick keeps the order, since the cable goes first in its tick.
