@@ -1,23 +1,72 @@
 import random
 import ../assembler { assemble }
-import ../tests/any_loop { any_loop }
+import ../tests/any_loop { Loop, any_loop, with_data }
 import ../tests/plain/cpu as plain_cpu
+
+// Returns the cycles that the kernel ran.
+fn expect_same_as_plain(sample: Loop, end: Int) -> ignorable Int {
+  var fast = Cpu.new(sample.program), plain = plain_cpu.Cpu.new(sample.program)
+  (fast.registers, plain.registers) = (sample.registers, sample.registers)
+  var kernel = Kernel.new(fast.memory.value, sample.registers.pc, sample.bottom) else return 0
+  kernel.run(edit fast, end)
+
+  _ = plain.run(fast.cycle, plain_cpu.View {})
+  expect fast.cycle <= end
+  expect (fast.registers, fast.cycle) == (plain.registers, plain.cycle)
+  expect fast.memory == plain.memory
+  fast.cycle
+}
 
 test "a kernel leaves the processor as the plain one does" (seed: u64) {
   var rng = random.new(seed)
   for _ in 0..10 {
     sample = any_loop(edit rng)
-    var fast = Cpu.new(sample.program), plain = plain_cpu.Cpu.new(sample.program)
-    (fast.registers, plain.registers) = (sample.registers, sample.registers)
-    var kernel = Kernel.new(fast.memory.value, sample.registers.pc, sample.bottom) else continue
-    end = if rng.chance(0.2) { rng.below(500) } else { 1 << 20 }
-    kernel.run(edit fast, end)
-
-    _ = plain.run(fast.cycle, plain_cpu.View {})
-    expect fast.cycle <= end
-    expect (fast.registers, fast.cycle) == (plain.registers, plain.cycle)
-    expect fast.memory == plain.memory
+    expect_same_as_plain(sample, if rng.chance(0.2) { rng.below(500) } else { 1 << 20 })
   }
+}
+
+// A loop of 200 turns at 0x10, with `x` at 0x400 and `y` at 0x600.
+fn loop_of(body: Str, helper: Str = "") -> Loop {
+  start = "{"nop\n".repeat(0x10)}top: {body}\nbottom: repeat top"
+  bottom = (assemble("{start}\nhelper:") catch e { panic("{e}") }).size - 3
+  var rng = random.new(1)
+  Loop {
+    program: with_data(edit rng, "{start}\nhalt\nhelper: {helper}\nret"),
+    registers: Registers { pc: 0x10, c: 200, x: 0x400, y: 0x600 },
+    bottom: u16(bottom),
+  }
+}
+
+test "so it does with shapes that are seldom generated" {
+  (body, helper) = each(
+    // A flag that decides whether it's overwritten itself.
+    ("load_x\ninc_x\njump_carry on\ncompare 9\non:", ""),
+    // Two branches that cost the same under the same condition, on either side of a third.
+    ("load_x\ninc_x\nshift_left\njump_zero c\njump_carry a\nnop\na: jump_carry b\nnop\nb:\nc:", ""),
+    // Two calls that are inside the same subroutine at once.
+    (
+      "load_x\ninc_x\nshift_left\njump_carry a\ncall helper\nadd 5\njump b\na: call helper\nb: store_x",
+      "repeat on\non:",
+    ),
+  )
+  expect expect_same_as_plain(loop_of(body, helper), 1 << 20) > 0
+}
+
+test "a first turn whose pointer isn't yet where the loop leaves it is interpreted" {
+  body = each("load_x\npoint 0x500", "swap_xy\nload_x\npoint 0x500\nswap_xy")
+  expect expect_same_as_plain(loop_of("{body}\nadd_b\nswap"), 1 << 20) == 0
+}
+
+test "so is a loop whose stack wraps around to where a pointer is" {
+  var sample = loop_of("call helper\nload_x")
+  (sample.registers.sp, sample.registers.x) = (1, 0xffff)
+  expect expect_same_as_plain(sample, 1 << 20) == 0
+}
+
+test "so is one that uses more bytes in a turn than can be planned" {
+  stores = List.filled_by(59, at => "store {0x700 + at}")
+  expect expect_same_as_plain(loop_of(stores[1..].join("\n")), 1 << 20) > 0
+  expect expect_same_as_plain(loop_of(stores.join("\n")), 1 << 20) == 0
 }
 
 // How many turns a kernel does of a loop of 200, with `x` at 0x1000.

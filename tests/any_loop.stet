@@ -122,6 +122,14 @@ fn any_statement(edit rng: Rng) -> Text {
     8 => one_of(edit rng, ["load {variable}", "store {variable}"])
     9 => "load_x\n{one_of(edit rng, ["add_b", "xor_b", "swap\nsub_b"])}\nswap"
     10 => "load {variable}\n{one_of(edit rng, ["add {byte}", "add_b", "xor_b"])}\nstore {variable}"
-    else => one_of(edit rng, ["nop", "nop", "nop", "swap_xy", "point 0x400", "store {byte}"])
+    else => one_of(edit rng, [
+      "nop",
+      "nop",
+      "nop",
+      "swap_xy",
+      "point 0x400",
+      "swap_xy\npoint 0x480\nswap_xy",
+      "store {byte}",
+    ])
   }
 }
