@@ -78,6 +78,22 @@ test "a handheld that only gives commands stops for its backlog alone" {
   expect switches_in(pair("top: listen\njump top", "spin: jump spin"), 100ms) == 2
 }
 
+test "it stops at exactly 65,536 commands ahead" {
+  // Its commands are in every fourth cycle, and the first isn't ahead.
+  var setup = pair("top: listen\njump top", "spin: jump spin")
+  (setup.left.hertz, setup.right.hertz) = (1_000_000, 1_000_000)
+  expect switches_in(setup, 262_145us) == 1 and switches_in(setup, 262_146us) == 2
+}
+
+test "the longest run that's allowed works, at the fastest clocks and the slowest pulses" {
+  var setup = pair("top: send\nwait\nlisten\nwait", "listen\nwait\npoll: status\njump poll")
+  (setup.left.hertz, setup.right.hertz, setup.cycles_per_pulse) = (1 << 31, 1 << 31, 0xffff_ffff)
+  longest = Duration.from_seconds(1 << 31)
+  outcome = run(setup, longest)
+  expect outcome.left.cycle == 1 << 62 and outcome.right.port.mode == :done
+  expect run(setup, longest + 1us) fails :too_long
+}
+
 test "sleeping through a year costs nothing" {
   outcome = run(pair("listen\nwait", "listen\nwait"), 365 * 24h)
   expect outcome.left.cycle == 365 * 86_400 * 4_194_304 and outcome.switches <= 3

@@ -127,3 +127,36 @@ test "so it does when a hot loop is rewritten between its runs" {
     "top: count 50\npoint 0x1000\nnext: add 1\nstore_x\ninc_x\nrepeat next\nstore 6\njump top"
   expect_same_as_plain(alone(source, 1s), warm_up: 5)
 }
+
+// Each of these changes just one thing in a turn, so skipping its turns would be wrong.
+const barely_changing: List<Text> = [
+  "swap_xy\ninc_x\nswap_xy",
+  "count 50\nagain: load 0x800\nadd 1\nstore 0x800\nrepeat again\nset 0",
+  "load 0xfffe\ncompare 0\njump_nonzero out\ncall back\njump top\nback: ret",
+]
+
+test "so it does when a polling loop or a retry is nearly idle" {
+  use_port = each("status", "set 0\nsend")
+  var sample = alone("top: {use_port}\n{each(barely_changing)}\njump top\nout:", 5ms)
+  sample.setup.pulls = [Pull { at: 0s }]
+  expect_same_as_plain(sample, warm_up: 5)
+}
+
+test "so it does when a polling loop only pops its stack" {
+  // The first `ret` pops the program's own two bytes, and the rest pop zeros.
+  expect_same_as_plain(alone("status\nret\n{"bytes 0\n".repeat(0x1a1c)}jump 0", 500us))
+}
+
+test "so it does when a loop only looks like the shortest kind of poll" {
+  expect_same_as_plain(alone("listen\ntop: status\ncompare {each(0..5)}\njump_zero top", 1ms))
+}
+
+test "the lines drop their records once the log has them" {
+  var sample = Case { setup: session(:sleeping, :usual, 16, 0s), duration: 100ms }
+  sample.setup.left.program = assemble("top: nop\nsend\nwait\njump top")
+  sample.setup.right.program = assemble("top: listen\nwait\njump top")
+  var (link, _) = both_for(sample, Limits {}, default_warm_up)
+  link.run()
+  expect link.log.events.count(event => event is :swapped(_)) > 3000
+  expect max(link.left.line.sends.size, link.right.line.listens.size) < 300
+}

@@ -131,7 +131,7 @@ fn any_opcodes(edit rng: Rng) -> List<u8> {
 
 // Something for a waiting loop to do, which may or may not leave the handheld as it was.
 fn any_filler(edit rng: Rng, at: Int) -> Text {
-  fillers: [Text; 11] = [
+  fillers: [Text; 12] = [
     "",
     "",
     "nop",
@@ -139,6 +139,7 @@ fn any_filler(edit rng: Rng, at: Int) -> Text {
     "swap",
     "swap_xy",
     "inc_x",
+    "swap_xy\ninc_x\nswap_xy",
     "stop",
     "count 9\npause{at}: repeat pause{at}",
     "receive\nswap\nadd_b\nswap",
