@@ -42,7 +42,10 @@ test "so it does with shapes that are seldom generated" {
     // A flag that decides whether it's overwritten itself.
     ("load_x\ninc_x\njump_carry on\ncompare 9\non:", ""),
     // Two branches that cost the same under the same condition, on either side of a third.
-    ("load_x\ninc_x\nshift_left\njump_zero c\njump_carry a\nnop\na: jump_carry b\nnop\nb:\nc:", ""),
+    (
+      "load_x\ninc_x\nshift_left\njump_zero c\njump_carry a\nnop\na: jump_carry b\nnop\nb: nop\nc:",
+      "",
+    ),
     // Two calls that are inside the same subroutine at once.
     (
       "load_x\ninc_x\nshift_left\njump_carry a\ncall helper\nadd 5\njump b\na: call helper\nb: store_x",
