@@ -85,6 +85,8 @@ pub fn Timeline.new(left: Hertz, right: Hertz, pulls: [Pull], duration: Duration
     changes.push(CableChange { instant, time, is_plugged_in: at % 2 == 1 })
   }
 
+  // Without this it takes a longer search than `stet add` gives it.
+  proof end_is_in_range(duration, left, right)
   Timeline { hertz: [left, right], end: instant_at(duration, left, right), changes }
 }
 

@@ -2,6 +2,24 @@
 
 part of timeline
 
+// A run that the faster clock can count ends by that clock's last cycle.
+proof fn end_is_in_range(duration: Duration, left: Hertz, right: Hertz) {
+  require duration >= 0s, duration.micros() * max(left, right) <= max_cycles * 1_000_000
+
+  claim instant_for(duration, left, right) <= instants_per_tick * max_cycles * min(left, right)
+
+  // Both sides of the limit are multiplied by the slower rate.
+  (millionths, most_ticks) = (duration.micros() * left * right, max_cycles * min(left, right))
+  prove millionths <= most_ticks * 1_000_000 by { cases left <= right }
+  rounds_up_within(millionths, most_ticks)
+}
+
+proof fn rounds_up_within(millionths: Int, limit: Int) {
+  require 0 <= millionths <= limit * 1_000_000
+
+  claim (millionths + 999_999) / 1_000_000 <= limit
+}
+
 // `after` is the first of the other's cycles that comes after this one.
 proof fn after_is_first(near: Converter, cycle: Int, there: Int) {
   claim (near.after(cycle) <= there) == near.precedes(cycle.clamp(0, near.end), there)
