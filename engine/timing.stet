@@ -59,11 +59,19 @@ pub spec fn Timing.faces(self, far: Timing) -> Bool {
     }
 }
 
+// Whether each of the cable's changes takes effect in this handheld's first cycle from then on.
+spec fn Timing.keeps_to(self, timeline: Timeline) -> Bool {
+  @outages.size == (timeline.changes.size + 1) / 2 + 1 and every at, change in timeline.changes {
+    (if at % 2 == 0 { @outages[at / 2].from } else { @outages[at / 2].until }).here
+      == timeline.cycle_from(@side, change.instant)
+  }
+}
+
 // Left's and right's.
 pub fn timings(timeline: Timeline, gap: PulseCycles) -> (Timing, Timing) {
   claim result.0.side == :left and result.0.faces(result.1) and result.1.faces(result.0)
   claim result.1.converter.after(0) > 0  // Left's first cycle comes first.
-  claim result.0.outages.size == (timeline.changes.size + 1) / 2 + 1
+  claim result.0.keeps_to(timeline) and result.1.keeps_to(timeline)
 
   proof converters_are_opposite(timeline, :left)
   proof converters_are_opposite(timeline, :right)
