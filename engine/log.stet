@@ -67,8 +67,8 @@ spec fn WireLog.pulses_left(self, near: Line) -> Int {
 
 // Writes all that has happened before both lines' positions.
 pub fn WireLog.catch_up(edit self, left: Line, right: Line) {
-  proved require left.timing.faces(right.timing), @is_for(left.timing)
-  proved require @written(left) == 0, @written(right) == 0
+  proved require left.timing.faces(right.timing), right.timing.faces(left.timing)
+  proved require @is_for(left.timing), @written(left) == 0, @written(right) == 0
 
   spec left_swaps = swaps_in(old @events, left.timing.side)
   spec right_swaps = swaps_in(old @events, right.timing.side)
@@ -206,7 +206,23 @@ inline fn write_byte(
 }
 
 // Nothing happens on the wire while the cable is out, so its return is written at once.
-inline fn WireLog.write_outage(edit self, left: Line, right: Line) {
+fn WireLog.write_outage(edit self, left: Line, right: Line) {
+  proved require left.timing.faces(right.timing), right.timing.faces(left.timing)
+  proved require @is_for(left.timing), @is_behind(left, right), @is_behind(right, left)
+  proved require @next_pulse(left) == never_cycle, @next_pulse(right) == never_cycle
+  proved require left.timing.outages[@outage].from.here <= left.horizon(right)
+  proved require right.timing.outages[@outage].from.here <= right.horizon(left)
+
+  claim @outage == old @outage + 1 and @is_for(left.timing)
+  claim @is_behind(left, right) and @is_behind(right, left)
+  claim every side: Side { swaps_in(@events, side) == swaps_in(old @events, side) }
+  claim swaps_between(left, right, 0, @written(left))
+    == swaps_between(left, right, 0, (old self).written(left))
+  claim swaps_between(right, left, 0, @written(right))
+    == swaps_between(right, left, 0, (old self).written(right))
+
+  // The last outage never comes, so both handhelds can't have got to it.
+  prove @outage < left.timing.outages.size - 1
   @events.push(:unplugged(@changes[2 * @outage].time))
   @write_cut_off(left, right)
   @write_cut_off(right, left)
