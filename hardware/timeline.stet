@@ -61,6 +61,19 @@ pub fn Timeline.new(left: Hertz, right: Hertz, pulls: [Pull], duration: Duration
     }
   }
 
+  // The cable is out at no other time.
+  claim if succeeds {
+    every at in 0..result.changes.size {
+      at % 2 == 1
+        or is_all_pulled(
+          pulls,
+          duration,
+          result.changes[at].time,
+          result.changes.get(at + 1)?.time else duration,
+        )
+    }
+  }
+
   claim if succeeds {
     every change in result.changes { change.instant == instant_for(change.time, left, right) }
   }
@@ -95,6 +108,7 @@ fn outages(pulls: [Pull], duration: Duration) -> List<Duration> {
   proved require duration >= 0s,
     every pull in pulls { pull.at >= 0s and (pull.lasting else 0s) >= 0s }
   claim result.size % 2 == 0 and every pull in pulls { covers(result, pull, duration) }
+  claim has_only(result, pulls, duration)
   claim every time in result { time >= 0s }
   claim every later in 0..result.size {
     every at in 0..later { result[at] <= result[later] }
@@ -104,6 +118,7 @@ fn outages(pulls: [Pull], duration: Duration) -> List<Duration> {
   sorted = pulls.sorted_by(pull => pull.at)
   for done, pull in sorted {
     invariant times.size % 2 == 0 and every at in 0..done { covers(times, sorted[at], duration) }
+    invariant has_only(times, pulls, duration)
     invariant times.size == 0 or (done > 0 and times[times.size - 2] <= sorted[done - 1].at)
     invariant every time in times { time >= 0s }
     invariant every later in 0..times.size {
@@ -127,6 +142,21 @@ fn outages(pulls: [Pull], duration: Duration) -> List<Duration> {
 spec fn covers(times: [Duration], pull: Pull, duration: Duration) -> Bool {
   any at in 0..times.size - 1 {
     at % 2 == 0 and times[at] <= pull.at and pull.at + (pull.lasting else duration) <= times[at + 1]
+  }
+}
+
+spec fn has_only(times: [Duration], pulls: [Pull], duration: Duration) -> Bool {
+  every at in 0..times.size - 1 {
+    at % 2 == 1 or is_all_pulled(pulls, duration, times[at], times[at + 1])
+  }
+}
+
+// Whether a pull starts at `from`, and each microsecond in `from..until` is inside some pull.
+spec fn is_all_pulled(pulls: [Pull], duration: Duration, from: Duration, until: Duration) -> Bool {
+  pulls.any(pull => pull.at == from) and every time: Duration {
+    if from <= time < until {
+      any pull in pulls { pull.at <= time < pull.at + (pull.lasting else duration) }
+    }
   }
 }
 
