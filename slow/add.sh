@@ -8,3 +8,20 @@ trap 'rm -rf "$user"' EXIT
 stet new "$user/program" tool empty > /dev/null
 cd "$user/program"
 stet add "$package" local/cablelink
+
+# README.md says that a user can claim this of their own function.
+cat > src/main.stet << 'END'
+import local/cablelink { Handheld, Setup }
+import local/cablelink/assembler { assemble }
+
+fn switches(source: Str) -> Int {
+  claim never panics except ["deep recursion"]
+  claim terminates
+
+  handheld = Handheld { program: assemble(source), hertz: 1000 }
+  cablelink.run(Setup { left: handheld, right: handheld }, 1s).switches
+}
+
+fn main() { Console.print("{switches("nop")}") }
+END
+stet prove
