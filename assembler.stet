@@ -75,8 +75,6 @@ pub fn assemble(source: Str) -> List<u8> fails AssemblyError {
     }
 
     for word in words[1..] {
-      invariant every gap in gaps { gap.fits(program) }
-
       gaps.push(Gap { line_number, word, at: program.size, size })
       program.grow_by(size, 0)
     }

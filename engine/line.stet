@@ -9,7 +9,6 @@ part proofs/line
 
 import ./timing { Cycle, Timing, never_cycle }
 import ../hardware/serial { Command, Port, PulseCount }
-import ../hardware/timeline { after_keeps_order, sides_agree }
 import ../hardware/transfer { Transfer }
 
 // `first` and `last` are when its pulses are due, and `cut` is when the outage numbered `outage`
@@ -209,8 +208,6 @@ inline fn Line.stop_at(edit self, cycle: Cycle) {
   @task = :settled(Port {})
   if edit @listens.last() is some(latest) { latest.until = min(latest.until, cycle) }
   while @timing.outages[@outage].until.here <= cycle {
-    invariant old @outage <= @outage < @timing.outages.size
-    invariant @timing.plugged_in(@outage).here <= cycle
     decreases @timing.outages.size - @outage
 
     @outage += 1
@@ -226,7 +223,6 @@ inline fn Line.start_send(edit self, byte: u8) {
   open_from = max(@last_open_until, @timing.plugged_in(@outage).there)
   open_until = min(@timing.cycle_there(first), cut.there)
   done_at = @timing.cycle_there(last)
-  proof after_keeps_order(@timing.converter, @timing.plugged_in(@outage).here, first)
   @sends.push(Send {
     byte,
     first,
@@ -339,11 +335,7 @@ pub spec fn Line.partner_of(self, send: Send) -> Listen? {
 inline fn seek<T>(items: [T], edit at: Size, is_early: pure fn(T) -> Bool) {
   at = min(at, items.size)
   while at > 0 and not is_early(items[at - 1]) { at -= 1 }
-  while at < items.size and is_early(items[at]) {
-    invariant at <= items.size and (at == 0 or is_early(items[at - 1]))
-
-    at += 1
-  }
+  while at < items.size and is_early(items[at]) { at += 1 }
 }
 
 // What one of this line's sends comes to, if the other handheld gives no more commands.
@@ -362,7 +354,6 @@ pub inline fn Line.transfer(self, far: Line, send: Send, partner: Listen?) -> Tr
   answered = if listen.until >= send.done_at {
     8
   } else {
-    proof sides_agree(@timing.converter, far.timing.converter, send.last, listen.until)
     @pulses_before(send, far.timing.cycle_there(listen.until))
   }
 

@@ -181,8 +181,6 @@ inline fn write_byte(
   if until - from == 8 and transfer.answered == 8 {
     // Most bytes are written whole and answered, and this loop can be unrolled.
     for at in 0..8 {
-      invariant every side: Side { swaps_in(events, side) == swaps_in(old events, side) }
-
       mask = u8(0x80) >> at
       (sent, answer) = ((transfer.sent & mask) != 0, (transfer.answer & mask) != 0)
       events.push(:pulse(Pulse { sender, cycle: first + at * gap, sent, answer }))
@@ -248,7 +246,6 @@ fn WireLog.write_cut_off(edit self, near: Line, far: Line) {
 
   prove send.last >= send.cut
   prove swap_of(near, far, send) == []
-  prove near.sends[..place.send + 1] == near.sends[..place.send] + [send]
   @events.push(:cut_off(CutOff { sender: near.timing.side, pulses: place.pulses }))
   (place.send, place.pulses) = (place.send + 1, 0)
 }

@@ -151,7 +151,6 @@ fn Machine.run_batch(edit self, edit other: Machine, edit log: WireLog, limits: 
   var backlog = 0, retries = Retries {}
   while backlog < limits.backlog {
     invariant are_linked(self, other, log) and retries.is_before(@next_cycle())
-    invariant @line.timing == old @line.timing and other.line.timing == old other.line.timing
     invariant other.line.position == old other.line.position
       and @line.position >= old @line.position
     invariant 0 <= backlog <= limits.backlog
@@ -207,11 +206,8 @@ inline fn Machine.next_command(edit self, edit other: Machine, limits: Limits) -
   sure_until = view.register.until
   var until = min(@processor.wakes_at(view) + limits.quiet, @line.timing.end())
   loop {
-    invariant @is_sound() and other.is_sound() and @early_command is none
-    invariant @line.timing == old @line.timing and other.line == old other.line
     invariant @line.position >= old @line.position
       and @processor.cpu.cycle >= old @processor.cpu.cycle
-    invariant 0 <= until <= @line.timing.end() and view.status.until >= frontier(@line, other.line)
     decreases (
       @line.timing.end() - @processor.cpu.cycle,
       Int(not (view.register.from <= @processor.cpu.cycle < view.register.until)),

@@ -4,9 +4,7 @@ must not panic
 
 import ../hardware/cpu { max_cycles }
 import ../hardware/serial { Side }
-import ../hardware/timeline {
-  Converter, Timeline, converters_are_opposite, cycles_keep_order, instants_meet,
-}
+import ../hardware/timeline { Converter, Timeline, converters_are_opposite, instants_meet }
 import ../hardware/wire { PulseCycles }
 
 // This is after every cycle of any run, and leaves room to add a byte's time.
@@ -95,8 +93,6 @@ fn Timing.new(timeline: Timeline, side: Side, gap: PulseCycles) -> Timing {
     every at in 0..later {
       mark_of(timeline, side, at).is_by(mark_of(timeline, side, later))
     }
-  } by {
-    marks_keep_order(timeline, side, at, later)
   }
 
   Timing { side, gap, converter: timeline.converter(side), outages }
@@ -112,18 +108,6 @@ fn mark_of(timeline: Timeline, side: Side, at: Int) -> Mark {
   Mark {
     here: timeline.cycle_from(side, change.instant),
     there: timeline.cycle_from(side.other(), change.instant),
-  }
-}
-
-proof fn marks_keep_order(timeline: Timeline, side: Side, at: Int, later: Int) {
-  require 0 <= at < later
-
-  claim mark_of(timeline, side, at).is_by(mark_of(timeline, side, later))
-
-  if later < timeline.changes.size {
-    (early, late) = (timeline.changes[at].instant, timeline.changes[later].instant)
-    cycles_keep_order(timeline, side, early, late)
-    cycles_keep_order(timeline, side.other(), early, late)
   }
 }
 

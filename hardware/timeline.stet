@@ -87,11 +87,7 @@ pub fn Timeline.new(left: Hertz, right: Hertz, pulls: [Pull], duration: Duration
   var changes = List<CableChange>()
   times = outages(pulls, duration)
   for at, time in times {
-    invariant every change in changes { change.instant >= 0 }
     invariant changes.size == at and every done in 0..at { changes[done].time == times[done] }
-    invariant every done in 0..at {
-      changes[done].instant == instant_for(times[done], left, right)
-    }
 
     if time >= duration { break }
     instant = instant_at(time, left, right)
@@ -118,12 +114,7 @@ fn outages(pulls: [Pull], duration: Duration) -> List<Duration> {
   sorted = pulls.sorted_by(pull => pull.at)
   for done, pull in sorted {
     invariant times.size % 2 == 0 and every at in 0..done { covers(times, sorted[at], duration) }
-    invariant has_only(times, pulls, duration)
     invariant times.size == 0 or (done > 0 and times[times.size - 2] <= sorted[done - 1].at)
-    invariant every time in times { time >= 0s }
-    invariant every later in 0..times.size {
-      every at in 0..later { times[at] <= times[later] }
-    }
 
     until = pull.at + (pull.lasting else duration)
     if edit times.last() is some(last) and pull.at <= last {
@@ -132,8 +123,6 @@ fn outages(pulls: [Pull], duration: Duration) -> List<Duration> {
       times.push(pull.at)
       times.push(until)
     }
-
-    prove times[times.size - 2] <= pull.at and until <= times[times.size - 1]
   }
 
   times

@@ -298,8 +298,6 @@ inline fn Kernel.turns_apart(self, bases: Bases, most: Int) -> Int {
 
   var turns = most
   for at, span in @moving_spans {
-    invariant 0 < turns <= most
-
     (from, until) = (bases[Int(span.base)] + span.from, bases[Int(span.base)] + span.until)
     if from < 0 { return 0 }
 

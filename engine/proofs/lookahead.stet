@@ -104,8 +104,9 @@ proof fn listener_is_safe(near: Line, far: Line, next: Line, cycle: Cycle) {
   send_after(far, next, listen.from)
   if far.send_at(listen.from) is none and next.send_at(listen.from) is some(send) {
     share_an_outage(near, next, send)
+
+    // The new send was given once the other was free, which is where the doubts count from.
     prove next.position >= free_cycle(near, far)
-    prove send.first >= near.timing.converter.after(listen.from)
 
     doubts = doubts_of(near, far)
     pulses = next.pulses_before(send, near.timing.converter.after(cycle))
@@ -136,7 +137,6 @@ proof fn sender_is_safe(near: Line, far: Line, next: Line, cycle: Cycle) {
         answered = near.pulses_before(send, far.timing.converter.after(free_from))
         transfer = near.transfer(next, send, next.partner_of(send))
         prove transfer.answered >= answered
-        prove cycle >= doubts.status or pulses < 8
         prove cycle >= doubts.register
           or pulses <= answered + (~u8.wrap(u32(listen.byte) << answered)).leading_zeros()
         ones_hide_leaving(transfer, answered, pulses)

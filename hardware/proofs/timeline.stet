@@ -8,8 +8,9 @@ proof fn end_is_in_range(duration: Duration, left: Hertz, right: Hertz) {
 
   claim instant_for(duration, left, right) <= instants_per_tick * max_cycles * min(left, right)
 
-  // Both sides of the limit are multiplied by the slower rate.
   (millionths, most_ticks) = (duration.micros() * left * right, max_cycles * min(left, right))
+
+  // Both sides of the limit are multiplied by the slower rate.
   prove millionths <= most_ticks * 1_000_000 by { cases left <= right }
   rounds_up_within(millionths, most_ticks)
 }
@@ -32,9 +33,6 @@ pub proof fn after_keeps_order(near: Converter, early: Int, late: Int) {
   require min(early, near.end) <= late
 
   claim near.after(early) <= near.after(late)
-
-  after_is_first(near, early, near.after(late))
-  after_is_first(near, late, near.after(late))
 }
 
 // The two sides agree on which of two cycles comes first, unless both are past the end.
@@ -83,12 +81,17 @@ proof fn product_is_exact(near: Converter, cycle: Int, count: Int, high_part: In
   exact = ratio(near.whole, near.high, near.low)
   error = exact * near.own - (near.other << 128)
   floor = count * near.whole + high_part
+
+  // The product's top part is the floor of the count times the stored ratio.
   prove floor << 128 <= count * exact < (floor + 1) << 128
   prove (floor << 128) * near.own <= count * exact * near.own < ((floor + 1) << 128) * near.own
+
+  // That's the true product plus an error which is too small to reach another cycle.
   prove count * exact * near.own == count * (near.other << 128) + count * error
   prove -(1 << 94) <= count * error <= 1 << 94
+
+  // So only its sign matters, and that settles a tie.
   prove if near.is_right { count * error >= 0 } else if count > 0 { count * error < 0 }
-  after_is_first(near, cycle, floor - 1)
   after_is_first(near, cycle, floor)
   after_is_first(near, cycle, floor + 1)
 }
