@@ -99,19 +99,44 @@ bench/main.stet runs 10 emulated seconds. Alternating single cycles takes 83.8 m
 | Polling, with a pulse every 8 cycles | 1,047,502 | 110 ms |
 
 ## What's proved, and what's tested
-Proved of the pair of shift registers, for any order of commands, pulses and pulls (hardware/serial.stet and proved.stet):
-- A transfer is done on both sides or on neither, and each register then holds exactly the byte that the other side offered.
-- A port that's busy when the cable is pulled says `pulled` until its own program gives another command, even if the cable goes back in.
-- If the cable is in and neither port is already sending, a listen, a send and eight pulses complete a transfer.
+The rules are numbered as in NOTES.md.
 
-A run doesn't step those registers, but reads the ports from a formula for the whole transfer (hardware/transfer.stet). It's proved that after a listen and a send, the formula gives what the registers would hold at each pulse, even if the listener stops or the cable is then pulled. Finding which listen joins which send, and how many pulses have passed, is only tested. So the three rules above are only tested of a whole run.
+### No crash or hang (rule 6)
+It's proved that `run` and `assemble` can't panic and always end, whatever they're given. That covers the interpreter, loops/ and engine/. It doesn't say how long a run takes, or that its log fits in memory.
 
-It's also proved that the interpreter's loop can't panic or hang, whatever is in memory. What it requires of its clock is checked on every call.
+Part of that rests on checks at run time. A hot loop's plan is checked once, when it's made, and the cycles that it counts are checked on every call. Planning recurses at most 600 deep. If any of those fails, the loop is interpreted.
 
-Only tested:
-- Batches give the same states and log as single cycles. They're compared with an independent plain version, tests/lockstep.stet, on generated programs, clocks and pulls.
-- No switch is needless. The engine switches as often as the plain scheduler in tests/plain. At each of that one's switches in a generated run, a test finds something that the other handheld could have done to change the read.
-- Skipping loops, running turns side by side and using two cores change nothing, and can't panic or hang. They're compared with the plain scheduler and processor, on generated programs and on the long sessions.
-- When pulses and pulls happen, what's written in the log, what each instruction does, and the assembler.
+Your own function that calls them can claim `terminates` and `never panics except ["deep recursion"]`. But a program that says `must not panic` or `must terminate` can't be released with this package, because there those lines don't use its claims. That's also why `stet add` lists 5 loops that may not terminate.
 
-Outside the ports and the interpreter's loop, indexes and sums are checked at run time.
+### Transfers (rules 2 to 4)
+A run keeps a record of each side's sends and listens, and works out the ports and the log from those. These are proved of the code that does so (engine/ and proved.stet):
+- A send and a listen each have at most one partner, and the search finds it if it's on record.
+- A sender and a listener are told `done` by the same test, at the same pulse, and each then has exactly the byte that the other offered.
+- The cable is out just when your pulls say, however short they are and however they overlap, and from the right cycle of each clock.
+- No pull falls inside a transfer that's done, and the count of pulses before one is exact.
+- If neither port is already sending, a listen that's in time for a send's first pulse completes it, unless the listener gives another command or the cable is out at some time from either command to the last pulse.
+- Of the sends that the log has got through, it says `swapped` for just those that were completed, with both bytes.
+- Dropping old records takes no partner from a send that's left, or from a port that's still listening.
+
+The same rules are proved of a plain pair of shift registers (hardware/serial.stet), which a run doesn't step. It's proved that a run's formula for a transfer gives what those would hold at each pulse, even if the listener stops or the cable is then pulled.
+
+Each of those proofs is about one step. What joins the steps into a run is only tested: that your settings and each command reach the records, that an instruction reads what was worked out for it, and that the log gets through every send. tests/port_rules.tests checks the three rules from inside the programs of whole runs.
+
+### The same result as single cycles (rule 1)
+Two parts are proved:
+- The lookahead is safe. Whatever command the handheld that's behind gives next, it changes no read that wasn't in doubt, and puts nothing more in doubt.
+- One clock's cycles are converted to the other's exactly, even in a tie.
+
+The rule as a whole is only tested, against an independent plain version (tests/lockstep.stet), on generated programs, clocks and pulls. That includes skipping idle loops, running turns side by side and using two cores.
+- test/soak.sh compares 600 generated runs of up to 250 ms, and up to 5,000 cycles a pulse, in an optimized build with vectors and two cores. It fails if too few of them reach a hot loop, a second core, a full backlog or a swap. It also generates 18,000 loops, and holds those that can run side by side to the plain processor.
+- test/sessions.sh holds the benchmark's long sessions to the plain scheduler's answers.
+
+Those use only the vector instructions of the machine that runs them.
+
+### No needless switch (rule 5)
+It's proved that a batch doesn't end until its handheld has finished or is ahead of the other. That it goes as far as it can is only tested. In generated runs, the engine stops at the same cycle as the plain scheduler in tests/plain, at every switch. At each of that one's switches in a short run, a test finds something that the other handheld could have done to change the read.
+
+### Also only tested
+What each instruction does, the log's other entries and their order, which runs are refused, and what the assembler writes.
+
+slow/add.sh checks that the proofs also pass in a user's `stet add`, and that a user's claims can rest on them. The gate doesn't run it, so run it after changing a proof.
