@@ -85,6 +85,17 @@ test "it stops at exactly 65,536 commands ahead" {
   expect switches_in(setup, 262_145us) == 1 and switches_in(setup, 262_146us) == 2
 }
 
+test "two handhelds that retry with the cable out for good run once each" {
+  retry = "top: send\nwait\njump_nonzero top"
+  expect switches_in(Setup { ..pair(retry, retry), pulls: [Pull { at: 0s }] }, 1h) == 1
+}
+
+test "a command that starts no transfer doesn't count toward the backlog" {
+  // Each gives 104,858 commands. A port that's sending ignores all but one in 1,024.
+  command = each("stop", "send")
+  expect switches_in(pair("top: {command}\njump top", "spin: jump spin"), 100ms) == 1
+}
+
 test "the longest run that's allowed works, at the fastest clocks and the slowest pulses" {
   var setup = pair("top: send\nwait\nlisten\nwait", "listen\nwait\npoll: status\njump poll")
   (setup.left.hertz, setup.right.hertz, setup.cycles_per_pulse) = (1 << 31, 1 << 31, 0xffff_ffff)
