@@ -30,7 +30,7 @@ fn expect_same_stops(sample: Case, limits: Limits, warm_up: u16) {
     fast.run_batch(side)
     plain.run_batch(side)
     has_finished = plain.position(side) == never_instant
-    expect (if side == :left { fast.left } else { fast.right }).line.position
+    expect fast.line(side).position
       == if has_finished { never_cycle } else { plain.cpus[Int(side)].cycle }
     side = side.other()
   }
@@ -149,6 +149,37 @@ test "so it does when a polling loop only pops its stack" {
 
 test "so it does when a loop only looks like the shortest kind of poll" {
   expect_same_as_plain(alone("listen\ntop: status\ncompare {each(0..5)}\njump_zero top", 1ms))
+}
+
+fn Scheduler.line(self, side: Side) -> read Line {
+  if side == :left { @left.line } else { @right.line }
+}
+
+// The sends and listens that one line keeps for the other handheld, which hasn't got to them yet.
+fn kept_ahead(near: Line, far: Line) -> Int {
+  from = far.timing.cycle_there(far.position)
+  near.sends.count(send => send.first - near.timing.gap >= from)
+    + near.listens.count(listen => listen.from >= from)
+}
+
+test "a backlog never overflows, and cuts a batch short only when it's full" (seed: u64) {
+  var rng = random.new(seed)
+  for backlog in [1, 2, 5, 30] {
+    limits = Limits { backlog, unlogged: rng.below(4) }
+    var (link, _) = both_for(any_case(edit rng), limits, default_warm_up)
+    var side = Side.left
+    link.right.park()
+    while link.line(side).position != never_cycle {
+      var unlimited = Scheduler { ..link, limits: Limits { backlog: 1 << 30 } }
+      unlimited.run_batch(side)
+      link.run_batch(side)
+
+      kept = kept_ahead(link.line(side), link.line(side.other()))
+      expect kept <= backlog
+      expect kept == backlog or link.line(side).position == unlimited.line(side).position
+      side = side.other()
+    }
+  }
 }
 
 test "the lines drop their records once the log has them" {
