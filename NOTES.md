@@ -11,7 +11,7 @@ SPEC.md is a short brief, so these were decided here. README.md describes the re
 2. When either handheld is told that a transfer is done, so is the other, and each has exactly the byte that the other offered.
 3. If the cable comes out before the eighth pulse, nobody is told that the byte arrived, even if it goes straight back in.
 4. If one handheld sends while the other listens, and nothing interrupts them, the transfer completes.
-5. A handheld runs on until it reads something that the other could still change, or has given a large backlog of port commands.
+5. A handheld runs on until it reads something that the other could still change, or has started a large backlog of transfers.
 6. No bytes that I load as a program can crash or hang the emulator.
 
 ## Other rules

@@ -70,7 +70,7 @@ It has 64 KiB of memory with the program at 0, the bytes `a`, `b` and `c`, the p
 Any other opcode crashes that handheld, and the other carries on. The assembler also takes `label:`, `; comments` and `bytes 1 2 0xff`.
 
 ## How far a handheld runs
-The one that's ahead leaves its commands for the other, and reads its port as if the other gave no more. It stops only at a read that the other could still change, whatever the other's program is, or when it's 65,536 commands ahead. So a listener can poll for a whole byte's time past the other side, and no new doubt arises while the cable is out or the other side is asleep on its port.
+The one that's ahead leaves its commands for the other, and reads its port as if the other gave no more. It stops only at a read that the other could still change, whatever the other's program is, or when it has started 65,536 sends and listens that the other hasn't got to. A command that's ignored, a `stop` and one with the cable out start nothing. So a listener can poll for a whole byte's time past the other side, and no new doubt arises while the cable is out or the other side is asleep on its port.
 
 ## Speed
 None of these changes a result or the number of switches:

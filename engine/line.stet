@@ -103,6 +103,8 @@ pub spec fn Listen.completes(self, send: Send) -> Bool {
 
 pub fn Line.new(take timing: Timing) -> Line { Line { timing } }
 
+pub fn Line.record_count(self) -> Int { @sends.size + @listens.size }
+
 // When the cable comes out, or came out, for the latest command.
 pub fn Line.cut(self) -> Cycle { @timing.outages[@outage].from.here }
 

@@ -21,30 +21,23 @@ pub spec fn Retries.is_before(self, cycle: Int) -> Bool {
   0 <= @cycle and 0 <= @commands <= cycle - @cycle and 0 < @patience <= @cycle + 1
 }
 
-// Call this after each command in an outage. It skips at most `most_commands`, all of them before
-// the cycle `until`, and returns how many.
-pub fn Retries.skip(edit self, edit cpu: Cpu, outage: Size, until: Int, most_commands: Int) -> Int {
-  proved require @is_before(cpu.cycle - 1), cpu.cycle <= until <= max_cycles, most_commands >= 0
+// Call this after each command in an outage. It skips the whole turns that end by the cycle
+// `until`.
+pub fn Retries.skip(edit self, edit cpu: Cpu, outage: Size, until: Int) {
+  proved require @is_before(cpu.cycle - 1), cpu.cycle <= until <= max_cycles
 
-  claim @is_before(cpu.cycle) and 0 <= result <= most_commands
+  claim @is_before(cpu.cycle)
   claim old cpu.cycle <= cpu.cycle <= until and cpu.activity == old cpu.activity
 
   now = Snapshot { registers: cpu.registers, changes: cpu.changes, outage }
   @commands += 1
   if @snapshot == now {
     period = cpu.cycle - @cycle
-    turns = min((until - cpu.cycle) / period, most_commands / @commands)
-    skipped = turns * @commands
-    cpu.skip(turns * period)
+    cpu.skip((until - cpu.cycle) / period * period)
     (@cycle, @commands) = (cpu.cycle, 0)
-    return skipped
-  }
-
-  if @snapshot?.outage != outage {
+  } else if @snapshot?.outage != outage {
     self = Retries { snapshot: now, cycle: cpu.cycle }
   } else if @commands >= @patience {
     self = Retries { snapshot: now, cycle: cpu.cycle, patience: 2 * @patience }
   }
-
-  0
 }

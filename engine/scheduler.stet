@@ -17,8 +17,9 @@ import ../hardware/serial { Command, Port }
 import ../hardware/timeline { Timeline }
 import ../hardware/wire { PulseCycles }
 
-// A handheld stops when it's `backlog` commands ahead. Otherwise one that never read its port would
-// use memory for as long as it ran. The log is written when a line has `unlogged` new commands.
+// A handheld stops when it has started `backlog` transfers ahead of the other. Each leaves a
+// record, so one that never read its port would otherwise use memory for as long as it ran. The log
+// is written when a line has `unlogged` new records.
 //
 // Using a second core costs some microseconds. So it's done when a handheld has gone `quiet` cycles
 // without a command and both did `least_work` the last time, or else after `long_quiet` more
@@ -159,27 +160,15 @@ fn Machine.run_batch(edit self, edit other: Machine, edit log: WireLog, limits: 
 
     command = @next_command(edit other, limits) else break
     cycle = @processor.cpu.cycle - 1
+    records = @line.record_count()
     @line.obey(cycle, command)
-    is_ahead = cycle >= ahead_from
-    backlog += Int(is_ahead)
+    if cycle >= ahead_from and @line.record_count() > records { backlog += 1 }
     if cycle >= @line.cut() {
-      // Commands that are ahead still count toward the backlog, even though they're skipped.
-      until = min(
-        @line.timing.outages[@line.outage].until.here,
-        if is_ahead { @line.timing.end() } else { min(ahead_from, @line.timing.end()) },
-      )
-      skipped = retries.skip(
-        edit @processor.cpu,
-        @line.outage,
-        until,
-        if is_ahead { limits.backlog - backlog } else { never_cycle },
-      )
-      if is_ahead { backlog += skipped }
+      until = min(@line.timing.outages[@line.outage].until.here, @line.timing.end())
+      retries.skip(edit @processor.cpu, @line.outage, until)
     }
 
-    if @line.sends.size + @line.listens.size > @write_log_at {
-      @write_log(edit other, edit log, limits)
-    }
+    if @line.record_count() > @write_log_at { @write_log(edit other, edit log, limits) }
   }
 
   @park()
@@ -305,7 +294,7 @@ fn Machine.write_log(edit self, edit other: Machine, edit log: WireLog, limits: 
   log.drop_written(edit other.line, edit @line)
 
   // What's left is a backlog, and waiting for it to double keeps the cost of each command constant.
-  kept = max(@line.sends.size + @line.listens.size, other.line.sends.size + other.line.listens.size)
+  kept = max(@line.record_count(), other.line.record_count())
   @write_log_at = 2 * kept + limits.unlogged
   other.write_log_at = @write_log_at
 }

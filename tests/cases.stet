@@ -91,6 +91,7 @@ fn any_worker(edit rng: Rng, talk: Str) -> Handheld {
   hertz =
     Hertz(one_of(edit rng, [4_194_304, 4_194_304, 4_190_000, 4_000_000, 1_048_576, 8_388_608]))
   if rng.chance(0.2) { return Handheld { ..any_handheld(edit rng), hertz } }
+  if rng.chance(0.04) { return Handheld { program: any_flood(edit rng), hertz } }
 
   // Each talk rewrites its `point`, so that its notes go in a page of their own.
   source = """
@@ -107,6 +108,12 @@ fn any_worker(edit rng: Rng, talk: Str) -> Handheld {
   var program = with_data(edit rng, source)
   program[0x1f1] = 0x10
   Handheld { program, hertz }
+}
+
+// It starts transfers as fast as it can and never reads its port, so only a backlog stops it.
+fn any_flood(edit rng: Rng) -> List<u8> {
+  command = if rng.chance(0.5) { "send" } else { "listen" }
+  assemble("top: add {rng.below(256)}\n{command}\njump top") catch e { panic("{e}") }
 }
 
 fn one_of(edit rng: Rng, choices: [Int]) -> Int { choices[rng.below(choices.size)] }

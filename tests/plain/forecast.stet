@@ -56,15 +56,17 @@ pub fn Forecast.advance(edit self, timeline: Timeline, instant: Instant) {
 }
 
 // Whether a port is sending never depends on the other handheld, and a command that it accepts
-// replaces all of its state. So a command never has to wait, and it clears any doubt.
-pub fn Forecast.obey(edit self, timeline: Timeline, cycle: Int, command: Command) {
+// replaces all of its state. So a command never has to wait, and it clears any doubt. Returns
+// whether it started a transfer.
+pub fn Forecast.obey(edit self, timeline: Timeline, cycle: Int, command: Command) -> Bool {
   now = timeline.instant_of(@side, cycle)
   @advance(timeline, now)
-  if @wire.serial.port(@side).mode == :sending { return }
+  if @wire.serial.port(@side).mode == :sending { return false }
 
   @wire.obey(timeline, @side, cycle, command)
   @doubts = Doubts {}
   @raise_doubts(timeline, now)
+  @wire.serial.port(@side).is_busy()
 }
 
 // A reading that's in doubt has already expired.

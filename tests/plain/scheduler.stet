@@ -13,8 +13,7 @@ import /hardware/timeline { Instant, Timeline, never_instant }
 import ./wire { Wire }
 import /hardware/wire as events { Event }
 
-// A handheld stops when it's this many commands ahead. Otherwise one that never read its port would
-// use memory for as long as it ran.
+// A handheld stops when it has started this many transfers ahead of the other.
 pub const default_backlog_limit = 1 << 16
 
 data Order { side: Side, cycle: Int, instant: Instant, command: Command }
@@ -65,7 +64,7 @@ pub fn Scheduler.position(self, side: Side) -> Instant {
 pub fn Scheduler.run_batch(edit self, side: Side) {
   end = @timeline.cycle_from(side, @timeline.end)
   other_position = @position(side.other())
-  var view = View {}, ahead: Forecast? = none
+  var view = View {}, ahead: Forecast? = none, started = 0
   loop {
     pause = @cpus[Int(side)].run(end, view)
     if pause == :finished { return }
@@ -92,9 +91,9 @@ pub fn Scheduler.run_batch(edit self, side: Side) {
       :gave(command) => {
         view = View {}
         if edit ahead is some(future) {
-          future.obey(@timeline, cycle, command)
+          started += Int(future.obey(@timeline, cycle, command))
           @backlog.push_back(Order { side, cycle, instant: now, command })
-          if @backlog.size >= @backlog_limit { return }
+          if started == @backlog_limit { return }
         } else {
           @wire.obey(@timeline, side, cycle, command)
         }
