@@ -29,6 +29,11 @@ test mistake_in {
   "a: nop\na: halt" => "line 2: there's already a label named a"
 }
 
+test "a number that's too large for any operand is still a number" {
+  word = each("9223372036854775808", "0x10000000000000000")
+  expect assemble("set {word}") fails AssemblyError { mistake: :operand_too_large(_), .. }
+}
+
 test "a program can fill memory, but no more" {
   full = "bytes{" 1".repeat(memory_size)}"
   expect assemble(full).size == memory_size
