@@ -108,9 +108,9 @@ fn fill(edit program: List<u8>, gap: Gap, labels: Map<Text, Int>) {
 
   line_number = gap.line_number
   number = if gap.word.strip_prefix("0x") is some(digits) {
-    digits.parse_digits(16)
+    digits.parse_size_clamped(radix: 16)
   } else {
-    gap.word.parse_digits(10)
+    gap.word.parse_size_clamped()
   }
 
   var rest = (number else labels.get(gap.word))
