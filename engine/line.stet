@@ -285,7 +285,7 @@ pub fn Line.pulses_before(self, send: Send, cycle: Int) -> PulseCount {
 }
 
 // The send that a listen of the other's joins if it starts in `cycle`, of those given so far.
-pub inline fn Line.send_open_at(self, cycle: Int, edit hint: Size) -> Send? {
+pub inline fn Line.send_open_at(self, cycle: Cycle, edit hint: Size) -> Send? {
   claim result == @send_at(cycle)
   claim if result is some(send) { @sends.has(send) and send.is_open_at(cycle) }
   claim every send in @sends {
@@ -310,7 +310,7 @@ pub inline fn Line.listen_for(self, send: Send, edit hint: Size) -> Listen? {
   if listen.joins(send) { listen } else { none }
 }
 
-pub spec fn Line.send_at(self, cycle: Int) -> Send? {
+pub spec fn Line.send_at(self, cycle: Cycle) -> Send? {
   opaque
 
   claim if result is some(send) { @sends.has(send) and send.is_open_at(cycle) }

@@ -116,11 +116,17 @@ pub fn register_at(
 ) -> Reading {
   proved require near.timing.faces(far.timing), 0 <= cycle < min(sure_until, near.timing.end())
 
-  claim result.from <= cycle < result.until
+  claim result.from <= cycle < result.until <= sure_until
+
+  // It's what the port holds for as long as it can be read.
+  claim every later in result.from..min(result.until, near.timing.end()) {
+    port_of(near, far, later).register == result.value
+  }
 
   (now, next_pulse) = port_at(near, far, cycle, edit hints)
   Reading {
     value: now.register,
+    from: cycle,
     until: if now.is_busy() { min(next_pulse, sure_until) } else { sure_until },
   }
 }
@@ -164,6 +170,13 @@ pub fn port_at(near: Line, far: Line, cycle: Int, edit hints: Hints) -> (Port, I
   }
 
   claim if result.0.is_busy() and cycle < near.timing.end() { result.1 > cycle }
+
+  // Only a pulse changes the register.
+  claim every later in cycle..near.timing.end() {
+    if later < result.1 or not result.0.is_busy() {
+      port_of(near, far, later).register == result.0.register
+    }
+  }
 
   (uncut, next_pulse) = match near.task {
     :settled(final) => (final, never_cycle)

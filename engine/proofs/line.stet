@@ -34,7 +34,7 @@ pub proof fn partner_after(before: Line, after: Line, send: Send) {
 }
 
 // A listen keeps the send that it has joined, and can only gain one that's given now.
-pub proof fn send_after(before: Line, after: Line, cycle: Int) {
+pub proof fn send_after(before: Line, after: Line, cycle: Cycle) {
   require after.follows(before)
 
   claim after.send_at(cycle) == before.send_at(cycle)
