@@ -78,6 +78,14 @@ pub fn Timeline.new(left: Hertz, right: Hertz, pulls: [Pull], duration: Duration
     every change in result.changes { change.instant == instant_for(change.time, left, right) }
   }
 
+  // On each clock, the run ends and the cable changes at the first cycle from that time on.
+  claim if succeeds {
+    result.agrees(result.end, duration, left, right)
+      and every change in result.changes { result.agrees(change.instant, change.time, left, right) }
+  }
+
+  claim succeeds == is_possible(left, right, pulls, duration)
+
   if duration < 0s { fail :negative_duration }
   if i128(duration.micros()) * max(left, right) > i128(max_cycles) * 1_000_000 { fail :too_long }
   if pulls.find_where(pull => pull.at < 0s or (pull.lasting else 0s) < 0s) is some(position) {
@@ -96,7 +104,34 @@ pub fn Timeline.new(left: Hertz, right: Hertz, pulls: [Pull], duration: Duration
 
   // Without this it takes a longer search than `stet add` gives it.
   proof end_is_in_range(duration, left, right)
-  Timeline { hertz: [left, right], end: instant_at(duration, left, right), changes }
+  timeline = Timeline { hertz: [left, right], end: instant_at(duration, left, right), changes }
+  proof instant_agrees(timeline, duration, duration)
+  prove every change in timeline.changes {
+    timeline.agrees(change.instant, change.time, left, right)
+  } by {
+    instant_agrees(timeline, change.time, duration)
+  }
+
+  timeline
+}
+
+// The first cycle that doesn't start before `time`.
+pub spec fn first_cycle(time: Duration, hertz: Int) -> Int {
+  (time.micros() * hertz + 999_999) / 1_000_000
+}
+
+// Whether no time is negative, and neither clock would count too far.
+pub spec fn is_possible(left: Int, right: Int, pulls: [Pull], duration: Duration) -> Bool {
+  duration >= 0s
+    and max(first_cycle(duration, left), first_cycle(duration, right)) <= max_cycles
+    and every pull in pulls { pull.at >= 0s and (pull.lasting else 0s) >= 0s }
+}
+
+// Whether `instant` is just before each clock's first cycle from `time` on.
+spec fn Timeline.agrees(self, instant: Instant, time: Duration, left: Int, right: Int) -> Bool {
+  instant >= 0
+    and @cycle_from(:left, instant) == first_cycle(time, left)
+    and @cycle_from(:right, instant) == first_cycle(time, right)
 }
 
 // When the cable comes out and goes in, by turns. Pulls that overlap or touch become one.

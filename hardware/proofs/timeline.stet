@@ -21,6 +21,29 @@ proof fn rounds_up_within(millionths: Int, limit: Int) {
   claim (millionths + 999_999) / 1_000_000 <= limit
 }
 
+// Rounding a time up to a tick, and that up to a cycle, is the same as rounding it up once.
+proof fn instant_agrees(timeline: Timeline, time: Duration, duration: Duration) {
+  spec left = timeline.hertz[0]
+  spec right = timeline.hertz[1]
+
+  require 0s <= time <= duration, timeline.end == instant_for(duration, left, right)
+
+  claim instant_for(time, left, right) <= timeline.end
+  claim timeline.agrees(instant_for(time, left, right), time, left, right)
+
+  rounds_up_once(time.micros() * left, right)
+  rounds_up_once(time.micros() * right, left)
+}
+
+proof fn rounds_up_once(millionths: Int, ticks_per_cycle: Int) {
+  require millionths >= 0, ticks_per_cycle > 0
+
+  spec cycle = (millionths + 999_999) / 1_000_000
+  claim (cycle - 1) * ticks_per_cycle
+    < (millionths * ticks_per_cycle + 999_999) / 1_000_000
+    <= cycle * ticks_per_cycle
+}
+
 // `after` is the first of the other's cycles that comes after this one.
 proof fn after_is_first(near: Converter, cycle: Int, there: Int) {
   claim (near.after(cycle) <= there) == near.precedes(cycle.clamp(0, near.end), there)
