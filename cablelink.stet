@@ -9,7 +9,7 @@ must terminate
 import ./engine/scheduler { Machine, Scheduler }
 import ./hardware/cpu { Cpu }
 import ./hardware/serial
-import ./hardware/timeline { Timeline }
+import ./hardware/timeline { Timeline, first_cycle, is_possible }
 import ./hardware/wire
 
 pub type PulseCount = serial.PulseCount
@@ -64,6 +64,13 @@ ProgramTooLarge is Shown {
 // Turns both handhelds on together, and runs everything that happens before `duration` has passed.
 pub fn run(setup: Setup, duration: Duration) -> Outcome fails ProgramTooLarge | TimingError {
   claim terminates
+  claim succeeds
+    == (max(setup.left.program.size, setup.right.program.size) <= memory_size
+      and is_possible(setup.left.hertz, setup.right.hertz, setup.pulls, duration))
+  claim if succeeds {
+    result.left.has_run_for(duration, setup.left.hertz)
+      and result.right.has_run_for(duration, setup.right.hertz)
+  }
 
   (left, right) = (load(setup.left, :left), load(setup.right, :right))
   times = Timeline.new(setup.left.hertz, setup.right.hertz, setup.pulls, duration)
@@ -76,6 +83,11 @@ pub fn run(setup: Setup, duration: Duration) -> Outcome fails ProgramTooLarge | 
     log: link.log.events.take(),
     switches: link.switches,
   }
+}
+
+// Whether it has no instruction left that starts before `duration` has passed.
+spec fn State.has_run_for(self, duration: Duration, hertz: Hertz) -> Bool {
+  @activity != :running or @cycle >= first_cycle(duration, hertz)
 }
 
 fn load(handheld: Handheld, side: Side) -> Cpu {

@@ -47,7 +47,7 @@ pub data Machine {
 // The first cycle in which it could give a command that its line hasn't had.
 spec fn Machine.next_cycle(self) -> Int { @processor.cpu.cycle - Int(@early_command is not none) }
 
-spec fn Machine.has_finished(self) -> Bool {
+pub spec fn Machine.has_finished(self) -> Bool {
   @early_command is none and not @processor.cpu.can_run(@line.timing.end())
 }
 
@@ -92,7 +92,9 @@ pub fn Scheduler.new(
   take right: Cpu,
   limits: Limits = Limits {},
 ) -> Scheduler {
-  claim result.is_new()
+  claim result.is_new() and result.left.line.timing.side == :left
+  claim result.left.line.timing.keeps_to(timeline, gap)
+    and result.right.line.timing.keeps_to(timeline, gap)
 
   (left_timing, right_timing) = timings(timeline, gap)
   Scheduler {
@@ -108,13 +110,19 @@ pub fn Scheduler.run(edit self) {
   proved require @is_new()
 
   claim terminates
+  claim @left.has_finished() and @right.has_finished()
+  claim @left.line.timing == old @left.line.timing and @right.line.timing == old @right.line.timing
 
   @right.park()
   loop {
     invariant are_linked(@left, @right, @log)
+    invariant @left.line.timing == old @left.line.timing
+      and @right.line.timing == old @right.line.timing
     invariant @right.line.position == never_cycle
       or (@right.line.position < @right.line.timing.end()
-        and @left.line.position < @right.line.timing.converter.after(@right.line.position))
+        and @left.line.position
+          < @right.line.timing.converter.after(@right.line.position)
+          <= @left.line.timing.end())
     invariant 0
       <= @switches
       <= @left.line.position + min(@right.line.position, @right.line.timing.end())
@@ -122,10 +130,16 @@ pub fn Scheduler.run(edit self) {
 
     @left.run_batch(edit @right, edit @log, @limits)
     if @right.line.position == never_cycle { break }
+
+    // A batch takes at least one cycle, so the count only just fits. Without this step and the
+    // next, a user's shorter search doesn't find that.
+    prove @switches < Int.max_value()
     @switches += 1
 
     @right.run_batch(edit @left, edit @log, @limits)
     if @left.line.position == never_cycle { break }
+
+    prove @switches < Int.max_value()
     @switches += 1
   }
 

@@ -57,19 +57,23 @@ pub spec fn Timing.faces(self, far: Timing) -> Bool {
     }
 }
 
-// Whether each of the cable's changes takes effect in this handheld's first cycle from then on.
-spec fn Timing.keeps_to(self, timeline: Timeline) -> Bool {
-  @outages.size == (timeline.changes.size + 1) / 2 + 1 and every at, change in timeline.changes {
-    (if at % 2 == 0 { @outages[at / 2].from } else { @outages[at / 2].until }).here
-      == timeline.cycle_from(@side, change.instant)
-  }
+// Whether it has the run's clock and its time between pulses, and each of the cable's changes takes
+// effect in this handheld's first cycle from then on.
+pub spec fn Timing.keeps_to(self, timeline: Timeline, gap: PulseCycles) -> Bool {
+  @converter == timeline.converter(@side)
+    and @gap == gap
+    and @outages.size == (timeline.changes.size + 1) / 2 + 1
+    and every at, change in timeline.changes {
+      (if at % 2 == 0 { @outages[at / 2].from } else { @outages[at / 2].until }).here
+        == timeline.cycle_from(@side, change.instant)
+    }
 }
 
 // Left's and right's.
 pub fn timings(timeline: Timeline, gap: PulseCycles) -> (Timing, Timing) {
   claim result.0.side == :left and result.0.faces(result.1) and result.1.faces(result.0)
   claim result.1.converter.after(0) > 0  // Left's first cycle comes first.
-  claim result.0.keeps_to(timeline) and result.1.keeps_to(timeline)
+  claim result.0.keeps_to(timeline, gap) and result.1.keeps_to(timeline, gap)
 
   proof converters_are_opposite(timeline, :left)
   proof converters_are_opposite(timeline, :right)
@@ -77,7 +81,7 @@ pub fn timings(timeline: Timeline, gap: PulseCycles) -> (Timing, Timing) {
 }
 
 fn Timing.new(timeline: Timeline, side: Side, gap: PulseCycles) -> Timing {
-  claim result.side == side and result.converter == timeline.converter(side)
+  claim result.side == side and result.gap == gap and result.converter == timeline.converter(side)
   claim result.outages.size == (timeline.changes.size + 1) / 2 + 1
   claim every at, outage in result.outages {
     outage.from == mark_of(timeline, side, 2 * at)
