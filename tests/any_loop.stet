@@ -13,7 +13,7 @@ pub fn any_loop(edit rng: Rng) -> Loop {
   rest =
     "out: point 0x500\nswap_xy\npoint 0x200\njump top\nhelper:\n{any_body(edit rng, "h", 0)}\nret"
   program = with_data(edit rng, "{body}\n{rest}")
-  bottom = u16(assembled("{body}\nout:\nhelper:").size - 3)
+  bottom = u16(assemble("{body}\nout:\nhelper:").size - 3)
 
   x = any_address(edit rng)
   registers = Registers {
@@ -54,13 +54,9 @@ pub fn any_work(edit rng: Rng) -> Text {
 
 // Assembles a program, and fills the memory that its loops work on.
 pub fn with_data(edit rng: Rng, source: Str) -> List<u8> {
-  var program = assembled(source)
+  var program = assemble(source)
   while program.size < 0x800 { program.push(any_byte(edit rng)) }
   program
-}
-
-fn assembled(source: Str) -> List<u8> {
-  assemble(source) catch e { panic("{e}") }
 }
 
 fn one_of(edit rng: Rng, choices: [Str]) -> Text { choices[rng.below(choices.size)] }
