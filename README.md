@@ -131,7 +131,7 @@ The rule as a whole is only tested, against an independent plain version (tests/
 - test/soak.sh compares 600 generated runs of up to 250 ms, and up to 5,000 cycles a pulse, in an optimized build with vectors and two cores. It fails if too few of them reach a hot loop, a second core, a full backlog or a swap. It also generates 18,000 loops, and holds those that can run side by side to the plain processor.
 - test/sessions.sh holds the benchmark's long sessions to the plain scheduler's answers.
 
-Those use only the vector instructions of the machine that runs them.
+Those use only vector instructions that the machine has, and test/soak.sh runs again without AVX-512.
 
 ### No needless switch (rule 5)
 It's proved that a batch doesn't end until its handheld has finished or is ahead of the other. That it goes as far as it can is only tested. In generated runs, the engine stops at the same cycle as the plain scheduler in tests/plain, at every switch. At each of that one's switches in a short run, a test finds something that the other handheld could have done to change the read.
