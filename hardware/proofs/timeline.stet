@@ -11,7 +11,7 @@ proof fn end_is_in_range(duration: Duration, left: Hertz, right: Hertz) {
   (millionths, most_ticks) = (duration.micros() * left * right, max_cycles * min(left, right))
 
   // Both sides of the limit are multiplied by the slower rate.
-  prove millionths <= most_ticks * 1_000_000 by { cases left <= right }
+  prove millionths <= most_ticks * 1_000_000
   rounds_up_within(millionths, most_ticks)
 }
 
