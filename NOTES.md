@@ -5,6 +5,7 @@ SPEC.md is a short brief, so these were decided here. README.md describes the re
 - **What are the handhelds?** An invented 8-bit processor with 64 KiB of memory and one serial port. It has no interrupts, so a program polls its port or sleeps on it.
 - **Is a transfer complete if nobody was listening?** No. Real handhelds report one as complete and read 0xff, but that would break "swaps both bytes exactly", so here it ends as unanswered.
 - **How seldom is "as seldom as it can"?** The scheduler never undoes work and never reads a program to find out what it will do to its port. Within that, it switches only where rule 5 says.
+- **Should the log have a limit?** It has none, since the spec asks for the whole log. So a program that keeps sending can fill memory in a long enough run, which rule 6 doesn't cover. The alternative is a limit in `Setup` that fails the run.
 
 ## Rules that must always hold
 1. Running in batches gives me the same machines and the same wire log as alternating one cycle at a time.

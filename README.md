@@ -46,7 +46,7 @@ Each port has an 8-bit shift register. One side gives `send`, and its port then 
 
 The register can be read at any time, so it may hold half of each byte: check the status first. A port that's sending ignores commands. A listener obeys them at once, even in mid-byte.
 
-The log has every `pulse`, then each byte's ending (`swapped`, `unanswered` or `cut_off`), and each time that the cable is `unplugged` or `plugged_in`. It's kept in memory, which takes about 600 MB for an hour of unbroken traffic.
+The log has every `pulse`, then each byte's ending (`swapped`, `unanswered` or `cut_off`), and each time that the cable is `unplugged` or `plugged_in`. It's kept in memory, with no limit. An hour of unbroken traffic takes about 600 MB at 4 MHz and 512 cycles a pulse, and faster pulses take more in proportion.
 
 ## The handheld
 It has 64 KiB of memory with the program at 0, the bytes `a`, `b` and `c`, the pointers `x` and `y`, a stack that grows down from the top, and zero and carry flags. Everything starts at zero, and arithmetic and addresses wrap. An instruction takes one cycle for each of its bytes, and does its work in the first. Below, `n` is a byte, `addr` is two with the low one first, and `*` marks those that set both flags.
@@ -75,7 +75,7 @@ The one that's ahead leaves its commands for the other, and reads its port as if
 ## Speed
 None of these changes a result or the number of switches:
 - A transfer is worked out whole, and not a pulse at a time (engine/).
-- A loop that polls the port, or retries while the cable is out, is skipped if its turns change nothing.
+- A loop that retries while the cable is out is skipped if its turns change nothing. So is one that polls, if its only use of the port is a single `status`.
 - A hot loop that doesn't use the port runs up to 256 turns side by side, with its branches and calls (loops/). Its pointers have to move alike in every turn, and it mustn't write to its own code. Anything else is interpreted.
 - When both handhelds have a lot to compute, they do it at once on two cores. `STET_CORES=1` prevents that.
 
@@ -106,12 +106,16 @@ It's proved that `run` and `assemble` can't panic and always end, whatever they'
 
 Part of that rests on checks at run time. A hot loop's plan is checked once, when it's made, and the cycles that it counts are checked on every call. Planning recurses at most 600 deep. If any of those fails, the loop is interpreted.
 
-Your own function that calls them can claim `terminates` and `never panics except ["deep recursion"]`. But a program that says `must not panic` or `must terminate` can't be released with this package, because there those lines don't use its claims. That's also why `stet add` lists 5 loops that may not terminate.
+Your own function that calls them can claim `terminates` and `never panics except ["deep recursion"]`. Your program can say `must only panic explicitly`. But one that says `must not panic` or `must terminate` can't be released with this package, because there those lines don't use its claims. That's also why `stet add` lists 5 loops that may not terminate.
+
+### A run goes to its end
+It's proved that `run` fails only if a program is larger than memory, a time is negative, or a clock would count more than 2^62 cycles. Otherwise each handheld comes back halted, crashed, or with no instruction left that starts before the duration has passed.
 
 ### Transfers (rules 2 to 4)
 A run keeps a record of each side's sends and listens, and works out the ports and the log from those. These are proved of the code that does so (engine/ and proved.stet):
 - A send and a listen each have at most one partner, and the search finds it if it's on record.
 - A sender and a listener are told `done` by the same test, at the same pulse, and each then has exactly the byte that the other offered.
+- A register that's read in the middle of a byte holds what the port does in that cycle.
 - The cable is out just when your pulls say, however short they are and however they overlap, and from the right cycle of each clock.
 - No pull falls inside a transfer that's done, and the count of pulses before one is exact.
 - If neither port is already sending, a listen that's in time for a send's first pulse completes it, unless the listener gives another command or the cable is out at some time from either command to the last pulse.
@@ -134,9 +138,9 @@ The rule as a whole is only tested, against an independent plain version (tests/
 Those use only vector instructions that the machine has, and test/soak.sh runs again without AVX-512.
 
 ### No needless switch (rule 5)
-It's proved that a batch doesn't end until its handheld has finished or is ahead of the other. That it goes as far as it can is only tested. In generated runs, the engine stops at the same cycle as the plain scheduler in tests/plain, at every switch. At each of that one's switches in a short run, a test finds something that the other handheld could have done to change the read.
+It's proved that a batch doesn't end until its handheld has finished or is ahead of the other. That it goes as far as it can is only tested. In generated runs, the engine stops at the same cycle as the plain scheduler in tests/plain, at every switch. At each of that one's switches in a short run, a test finds something that the other handheld could have done to change the read. Another checks that a backlog never overflows, and stops a handheld only when it's full.
 
 ### Also only tested
-What each instruction does, the log's other entries and their order, which runs are refused, and what the assembler writes.
+What each instruction does, the log's other entries and their order, which reason a refusal gives, and what the assembler writes.
 
 slow/add.sh checks that the proofs also pass in a user's `stet add`, and that a user's claims can rest on them. The gate doesn't run it, so run it after changing a proof.
