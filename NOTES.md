@@ -5,7 +5,7 @@ SPEC.md is a short brief, so these were decided here. README.md describes the re
 - **What are the handhelds?** An invented 8-bit processor with 64 KiB of memory and one serial port. It has no interrupts, so a program polls its port or sleeps on it.
 - **Is a transfer complete if nobody was listening?** No. Real handhelds report one as complete and read 0xff, but that would break "swaps both bytes exactly", so here it ends as unanswered.
 - **How seldom is "as seldom as it can"?** The scheduler never undoes work and never reads a program to find out what it will do to its port. Within that, it switches only where rule 5 says.
-- **Should the log have a limit?** It has none, since the spec asks for the whole log. So a program that keeps sending can fill memory in a long enough run, which rule 6 doesn't cover. The alternative is a limit in `Setup` that fails the run.
+- **Is a link refused an advance of 2^62 µs at time zero?** Not always. A Duration stops at 2^60 µs, so that's what the link is given, and a run of that length is allowed on clocks up to 4 MHz. An advance that would take the total past 2^60 µs is refused, and never cut short.
 
 ## Rules that must always hold
 1. Running in batches gives me the same machines and the same wire log as alternating one cycle at a time.
@@ -14,6 +14,9 @@ SPEC.md is a short brief, so these were decided here. README.md describes the re
 4. If one handheld sends while the other listens, and nothing interrupts them, the transfer completes.
 5. A handheld runs on until it reads something that the other could still change, or has started a large backlog of transfers.
 6. No bytes that I load as a program can crash or hang the emulator.
+7. However I cut a link's time into advances, I get the machines and, joined end to end, the log of one run with the same pulls. With writes, I get what single cycles would give with those writes at those times.
+8. Nothing I do later changes what an advance has told me.
+9. Rules 2 to 4 and 6 hold for a link too, whatever I do between advances, and rule 5 holds within each advance.
 
 ## Other rules
 - A run covers what starts before its duration has passed. A pull at that very time isn't in it.
@@ -24,3 +27,8 @@ SPEC.md is a short brief, so these were decided here. README.md describes the re
 - A port carries on after its handheld has halted or crashed.
 - Left runs the first batch, and starting it isn't counted as a switch. Nor is computing ahead on a second core, so the count is the same on any machine.
 - A run is refused if a program is larger than memory, a time is negative, or a clock would count more than 2^62 cycles.
+- A run's log is whole, with no limit. Whoever can't hold it uses a link.
+- A link is refused at the start for the same reasons as a run. After that it refuses a negative advance, one that makes the total longer than a run can be, a pull that starts in the past or lasts a negative time, and a write that isn't wholly inside memory. A refusal changes nothing.
+- A write of no bytes is allowed at any address from 0 to 65,536.
+- An advance starts with the handheld that ran last, and going on with it isn't a switch. So a link's first advance counts what a run would, and an advance of no time counts nothing.
+- Neither an advance's time nor a link's memory grows with how long it has run, or with pulls that are over.
