@@ -9,40 +9,67 @@ data Machine { side: Side, state: State, countdown: Int = 0 }
 
 data World { setup: Setup, is_cable_in: Bool = true, log: List<Event> = [] }
 
+// It refuses nothing, so give it only what a real link would accept.
+pub type Link {
+  world: World,
+  left: Machine,
+  right: Machine,
+  pub readonly time: Duration = 0s,
+  left_cycle: Int = 0,
+  right_cycle: Int = 0,
+  last_side: Side = :left,
+  switches: Int = 0,
+}
+
 pub fn run(setup: Setup, duration: Duration) -> Outcome {
-  var world = World { setup }, left = boot(setup.left, :left), right = boot(setup.right, :right)
-  var times = cable_times(setup.pulls, duration)
-  (left_hertz, right_hertz) = (i128(setup.left.hertz), i128(setup.right.hertz))
-  var left_cycle = 0, right_cycle = 0, switches = 0, last_side = Side.left
+  var link = Link.new(setup)
+  log = link.advance(duration)
+  Outcome { left: link.left.state, right: link.right.state, log, switches: link.switches }
+}
+
+pub fn Link.new(setup: Setup) -> Link {
+  Link { world: World { setup }, left: boot(setup.left, :left), right: boot(setup.right, :right) }
+}
+
+pub fn Link.advance(edit self, duration: Duration) -> List<Event> {
+  var times = cable_times(@world.setup.pulls, @time, @time + duration)
+  @time += duration
+  (left_hertz, right_hertz) = (i128(@world.setup.left.hertz), i128(@world.setup.right.hertz))
   loop {
-    is_left_next = left_cycle * right_hertz <= right_cycle * left_hertz
+    is_left_next = @left_cycle * right_hertz <= @right_cycle * left_hertz
     (cycle, hertz) = if is_left_next {
-      (left_cycle, left_hertz)
+      (@left_cycle, left_hertz)
     } else {
-      (right_cycle, right_hertz)
+      (@right_cycle, right_hertz)
     }
 
     while times.last() is some(time) and has_come(time, cycle, hertz) {
-      world.check_cable(time, edit left, edit right)
+      @world.check_cable(time, edit @left, edit @right)
       _ = times.pop()
     }
 
-    if has_come(duration, cycle, hertz) { break }
+    if has_come(@time, cycle, hertz) { break }
 
     side: Side = if is_left_next { :left } else { :right }
-    switches += Int(side != last_side)
-    last_side = side
+    @switches += Int(side != @last_side)
+    @last_side = side
     if is_left_next {
-      world.tick(edit left, edit right, cycle)
-      left_cycle += 1
+      @world.tick(edit @left, edit @right, cycle)
+      @left_cycle += 1
     } else {
-      world.tick(edit right, edit left, cycle)
-      right_cycle += 1
+      @world.tick(edit @right, edit @left, cycle)
+      @right_cycle += 1
     }
   }
 
-  Outcome { left: left.state, right: right.state, log: world.log, switches }
+  replace(edit @world.log, [])
 }
+
+pub fn Link.state(self, side: Side) -> read State {
+  if side == :left { @left.state } else { @right.state }
+}
+
+pub fn Link.is_plugged_in(self) -> Bool { @world.is_cable_in }
 
 fn boot(handheld: Handheld, side: Side) -> Machine {
   var memory = copy handheld.program
@@ -55,10 +82,10 @@ fn has_come(time: Duration, cycle: Int, hertz: i128) -> Bool {
   time.micros() * hertz <= i128(cycle) * 1_000_000
 }
 
-// Every time at which the cable might change, latest first.
-fn cable_times(pulls: [Pull], duration: Duration) -> List<Duration> {
+// Every time in `from..until` at which the cable might change, latest first.
+fn cable_times(pulls: [Pull], from: Duration, until: Duration) -> List<Duration> {
   all = pulls.map(pull => pull.at) + pulls.filter_map(pull => end_of(pull))
-  var times = all.filter(time => time < duration).sorted().reversed()
+  var times = all.filter(time => from <= time < until).sorted().reversed()
   times.dedup()
   times
 }
