@@ -103,6 +103,36 @@ pub spec fn Listen.completes(self, send: Send) -> Bool {
 
 pub fn Line.new(take timing: Timing) -> Line { Line { timing } }
 
+// The line to go on with, once a run has left this one's port as `now` and the other in the middle
+// of `far_send`. A record's times depend on the pulls and on when the run ends, so the few commands
+// that still matter are given again under the new timing.
+pub fn Line.carried_over(self, take timing: Timing, now: Port, far_send: Send?) -> Line {
+  proved require timing.end() >= @timing.end()
+
+  claim terminates
+  claim result.timing == timing and result.position <= @timing.end()
+
+  var next = Line.new(timing), hint: Size = 0
+
+  // A listener that has left in mid-byte still gave the sender its first bits.
+  if far_send is some(send)
+      and @listen_for(send, edit hint) is some(listen)
+      and listen.until != never_cycle {
+    next.obey(listen.from, :listen(listen.byte))
+    next.obey(listen.until, :stop)
+  }
+
+  if not now.is_busy() {
+    next.settle(now)
+  } else if @task is :sending {
+    next.obey(@last_send().first - @timing.gap, :send(@last_send().byte))
+  } else if @task is :listening {
+    next.obey(@last_listen().from, :listen(@last_listen().byte))
+  }
+
+  next
+}
+
 pub fn Line.record_count(self) -> Int { @sends.size + @listens.size }
 
 // When the cable comes out, or came out, for the latest command.

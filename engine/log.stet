@@ -13,9 +13,11 @@ import ../hardware/wire { CutOff, Event, Pulse, PulseCycles, Swap }
 // written, and where to resume the search for its listener.
 pub data Place { send: Size = 0, pulses: PulseCount = 0, listen: Size = 0 } where pulses < 8
 
-// `outage` is the first that isn't written yet.
+// `outage` is the first that isn't written yet. What happened before the time `from` was written
+// before the run was resumed.
 pub data WireLog {
   changes: List<CableChange>,
+  from: Duration = 0s,
   events: List<Event> = [],
   outage: Size = 0,
   places: [Place; 2] = [Place {}; 2],
@@ -63,6 +65,12 @@ pub spec fn WireLog.reports(self, near: Line, far: Line, earlier: [Swap]) -> Boo
 
 spec fn WireLog.pulses_left(self, near: Line) -> Int {
   8 * (near.sends.size - @written(near)) - @places[Int(near.timing.side)].pulses + 8
+}
+
+// Goes on with lines that were carried over. A send that's partly written is now its line's first.
+pub fn WireLog.resume(edit self, take changes: List<CableChange>, from: Duration) {
+  (@changes, @from, @outage) = (changes, from, 0)
+  @places = [Place { pulses: @places[0].pulses }, Place { pulses: @places[1].pulses }]
 }
 
 // Writes all that has happened before both lines' positions.
@@ -221,7 +229,8 @@ fn WireLog.write_outage(edit self, left: Line, right: Line) {
 
   // The last outage never comes, so both handhelds can't have got to it.
   prove @outage < left.timing.outages.size - 1
-  @events.push(:unplugged(@changes[2 * @outage].time))
+  pulled_at = @changes[2 * @outage].time
+  if pulled_at >= @from { @events.push(:unplugged(pulled_at)) }
   @write_cut_off(left, right)
   @write_cut_off(right, left)
   if @changes.get(2 * @outage + 1) is some(change) { @events.push(:plugged_in(change.time)) }

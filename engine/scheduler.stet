@@ -6,12 +6,12 @@
 must not panic
 
 import parallel
-import ./line { Line }
+import ./line { Line, Send }
 import ./log { WireLog }
 import ./lookahead { Hints, frontier, port_at, register_at, settle, view_of }
 import ./processor { Processor }
 import ./retries { Retries }
-import ./timing { never_cycle, timings }
+import ./timing { Cycle, Timing, never_cycle, timings }
 import ../hardware/cpu { Cpu, Pause, View }
 import ../hardware/serial { Command, Port }
 import ../hardware/timeline { Timeline }
@@ -68,13 +68,26 @@ spec fn are_linked(near: Machine, far: Machine, log: WireLog) -> Bool {
     and log.written(far.line) == 0
 }
 
-pub spec fn Scheduler.is_new(self) -> Bool {
+// How many of its cycles are behind it.
+spec fn Machine.progress(self) -> Int { min(@line.position, @line.timing.end()) }
+
+// Each switch leads to a batch of at least one cycle, which is why the count can't overflow.
+spec fn is_possible_count(switches: Int, cycles: Int) -> Bool { 0 <= switches < max(cycles, 1) }
+
+pub spec fn Scheduler.is_ready(self) -> Bool {
   are_linked(@left, @right, @log)
-    and @switches == 0
+    and is_possible_count(@switches, @left.progress() + @right.progress())
     and @right.line.timing.converter.after(0) > 0
-    and @left.line.position == 0
-    and @right.line.position == 0
+    and @left.early_command is none
     and @right.early_command is none
+}
+
+pub spec fn Scheduler.has_finished(self) -> Bool {
+  @left.has_finished()
+    and @right.has_finished()
+    and @left.line.timing.faces(@right.line.timing)
+    and @right.line.timing.faces(@left.line.timing)
+    and is_possible_count(@switches, @left.line.timing.end() + @right.line.timing.end())
 }
 
 pub data Scheduler {
@@ -92,7 +105,7 @@ pub fn Scheduler.new(
   take right: Cpu,
   limits: Limits = Limits {},
 ) -> Scheduler {
-  claim result.is_new() and result.left.line.timing.side == :left
+  claim result.is_ready() and result.left.line.timing.side == :left
   claim result.left.line.timing.keeps_to(timeline, gap)
     and result.right.line.timing.keeps_to(timeline, gap)
 
@@ -105,48 +118,101 @@ pub fn Scheduler.new(
   }
 }
 
-// The handheld that's behind can always go on, so every batch after the first makes progress.
-pub fn Scheduler.run(edit self) {
-  proved require @is_new()
+// Gives a run that has finished at the time `from` a later end. `timeline` needn't have the pulls
+// that were over before then.
+pub fn Scheduler.resume(edit self, timeline: Timeline, from: Duration) {
+  proved require @has_finished()
+  proved require timeline.converter(:left).end >= @left.line.timing.end()
+  proved require timeline.converter(:right).end >= @right.line.timing.end()
+
+  spec gap = old @left.line.timing.gap
+  claim terminates
+  claim @is_ready()
+  claim @left.line.timing.keeps_to(timeline, gap) and @right.line.timing.keeps_to(timeline, gap)
+
+  (left_timing, right_timing) = timings(timeline, @left.line.timing.gap)
+  (left_send, right_send) = (@left.unfinished_send(), @right.unfinished_send())
+  @left.resume(left_timing, right_send)
+  @right.resume(right_timing, left_send)
+  @log.resume(timeline.changes, from)
+}
+
+fn Machine.unfinished_send(self) -> Send? {
+  if @final_port.is_busy() and @line.task is :sending { @line.last_send() } else { none }
+}
+
+fn Machine.resume(edit self, take timing: Timing, far_send: Send?) {
+  proved require @has_finished(), timing.end() >= @line.timing.end()
 
   claim terminates
-  claim @left.has_finished() and @right.has_finished()
+  claim @is_sound() and @line.timing == timing and @progress() >= old @line.timing.end()
+
+  @line = @line.carried_over(timing, @final_port, far_send)
+  @line.move_to(@position(), @processor.cpu.is_waiting())
+}
+
+// Left runs the first batch. After `resume`, the one that ran last goes on.
+pub fn Scheduler.run(edit self) {
+  proved require @is_ready()
+
+  claim terminates
+  claim @has_finished() and @switches >= old @switches
   claim @left.line.timing == old @left.line.timing and @right.line.timing == old @right.line.timing
 
-  @right.park()
-  loop {
-    invariant are_linked(@left, @right, @log)
-    invariant @left.line.timing == old @left.line.timing
-      and @right.line.timing == old @right.line.timing
-    invariant @right.line.position == never_cycle
-      or (@right.line.position < @right.line.timing.end()
-        and @left.line.position
-          < @right.line.timing.converter.after(@right.line.position)
-          <= @left.line.timing.end())
-    invariant 0
-      <= @switches
-      <= @left.line.position + min(@right.line.position, @right.line.timing.end())
-    decreases never_cycle - @right.line.position
-
-    @left.run_batch(edit @right, edit @log, @limits)
-    if @right.line.position == never_cycle { break }
-
-    // A batch takes at least one cycle, so the count only just fits. Without this step and the
-    // next, a user's shorter search doesn't find that.
-    prove @switches < Int.max_value()
-    @switches += 1
-
-    @right.run_batch(edit @left, edit @log, @limits)
-    if @left.line.position == never_cycle { break }
-
-    prove @switches < Int.max_value()
-    @switches += 1
+  if @switches % 2 == 0 {
+    take_turns(edit @left, edit @right, edit @log, @limits, edit @switches)
+  } else {
+    take_turns(edit @right, edit @left, edit @log, @limits, edit @switches)
   }
 
   @left.final_port = port_at(@left.line, @right.line, @left.line.timing.end(), edit @left.hints).0
   @right.final_port =
     port_at(@right.line, @left.line, @right.line.timing.end(), edit @right.hints).0
   @log.catch_up(@left.line, @right.line)
+}
+
+// The handheld that's behind can always go on, so every batch after the first makes progress.
+fn take_turns(
+  edit first: Machine,
+  edit second: Machine,
+  edit log: WireLog,
+  limits: Limits,
+  edit switches: Int,
+) {
+  proved require are_linked(first, second, log), second.early_command is none
+  proved require is_possible_count(switches, first.progress() + second.progress())
+  proved require switches > 0 or second.line.timing.converter.after(0) > 0
+
+  claim terminates
+  claim are_linked(first, second, log) and first.has_finished() and second.has_finished()
+  claim first.line.timing == old first.line.timing and second.line.timing == old second.line.timing
+  claim is_possible_count(switches, first.line.timing.end() + second.line.timing.end())
+  claim switches >= old switches
+
+  second.park()
+  loop {
+    invariant are_linked(first, second, log)
+    invariant first.line.timing == old first.line.timing
+      and second.line.timing == old second.line.timing
+    invariant second.line.position == never_cycle or second.line.position < second.line.timing.end()
+    invariant is_possible_count(switches, first.progress() + second.progress())
+    invariant switches >= old switches
+    decreases never_cycle - second.line.position
+
+    first.run_batch(edit second, edit log, limits)
+    if second.line.position == never_cycle { break }
+
+    // A batch takes at least one cycle, so the count only just fits. Without this step and the
+    // next, a user's shorter search doesn't find that.
+    prove switches < Int.max_value()
+    switches += 1
+
+    second.run_batch(edit first, edit log, limits)
+    if first.line.position == never_cycle { break }
+
+    prove switches < Int.max_value()
+    switches += 1
+  }
 }
 
 // Runs one handheld until it has finished, or has to let the other catch up.
@@ -278,13 +344,12 @@ fn Machine.run_beside(edit self, edit other: Machine, view: View, limits: Limits
 inline fn Machine.park(edit self) {
   proved require @is_sound(), @early_command is none
 
-  position = if @processor.cpu.can_run(@line.timing.end()) {
-    @processor.cpu.cycle
-  } else {
-    never_cycle
-  }
+  @line.move_to(@position(), @processor.cpu.is_waiting())
+}
 
-  @line.move_to(position, @processor.cpu.is_waiting())
+// The cycle of its next instruction, if it has one before the end.
+inline fn Machine.position(self) -> Cycle {
+  if @processor.cpu.can_run(@line.timing.end()) { @processor.cpu.cycle } else { never_cycle }
 }
 
 fn Machine.write_log(edit self, edit other: Machine, edit log: WireLog, limits: Limits) {

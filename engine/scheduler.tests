@@ -1,4 +1,4 @@
-import random
+import random { Rng }
 import ../assembler { assemble }
 import ../hardware/timeline { Pull, never_instant }
 import ../hardware/serial { Side }
@@ -49,7 +49,10 @@ fn expect_same_as_plain(sample: Case, limits: Limits = Limits {}, warm_up: u16 =
   var (fast, plain) = both_for(sample, limits, warm_up)
   fast.run()
   plain.run()
+  expect_same_outcome(fast, plain)
+}
 
+fn expect_same_outcome(fast: Scheduler, plain: plain_scheduler.Scheduler) {
   expect fast.switches == plain.switches
   expect fast.log.events == plain.log
   expect [fast.left.final_port, fast.right.final_port] == plain.wire.serial.ports
@@ -107,6 +110,33 @@ test "so it does when the other handheld runs early at every chance" (seed: u64)
     (quiet, least_work) = (rng.between(1, 8), rng.below(2) * 10)
     limits = Limits { backlog, unlogged: 2, quiet, least_work, long_quiet: 5 }
     expect_same_as_plain(any_case(edit rng), limits)
+  }
+}
+
+// The plain scheduler keeps its wire and every pull, so it has nothing to carry over.
+fn expect_same_when_resumed(edit rng: Rng, sample: Case, limits: Limits) {
+  (left, right, pulls) = (sample.setup.left, sample.setup.right, sample.setup.pulls)
+  var (fast, plain) = both_for(Case { ..sample, duration: 0s }, limits, u16(rng.below(30)))
+  fast.run()
+  cuts = List.filled_by(rng.below(20), _ => rng.below(sample.duration.micros()) * 1us)
+  var from = 0s
+  for until in cuts.sorted() + [sample.duration] {
+    not_over = pulls.filter(pull => pull.at + (pull.lasting else from) >= from)
+    fast.resume(Timeline.new(left.hertz, right.hertz, not_over, until), from)
+    plain.resume(Timeline.new(left.hertz, right.hertz, pulls, until))
+    fast.run()
+    plain.run()
+    expect_same_outcome(fast, plain)
+    from = until
+  }
+}
+
+test "so it does when a run is resumed, again and again" (seed: u64) {
+  var rng = random.new(seed)
+  for backlog in [1, 3, 1 << 16, 1 << 16] {
+    limits = Limits { backlog, unlogged: rng.below(4), quiet: rng.between(1, 100), long_quiet: 5 }
+    sample = if rng.chance(0.2) { any_lopsided_case(edit rng) } else { any_case(edit rng) }
+    expect_same_when_resumed(edit rng, sample, limits)
   }
 }
 

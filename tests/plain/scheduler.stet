@@ -22,6 +22,7 @@ pub type Scheduler {
   timeline: Timeline,
   backlog: Deque<Order> = Deque(),
   backlog_limit: Size,
+  turn: Side = :left,
   pub readonly wire: Wire,
   pub readonly cpus: [Cpu; 2],
   pub log: List<Event> = [],
@@ -37,13 +38,18 @@ pub fn Scheduler.new(
   Scheduler { timeline, wire, cpus, backlog_limit }
 }
 
+// `timeline` has the same pulls as the last one, and a later end.
+pub fn Scheduler.resume(edit self, take timeline: Timeline) {
+  @wire.look_for_change(timeline)
+  @timeline = timeline
+}
+
 // The handheld that's behind can always go on, so every batch after the first makes progress.
 pub fn Scheduler.run(edit self) {
-  var side = Side.left
   loop {
-    @run_batch(side)
-    side = side.other()
-    if @position(side) == never_instant { break }
+    @run_batch(@turn)
+    if @position(@turn.other()) == never_instant { break }
+    @turn = @turn.other()
     @switches += 1
   }
 

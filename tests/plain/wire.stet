@@ -74,10 +74,14 @@ fn Wire.plan_pulse(edit self, timeline: Timeline, side: Side, now: Int) {
   }
 }
 
+pub fn Wire.look_for_change(edit self, timeline: Timeline) {
+  @next_change = timeline.changes.get(@changes_made)?.instant else never_instant
+}
+
 fn Wire.change_cable(edit self, timeline: Timeline, record: fn(Event)) {
   change = timeline.changes[@changes_made]
   @changes_made += 1
-  @next_change = timeline.changes.get(@changes_made)?.instant else never_instant
+  @look_for_change(timeline)
   if change.is_plugged_in {
     @serial.plug_in()
     return record(:plugged_in(change.time))
