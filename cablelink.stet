@@ -6,10 +6,13 @@ pub module
 must not panic
 must terminate
 
+part link
+
 import ./engine/scheduler { Machine, Scheduler }
+import ./hardware/cable { Cable }
 import ./hardware/cpu { Cpu }
 import ./hardware/serial
-import ./hardware/timeline { Timeline, first_cycle, is_possible }
+import ./hardware/timeline { Timeline, first_cycle, is_possible, is_too_long }
 import ./hardware/wire
 
 pub type PulseCount = serial.PulseCount
@@ -72,22 +75,26 @@ pub fn run(setup: Setup, duration: Duration) -> Outcome fails ProgramTooLarge | 
       and result.right.has_run_for(duration, setup.right.hertz)
   }
 
-  (left, right) = (load(setup.left, :left), load(setup.right, :right))
-  times = Timeline.new(setup.left.hertz, setup.right.hertz, setup.pulls, duration)
-  var link = Scheduler.new(times, setup.cycles_per_pulse, left, right)
-  link.run()
+  var engine = power_on(setup, duration)
+  engine.run()
 
   Outcome {
-    left: state_of(link.left),
-    right: state_of(link.right),
-    log: link.log.events.take(),
-    switches: link.switches,
+    left: state_of(engine.left),
+    right: state_of(engine.right),
+    log: engine.log.events.take(),
+    switches: engine.switches,
   }
 }
 
 // Whether it has no instruction left that starts before `duration` has passed.
 spec fn State.has_run_for(self, duration: Duration, hertz: Hertz) -> Bool {
   @activity != :running or @cycle >= first_cycle(duration, hertz)
+}
+
+fn power_on(setup: Setup, duration: Duration) -> Scheduler {
+  (left, right) = (load(setup.left, :left), load(setup.right, :right))
+  times = Timeline.new(setup.left.hertz, setup.right.hertz, setup.pulls, duration)
+  Scheduler.new(times, setup.cycles_per_pulse, left, right)
 }
 
 fn load(handheld: Handheld, side: Side) -> Cpu {

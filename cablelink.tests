@@ -141,3 +141,15 @@ test "a listener that's too slow to read its port again still gets the pulses be
   setup.pulls = [Pull { at: 30ms }]
   expect run(setup, 1s).left.port == Port { mode: :pulled, offered: 0, register: 3, pulses: 2 }
 }
+
+test "a link keeps nothing of a stretch that's over" {
+  var setup = pair("top: send\nwait\njump top", "top: listen\nwait\njump top")
+  setup.pulls = List.filled_by(100, at => Pull { at: at * 3ms, lasting: 1us })
+  var link = Link.new(setup)
+  expect link.advance(1s).size > 8000
+  expect link.engine.log.events == [] and link.engine.log.changes == []
+  for _ in 0..1000 { _ = link.advance(1ms) }
+  for line in [link.engine.left.line, link.engine.right.line] {
+    expect line.record_count() <= 3 and line.timing.outages.size == 1
+  }
+}

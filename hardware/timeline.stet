@@ -87,7 +87,7 @@ pub fn Timeline.new(left: Hertz, right: Hertz, pulls: [Pull], duration: Duration
   claim succeeds == is_possible(left, right, pulls, duration)
 
   if duration < 0s { fail :negative_duration }
-  if i128(duration.micros()) * max(left, right) > i128(max_cycles) * 1_000_000 { fail :too_long }
+  if is_too_long(duration, left, right) { fail :too_long }
   if pulls.find_where(pull => pull.at < 0s or (pull.lasting else 0s) < 0s) is some(position) {
     fail :invalid_pull(position)
   }
@@ -113,6 +113,10 @@ pub fn Timeline.new(left: Hertz, right: Hertz, pulls: [Pull], duration: Duration
   }
 
   timeline
+}
+
+pub fn is_too_long(duration: Duration, left: Hertz, right: Hertz) -> Bool {
+  i128(duration.micros()) * max(left, right) > i128(max_cycles) * 1_000_000
 }
 
 // The first cycle that doesn't start before `time`.

@@ -1,0 +1,68 @@
+// A live link, which is played a stretch at a time. Each stretch resumes the same engine as a run
+// uses, with just the pulls that bear on it.
+
+part of cablelink
+
+// Both handhelds have done all that starts before the cable's time, and nothing else.
+pub type Link { engine: Scheduler, cable: Cable, left_hertz: Hertz, right_hertz: Hertz }
+
+// Why a link refused a call, which then changed nothing.
+pub type LinkError = negative_advance | too_long
+
+pub LinkError is Shown {
+  fn text(self) -> Text {
+    match self {
+      :negative_advance => "a link can't advance by a negative duration"
+      :too_long => "a link can't go on for longer than 2^62 cycles or 2^60 microseconds"
+    }
+  }
+}
+
+// Turns both handhelds on together, at time zero.
+pub fn Link.new(setup: Setup) -> Link fails ProgramTooLarge | TimingError {
+  var engine = power_on(setup, 0s)
+  engine.run()
+  Link {
+    engine,
+    cable: Cable.new(setup.pulls),
+    left_hertz: setup.left.hertz,
+    right_hertz: setup.right.hertz,
+  }
+}
+
+// Runs what starts from the present time up to, but not at, `duration` later. It returns the log's
+// entries for that stretch, and doesn't keep them.
+pub fn Link.advance(edit self, duration: Duration) -> List<Event> fails LinkError {
+  if duration < 0s { fail :negative_advance }
+
+  // Adding two Durations would silently stop at the longest one.
+  until = Duration.checked_from_micros(@time().micros() + duration.micros()) else fail :too_long
+  if is_too_long(until, @left_hertz, @right_hertz) { fail :too_long }
+
+  @run_until(until)
+
+  // The engine would otherwise hold this stretch's pulls until the next advance, and so would a
+  // copy. A stretch of no time has at most one.
+  if @engine.log.changes.size > 2 { @run_until(until) }
+  @engine.log.events.take()
+}
+
+fn Link.run_until(edit self, until: Duration) {
+  from = @time()
+  pulls = @cable.advance(until)
+  times = Timeline.new(@left_hertz, @right_hertz, pulls, until) catch _ { never }
+  @engine.resume(times, from)
+  @engine.run()
+}
+
+pub fn Link.time(self) -> Duration { @cable.time }
+
+// Whether the log so far leaves the cable in.
+pub fn Link.is_plugged_in(self) -> Bool { @cable.is_plugged_in() }
+
+// The times so far that the emulator went from one handheld to the other.
+pub fn Link.switches(self) -> Int { @engine.switches }
+
+pub fn Link.state(self, side: Side) -> State {
+  if side == :left { state_of(@engine.left) } else { state_of(@engine.right) }
+}

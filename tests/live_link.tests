@@ -1,0 +1,96 @@
+// A live link in worked cases, through the calls that a user has.
+
+import cablelink { Event, Handheld, Link, ProgramTooLarge, Pull, Pulse, Setup, Side, Swap }
+import ../assembler { assemble }
+
+fn pair(left: Str, right: Str) -> Setup {
+  Setup {
+    left: Handheld { program: assemble(left), hertz: 1_000_000 },
+    right: Handheld { program: assemble(right), hertz: 1_000_000 },
+    cycles_per_pulse: 10,
+  }
+}
+
+const keep_answer = "wait\nreceive\nstore 0x100\nhalt"
+const listener = "set 0x3c\nlisten\n{keep_answer}"
+
+fn one_byte() -> Setup { pair("set 0xa5\nsend\n{keep_answer}", listener) }
+
+// All nine entries for a byte that left swaps for 0x3c. The first pulse is in the cycle `first`.
+fn swap_entries(sent: u8 = 0xa5, first: Int = 12) -> List<Event> {
+  var entries = List.filled_by(8, at => Event.pulse(Pulse {
+    sender: :left,
+    cycle: first + 10 * at,
+    sent: (sent >> (7 - at)) % 2 == 1,
+    answer: (0x3c >> (7 - at)) % 2 == 1,
+  }))
+
+  entries.push(:swapped(Swap { sender: :left, sent, answer: 0x3c }))
+  entries
+}
+
+// Everything that looking can tell.
+fn looks(link: Link) -> (Duration, Bool, Int, cablelink.State, cablelink.State) {
+  (link.time(), link.is_plugged_in(), link.switches(), link.state(:left), link.state(:right))
+}
+
+test "a byte can straddle several advances" {
+  var link = Link.new(one_byte())
+  expect link.advance(42us) == swap_entries()[..3]
+  expect link.state(:left).port.mode == :sending
+  expect (link.state(:left).port.register, link.state(:right).port.register) == (0x29, 0xe5)
+
+  before = looks(link)
+  expect link.advance(0s) == []
+  expect looks(link) == before
+
+  expect link.advance(1us) == swap_entries()[3..4]
+  expect link.advance(57us) == swap_entries()[4..]
+  expect link.time() == 100us
+  for (side, byte) in [(Side.left, 0x3c), (Side.right, 0xa5)] {
+    state = link.state(side)
+    expect (state.activity, state.cycle) == (:halted, 87) and state.memory[0x100] == byte
+  }
+}
+
+test "a new link looks like a run of no time" {
+  setup = Setup { ..one_byte(), pulls: [Pull { at: 0s }] }
+  outcome = cablelink.run(setup, 0s)
+  expect looks(Link.new(setup)) == (0s, true, 0, outcome.left, outcome.right)
+}
+
+test "a link is refused for the same reasons as a run" {
+  var setup = Setup { ..one_byte(), pulls: [Pull { at: 1s }, Pull { at: 1s, lasting: -1us }] }
+  expect Link.new(setup) fails :invalid_pull(1)
+  setup.pulls = [Pull { at: -1us }]
+  expect Link.new(setup) fails :invalid_pull(0)
+  setup.right.program = List.filled(65_537, u8(1))
+  expect Link.new(setup) fails ProgramTooLarge { side: :right }
+}
+
+test "a link can last just as long as a run, whichever of its limits comes first" {
+  (hertz, longest) = each((1 << 31, Duration.from_seconds(1 << 31)), (1_000_000, (1 << 60) * 1us))
+  var setup = pair("listen\nwait", "listen\nwait")
+  (setup.right.hertz, setup.pulls) = (u32(hertz), [Pull { at: longest - 2us }])
+  var link = Link.new(setup)
+  expect link.advance(longest - 1us) == [:unplugged(longest - 2us)]
+  expect link.advance(2us) fails :too_long
+  expect link.advance(1us) == []
+  expect link.advance(1us) fails :too_long
+  expect link.advance(0s) == []
+  expect link.time() == longest and not link.is_plugged_in()
+  expect link.state(:right) == cablelink.run(setup, longest).right
+}
+
+test "the first advance switches as a run does, and each later one goes on with the same side" {
+  setup = pair("spin: jump spin", "spin: jump spin")
+  var link = Link.new(setup)
+  for count in 1..=5 {
+    _ = link.advance(10ms)
+    expect link.switches() == count
+  }
+
+  link = Link.new(one_byte())
+  _ = link.advance(1ms)
+  expect link.switches() == cablelink.run(one_byte(), 1ms).switches
+}
