@@ -7,13 +7,15 @@ part of cablelink
 pub type Link { engine: Scheduler, cable: Cable, left_hertz: Hertz, right_hertz: Hertz }
 
 // Why a link refused a call, which then changed nothing.
-pub type LinkError = negative_advance | too_long
+pub type LinkError = negative_advance | too_long | pull_in_the_past | negative_pull
 
 pub LinkError is Shown {
   fn text(self) -> Text {
     match self {
       :negative_advance => "a link can't advance by a negative duration"
       :too_long => "a link can't go on for longer than 2^62 cycles or 2^60 microseconds"
+      :pull_in_the_past => "a pull can't start before the link's present time"
+      :negative_pull => "a pull can't last a negative time"
     }
   }
 }
@@ -54,6 +56,17 @@ fn Link.run_until(edit self, until: Duration) {
   @engine.resume(times, from)
   @engine.run()
 }
+
+// Adds a pull that starts now or later. It shows in the advance that covers its time.
+pub fn Link.pull(edit self, pull: Pull) fails LinkError {
+  if pull.at < @time() { fail :pull_in_the_past }
+  if (pull.lasting else 0s) < 0s { fail :negative_pull }
+  @cable.pull(pull)
+}
+
+// Ends, at the present time, every pull that starts now or earlier. Later ones stay. It shows in
+// the next advance that covers any time.
+pub fn Link.plug_in(edit self) { @cable.plug_in() }
 
 pub fn Link.time(self) -> Duration { @cable.time }
 

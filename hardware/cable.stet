@@ -15,11 +15,25 @@ pub fn Cable.is_plugged_in(self) -> Bool {
   if @pulls.peek() is some(first) { first.at >= @time } else { true }
 }
 
+pub fn Cable.pull(edit self, pull: Pull) {
+  proved require pull.at >= @time, (pull.lasting else 0s) >= 0s
+
+  @pulls.push(pull, starts_first)
+}
+
+// Ends every pull that starts by now. They all touch the present, so they become one.
+pub fn Cable.plug_in(edit self) {
+  now = @time
+  if @take_while(pull => pull.at <= now).first() is some(first) {
+    @pulls.push(Pull { at: first.at, lasting: now - first.at }, starts_first)
+  }
+}
+
 // Moves on to the time `until`, and returns the pulls that bear on the stretch up to then.
 pub fn Cable.advance(edit self, until: Duration) -> List<Pull> {
   proved require until >= @time
 
-  started = @take_before(until)
+  started = @take_while(pull => pull.at < until)
 
   // This frees the room of those that are over, but only when that costs less than they did.
   if started.size > @pulls.size + 1 { @pulls.shrink_to_fit() }
@@ -33,9 +47,10 @@ pub fn Cable.advance(edit self, until: Duration) -> List<Pull> {
   started
 }
 
-fn Cable.take_before(edit self, until: Duration) -> List<Pull> {
+// The earliest comes first.
+fn Cable.take_while(edit self, has_started: pure fn(Pull) -> Bool) -> List<Pull> {
   var taken = List<Pull>()
-  while @pulls.peek() is some(first) and first.at < until {
+  while @pulls.peek() is some(first) and has_started(first) {
     taken.push(first)
     @pulls.pop(starts_first)
   }

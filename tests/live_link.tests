@@ -1,6 +1,6 @@
 // A live link in worked cases, through the calls that a user has.
 
-import cablelink { Event, Handheld, Link, ProgramTooLarge, Pull, Pulse, Setup, Side, Swap }
+import cablelink { CutOff, Event, Handheld, Link, ProgramTooLarge, Pull, Pulse, Setup, Side, Swap }
 import ../assembler { assemble }
 
 fn pair(left: Str, right: Str) -> Setup {
@@ -51,6 +51,55 @@ test "a byte can straddle several advances" {
     state = link.state(side)
     expect (state.activity, state.cycle) == (:halted, 87) and state.memory[0x100] == byte
   }
+}
+
+fn left_cut_off(pulses: Int) -> Event { :cut_off(CutOff { sender: :left, pulses }) }
+
+fn ports(link: Link) -> List<(cablelink.Mode, u8)> {
+  Side.all.map(side => (link.state(side).port.mode, link.state(side).port.register))
+}
+
+test "a tug at the last pulse breaks the byte" {
+  var link = Link.new(one_byte())
+  expect link.advance(82us) == swap_entries()[..7]
+
+  before = looks(link)
+  link.pull(Pull { at: 82us })
+  link.plug_in()
+  expect link.advance(0s) == []
+  expect looks(link) == before
+
+  expect link.advance(20us) == [:unplugged(82us), left_cut_off(7), :plugged_in(82us)]
+  expect ports(link) == [(:pulled, 0x9e), (:pulled, 0x52)]
+}
+
+test "a tug just after the last pulse doesn't" {
+  var link = Link.new(one_byte())
+  expect link.advance(83us) == swap_entries()
+  link.pull(Pull { at: 83us })
+  link.plug_in()
+  expect link.advance(20us) == [:unplugged(83us), :plugged_in(83us)]
+  expect ports(link) == [(:done, 0x3c), (:done, 0xa5)]
+}
+
+test "a new pull joins one that ends just now, and plugging in leaves later ones" {
+  pulls = [Pull { at: 5us, lasting: 15us }, Pull { at: 60us, lasting: 10us }]
+  var link = Link.new(Setup { ..one_byte(), pulls })
+  expect link.advance(20us) == [:unplugged(5us), left_cut_off(0)]
+  expect not link.is_plugged_in()
+  link.pull(Pull { at: 20us })
+  expect link.advance(10us) == []
+  link.plug_in()
+  expect not link.is_plugged_in()
+  expect link.advance(70us) == [:plugged_in(30us), :unplugged(60us), :plugged_in(70us)]
+  expect link.is_plugged_in()
+}
+
+test "plugging in does nothing if no pull has started" {
+  var link = Link.new(Setup { ..one_byte(), pulls: [Pull { at: 90us }] })
+  _ = link.advance(42us)
+  link.plug_in()
+  expect link.advance(58us) == swap_entries()[3..] + [:unplugged(90us)]
 }
 
 test "a new link looks like a run of no time" {

@@ -65,6 +65,19 @@ pub fn Link.advance(edit self, duration: Duration) -> List<Event> {
   replace(edit @world.log, [])
 }
 
+pub fn Link.pull(edit self, pull: Pull) { @world.setup.pulls.push(pull) }
+
+pub fn Link.plug_in(edit self) {
+  for edit pull in @world.setup.pulls {
+    if pull.at <= @time and (end_of(pull) else @time + 1us) > @time {
+      pull.lasting = @time - pull.at
+    }
+  }
+}
+
+// The setup with every pull so far, as plugging in has left them.
+pub fn Link.setup(self) -> read Setup { @world.setup }
+
 pub fn Link.state(self, side: Side) -> read State {
   if side == :left { @left.state } else { @right.state }
 }

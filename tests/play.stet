@@ -1,0 +1,62 @@
+// Plays a live link and the plain one alike, with whatever a user could do between advances.
+
+import cablelink { Event, Link, Pull, Side }
+import random { Rng }
+import ./cases { Case }
+import ./lockstep
+
+// What was the first to differ, and when.
+pub data Difference { what: Text, time: Duration }
+
+pub fn play_both(edit rng: Rng, sample: Case) {
+  var link = Link.new(sample.setup), plain = lockstep.Link.new(sample.setup), log = List<Event>()
+  stride = sample.duration.micros() / rng.between(2, 30) + 2
+  while plain.time < sample.duration {
+    for _ in 0..rng.below(4) { meddle(edit rng, edit link, edit plain, stride) }
+
+    step = min(any_time(edit rng, stride), sample.duration - plain.time)
+    entries = link.advance(step)
+    if entries != plain.advance(step) { fail Difference { what: "the log", time: plain.time } }
+    compare(link, plain)
+    log.append(entries)
+  }
+
+  // What each advance told is still so, now that all of the pulls are known.
+  whole = cablelink.run(plain.setup(), sample.duration)
+  if whole.log != log or whole.left != link.state(:left) or whole.right != link.state(:right) {
+    fail Difference { what: "one run", time: plain.time }
+  }
+}
+
+fn meddle(edit rng: Rng, edit link: Link, edit plain: lockstep.Link, stride: Int) {
+  match rng.below(8) {
+    0 => {
+      at = plain.time + any_time(edit rng, stride)
+      pull = Pull { at, lasting: if rng.chance(0.2) { none } else { any_time(edit rng, stride) } }
+      link.pull(pull)
+      plain.pull(pull)
+    }
+    1 | 2 => {
+      link.plug_in()
+      plain.plug_in()
+    }
+    else => compare(link, plain)
+  }
+}
+
+// Many are tiny, so that they tie with each other.
+fn any_time(edit rng: Rng, stride: Int) -> Duration {
+  rng.below(if rng.chance(0.4) { 3 } else { stride }) * 1us
+}
+
+fn compare(link: Link, plain: lockstep.Link) {
+  if (link.time(), link.is_plugged_in()) != (plain.time, plain.is_plugged_in()) {
+    fail Difference { what: "the cable", time: plain.time }
+  }
+
+  for side in Side.all {
+    if link.state(side) != plain.state(side) {
+      fail Difference { what: side.name, time: plain.time }
+    }
+  }
+}

@@ -1,0 +1,30 @@
+import cablelink { Handheld, Setup }
+import ./cases { any_case, any_long_case, any_lopsided_case }
+
+test "a link gives the same as single cycles, whatever is done between advances" (seed: u64) {
+  var rng = random.new(seed)
+  for _ in 0..4 { play_both(edit rng, any_case(edit rng)) }
+}
+
+test "so it does when one clock is far slower than the other" (seed: u64) {
+  var rng = random.new(seed)
+  for _ in 0..2 { play_both(edit rng, any_lopsided_case(edit rng)) }
+}
+
+test "so it does when loops get hot" (seed: u64) {
+  set_time_limit(120s)
+  var rng = random.new(seed)
+  sample = any_long_case(edit rng)
+  play_both(edit rng, Case { ..sample, duration: min(sample.duration, 20ms) })
+}
+
+test "so it does with any bytes at all" (left: List<u8>, right: List<u8>, seed: u64) {
+  var rng = random.new(seed)
+  setup = Setup {
+    left: Handheld { program: left, hertz: 1_000_000 },
+    right: Handheld { program: right, hertz: 1_000_001 },
+    cycles_per_pulse: 1,
+  }
+
+  play_both(edit rng, Case { setup, duration: 300us })
+}
