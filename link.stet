@@ -7,7 +7,7 @@ part of cablelink
 pub type Link { engine: Scheduler, cable: Cable, left_hertz: Hertz, right_hertz: Hertz }
 
 // Why a link refused a call, which then changed nothing.
-pub type LinkError = negative_advance | too_long | pull_in_the_past | negative_pull
+pub type LinkError = negative_advance | too_long | pull_in_the_past | negative_pull | outside_memory
 
 pub LinkError is Shown {
   fn text(self) -> Text {
@@ -16,6 +16,7 @@ pub LinkError is Shown {
       :too_long => "a link can't go on for longer than 2^62 cycles or 2^60 microseconds"
       :pull_in_the_past => "a pull can't start before the link's present time"
       :negative_pull => "a pull can't last a negative time"
+      :outside_memory => "a write has to lie wholly inside the {memory_size} bytes of memory"
     }
   }
 }
@@ -67,6 +68,13 @@ pub fn Link.pull(edit self, pull: Pull) fails LinkError {
 // Ends, at the present time, every pull that starts now or earlier. Later ones stay. It shows in
 // the next advance that covers any time.
 pub fn Link.plug_in(edit self) { @cable.plug_in() }
+
+// Every instruction that starts from now on sees the bytes.
+pub fn Link.write(edit self, side: Side, address: Int, bytes: [u8]) fails LinkError {
+  if not 0 <= address <= memory_size - bytes.size { fail :outside_memory }
+  edit machine = if side == :left { @engine.left } else { @engine.right }
+  machine.processor.cpu.write_bytes(address, bytes)
+}
 
 pub fn Link.time(self) -> Duration { @cable.time }
 

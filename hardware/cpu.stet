@@ -97,6 +97,15 @@ pub fn Cpu.new(program: [u8], warm_up: u16 = default_warm_up) -> Cpu {
   Cpu { memory, countdowns: [warm_up; countdown_count] }
 }
 
+// Changes memory from outside, between two runs. Nothing else has to be told: a hot loop's code is
+// checked each time it's used, and a polling loop is only watched within a run.
+pub fn Cpu.write_bytes(edit self, address: Int, bytes: [u8]) {
+  proved require 0 <= address <= memory_size - bytes.size
+
+  @memory.value[address..address + bytes.size].copy_from(bytes)
+  @changes = @changes +% 1
+}
+
 // Counts cycles whose work has been done some other way, or that change nothing.
 pub inline fn Cpu.skip(edit self, cycles: Int) {
   proved require 0 <= cycles <= max_cycles - @cycle

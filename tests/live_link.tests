@@ -1,6 +1,7 @@
 // A live link in worked cases, through the calls that a user has.
 
-import cablelink { CutOff, Event, Handheld, Link, ProgramTooLarge, Pull, Pulse, Setup, Side, Swap }
+import cablelink { CutOff, Event, Handheld, Link, LinkError, ProgramTooLarge, Pull, Pulse }
+import cablelink { Mode, Setup, Side, State, Swap }
 import ../assembler { assemble }
 
 fn pair(left: Str, right: Str) -> Setup {
@@ -30,7 +31,7 @@ fn swap_entries(sent: u8 = 0xa5, first: Int = 12) -> List<Event> {
 }
 
 // Everything that looking can tell.
-fn looks(link: Link) -> (Duration, Bool, Int, cablelink.State, cablelink.State) {
+fn looks(link: Link) -> (Duration, Bool, Int, State, State) {
   (link.time(), link.is_plugged_in(), link.switches(), link.state(:left), link.state(:right))
 }
 
@@ -55,7 +56,7 @@ test "a byte can straddle several advances" {
 
 fn left_cut_off(pulses: Int) -> Event { :cut_off(CutOff { sender: :left, pulses }) }
 
-fn ports(link: Link) -> List<(cablelink.Mode, u8)> {
+fn ports(link: Link) -> List<(Mode, u8)> {
   Side.all.map(side => (link.state(side).port.mode, link.state(side).port.register))
 }
 
@@ -100,6 +101,83 @@ test "plugging in does nothing if no pull has started" {
   _ = link.advance(42us)
   link.plug_in()
   expect link.advance(58us) == swap_entries()[3..] + [:unplugged(90us)]
+}
+
+test "a button is seen by the first load that starts after it's written" {
+  waits_for_button = "again: load 0x200\ncompare 0\njump_zero again\nsend\n{keep_answer}"
+  var link = Link.new(pair(waits_for_button, listener))
+  expect link.advance(1_000_001us) == []
+  link.write(:left, 0x200, [7])
+  expect link.advance(1ms) == swap_entries(7, 1_000_026)
+  for side in Side.all {
+    expect (link.state(side).activity, link.state(side).cycle) == (:halted, 1_000_101)
+  }
+}
+
+test "a write can replace a hot loop's code, or the `wait` that a handheld is asleep on" {
+  fills = "again: point 0x1000\ncount 200\nfill: set 1\nstore_x\ninc_x\nrepeat fill\njump again"
+  var link = Link.new(pair(fills, "listen\nwait\nhalt"))
+  _ = link.advance(1s)
+  link.write(:left, 6, [2])
+  link.write(:right, 1, [1])
+  _ = link.advance(700us)
+
+  (left, right) = (link.state(:left), link.state(:right))
+  for address in 0x1000..=0x10c7 {
+    expect left.memory[address] == if 0x102d <= address <= 0x1090 { 2 } else { 1 }
+  }
+
+  expect (right.activity, right.cycle, right.port.mode) == (:halted, 1_000_001, :listening)
+}
+
+test "a write ends a polling loop or a retry whose turns were being skipped" {
+  use_port = each("status", "send")
+  setup = pair("top: {use_port}\nload 0x200\ncompare 0\njump_zero top", "")
+  var link = Link.new(Setup { ..setup, pulls: [Pull { at: 0s }] })
+  _ = link.advance(9h)
+  link.write(:left, 0x200, [1])
+  _ = link.advance(1h)
+  expect link.state(:left).cycle == (9h).micros() + 9 and link.state(:left).activity == :halted
+}
+
+test "a handheld that has halted or crashed stays so, whatever is written" {
+  var link = Link.new(pair("halt", "bytes 0xff"))
+  _ = link.advance(1us)
+  for side in Side.all { link.write(side, 0, assemble("send")) }
+  expect link.advance(1ms) == []
+  expect (link.state(:left).activity, link.state(:right).activity) == (:halted, :crashed)
+  expect link.state(:left).memory[0] == 27 and link.state(:right).cycle == 0
+}
+
+test "a refusal leaves the link as it was" {
+  var link = Link.new(one_byte())
+  _ = link.advance(42us)
+  before = looks(link)
+  expect link.advance(-1us) fails :negative_advance
+  expect link.advance((1 << 62) * 1us) fails :too_long
+  expect link.pull(Pull { at: 41us }) fails :pull_in_the_past
+  expect link.pull(Pull { at: 50us, lasting: -1us }) fails :negative_pull
+  for address in [0xffff, -1, Int.max_value(), Int.min_value()] {
+    expect link.write(:left, address, [1, 2]) fails :outside_memory
+  }
+
+  expect link.write(:left, 0x10001, []) fails :outside_memory
+  link.write(:left, 0x10000, [])
+  expect looks(link) == before
+
+  link.write(:left, 0xffff, [1])
+  expect link.state(:left).memory[0xffff] == 1 and link.state(:right).memory[0xffff] == 0
+  expect link.advance(58us) == swap_entries()[3..]
+}
+
+test "a refusal says what's wrong" {
+  expect LinkError.all.map(reason => "{reason}") == [
+    "a link can't advance by a negative duration",
+    "a link can't go on for longer than 2^62 cycles or 2^60 microseconds",
+    "a pull can't start before the link's present time",
+    "a pull can't last a negative time",
+    "a write has to lie wholly inside the 65536 bytes of memory",
+  ]
 }
 
 test "a new link looks like a run of no time" {

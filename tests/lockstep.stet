@@ -75,6 +75,11 @@ pub fn Link.plug_in(edit self) {
   }
 }
 
+pub fn Link.write(edit self, side: Side, address: Int, bytes: [u8]) {
+  edit machine = if side == :left { @left } else { @right }
+  for at, byte in bytes { machine.state.memory[address + at] = byte }
+}
+
 // The setup with every pull so far, as plugging in has left them.
 pub fn Link.setup(self) -> read Setup { @world.setup }
 

@@ -4,15 +4,18 @@ import cablelink { Event, Link, Pull, Side }
 import random { Rng }
 import ./cases { Case }
 import ./lockstep
+import ../hardware/cpu { Opcode }
 
 // What was the first to differ, and when.
 pub data Difference { what: Text, time: Duration }
 
 pub fn play_both(edit rng: Rng, sample: Case) {
+  has_writes = rng.chance(0.5)
   var link = Link.new(sample.setup), plain = lockstep.Link.new(sample.setup), log = List<Event>()
   stride = sample.duration.micros() / rng.between(2, 30) + 2
   while plain.time < sample.duration {
     for _ in 0..rng.below(4) { meddle(edit rng, edit link, edit plain, stride) }
+    if has_writes and rng.chance(0.4) { write_any(edit rng, edit link, edit plain) }
 
     step = min(any_time(edit rng, stride), sample.duration - plain.time)
     entries = link.advance(step)
@@ -20,6 +23,8 @@ pub fn play_both(edit rng: Rng, sample: Case) {
     compare(link, plain)
     log.append(entries)
   }
+
+  if has_writes { return }
 
   // What each advance told is still so, now that all of the pulls are known.
   whole = cablelink.run(plain.setup(), sample.duration)
@@ -42,6 +47,19 @@ fn meddle(edit rng: Rng, edit link: Link, edit plain: lockstep.Link, stride: Int
     }
     else => compare(link, plain)
   }
+}
+
+// Most land on the next instruction or in the loop around it. They're opcodes, and often
+// ones that use the port.
+fn write_any(edit rng: Rng, edit link: Link, edit plain: lockstep.Link) {
+  side = Side.all[rng.below(2)]
+  registers = plain.state(side).registers
+  near = [registers.pc, registers.pc +% u16(rng.below(20)) -% 10, registers.x][rng.below(3)]
+  lowest = if rng.chance(0.5) { Opcode.nop } else { Opcode.send }
+  bytes = List.filled_by(rng.below(3), _ => u8(rng.between(Int(lowest), Int(Opcode.swap_xy))))
+  address = min(Int(near), cablelink.memory_size - bytes.size)
+  link.write(side, address, bytes)
+  plain.write(side, address, bytes)
 }
 
 // Many are tiny, so that they tie with each other.
