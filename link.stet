@@ -3,7 +3,8 @@
 
 part of cablelink
 
-// Both handhelds have done all that starts before the cable's time, and nothing else.
+// Both handhelds have done all that starts before the cable's time, and nothing else. A copy shares
+// nothing with the original, so it can be kept to rewind to.
 pub type Link { engine: Scheduler, cable: Cable, left_hertz: Hertz, right_hertz: Hertz }
 
 // Why a link refused a call, which then changed nothing.

@@ -149,6 +149,21 @@ test "a handheld that has halted or crashed stays so, whatever is written" {
   expect link.state(:left).memory[0] == 27 and link.state(:right).cycle == 0
 }
 
+test "a copy made in mid-byte can be rewound to" {
+  var link = Link.new(one_byte())
+  _ = link.advance(42us)
+  var saved = copy link
+
+  link.pull(Pull { at: 42us })
+  link.write(:left, 0x300, [9])
+  expect link.advance(58us) == [:unplugged(42us), left_cut_off(3)]
+
+  before = looks(link)
+  expect saved.advance(58us) == swap_entries()[3..]
+  expect saved.state(:left).memory[0x300] == 0 and link.state(:left).memory[0x300] == 9
+  expect looks(link) == before
+}
+
 test "a refusal leaves the link as it was" {
   var link = Link.new(one_byte())
   _ = link.advance(42us)

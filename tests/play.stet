@@ -45,6 +45,14 @@ fn meddle(edit rng: Rng, edit link: Link, edit plain: lockstep.Link, stride: Int
       link.plug_in()
       plain.plug_in()
     }
+    3 => {
+      // The link goes another way for a while, and is then rewound.
+      saved = copy link
+      link.pull(Pull { at: plain.time + 1us })
+      link.write(:left, 0, [0])
+      _ = link.advance(any_time(edit rng, stride))
+      link = saved
+    }
     else => compare(link, plain)
   }
 }

@@ -6,6 +6,7 @@ import ./any_loop { any_loop }
 import ./cases { Case, any_long_case }
 import ./lockstep
 import ./plain/cpu as plain_cpu
+import ./play { play_both }
 import ../cablelink
 import ../engine/scheduler { Limits, Scheduler }
 import ../hardware/cpu { Cpu }
@@ -60,9 +61,11 @@ fn main() {
     for _ in 0..30 {
       if not is_kernel_same_as_plain(edit rng) { panic("seed {seed}: a kernel is wrong") }
     }
+
+    play_both(edit rng, sample) catch e { panic("seed {seed}: a link is wrong: {e}") }
   }
 
-  Console.print("{count} long runs agree with single cycles: {reached}")
+  Console.print("{count} long runs and links agree with single cycles: {reached}")
   if min(reached.hot_loop, min(reached.second_core, reached.swap)) < count / 10
       or reached.full_backlog < count / 200 {
     panic("too few of the runs got far enough")
