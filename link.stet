@@ -6,6 +6,9 @@ part of cablelink
 // Both handhelds have done all that starts before the cable's time, and nothing else. A copy shares
 // nothing with the original, so it can be kept to rewind to.
 pub type Link { engine: Scheduler, cable: Cable, left_hertz: Hertz, right_hertz: Hertz }
+  claim @engine.has_finished() and is_possible(@left_hertz, @right_hertz, [], @cable.time)
+  claim @engine.left.line.timing.end() == first_cycle(@cable.time, @left_hertz)
+  claim @engine.right.line.timing.end() == first_cycle(@cable.time, @right_hertz)
 
 // Why a link refused a call, which then changed nothing.
 pub type LinkError = negative_advance | too_long | pull_in_the_past | negative_pull | outside_memory
@@ -24,6 +27,16 @@ pub LinkError is Shown {
 
 // Turns both handhelds on together, at time zero.
 pub fn Link.new(setup: Setup) -> Link fails ProgramTooLarge | TimingError {
+  claim terminates
+  claim succeeds
+    == (max(setup.left.program.size, setup.right.program.size) <= memory_size
+      and is_possible(setup.left.hertz, setup.right.hertz, setup.pulls, 0s))
+  claim if succeeds {
+    result.time() == 0s
+      and (result.left_hertz, result.right_hertz) == (setup.left.hertz, setup.right.hertz)
+      and every pull: Pull { result.cable.has(pull) == setup.pulls.has(pull) }
+  }
+
   var engine = power_on(setup, 0s)
   engine.run()
   Link {
@@ -37,6 +50,14 @@ pub fn Link.new(setup: Setup) -> Link fails ProgramTooLarge | TimingError {
 // Runs what starts from the present time up to, but not at, `duration` later. It returns the log's
 // entries for that stretch, and doesn't keep them.
 pub fn Link.advance(edit self, duration: Duration) -> List<Event> fails LinkError {
+  spec total = (old self).time().micros() + duration.micros()
+  claim terminates
+  claim succeeds
+    == (duration >= 0s
+      and total <= 1 << 60
+      and is_possible(@left_hertz, @right_hertz, [], (old self).time() + duration))
+  claim if succeeds { @time().micros() == total } else { identical(self, old self) }
+
   if duration < 0s { fail :negative_advance }
 
   // Adding two Durations would silently stop at the longest one.
@@ -52,6 +73,11 @@ pub fn Link.advance(edit self, duration: Duration) -> List<Event> fails LinkErro
 }
 
 fn Link.run_until(edit self, until: Duration) {
+  proved require until >= @time(), is_possible(@left_hertz, @right_hertz, [], until)
+
+  claim terminates
+  claim @time() == until
+
   from = @time()
   pulls = @cable.advance(until)
   times = Timeline.new(@left_hertz, @right_hertz, pulls, until) catch _ { never }
@@ -61,6 +87,11 @@ fn Link.run_until(edit self, until: Duration) {
 
 // Adds a pull that starts now or later. It shows in the advance that covers its time.
 pub fn Link.pull(edit self, pull: Pull) fails LinkError {
+  claim terminates
+  claim succeeds == (pull.at >= @time() and (pull.lasting else 0s) >= 0s)
+  claim if succeeds { @cable.has(pull) } else { identical(self, old self) }
+  claim @tells_the_same(old self)
+
   if pull.at < @time() { fail :pull_in_the_past }
   if (pull.lasting else 0s) < 0s { fail :negative_pull }
   @cable.pull(pull)
@@ -68,10 +99,35 @@ pub fn Link.pull(edit self, pull: Pull) fails LinkError {
 
 // Ends, at the present time, every pull that starts now or earlier. Later ones stay. It shows in
 // the next advance that covers any time.
-pub fn Link.plug_in(edit self) { @cable.plug_in() }
+pub fn Link.plug_in(edit self) {
+  claim terminates
+  claim @tells_the_same(old self)
+
+  @cable.plug_in()
+}
+
+// Whether nothing that can be looked at has changed.
+spec fn Link.tells_the_same(self, before: Link) -> Bool {
+  identical(@engine, before.engine)
+    and @time() == before.time()
+    and @is_plugged_in() == before.is_plugged_in()
+}
 
 // Every instruction that starts from now on sees the bytes.
 pub fn Link.write(edit self, side: Side, address: Int, bytes: [u8]) fails LinkError {
+  claim terminates
+  claim succeeds == (address >= 0 and address + bytes.size <= 65_536)
+  claim if fails { identical(self, old self) }
+
+  // It changes those bytes, and nothing else that either handheld's state shows.
+  spec before = (old self).state(side)
+  claim if succeeds {
+    @state(side).memory == before.memory[..address] + bytes + before.memory[address + bytes.size..]
+  }
+
+  claim @state(side) == State { ..before, memory: @state(side).memory }
+  claim @state(side.other()) == (old self).state(side.other())
+
   if not 0 <= address <= memory_size - bytes.size { fail :outside_memory }
   edit machine = if side == :left { @engine.left } else { @engine.right }
   machine.processor.cpu.write_bytes(address, bytes)
@@ -86,5 +142,7 @@ pub fn Link.is_plugged_in(self) -> Bool { @cable.is_plugged_in() }
 pub fn Link.switches(self) -> Int { @engine.switches }
 
 pub fn Link.state(self, side: Side) -> State {
+  claim result.has_run_for(@time(), if side == :left { @left_hertz } else { @right_hertz })
+
   if side == :left { state_of(@engine.left) } else { state_of(@engine.right) }
 }

@@ -70,7 +70,9 @@ pub type Line {
   }
 
   claim match @task {
-    :sending => @sends.size > 0 and @sends[@sends.size - 1].outage == @outage
+    :sending => @sends.size > 0
+      and @sends[@sends.size - 1].outage == @outage
+      and every listen in @listens { listen.until <= @sends[@sends.size - 1].first - @timing.gap }
     :listening => @listens.size > 0
       and @listens[@listens.size - 1].until == never_cycle
       and @timing.plugged_in(@outage).here <= @listens[@listens.size - 1].from
@@ -107,10 +109,29 @@ pub fn Line.new(take timing: Timing) -> Line { Line { timing } }
 // of `far_send`. A record's times depend on the pulls and on when the run ends, so the few commands
 // that still matter are given again under the new timing.
 pub fn Line.carried_over(self, take timing: Timing, now: Port, far_send: Send?) -> Line {
-  proved require timing.end() >= @timing.end()
+  proved require timing.end() >= @timing.end(), timing.gap == @timing.gap
 
   claim terminates
   claim result.timing == timing and result.position <= @timing.end()
+
+  // A port that isn't busy stays as it was, so a byte that was cut off can't be done later.
+  claim if not now.is_busy() { result.task == :settled(now) and result.sends.is_empty() }
+
+  // Unless the cable was out, a transfer goes on with the same bytes, at the same cycles.
+  spec was_in = (old timing).outages[0].from.here >= @timing.end()
+  claim if was_in and now.is_busy() and @task is :sending {
+    result.task is :sending
+      and (result.last_send().byte, result.last_send().first)
+        == (@last_send().byte, @last_send().first)
+  }
+
+  claim if was_in and now.is_busy() and @task is :listening {
+    result.task is :listening and result.last_listen() == @last_listen()
+  }
+
+  claim if was_in and far_send is some(send) and @partner_of(send) is some(listen) {
+    listen.until == never_cycle or result.listens.has(listen)
+  }
 
   var next = Line.new(timing), hint: Size = 0
 
@@ -120,6 +141,7 @@ pub fn Line.carried_over(self, take timing: Timing, now: Port, far_send: Send?) 
       and listen.until != never_cycle {
     next.obey(listen.from, :listen(listen.byte))
     next.obey(listen.until, :stop)
+    prove if was_in { next.listens == [listen] }
   }
 
   if not now.is_busy() {
@@ -209,6 +231,16 @@ pub inline fn Line.obey(edit self, cycle: Cycle, command: Command) {
   claim @position == cycle and @follows(old self)
   claim cycle < @timing.outages[@outage].until.here
 
+  // With the cable in, a port that isn't sending starts just what it's told to.
+  claim if old @sending_until <= cycle < (old self).cut() {
+    @outage == old @outage and match command {
+      :send(byte) =>
+        @task is :sending and (@last_send().byte, @last_send().first) == (byte, cycle + @timing.gap)
+      :listen(byte) => @task is :listening and @last_listen() == Listen { byte, from: cycle }
+      :stop => @task == :settled(Port {})
+    }
+  }
+
   // No command can leave a port saying that it's done.
   claim if cycle >= old @sending_until and @task is :settled(final) { final.mode != :done }
 
@@ -233,13 +265,14 @@ inline fn Line.stop_at(edit self, cycle: Cycle) {
   proved require @position == cycle < @timing.end()
 
   claim @task == :settled(Port {}) and cycle < @timing.outages[@outage].until.here
-  claim @outage >= old @outage
+  claim @outage >= old @outage and (cycle >= (old self).cut() or @outage == old @outage)
   claim @listens.size == old @listens.size
   claim every at, listen in old @listens { @listens[at] == listen.ended_by(cycle) }
 
   @task = :settled(Port {})
   if edit @listens.last() is some(latest) { latest.until = min(latest.until, cycle) }
   while @timing.outages[@outage].until.here <= cycle {
+    invariant cycle >= (old self).cut() or @outage == old @outage
     decreases @timing.outages.size - @outage
 
     @outage += 1

@@ -71,12 +71,18 @@ spec fn are_linked(near: Machine, far: Machine, log: WireLog) -> Bool {
 // How many of its cycles are behind it.
 spec fn Machine.progress(self) -> Int { min(@line.position, @line.timing.end()) }
 
+// Whether it has a cycle left that comes before the other's next.
+spec fn Machine.is_behind(self, other: Machine) -> Bool {
+  @line.position < frontier(@line, other.line)
+}
+
 // Each switch leads to a batch of at least one cycle, which is why the count can't overflow.
 spec fn is_possible_count(switches: Int, cycles: Int) -> Bool { 0 <= switches < max(cycles, 1) }
 
 pub spec fn Scheduler.is_ready(self) -> Bool {
   are_linked(@left, @right, @log)
     and is_possible_count(@switches, @left.progress() + @right.progress())
+    and @left.line.timing.gap == @right.line.timing.gap
     and @right.line.timing.converter.after(0) > 0
     and @left.early_command is none
     and @right.early_command is none
@@ -87,6 +93,7 @@ pub spec fn Scheduler.has_finished(self) -> Bool {
     and @right.has_finished()
     and @left.line.timing.faces(@right.line.timing)
     and @right.line.timing.faces(@left.line.timing)
+    and @left.line.timing.gap == @right.line.timing.gap
     and is_possible_count(@switches, @left.line.timing.end() + @right.line.timing.end())
 }
 
@@ -143,6 +150,7 @@ fn Machine.unfinished_send(self) -> Send? {
 
 fn Machine.resume(edit self, take timing: Timing, far_send: Send?) {
   proved require @has_finished(), timing.end() >= @line.timing.end()
+  proved require timing.gap == @line.timing.gap
 
   claim terminates
   claim @is_sound() and @line.timing == timing and @progress() >= old @line.timing.end()
@@ -195,11 +203,15 @@ fn take_turns(
     invariant first.line.timing == old first.line.timing
       and second.line.timing == old second.line.timing
     invariant second.line.position == never_cycle or second.line.position < second.line.timing.end()
-    invariant is_possible_count(switches, first.progress() + second.progress())
+    invariant is_possible_count(
+      switches,
+      first.progress() + second.progress() + Int(first.is_behind(second)),
+    )
     invariant switches >= old switches
     decreases never_cycle - second.line.position
 
     first.run_batch(edit second, edit log, limits)
+    prove first.line.position == never_cycle or second.is_behind(first)
     if second.line.position == never_cycle { break }
 
     // A batch takes at least one cycle, so the count only just fits. Without this step and the
@@ -208,6 +220,7 @@ fn take_turns(
     switches += 1
 
     second.run_batch(edit first, edit log, limits)
+    prove second.line.position == never_cycle or first.is_behind(second)
     if first.line.position == never_cycle { break }
 
     prove switches < Int.max_value()

@@ -11,7 +11,7 @@ stet add "$package" local/cablelink
 
 # README.md says that a user can claim this of their own function.
 cat > src/main.stet << 'END'
-import local/cablelink { Handheld, Setup }
+import local/cablelink { Handheld, Link, Pull, Setup }
 import local/cablelink/assembler { assemble }
 
 fn switches(source: Str) -> Int {
@@ -22,6 +22,23 @@ fn switches(source: Str) -> Int {
   cablelink.run(Setup { left: handheld, right: handheld }, 1s).switches
 }
 
-fn main() { Console.print("{switches("nop")}") }
+fn play(setup: Setup, frame: Duration, pull: Pull, address: Int) -> Bool {
+  claim never panics except ["deep recursion"]
+  claim terminates
+
+  var link = Link.new(setup)
+  link.pull(pull)
+  _ = link.advance(frame)
+  var saved = copy link
+  saved.plug_in()
+  saved.write(:left, address, [1])
+  saved.is_plugged_in() and saved.state(:left) == link.state(:left)
+}
+
+fn main() {
+  idle = Handheld { program: [], hertz: 1000 }
+  is_same = play(Setup { left: idle, right: idle }, 1s, Pull { at: 0s }, 0)
+  Console.print("{switches("nop")} {is_same}")
+}
 END
 stet prove
