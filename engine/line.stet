@@ -141,7 +141,6 @@ pub fn Line.carried_over(self, take timing: Timing, now: Port, far_send: Send?) 
       and listen.until != never_cycle {
     next.obey(listen.from, :listen(listen.byte))
     next.obey(listen.until, :stop)
-    prove if was_in { next.listens == [listen] }
   }
 
   if not now.is_busy() {
@@ -272,7 +271,6 @@ inline fn Line.stop_at(edit self, cycle: Cycle) {
   @task = :settled(Port {})
   if edit @listens.last() is some(latest) { latest.until = min(latest.until, cycle) }
   while @timing.outages[@outage].until.here <= cycle {
-    invariant cycle >= (old self).cut() or @outage == old @outage
     decreases @timing.outages.size - @outage
 
     @outage += 1

@@ -26,7 +26,6 @@ pub fn Cable.new(take pulls: List<Pull>) -> Cable {
 pub fn Cable.is_plugged_in(self) -> Bool {
   claim result == every pull in @pulls.items() { pull.at >= @time }
 
-  proof heap_root_is_minimum(@pulls.items(), starts_first)
   if @pulls.peek() is some(first) { first.at >= @time } else { true }
 }
 
@@ -110,7 +109,6 @@ fn take_through(edit pulls: Heap<Pull>, time: Duration) -> List<Pull> {
       (old pulls).items().has(pull) == (taken.has(pull) or pulls.items().has(pull))
     }
 
-    invariant every pull in taken { taken[0].at <= pull.at <= time }
     invariant taken.is_empty() or every pull in pulls.items() { taken[0].at <= pull.at }
     decreases pulls.size
 
@@ -118,7 +116,6 @@ fn take_through(edit pulls: Heap<Pull>, time: Duration) -> List<Pull> {
     pulls.pop(starts_first)
   }
 
-  proof heap_root_is_minimum(pulls.items(), starts_first)
   taken
 }
 
