@@ -1,5 +1,5 @@
 # cablelink
-Emulates two invented handhelds joined by a bit-serial cable. Give it two byte programs, two clock rates and a schedule of cable pulls, and it returns both machines' states and a log of the wire. Each machine runs alone for as long as the other can't affect it, and the result is that of alternating them one cycle at a time.
+Emulates two invented handhelds joined by a bit-serial cable. Give it two byte programs, two clock rates and a schedule of cable pulls, and it returns both machines' states and a log of the wire. Each machine runs alone for as long as the other can't affect it, and the result is that of alternating them one cycle at a time. A live link does the same a frame at a time, so that it can be played.
 
 Add it with `stet add PATH/TO/THIS/FOLDER local/cablelink`, and then:
 
@@ -33,6 +33,87 @@ fn main() {
 
 demo/main.stet trades two creatures over a loose cable, and prints the wire. Build it with `stet build demo/main.stet -o tmp/demo`.
 
+## A live link
+A `Link` starts at time zero from the same `Setup`, and you advance it by any duration, as often as you like. However you cut the time, you get the machines and the log of one run with the same pulls.
+
+```stet
+import local/cablelink { Handheld, Link, Pull, Setup }
+import local/cablelink/assembler { assemble }
+
+// Once 0x200 isn't 0, offers it until it gets through, and then stores the answer at 0x100.
+fn offer_button(command: Str) -> List<u8> {
+  assemble("""
+    again: load 0x200
+           compare 0
+           jump_zero again
+           {command}
+           wait
+           jump_nonzero again
+           receive
+           store 0x100
+    """)
+}
+
+fn main() {
+  var link = Link.new(Setup {
+    left: Handheld { program: offer_button("send"), hertz: 4_194_304 },
+    right: Handheld { program: offer_button("listen"), hertz: 4_190_000 },
+  })
+
+  for frame in 0..60 {
+    // This is where a game would read its players' input.
+    if frame == 0 { link.write(:right, 0x200, [133]) }
+    if frame == 10 { link.pull(Pull { at: link.time() }) }
+    if frame == 20 { link.write(:left, 0x200, [25]) }
+    if frame == 30 { link.plug_in() }
+
+    for entry in link.advance(16_667us) {
+      match entry {
+        :unplugged(_) => Console.print("frame {frame}: the cable is out")
+        :plugged_in(_) => Console.print("frame {frame}: the cable is in")
+        :swapped(swap) => Console.print("frame {frame}: {swap.sent} for {swap.answer}")
+        else => {}
+      }
+    }
+  }
+
+  Console.print("left has {link.state(:left).memory[0x100]}")
+}
+```
+
+It prints:
+
+```text
+frame 10: the cable is out
+frame 30: the cable is in
+frame 30: 25 for 133
+left has 133
+```
+
+| Call | What it does |
+|-|-|
+| `advance(duration)` | Runs what starts from now up to, but not at, the new time. It returns that stretch's entries, and doesn't keep them |
+| `time()`, `switches()` | The time and the switches so far. Each advance runs both handhelds, so there are usually more switches than in one run |
+| `is_plugged_in()` | Whether the log so far leaves the cable in |
+| `state(side)` | A handheld's `State`, with a copy of its memory |
+| `pull(pull)` | Adds a pull that starts now or later. It joins any that it overlaps or touches |
+| `plug_in()` | Ends, now, every pull that starts now or earlier. Later ones stay |
+| `write(side, address, bytes)` | Changes memory, even code, for every instruction that starts from now on |
+| `copy link` | Makes a link that shares nothing with this one, to rewind to later |
+
+A pull or plugging in shows in the advance that covers its time, and not before. `advance`, `pull` and `write` fail with a `LinkError`, and change nothing, for a negative advance, a total that's longer than a run can be, a pull that starts in the past or lasts a negative time, or a write that isn't wholly inside memory.
+
+bench/frames.stet plays ten minutes, as 36,000 advances of 16,667 µs. These are the medians of five tries on a noisy machine:
+
+| Session | One run | Frames | Frames, reading both states after each |
+|-|-:|-:|-:|
+| Unbroken traffic, with 5,520,276 entries | 117 ms | 154 ms | 319 ms |
+| The same with 100,000 pulls | 231 ms | 234 ms | 352 ms |
+| Trading with `usual` work (see Speed) | 123 ms | 148 ms | 325 ms |
+| Trading with `irregular` work | 563 ms | 678 ms | 938 ms |
+
+So an advance adds up to about 3 µs, and reading a state about 2 µs. The first session peaks at 1.4 MB if it drops its entries, and so does one that's ten times as long, which takes ten times the time.
+
 ## The cable
 Each port has an 8-bit shift register. One side gives `send`, and its port then pulses eight times, once every `cycles_per_pulse` of its own cycles (512 by default). If the other port is listening at the first pulse, each pulse swaps one bit, highest first. Otherwise the sender shifts in ones.
 
@@ -46,7 +127,7 @@ Each port has an 8-bit shift register. One side gives `send`, and its port then 
 
 The register can be read at any time, so it may hold half of each byte: check the status first. A port that's sending ignores commands. A listener obeys them at once, even in mid-byte.
 
-The log has every `pulse`, then each byte's ending (`swapped`, `unanswered` or `cut_off`), and each time that the cable is `unplugged` or `plugged_in`. It's kept in memory, with no limit. An hour of unbroken traffic takes about 600 MB at 4 MHz and 512 cycles a pulse, and faster pulses take more in proportion.
+The log has every `pulse`, then each byte's ending (`swapped`, `unanswered` or `cut_off`), and each time that the cable is `unplugged` or `plugged_in`. A run keeps it whole, with no limit, so use a link if it won't fit in memory. An hour of unbroken traffic takes about 600 MB at 4 MHz and 512 cycles a pulse, and faster pulses take more in proportion.
 
 ## The handheld
 It has 64 KiB of memory with the program at 0, the bytes `a`, `b` and `c`, the pointers `x` and `y`, a stack that grows down from the top, and zero and carry flags. Everything starts at zero, and arithmetic and addresses wrap. An instruction takes one cycle for each of its bytes, and does its work in the first. Below, `n` is a byte, `addr` is two with the low one first, and `*` marks those that set both flags.
@@ -102,7 +183,7 @@ bench/main.stet runs 10 emulated seconds. Alternating single cycles takes 83.8 m
 The rules are numbered as in NOTES.md.
 
 ### No crash or hang (rule 6)
-It's proved that `run` and `assemble` can't panic and always end, whatever they're given. That covers the interpreter, loops/ and engine/. It doesn't say how long a run takes, or that its log fits in memory.
+It's proved that `run`, `assemble` and a link's calls can't panic and always end, whatever they're given and in any order. That covers the interpreter, loops/ and engine/. It doesn't say how long a run takes, or that its log fits in memory.
 
 Part of that rests on checks at run time. A hot loop's plan is checked once, when it's made, and the cycles that it counts are checked on every call. Planning recurses at most 600 deep. If any of those fails, the loop is interpreted.
 
@@ -139,6 +220,24 @@ Those use only vector instructions that the machine has, and test/soak.sh runs a
 
 ### No needless switch (rule 5)
 It's proved that a batch doesn't end until its handheld has finished or is ahead of the other. That it goes as far as it can is only tested. In generated runs, the engine stops at the same cycle as the plain scheduler in tests/plain, at every switch. At each of that one's switches in a short run, a test finds something that the other handheld could have done to change the read. Another checks that a backlog never overflows, and stops a handheld only when it's full.
+
+### A link (rules 7 to 9)
+These are proved:
+- A link is refused at the start for just the reasons that a run is. An advance, a pull or a write is refused for just the reasons above, and then changes nothing.
+- An advance moves the time by exactly its duration. Each handheld is then halted, crashed, or has no instruction left that starts before that time.
+- Pulling and plugging in change nothing that you can look at.
+- A write puts just those bytes in that handheld's memory, and changes nothing else in either state.
+
+These are proved of single steps:
+- The list of pulls (hardware/cable.stet) gives an advance just those that start before its end, and doesn't lose or shorten one that isn't over. Plugging in ends those that have started, keeps the earliest start, and leaves later ones alone.
+- When a port is carried into the next advance (`Line.carried_over`), one that isn't busy stays as it was. A busy one keeps its byte and the cycle of its command, and a sender keeps a listener that left in mid-byte. Those two are proved given that the cable wasn't already out.
+
+A link uses the same engine as a run, so what's proved of a transfer's steps holds within each advance. What joins the steps is only tested, and so are rules 7 and 8 as wholes, copying, and the switches:
+- tests/play.stet makes generated advances, pulls, writes and rewinds on a link and on single cycles, and compares them after each advance. If it made no writes, it also compares the whole with one run. test/soak.sh does that with its long runs too.
+- A resumed engine switches as often as the plain scheduler does, after each advance.
+- test/frames.sh holds the four sessions above to one run, and test/readme.sh runs this page's examples.
+
+A test checks that old entries, transfers and pulls don't pile up in a link. Its time and its peak memory were measured by hand.
 
 ### Also only tested
 What each instruction does, the log's other entries and their order, which reason a refusal gives, and what the assembler writes.
