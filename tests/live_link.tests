@@ -54,6 +54,18 @@ test "a byte can straddle several advances" {
   }
 }
 
+test "a listener that leaves in mid-byte has still answered, wherever the time is cut" {
+  sender = "set 0xa5\nsend\n{keep_answer}"
+  leaver = "set 0x12\nlisten\ncount 12\nstay: repeat stay\n{each("stop", "listen", "send")}"
+  setup = if each(true, false) { pair(sender, leaver) } else { pair(leaver, sender) }
+  whole = cablelink.run(setup, 130us)
+  expect [whole.left, whole.right].any(state => state.memory[0x100] == 0x1f)
+
+  var link = Link.new(setup), log = List<Event>()
+  for _ in 0..130 { log.append(link.advance(1us)) }
+  expect log == whole.log and link.state(:left) == whole.left and link.state(:right) == whole.right
+}
+
 fn left_cut_off(pulses: Int) -> Event { :cut_off(CutOff { sender: :left, pulses }) }
 
 fn ports(link: Link) -> List<(Mode, u8)> {
@@ -183,6 +195,13 @@ test "a refusal leaves the link as it was" {
   link.write(:left, 0xffff, [1])
   expect link.state(:left).memory[0xffff] == 1 and link.state(:right).memory[0xffff] == 0
   expect link.advance(58us) == swap_entries()[3..]
+}
+
+test "a write can fill all of memory, but no more" {
+  var link = Link.new(one_byte())
+  expect link.write(:right, 0, List.filled(65_537, u8(1))) fails :outside_memory
+  link.write(:right, 0, List.filled(65_536, u8(1)))
+  expect link.state(:right).memory.all(byte => byte == 1)
 }
 
 test "a refusal says what's wrong" {
