@@ -113,6 +113,7 @@ pub fn Scheduler.new(
   limits: Limits = Limits {},
 ) -> Scheduler {
   claim result.is_ready() and result.left.line.timing.side == :left
+  claim (result.switches, result.left.line.position, result.right.line.position) == (0, 0, 0)
   claim result.left.line.timing.keeps_to(timeline, gap)
     and result.right.line.timing.keeps_to(timeline, gap)
 
