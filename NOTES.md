@@ -27,8 +27,6 @@ SPEC.md is a short brief, so these were decided here. README.md describes the re
 - A port carries on after its handheld has halted or crashed.
 - Left runs the first batch, and starting it isn't counted as a switch. Nor is computing ahead on a second core, so the count is the same on any machine.
 - A run is refused if a program is larger than memory, a time is negative, or a clock would count more than 2^62 cycles.
-- A run's log is whole, with no limit. Whoever can't hold it uses a link.
-- A link is refused at the start for the same reasons as a run. After that it refuses a negative advance, one that makes the total longer than a run can be, a pull that starts in the past or lasts a negative time, and a write that isn't wholly inside memory. A refusal changes nothing.
 - A write of no bytes is allowed at any address from 0 to 65,536.
 - An advance starts with the handheld that ran last, and going on with it isn't a switch. So a link's first advance counts what a run would, and an advance of no time counts nothing.
 - Neither an advance's time nor a link's memory grows with how long it has run, or with pulls that are over.
