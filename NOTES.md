@@ -2,10 +2,11 @@
 
 ## Open questions
 SPEC.md is a short brief, so these were decided here. README.md describes the result.
+- **What becomes of a byte if its sender is reset?** The ticket doesn't say, and a listener that kept half of it would break rule 2 at the next send. So the byte ends as it would at a pull. A listener that has had any of its pulses is `pulled` at once, though the cable is in, and one that has had none goes on listening. The log ends the byte with `cut_off`, which I take to be the byte's entry and not the reset's.
+- **And if its listener is reset?** The listener leaves at that very time, and not at its next cycle. The sender goes on to its eighth pulse, and is `unanswered`.
 - **What are the handhelds?** An invented 8-bit processor with 64 KiB of memory and one serial port. It has no interrupts, so a program polls its port or sleeps on it.
 - **Is a transfer complete if nobody was listening?** No. Real handhelds report one as complete and read 0xff, but that would break "swaps both bytes exactly", so here it ends as unanswered.
 - **How seldom is "as seldom as it can"?** The scheduler never undoes work and never reads a program to find out what it will do to its port. Within that, it switches only where rule 5 says.
-- **Is a link refused an advance of 2^62 µs at time zero?** Not always. A Duration stops at 2^60 µs, so that's what the link is given, and a run of that length is allowed on clocks up to 4 MHz. An advance that would take the total past 2^60 µs is refused, and never cut short.
 
 ## Rules that must always hold
 1. Running in batches gives me the same machines and the same wire log as alternating one cycle at a time.
@@ -14,9 +15,10 @@ SPEC.md is a short brief, so these were decided here. README.md describes the re
 4. If one handheld sends while the other listens, and nothing interrupts them, the transfer completes.
 5. A handheld runs on until it reads something that the other could still change, or has started a large backlog of transfers.
 6. No bytes that I load as a program can crash or hang the emulator.
-7. However I cut a link's time into advances, I get the machines and, joined end to end, the log of one run with the same pulls. With writes, I get what single cycles would give with those writes at those times.
+7. However I cut a link's time into advances, I get the machines and, joined end to end, the log of one run with the same pulls. With writes or resets, I get what single cycles would give with those at those times.
 8. Nothing I do later changes what an advance has told me.
 9. Rules 2 to 4 and 6 hold for a link too, whatever I do between advances, and rule 5 holds within each advance.
+10. A reset never changes a byte of either memory.
 
 ## Other rules
 - A run covers what starts before its duration has passed. A pull at that very time isn't in it.
@@ -27,6 +29,8 @@ SPEC.md is a short brief, so these were decided here. README.md describes the re
 - A port carries on after its handheld has halted or crashed.
 - Left runs the first batch, and starting it isn't counted as a switch. Nor is computing ahead on a second core, so the count is the same on any machine.
 - A run is refused if a program is larger than memory, a time is negative, or a clock would count more than 2^62 cycles.
+- A link's time stops at 2^60 µs, as a Duration does. An advance that would take the total past that is refused, and never cut short.
+- A reset comes before all else that happens at its time, even a pull. If both are reset while sending, left's `cut_off` comes first, whichever was reset first.
 - A write of no bytes is allowed at any address from 0 to 65,536.
 - An advance starts with the handheld that ran last, and going on with it isn't a switch. So a link's first advance counts what a run would, and an advance of no time counts nothing.
 - Neither an advance's time nor a link's memory grows with how long it has run, or with pulls that are over.
