@@ -14,6 +14,9 @@ import ../hardware/transfer { Transfer }
 // `first` and `last` are when its pulses are due, and `cut` is when the outage numbered `outage`
 // starts. The other times are on the other handheld's clock: a listen joins this send if it starts
 // in `open_from..open_until` and lasts to the end of that, and it's done in the cycle `done_at`.
+//
+// One that was carried over had had `early_pulses` by then, and had shifted in the high bits of
+// `early_bits`. It keeps those even if its listener has gone.
 pub data Send {
   byte: u8,
   first: Cycle,
@@ -23,7 +26,9 @@ pub data Send {
   open_from: Cycle,
   open_until: Cycle,
   done_at: Cycle,
-}
+  early_bits: u8 = 0,
+  early_pulses: PulseCount = 0,
+} where early_pulses < 8
 
 // It lasts until the handheld's next command.
 pub data Listen { byte: u8, from: Cycle, until: Cycle = never_cycle }
@@ -105,17 +110,18 @@ pub spec fn Listen.completes(self, send: Send) -> Bool {
 
 pub fn Line.new(take timing: Timing) -> Line { Line { timing } }
 
-// The line to go on with, once a run has left this one's port as `now` and the other in the middle
-// of `far_send`. A record's times depend on the pulls and on when the run ends, so the few commands
-// that still matter are given again under the new timing.
-pub fn Line.carried_over(self, take timing: Timing, now: Port, far_send: Send?) -> Line {
+// The line to go on with, once a run has left this one's port as `now`. A record's times depend on
+// the pulls and on when the run ends, so a command that still matters is given again under the new
+// timing.
+pub fn Line.carried_over(self, take timing: Timing, now: Port) -> Line {
   proved require timing.end() >= @timing.end(), timing.gap == @timing.gap
+  proved require not now.is_busy() or now.pulses < 8
 
   claim terminates
   claim result.timing == timing and result.position <= @timing.end()
 
   // A port that isn't busy stays as it was, so a byte that was cut off can't be done later.
-  claim if not now.is_busy() { result.task == :settled(now) and result.sends.is_empty() }
+  claim if not now.is_busy() { result.task == :settled(now) and result.record_count() == 0 }
 
   // Unless the cable was out, a transfer goes on with the same bytes, at the same cycles.
   spec was_in = (old timing).outages[0].from.here >= @timing.end()
@@ -129,24 +135,22 @@ pub fn Line.carried_over(self, take timing: Timing, now: Port, far_send: Send?) 
     result.task is :listening and result.last_listen() == @last_listen()
   }
 
-  claim if was_in and far_send is some(send) and @partner_of(send) is some(listen) {
-    listen.until == never_cycle or result.listens.has(listen)
+  // A sender keeps the bits that it has shifted in, so a listener that has left still gave those.
+  claim if was_in and now.is_busy() and @task is :sending {
+    result.last_send().early_pulses == now.pulses
+      and u32(result.last_send().early_bits) >> (8 - now.pulses)
+        == u32(now.register) % (1 << now.pulses)
   }
 
-  var next = Line.new(timing), hint: Size = 0
-
-  // A listener that has left in mid-byte still gave the sender its first bits.
-  if far_send is some(send)
-      and @listen_for(send, edit hint) is some(listen)
-      and listen.until != never_cycle {
-    next.obey(listen.from, :listen(listen.byte))
-    next.obey(listen.until, :stop)
-  }
-
+  var next = Line.new(timing)
   if not now.is_busy() {
     next.settle(now)
   } else if @task is :sending {
     next.obey(@last_send().first - @timing.gap, :send(@last_send().byte))
+    if edit next.sends.last() is some(send) {
+      send.early_bits = u8.wrap(u32(now.register) << (8 - now.pulses))
+      send.early_pulses = now.pulses
+    }
   } else if @task is :listening {
     next.obey(@last_listen().from, :listen(@last_listen().byte))
   }
@@ -410,10 +414,12 @@ pub inline fn Line.transfer(self, far: Line, send: Send, partner: Listen?) -> Tr
   claim match partner {
     some(listen) =>
       result.answer == listen.byte and (result.answered == 8) == (send.done_at <= listen.until)
-    none => result.answered == 0
+    none => (result.answer, result.answered) == (send.early_bits, send.early_pulses)
   }
 
-  listen = partner else return Transfer { sent: send.byte }
+  listen = partner
+    else return Transfer { sent: send.byte, answer: send.early_bits, answered: send.early_pulses }
+
   answered = if listen.until >= send.done_at {
     8
   } else {

@@ -6,7 +6,7 @@
 must not panic
 
 import parallel
-import ./line { Line, Send }
+import ./line { Line }
 import ./log { WireLog }
 import ./lookahead { Hints, frontier, port_at, register_at, settle, view_of }
 import ./processor { Processor }
@@ -51,6 +51,11 @@ pub spec fn Machine.has_finished(self) -> Bool {
   @early_command is none and not @processor.cpu.can_run(@line.timing.end())
 }
 
+// The eighth pulse ends a transfer.
+spec fn Machine.has_possible_port(self) -> Bool {
+  not @final_port.is_busy() or @final_port.pulses < 8
+}
+
 // Its line may lag behind its processor, but is never ahead.
 spec fn Machine.is_sound(self) -> Bool {
   (@line.position <= @next_cycle() or (@line.position == never_cycle and @has_finished()))
@@ -91,6 +96,8 @@ pub spec fn Scheduler.is_ready(self) -> Bool {
 pub spec fn Scheduler.has_finished(self) -> Bool {
   @left.has_finished()
     and @right.has_finished()
+    and @left.has_possible_port()
+    and @right.has_possible_port()
     and @left.line.timing.faces(@right.line.timing)
     and @right.line.timing.faces(@left.line.timing)
     and @left.line.timing.gap == @right.line.timing.gap
@@ -139,24 +146,19 @@ pub fn Scheduler.resume(edit self, timeline: Timeline, from: Duration) {
   claim @left.line.timing.keeps_to(timeline, gap) and @right.line.timing.keeps_to(timeline, gap)
 
   (left_timing, right_timing) = timings(timeline, @left.line.timing.gap)
-  (left_send, right_send) = (@left.unfinished_send(), @right.unfinished_send())
-  @left.resume(left_timing, right_send)
-  @right.resume(right_timing, left_send)
+  @left.resume(left_timing)
+  @right.resume(right_timing)
   @log.resume(timeline.changes, from)
 }
 
-fn Machine.unfinished_send(self) -> Send? {
-  if @final_port.is_busy() and @line.task is :sending { @line.last_send() } else { none }
-}
-
-fn Machine.resume(edit self, take timing: Timing, far_send: Send?) {
+fn Machine.resume(edit self, take timing: Timing) {
   proved require @has_finished(), timing.end() >= @line.timing.end()
-  proved require timing.gap == @line.timing.gap
+  proved require timing.gap == @line.timing.gap, @has_possible_port()
 
   claim terminates
   claim @is_sound() and @line.timing == timing and @progress() >= old @line.timing.end()
 
-  @line = @line.carried_over(timing, @final_port, far_send)
+  @line = @line.carried_over(timing, @final_port)
   @line.move_to(@position(), @processor.cpu.is_waiting())
 }
 
