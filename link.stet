@@ -64,6 +64,9 @@ pub fn Link.advance(edit self, duration: Duration) -> List<Event> fails LinkErro
   until = Duration.checked_from_micros(@time().micros() + duration.micros()) else fail :too_long
   if is_too_long(until, @left_hertz, @right_hertz) { fail :too_long }
 
+  // A byte that a reset has just cut off belongs to the stretch that covers the present time.
+  if duration == 0s { return [] }
+
   @run_until(until)
 
   // The engine would otherwise hold this stretch's pulls until the next advance, and so would a
@@ -131,6 +134,16 @@ pub fn Link.write(edit self, side: Side, address: Int, bytes: [u8]) fails LinkEr
   if not 0 <= address <= memory_size - bytes.size { fail :outside_memory }
   edit machine = if side == :left { @engine.left } else { @engine.right }
   machine.processor.cpu.write_bytes(address, bytes)
+}
+
+// Starts a handheld again from address 0, in its first cycle from now on. Its registers and its
+// port are as at power-on, and its memory stays as it is.
+//
+// A byte that it was sending is cut off, as at a pull. One that it was receiving goes unanswered.
+pub fn Link.reset(edit self, side: Side) {
+  claim terminates
+
+  @engine.reset(side)
 }
 
 pub fn Link.time(self) -> Duration { @cable.time }

@@ -73,6 +73,15 @@ pub fn WireLog.resume(edit self, take changes: List<CableChange>, from: Duration
   @places = [Place { pulses: @places[0].pulses }, Place { pulses: @places[1].pulses }]
 }
 
+// Ends the byte that a finished run left `sender` in the middle of. Between two runs, `events` can
+// hold only the other side's ending, and left's goes first.
+pub fn WireLog.abandon_send(edit self, sender: Side) {
+  edit place = @places[Int(sender)]
+  at = if sender == :left { 0 } else { @events.size }
+  @events.insert(at, :cut_off(CutOff { sender, pulses: place.pulses }))
+  place.pulses = 0
+}
+
 // Writes all that has happened before both lines' positions.
 pub fn WireLog.catch_up(edit self, left: Line, right: Line) {
   proved require left.timing.faces(right.timing), right.timing.faces(left.timing)

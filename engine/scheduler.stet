@@ -13,7 +13,7 @@ import ./processor { Processor }
 import ./retries { Retries }
 import ./timing { Cycle, Timing, never_cycle, timings }
 import ../hardware/cpu { Cpu, Pause, View }
-import ../hardware/serial { Command, Port }
+import ../hardware/serial { Command, Port, Side }
 import ../hardware/timeline { Timeline }
 import ../hardware/wire { PulseCycles }
 
@@ -160,6 +160,30 @@ fn Machine.resume(edit self, take timing: Timing) {
 
   @line = @line.carried_over(timing, @final_port)
   @line.move_to(@position(), @processor.cpu.is_waiting())
+}
+
+// Resets a handheld at the end of a finished run. Its line needn't be told, since `resume` carries
+// nothing over for a port that isn't busy.
+pub fn Scheduler.reset(edit self, side: Side) {
+  proved require @has_finished()
+
+  claim @has_finished()
+
+  if side == :left {
+    @left.reset(edit @right, edit @log)
+  } else {
+    @right.reset(edit @left, edit @log)
+  }
+}
+
+fn Machine.reset(edit self, edit other: Machine, edit log: WireLog) {
+  if @final_port.mode == :sending { log.abandon_send(@line.timing.side) }
+
+  // The rest of its byte will never come, and the next send mustn't make up for it.
+  if other.final_port.mode == :receiving { other.final_port.mode = :pulled }
+
+  @final_port = Port {}
+  @processor.cpu.reset(@line.timing.end())
 }
 
 // Left runs the first batch. After `resume`, the one that ran last goes on.

@@ -106,6 +106,14 @@ pub fn Cpu.write_bytes(edit self, address: Int, bytes: [u8]) {
   @changes = @changes +% 1
 }
 
+// Starts again from address 0 in `cycle`, with memory as it is.
+pub fn Cpu.reset(edit self, cycle: Int) {
+  proved require 0 <= cycle <= max_cycles
+
+  (@registers, @activity, @cycle) = (Registers {}, :running, cycle)
+  (@last_poll, @polled_at) = (no_poll, -1)
+}
+
 // Counts cycles whose work has been done some other way, or that change nothing.
 pub inline fn Cpu.skip(edit self, cycles: Int) {
   proved require 0 <= cycles <= max_cycles - @cycle

@@ -1,7 +1,7 @@
 // A live link in worked cases, through the calls that a user has.
 
 import cablelink { CutOff, Event, Handheld, Link, LinkError, ProgramTooLarge, Pull, Pulse }
-import cablelink { Mode, Setup, Side, State, Swap }
+import cablelink { Mode, Port, Registers, Setup, Side, State, Swap }
 import ../assembler { assemble }
 
 fn pair(left: Str, right: Str) -> Setup {
@@ -254,4 +254,191 @@ test "the first advance switches as a run does, and each later one goes on with 
   link = Link.new(one_byte())
   _ = link.advance(1ms)
   expect link.switches() == cablelink.run(one_byte(), 1ms).switches
+}
+
+fn reset_both(edit link: Link) {
+  for side in Side.all { link.reset(side) }
+}
+
+fn has_halted(link: Link, side: Side, cycle: Int) -> Bool {
+  (link.state(side).activity, link.state(side).cycle) == (:halted, cycle)
+}
+
+// What a reset should make of `before`.
+fn restarted(before: State, cycle: Int) -> State {
+  State { memory: before.memory, registers: Registers {}, port: Port {}, activity: :running, cycle }
+}
+
+// The same pulses with no answer from the one numbered `from` on, and then `unanswered`.
+fn unanswered_entries(from: Int, first: Int = 12) -> List<Event> {
+  var entries = swap_entries(first: first)
+  for at in from..8 {
+    if edit entries[at] is :pulse(pulse) { pulse.answer = none }
+  }
+
+  entries[8] = :unanswered(:left)
+  entries
+}
+
+test "two handhelds that are reset trade again, and keep their memories" {
+  var link = Link.new(one_byte())
+  _ = link.advance(100us)
+  (time, is_plugged_in, switches, left, right) = looks(link)
+  expect (left.memory[0x100], right.memory[0x100]) == (0x3c, 0xa5)
+
+  reset_both(edit link)
+  expect looks(link) == (time, is_plugged_in, switches, restarted(left, 100), restarted(right, 100))
+
+  link.write(:left, 1, [0x11])
+  expect link.advance(100us) == swap_entries(0x11, 112)
+  expect has_halted(link, :left, 187) and has_halted(link, :right, 187)
+  expect link.state(:right).memory[0x100] == 0x11
+}
+
+test "resetting one handheld leaves the other as it was" {
+  var link = Link.new(one_byte())
+  _ = link.advance(100us)
+  right = link.state(:right)
+  link.reset(:left)
+  expect link.advance(100us) == unanswered_entries(0, 112)
+  expect has_halted(link, :left, 187) and link.state(:left).memory[0x100] == 0xff
+  expect link.state(:right) == right and has_halted(link, :right, 87)
+  expect ports(link)[1] == (:done, 0xa5)
+}
+
+test "a reset starts a crashed handheld on whatever its memory now holds" {
+  var link = Link.new(pair("bytes 0xff", "halt"))
+  _ = link.advance(10us)
+  expect (link.state(:left).activity, link.state(:left).cycle) == (:crashed, 0)
+
+  link.reset(:left)
+  _ = link.advance(10us)
+  expect (link.state(:left).activity, link.state(:left).cycle) == (:crashed, 10)
+
+  link.reset(:left)
+  link.write(:left, 0, assemble("set 5\nstore 0x100\nhalt"))
+  _ = link.advance(10us)
+  expect has_halted(link, :left, 25) and link.state(:left).memory[0x100] == 5
+}
+
+test "a reset drops the cycles that an instruction had left, and keeps its work" {
+  var setup = pair("load 0x100\nadd 1\nstore 0x100\ncall spin\nspin: jump spin", "halt")
+  setup.left.hertz = 4_194_304
+  var link = Link.new(setup)
+  _ = link.advance(1ms)
+  before = link.state(:left)
+  expect (before.cycle, before.memory[0x100], before.registers.sp) == (4196, 1, 0xfffe)
+
+  for _ in 0..2 {
+    link.reset(:left)
+    expect link.state(:left) == restarted(before, 4195) and link.state(:left).memory[0xfffe] == 11
+  }
+
+  _ = link.advance(1ms)
+  expect link.state(:left).cycle == 8391 and link.state(:left).memory[0x100] == 2
+}
+
+test "a reset wakes a sleeper" {
+  sleeper = "load 0x200\ncompare 0\njump_nonzero out\nlisten\nwait\nout: halt"
+  var link = Link.new(pair("halt", sleeper))
+  expect link.advance(50us) == []
+  expect link.state(:right).registers.pc == 9 and link.state(:right).port.mode == :listening
+
+  link.write(:right, 0x200, [1])
+  link.reset(:right)
+  expect link.advance(50us) == []
+  expect has_halted(link, :right, 58) and link.state(:right).port.mode == :idle
+}
+
+test "a reset leaves the cable out" {
+  var link = Link.new(Setup { ..one_byte(), pulls: [Pull { at: 0s, lasting: 150us }] })
+  expect link.advance(100us) == [:unplugged(0s)]
+  expect has_halted(link, :left, 8) and has_halted(link, :right, 8)
+  expect ports(link) == [(:pulled, 0xa5), (:pulled, 0x3c)]
+
+  reset_both(edit link)
+  expect ports(link) == [(:idle, 0), (:idle, 0)] and not link.is_plugged_in()
+  expect link.advance(100us) == [:plugged_in(150us)]
+  expect has_halted(link, :left, 108) and has_halted(link, :right, 108)
+  expect ports(link) == [(:pulled, 0xa5), (:pulled, 0x3c)]
+
+  reset_both(edit link)
+  expect link.advance(100us) == swap_entries(first: 212)
+}
+
+test "a reset changes nothing on a new link, or on a copy" {
+  var link = Link.new(one_byte())
+  reset_both(edit link)
+  expect looks(link) == looks(Link.new(one_byte()))
+
+  _ = link.advance(100us)
+  var saved = copy link
+  reset_both(edit link)
+  expect saved.advance(100us) == []
+  expect has_halted(saved, :left, 87) and has_halted(saved, :right, 87)
+}
+
+test "resetting a sender in mid-byte cuts the byte off, and the next one can't complete it" {
+  var link = Link.new(one_byte())
+  _ = link.advance(42us)
+  for _ in 0..each(1, 2) { link.reset(:left) }
+  expect ports(link) == [(:idle, 0), (:pulled, 0xe5)] and link.is_plugged_in()
+  expect link.advance(0s) == []
+  expect link.advance(100us) == [left_cut_off(3)] + unanswered_entries(0, 54)
+  expect ports(link) == [(:unanswered, 0xff), (:pulled, 0xe5)] and has_halted(link, :right, 47)
+}
+
+test "a listener that has had no pulse of a reset sender's byte gets the next one" {
+  var link = Link.new(one_byte())
+  _ = link.advance(12us)
+  link.reset(:left)
+  expect ports(link) == [(:idle, 0), (:listening, 0x3c)]
+  expect link.advance(100us) == [left_cut_off(0)] + swap_entries(first: 24)
+}
+
+test "a listener that's reset answers no pulse from then on, however slow its clock" {
+  var setup = pair("set 0xa5\nsend\n{keep_answer}", listener), answered = each(1..8)
+  setup.right.hertz = each(1_000_000, 250_000)
+  var link = Link.new(setup)
+
+  // The reset is at the very time of a pulse, or just after the one before.
+  var log = link.advance((each(12, 3) + 10 * answered) * 1us)
+  left = link.state(:left)
+  link.reset(:right)
+  expect link.state(:left) == left
+
+  log.append(link.advance(100us))
+  expect log == unanswered_entries(answered)
+  expect ports(link) == [(:unanswered, 0x3c | (u8(0xff) >> answered)), (:listening, 0x3c)]
+}
+
+test "a reset just after the last pulse leaves the byte swapped" {
+  side = each(Side.all)
+  var link = Link.new(one_byte())
+  expect link.advance(83us) == swap_entries()
+  link.reset(side)
+  expect link.advance(5us) == []
+  expect link.state(side.other()).port.mode == :done and has_halted(link, side.other(), 87)
+}
+
+test "resets come before a pull at the same time, and left's before right's" {
+  var link = Link.new(pair("send", "send"))
+  _ = link.advance(25us)
+  link.pull(Pull { at: 25us })
+  first = each(Side.all)
+  for side in [first, first.other()] { link.reset(side) }
+  expect link.advance(1us)
+    == [left_cut_off(2), :cut_off(CutOff { sender: :right, pulses: 2 }), :unplugged(25us)]
+}
+
+test "a reset works at a link's very last time" {
+  var setup = pair("halt", "listen\nwait")
+  setup.right.hertz = 1 << 31
+  var link = Link.new(setup)
+  _ = link.advance(Duration.from_seconds(1 << 31) - 1us)
+  link.reset(:right)
+  _ = link.advance(1us)
+  expect link.state(:right).port.mode == :listening
+  link.reset(:right)
+  expect link.state(:right) == restarted(link.state(:right), 1 << 62)
 }
