@@ -4,8 +4,9 @@
 import cablelink { CutOff, Event, Handheld, Outcome, Port, Pull, Pulse, Registers }
 import cablelink { Setup, Side, State, Swap }
 
-// `countdown` is the cycles until a sender's next pulse.
-data Machine { side: Side, state: State, countdown: Int = 0 }
+// `countdown` is the cycles until a sender's next pulse. `lost_byte` is one that a reset cut off,
+// and that isn't in the log yet.
+data Machine { side: Side, state: State, countdown: Int = 0, lost_byte: CutOff? = none }
 
 data World { setup: Setup, is_cable_in: Bool = true, log: List<Event> = [] }
 
@@ -32,6 +33,12 @@ pub fn Link.new(setup: Setup) -> Link {
 }
 
 pub fn Link.advance(edit self, duration: Duration) -> List<Event> {
+  if duration > 0s {
+    for lost in [@left.lost_byte.take(), @right.lost_byte.take()] {
+      if lost is some(byte) { @world.log.push(:cut_off(byte)) }
+    }
+  }
+
   var times = cable_times(@world.setup.pulls, @time, @time + duration)
   @time += duration
   (left_hertz, right_hertz) = (i128(@world.setup.left.hertz), i128(@world.setup.right.hertz))
@@ -78,6 +85,24 @@ pub fn Link.plug_in(edit self) {
 pub fn Link.write(edit self, side: Side, address: Int, bytes: [u8]) {
   edit machine = if side == :left { @left } else { @right }
   for at, byte in bytes { machine.state.memory[address + at] = byte }
+}
+
+pub fn Link.reset(edit self, side: Side) {
+  match side {
+    :left => restart(edit @left, edit @right.state.port, @left_cycle)
+    :right => restart(edit @right, edit @left.state.port, @right_cycle)
+  }
+}
+
+fn restart(edit machine: Machine, edit far: Port, cycle: Int) {
+  if machine.state.port.mode == :sending {
+    machine.lost_byte = CutOff { sender: machine.side, pulses: machine.state.port.pulses }
+    if far.mode == :receiving { far.mode = :pulled }
+  }
+
+  edit state = machine.state
+  (state.registers, state.port, state.activity) = (Registers {}, Port {}, :running)
+  state.cycle = cycle
 }
 
 // The setup with every pull so far, as plugging in has left them.

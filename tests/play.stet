@@ -11,10 +11,15 @@ pub data Difference { what: Text, time: Duration }
 
 pub fn play_both(edit rng: Rng, sample: Case) {
   has_writes = rng.chance(0.5)
+  has_resets = has_writes and rng.chance(0.7)
   var link = Link.new(sample.setup), plain = lockstep.Link.new(sample.setup), log = List<Event>()
   stride = sample.duration.micros() / rng.between(2, 30) + 2
   while plain.time < sample.duration {
-    for _ in 0..rng.below(4) { meddle(edit rng, edit link, edit plain, stride) }
+    for _ in 0..rng.below(4) {
+      meddle(edit rng, edit link, edit plain, stride)
+      if has_resets and rng.chance(0.3) { reset_any(edit rng, edit link, edit plain) }
+    }
+
     if has_writes and rng.chance(0.4) { write_any(edit rng, edit link, edit plain) }
 
     step = min(any_time(edit rng, stride), sample.duration - plain.time)
@@ -50,11 +55,19 @@ fn meddle(edit rng: Rng, edit link: Link, edit plain: lockstep.Link, stride: Int
       saved = copy link
       link.pull(Pull { at: plain.time + 1us })
       link.write(:left, 0, [0])
+      link.reset(:right)
       _ = link.advance(any_time(edit rng, stride))
       link = saved
     }
     else => compare(link, plain)
   }
+}
+
+fn reset_any(edit rng: Rng, edit link: Link, edit plain: lockstep.Link) {
+  side = Side.all[rng.below(2)]
+  link.reset(side)
+  plain.reset(side)
+  compare(link, plain)
 }
 
 // Most land on the next instruction or in the loop around it. They're opcodes, and often

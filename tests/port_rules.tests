@@ -1,7 +1,7 @@
 // Rules 2 to 4 of NOTES.md, as the programs of a whole run see them. No other emulator is asked, so
 // these would catch a mistake that the plain versions shared.
 
-import cablelink { Handheld, Hertz, Pull, Setup, State }
+import cablelink { Handheld, Hertz, Link, Pull, Setup, Side, State }
 import random { Rng }
 import ../assembler { assemble }
 
@@ -120,5 +120,61 @@ test "a byte gets through unless the cable is out at some time before its last p
       expect (status_of(sender, 0), received(sender, 0)) == (done, listen.byte)
       expect (status_of(listener, 0), received(listener, 0)) == (done, send.byte)
     }
+  }
+}
+
+// Offers `byte` again and again, and counts at 0x8000 the times that it's told `done`. It halts if
+// it's ever told so with anything but `answer`.
+fn checker(command: Str, byte: u8, answer: u8) -> List<u8> {
+  source = """
+    again: set {byte}
+           {command}
+           wait
+           jump_nonzero again
+           receive
+           compare {answer}
+           jump_nonzero wrong
+           load 0x8000
+           add 1
+           store 0x8000
+           jump again
+    wrong: halt
+    """
+  assemble(source) catch e { panic("{e}") }
+}
+
+test "no resets can pass off a mixed byte as done, or stop later ones from getting through" (
+  seed: u64,
+) {
+  var rng = random.new(seed), setup = any_setup(edit rng, [], [], 600)
+  (sent, answer) = (u8(rng.below(256)), u8(rng.below(256)))
+  (setup.left.program, setup.right.program) =
+    (checker("send", sent, answer), checker("listen", answer, sent))
+  if rng.chance(0.5) { swap(edit setup.left, edit setup.right) }
+
+  var link = Link.new(setup), pulses = 0
+  for _ in 0..40 {
+    link.reset(Side.all[rng.below(2)])
+
+    // The log ends every byte, and only a whole one as swapped.
+    for entry in link.advance(rng.below(60) * 1us) {
+      match entry {
+        :pulse(_) => pulses += 1
+        :swapped(swap) =>
+          expect (replace(edit pulses, 0), swap.sent, swap.answer) == (8, sent, answer)
+        :unanswered(_) => expect replace(edit pulses, 0) == 8
+        :cut_off(cut) => expect replace(edit pulses, 0) == cut.pulses
+        :unplugged(_) | :plugged_in(_) => {}
+      }
+    }
+
+    expect Side.all.all(side => link.state(side).activity == :running)
+  }
+
+  before = copy link
+  _ = link.advance(2ms)
+  for side in Side.all {
+    expect link.state(side).activity == :running
+    expect link.state(side).memory[0x8000] != before.state(side).memory[0x8000]
   }
 }
