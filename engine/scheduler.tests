@@ -114,7 +114,7 @@ test "so it does when the other handheld runs early at every chance" (seed: u64)
 }
 
 // The plain scheduler keeps its wire and every pull, so it has nothing to carry over.
-fn expect_same_when_resumed(edit rng: Rng, sample: Case, limits: Limits) {
+fn expect_same_when_resumed(edit rng: Rng, sample: Case, limits: Limits, reset_chance: F64 = 0.0) {
   (left, right, pulls) = (sample.setup.left, sample.setup.right, sample.setup.pulls)
   var (fast, plain) = both_for(Case { ..sample, duration: 0s }, limits, u16(rng.below(30)))
   fast.run()
@@ -128,6 +128,17 @@ fn expect_same_when_resumed(edit rng: Rng, sample: Case, limits: Limits) {
     plain.run()
     expect_same_outcome(fast, plain)
     from = until
+
+    if not rng.chance(reset_chance) { continue }
+
+    // A link has handed its entries over by the time of a reset.
+    (fast.log.events, plain.log) = ([], [])
+    for side in Side.all.filter(_ => rng.chance(0.6)) {
+      fast.reset(side)
+      plain.reset(side)
+    }
+
+    expect_same_outcome(fast, plain)
   }
 }
 
@@ -137,6 +148,15 @@ test "so it does when a run is resumed, again and again" (seed: u64) {
     limits = Limits { backlog, unlogged: rng.below(4), quiet: rng.between(1, 100), long_quiet: 5 }
     sample = if rng.chance(0.2) { any_lopsided_case(edit rng) } else { any_case(edit rng) }
     expect_same_when_resumed(edit rng, sample, limits)
+  }
+}
+
+test "so it does when handhelds are reset in between" (seed: u64) {
+  var rng = random.new(seed)
+  for backlog in [1, 3, 1 << 16, 1 << 16] {
+    limits = Limits { backlog, unlogged: rng.below(4), quiet: rng.between(1, 100), long_quiet: 5 }
+    sample = if rng.chance(0.2) { any_lopsided_case(edit rng) } else { any_case(edit rng) }
+    expect_same_when_resumed(edit rng, sample, limits, reset_chance: 0.4)
   }
 }
 

@@ -131,6 +131,17 @@ pub fn Serial.plug_in(edit self) {
   @is_plugged_in = true
 }
 
+// Clears a port, even in mid-byte. A listener that has had some of its bits senses that as a pull.
+pub fn Serial.reset(edit self, side: Side) {
+  spec far = (old self).port(side.other())
+  claim @port(side) == Port {} and @is_plugged_in == old @is_plugged_in
+  claim @port(side.other())
+    == if far.mode == :receiving { Port { ..far, mode: :pulled } } else { far }
+
+  @ports[Int(side)] = Port {}
+  if @ports[Int(side.other())].mode == :receiving { @ports[Int(side.other())].mode = :pulled }
+}
+
 // What holds of one port, given the one at the other end.
 spec fn is_in_step(near: Port, far: Port) -> Bool {
   match near.mode {

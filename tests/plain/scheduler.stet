@@ -44,6 +44,13 @@ pub fn Scheduler.resume(edit self, take timeline: Timeline) {
   @timeline = timeline
 }
 
+// Resets a handheld at the end of a run.
+pub fn Scheduler.reset(edit self, side: Side) {
+  cycle = @timeline.cycle_from(side, @timeline.end)
+  @cpus[Int(side)] = Cpu { memory: @cpus[Int(side)].memory, cycle }
+  @wire.reset(side, event => @log.push(event))
+}
+
 // The handheld that's behind can always go on, so every batch after the first makes progress.
 pub fn Scheduler.run(edit self) {
   loop {

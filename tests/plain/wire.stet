@@ -40,6 +40,16 @@ pub fn Wire.obey(edit self, timeline: Timeline, side: Side, cycle: Int, command:
   if not was_sending { @plan_pulse(timeline, side, cycle) }
 }
 
+pub fn Wire.reset(edit self, side: Side, record: fn(Event)) {
+  near = @serial.port(side)
+  if near.mode == :sending {
+    record(:cut_off(CutOff { sender: side, pulses: near.pulses }))
+  }
+
+  @serial.reset(side)
+  @next_pulses[Int(side)] = not_due
+}
+
 // Makes every event happen up to and including `instant`.
 pub fn Wire.advance(edit self, timeline: Timeline, instant: Instant, record: fn(Event)) {
   while @next_event() <= instant { @step(timeline, record) }
