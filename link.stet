@@ -141,7 +141,33 @@ pub fn Link.write(edit self, side: Side, address: Int, bytes: [u8]) fails LinkEr
 //
 // A byte that it was sending is cut off, as at a pull. One that it was receiving goes unanswered.
 pub fn Link.reset(edit self, side: Side) {
+  spec near = (old self).state(side)
+  spec far = (old self).state(side.other())
   claim terminates
+  claim @state(side) == State {
+    memory: near.memory,
+    registers: Registers {},
+    port: Port {},
+    activity: :running,
+    cycle: first_cycle(@time(), if side == :left { @left_hertz } else { @right_hertz }),
+  }
+
+  claim @state(side.other())
+    == if far.port.mode == :receiving {
+      State { ..far, port: Port { ..far.port, mode: :pulled } }
+    } else {
+      far
+    }
+
+  claim identical(@cable, old @cable) and @switches() == (old self).switches()
+  claim near.port.mode == :sending or @engine.log.events == old @engine.log.events
+
+  // No saved game is lost, nobody is left with half a byte to finish, and nobody is told `done`.
+  claim every each_side: Side {
+    @state(each_side).memory == (old self).state(each_side).memory
+      and @state(each_side).port.mode != :receiving
+      and (@state(each_side).port.mode != :done or (old self).state(each_side).port.mode == :done)
+  }
 
   @engine.reset(side)
 }

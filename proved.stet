@@ -31,8 +31,8 @@ pub fn swap_bytes(edit serial: Serial, sender: Side, sent: u8, answer: u8) {
   }
 }
 
-// Everything that can happen to a port, apart from a new command from its own program.
-pub type Happening = unplug | plug_in | pulse(Side) | other_commands(Command)
+// Everything that can happen to a port, apart from its own program's command or its own reset.
+pub type Happening = unplug | plug_in | pulse(Side) | other_commands(Command) | other_resets
 
 // Once the cable is pulled on a byte, nothing can make that byte count as done.
 pub fn pull_then_carry_on(edit serial: Serial, side: Side, happenings: [Happening]) {
@@ -49,6 +49,7 @@ pub fn pull_then_carry_on(edit serial: Serial, side: Side, happenings: [Happenin
       :plug_in => serial.plug_in()
       :pulse(sender) => if serial.port(sender).mode == :sending { _ = serial.pulse(sender) }
       :other_commands(command) => serial.obey(side.other(), command)
+      :other_resets => serial.reset(side.other())
     }
   }
 }

@@ -32,6 +32,7 @@ fn play(setup: Setup, frame: Duration, pull: Pull, address: Int) -> Bool {
   var saved = copy link
   saved.plug_in()
   saved.write(:left, address, [1])
+  saved.reset(:right)
   saved.is_plugged_in() and saved.state(:left) == link.state(:left)
 }
 
