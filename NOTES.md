@@ -15,7 +15,7 @@ SPEC.md is a short brief, so these were decided here. README.md describes the re
 4. If one handheld sends while the other listens, and nothing interrupts them, the transfer completes.
 5. A handheld runs on until it reads something that the other could still change, or has started a large backlog of transfers.
 6. No bytes that I load as a program can crash or hang the emulator.
-7. However I cut a link's time into advances, I get the machines and, joined end to end, the log of one run with the same pulls. With writes or resets, I get what single cycles would give with those at those times.
+7. However I cut a link's time into advances, I get the machines and, joined end to end, the log of one run with the same pulls. With writes or resets, I get what single cycles would give with those calls at those times.
 8. Nothing I do later changes what an advance has told me.
 9. Rules 2 to 4 and 6 hold for a link too, whatever I do between advances, and rule 5 holds within each advance.
 10. A reset never changes a byte of either memory.

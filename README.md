@@ -99,9 +99,14 @@ left has 133
 | `pull(pull)` | Adds a pull that starts now or later. It joins any that it overlaps or touches |
 | `plug_in()` | Ends, now, every pull that starts now or earlier. Later ones stay |
 | `write(side, address, bytes)` | Changes memory, even code, for every instruction that starts from now on |
+| `reset(side)` | Starts that handheld again from address 0, with its memory as it is. It's never refused |
 | `copy link` | Makes a link that shares nothing with this one, to rewind to later |
 
 A pull or plugging in shows in the advance that covers its time, and not before. `advance`, `pull` and `write` fail with a `LinkError`, and change nothing, for a negative advance, a total that's longer than a run can be, a pull that starts in the past or lasts a negative time, or a write that isn't wholly inside memory.
+
+A reset shows in the state at once. The handheld is running, whatever it was doing, and its registers, flags and port are as at power-on. Its clock keeps counting, so its next instruction starts on its first cycle from now on. The other handheld carries on, and the time, the pulls and the switches stay as they were. A reset has no entry in the log, but it breaks a byte that's on its way:
+- If the sender is reset, the next advance that covers any time starts with that byte's `cut_off`. A listener that has had any of its pulses is `pulled` at once. One that has had none goes on listening.
+- If the listener is reset, it answers no more pulses, and the sender ends as `unanswered`.
 
 bench/frames.stet plays ten minutes, as 36,000 advances of 16,667 µs. These are the medians of five tries on a noisy machine:
 
@@ -123,7 +128,7 @@ Each port has an 8-bit shift register. One side gives `send`, and its port then 
 | 1, idle | Nothing has been asked since power-on or `stop`. |
 | 2, busy | It's sending or listening. |
 | 3, unanswered | It sent eight bits, but the other side wasn't listening for all of them. |
-| 4, pulled | The cable came out while the port was busy, or was out when it was told to start. |
+| 4, pulled | The cable came out while the port was busy, or was out when it was told to start. Or, on a link, the sender was reset in the middle of the byte. |
 
 The register can be read at any time, so it may hold half of each byte: check the status first. A port that's sending ignores commands. A listener obeys them at once, even in mid-byte.
 
@@ -221,20 +226,22 @@ Those use only vector instructions that the machine has, and test/soak.sh runs a
 ### No needless switch (rule 5)
 It's proved that a batch doesn't end until its handheld has finished or is ahead of the other. That it goes as far as it can is only tested. In generated runs, the engine stops at the same cycle as the plain scheduler in tests/plain, at every switch. At each of that one's switches in a short run, a test finds something that the other handheld could have done to change the read. Another checks that a backlog never overflows, and stops a handheld only when it's full.
 
-### A link (rules 7 to 9)
+### A link (rules 7 to 10)
 These are proved:
 - A link is refused at the start for just the reasons that a run is. An advance, a pull or a write is refused for just the reasons above, and then changes nothing.
 - An advance moves the time by exactly its duration. Each handheld is then halted, crashed, or has no instruction left that starts before that time.
 - Pulling and plugging in change nothing that you can look at.
 - A write puts just those bytes in that handheld's memory, and changes nothing else in either state.
+- A reset changes no byte of either memory. It leaves that handheld running, with its registers and port as at power-on, at its first cycle from then on. The other's state stays as it was, except that a port in the middle of receiving becomes `pulled`. The time, the pulls and the switches don't change.
 
 These are proved of single steps:
 - The list of pulls (hardware/cable.stet) gives an advance just those that start before its end, and doesn't lose or shorten one that isn't over. Plugging in ends those that have started, keeps the earliest start, and leaves later ones alone.
-- When a port is carried into the next advance (`Line.carried_over`), one that isn't busy stays as it was. A busy one keeps its byte and the cycle of its command, and a sender keeps a listener that left in mid-byte. Those two are proved given that the cable wasn't already out.
+- When a port is carried into the next advance (`Line.carried_over`), one that isn't busy stays as it was. A busy one keeps its byte and the cycle of its command, and a sender keeps the bits that it has shifted in, even if its listener has left. Those two are proved given that the cable wasn't already out.
 
-A link uses the same engine as a run, so what's proved of a transfer's steps holds within each advance. What joins the steps is only tested, and so are rules 7 and 8 as wholes, copying, and the switches:
-- tests/play.stet makes generated advances, pulls, writes and rewinds on a link and on single cycles, and compares them after each advance. If it made no writes, it also compares the whole with one run. test/soak.sh does that with its long runs too.
-- A resumed engine switches as often as the plain scheduler does, after each advance.
+A link uses the same engine as a run, so what's proved of a transfer's steps holds within each advance. What joins the steps is only tested, and so are rules 7 and 8 as wholes, what follows a reset in later advances, copying, and the switches:
+- tests/play.stet makes generated advances, pulls, writes, resets and rewinds on a link and on single cycles, and compares them after each advance. If it made no writes or resets, it also compares the whole with one run. test/soak.sh does that with its long runs too.
+- A resumed engine switches as often as the plain scheduler does, after each advance, with or without resets.
+- tests/port_rules.tests resets both sides at random. It checks that no program is told `done` with a wrong byte, that the log ends every byte, and that later bytes get through.
 - test/frames.sh holds the four sessions above to one run, and test/readme.sh runs this page's examples.
 
 A test checks that old entries, transfers and pulls don't pile up in a link. Its time and its peak memory were measured by hand.
