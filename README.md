@@ -185,12 +185,12 @@ bench/main.stet runs 10 emulated seconds. Alternating single cycles takes 83.8 m
 | Polling, with a pulse every 8 cycles | 1,047,502 | 110 ms |
 
 ## What's proved, and what's tested
-The rules are numbered as in NOTES.md.
+In short, it's proved that the emulator can't panic or hang. For transfers, and for matching single cycles, the main steps are proved one at a time, and whole runs are only tested. The headings number the rules as NOTES.md does.
 
 ### No crash or hang (rule 6)
 It's proved that `run`, `assemble` and a link's calls can't panic and always end, whatever they're given and in any order. That covers the interpreter, loops/ and engine/. It doesn't say how long a run takes, or that its log fits in memory.
 
-Part of that rests on checks at run time. A hot loop's plan is checked once, when it's made, and the cycles that it counts are checked on every call. Planning recurses at most 600 deep. If any of those fails, the loop is interpreted.
+For hot loops, that rests on checks at run time. A loop's plan is checked when it's made, and the cycles that it counts are checked on every call. If a check fails, or planning would recurse more than 600 deep, the loop is interpreted. Those checks rule out a panic or a hang, but not a wrong answer.
 
 Your own function that calls them can claim `terminates` and `never panics except ["deep recursion"]`. Your program can say `must only panic explicitly`. But one that says `must not panic` or `must terminate` can't be released with this package, because there those lines don't use its claims. That's also why `stet add` lists 5 loops that may not terminate.
 
@@ -199,22 +199,22 @@ It's proved that `run` fails only if a program is larger than memory, a time is 
 
 ### Transfers (rules 2 to 4)
 A run keeps a record of each side's sends and listens, and works out the ports and the log from those. These are proved of the code that does so (engine/ and proved.stet):
-- A send and a listen each have at most one partner, and the search finds it if it's on record.
-- A sender and a listener are told `done` by the same test, at the same pulse, and each then has exactly the byte that the other offered.
-- A register that's read in the middle of a byte holds what the port does in that cycle.
+- A send pairs with at most one listen, and a listen with at most one send. If its partner is on record, it's found.
+- A sender and its listener are told `done` on the same condition, at the same pulse, and each then has exactly the byte that the other offered.
+- Reading the register in mid-byte gives the bits that have been shifted by that cycle. If the listener leaves in mid-byte, the sender isn't told `done`, but how many of the listener's bits it got is only tested.
 - The cable is out just when your pulls say, however short they are and however they overlap, and from the right cycle of each clock.
 - No pull falls inside a transfer that's done, and the count of pulses before one is exact.
-- If neither port is already sending, a listen that's in time for a send's first pulse completes it, unless the listener gives another command or the cable is out at some time from either command to the last pulse.
-- Of the sends that the log has got through, it says `swapped` for just those that were completed, with both bytes.
+- If neither port is already sending, a listen that's in time for a send's first pulse completes it. Only two things prevent that: another command from the listener, or the cable being out at some time between either command and the last pulse.
+- As far as the log has been written, it says `swapped` for just the sends that were completed, with both bytes.
 - Dropping old records takes no partner from a send that's left, or from a port that's still listening.
 
-The same rules are proved of a plain pair of shift registers (hardware/serial.stet), which a run doesn't step. It's proved that a run's formula for a transfer gives what those would hold at each pulse, even if the listener stops or the cable is then pulled.
+Rules 2 to 4 are also proved of a plain pair of shift registers (hardware/serial.stet). A run uses a formula in their place. Given how many pulses the listener answered, that formula is proved to give what they would hold at each pulse, and after a pull.
 
-Each of those proofs is about one step. What joins the steps into a run is only tested: that your settings and each command reach the records, that an instruction reads what was worked out for it, and that the log gets through every send. tests/port_rules.tests checks the three rules from inside the programs of whole runs.
+Each of those proofs is about one step. What joins the steps into a run is only tested: that your settings and each command reach the records, that an instruction reads what was worked out for it, and that the log gets through every send. tests/port_rules.tests checks rules 2 to 4 from inside the programs of whole runs.
 
 ### The same result as single cycles (rule 1)
 Two parts are proved:
-- The lookahead is safe. Whatever command the handheld that's behind gives next, it changes no read that wasn't in doubt, and puts nothing more in doubt.
+- It's safe to run ahead. Once a read of the port is taken as certain, no command from the handheld that's behind can change it, or make it uncertain again.
 - One clock's cycles are converted to the other's exactly, even in a tie.
 
 The rule as a whole is only tested, against an independent plain version (tests/lockstep.stet), on generated programs, clocks and pulls. That includes skipping idle loops, running turns side by side and using two cores.
@@ -230,15 +230,21 @@ It's proved that a batch doesn't end until its handheld has finished or is ahead
 These are proved:
 - A link is refused at the start for just the reasons that a run is. An advance, a pull or a write is refused for just the reasons above, and then changes nothing.
 - An advance moves the time by exactly its duration. Each handheld is then halted, crashed, or has no instruction left that starts before that time.
-- Pulling and plugging in change nothing that you can look at.
+- Pulling and plugging in change nothing that you can look at before the next advance.
 - A write puts just those bytes in that handheld's memory, and changes nothing else in either state.
 - A reset changes no byte of either memory. It leaves that handheld running, with its registers and port as at power-on, at its first cycle from then on. The other's state stays as it was, except that a port in the middle of receiving becomes `pulled`. The time, the pulls and the switches don't change.
 
 These are proved of single steps:
 - The list of pulls (hardware/cable.stet) gives an advance just those that start before its end, and doesn't lose or shorten one that isn't over. Plugging in ends those that have started, keeps the earliest start, and leaves later ones alone.
-- When a port is carried into the next advance (`Line.carried_over`), one that isn't busy stays as it was. A busy one keeps its byte and the cycle of its command, and a sender keeps the bits that it has shifted in, even if its listener has left. Those two are proved given that the cable wasn't already out.
+- When a port is carried into the next advance (`Line.carried_over`), one that isn't busy stays as it was. If the cable is in, a busy one keeps its byte and the cycle of its command, and a sender keeps the bits that it has shifted in, even if its listener has left.
 
-A link uses the same engine as a run, so what's proved of a transfer's steps holds within each advance. What joins the steps is only tested, and so are rules 7 and 8 as wholes, what follows a reset in later advances, copying, and the switches:
+A link uses the same engine as a run, so what's proved of a transfer's steps holds within each advance. These are only tested:
+- However you cut the time, you get the same machines and log, even for a byte that spans several advances.
+- Later advances act on your pulls, writes and resets, even a write over a loop that's running.
+- Nothing that you do later changes what an advance has told you.
+- A copy shares nothing with its link, and the count of switches is right.
+
+These are the tests:
 - tests/play.stet makes generated advances, pulls, writes, resets and rewinds on a link and on single cycles, and compares them after each advance. If it made no writes or resets, it also compares the whole with one run. test/soak.sh does that with its long runs too.
 - A resumed engine switches as often as the plain scheduler does, after each advance, with or without resets.
 - tests/port_rules.tests resets both sides at random. It checks that no program is told `done` with a wrong byte, that the log ends every byte, and that later bytes get through.
