@@ -1,0 +1,113 @@
+// Long waits in idle loops, through the calls that a user has. A loop that isn't skipped takes a
+// test past its limit of steps.
+
+import cablelink { Event, Handheld, Link, Pull, Setup, Side, Swap }
+import ../assembler { assemble }
+
+fn pair(left: Str, right: Str = "halt") -> Setup {
+  Setup {
+    left: Handheld { program: assemble(left), hertz: 4_194_304 },
+    right: Handheld { program: assemble(right), hertz: 4_190_000 },
+  }
+}
+
+fn unplugged(setup: Setup) -> Setup { Setup { ..setup, pulls: [Pull { at: 0s }] } }
+
+// Whether the entries are a byte's eight pulses, from the cycle `first`, and then its swap.
+fn is_one_swap(entries: [Event], first: Int, swap: Swap) -> Bool {
+  cycles = entries.filter_map(entry => if entry is :pulse(pulse) { pulse.cycle } else { none })
+  cycles == List.filled_by(8, at => first + 512 * at) and entries[8..] == [:swapped(swap)]
+}
+
+const two_calls = """
+         call offer
+         call sleep
+         jump_nonzero retry
+         halt
+  offer: set 5
+         send
+         ret
+  sleep: wait
+         ret
+  """
+
+test "a retry that calls two subroutines is skipped" {
+  outcome = cablelink.run(unplugged(pair("retry: {two_calls}")), 1h)
+  left = outcome.left
+  expect (left.activity, left.cycle, left.registers.pc) == (:running, 15_099_494_400, 0)
+  expect (left.registers.a, left.port.mode, left.memory[0xfffe]) == (4, :pulled, 6)
+  expect outcome.log == [:unplugged(0s)] and outcome.switches == 1
+}
+
+test "it gets through when the cable comes back" {
+  setup = pair("retry: {two_calls}", "again: set 9\nlisten\nwait\njump_nonzero again\nhalt")
+  outcome = cablelink.run(Setup { ..setup, pulls: [Pull { at: 0s, lasting: 1h }] }, 1h + 10ms)
+  expect outcome.log[..2] == [:unplugged(0s), :plugged_in(1h)]
+  expect is_one_swap(outcome.log[2..], 15_099_494_917, Swap { sender: :left, sent: 5, answer: 9 })
+  expect (outcome.left.activity, outcome.left.cycle) == (:halted, 15_099_498_506)
+  expect (outcome.right.activity, outcome.right.cycle) == (:halted, 15_084_004_101)
+}
+
+test "a poll that calls two subroutines is skipped, and sees a byte arrive" {
+  var link = Link.new(pair("""
+           listen
+    poll:  call idle
+           call check
+           compare 2
+           jump_zero poll
+           halt
+    check: status
+    idle:  ret
+    """))
+  expect link.advance(1h) == []
+  waiting = link.state(:left)
+  expect (waiting.cycle, waiting.registers.pc, waiting.registers.sp) == (15_099_494_400, 14, 0xfffe)
+
+  link.write(:right, 0, assemble("set 9\nsend\nwait\nhalt"))
+  link.reset(:right)
+  expect is_one_swap(link.advance(10ms), 15_084_000_514, Swap {
+    sender: :right,
+    sent: 9,
+    answer: 0,
+  })
+
+  left = link.state(:left)
+  expect (left.activity, left.cycle, left.port.register) == (:halted, 15_099_498_513, 9)
+}
+
+test "a poll that sets a flag and clears it is skipped" {
+  source =
+    "listen\npoll: set 1\nstore 0x200\nset 0\nstore 0x200\nstatus\ncompare 2\njump_zero poll\nhalt"
+  left = cablelink.run(pair(source), 1h).left
+  expect (left.cycle, left.registers.pc) == (15_099_494_401, 1)
+  expect (left.port.mode, left.memory[0x200]) == (:listening, 0)
+}
+
+test "a retry that counts its tries loses none" {
+  setup = unplugged(pair("retry: load 0x200\nadd 1\nstore 0x200\n{two_calls}"))
+  left = cablelink.run(setup, 1s).left
+  expect (left.cycle, left.registers.pc) == (4_194_306, 3)
+  expect (left.registers.a, left.memory[0x200]) == (89, 89)
+}
+
+test "a poll is skipped though its delay routine was hot before it" {
+  setup = pair("""
+           set 30
+    warm:  call delay
+           add 255
+           jump_nonzero warm
+           listen
+    poll:  call delay
+           status
+           compare 2
+           jump_zero poll
+           halt
+    delay: count 0
+    tick:  call idle
+           repeat tick
+    idle:  ret
+    """)
+  left = cablelink.run(setup, 24h).left
+  expect (left.cycle, left.registers.pc, left.port.mode) == (362_387_865_602, 29, :listening)
+  expect (left.registers.c, left.registers.sp) == (105, 0xfffc)
+}
