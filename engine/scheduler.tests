@@ -4,6 +4,7 @@ import ../hardware/timeline { Pull, never_instant }
 import ../hardware/serial { Side }
 import ../hardware/cpu { default_warm_up }
 import ../tests/any_loop { any_loop }
+import ../tests/any_wait { any_waiting_case }
 import ../tests/traders { Manner, Work, session }
 import ../tests/cases { Case, any_case, any_long_case, any_lopsided_case }
 import ../tests/plain/cpu as plain_cpu
@@ -190,6 +191,18 @@ test "so it does when a polling loop or a retry is nearly idle" {
   var sample = alone("top: {use_port}\n{each(barely_changing)}\njump top\nout:", 5ms)
   sample.setup.pulls = [Pull { at: 0s }]
   expect_same_as_plain(sample, warm_up: 5)
+}
+
+test "so it does in generated waits, whose inner loops are soon hot" (seed: u64) {
+  var rng = random.new(seed)
+  sample = any_waiting_case(edit rng)
+  expect_same_as_plain(sample, warm_up: u16(rng.below(30)))
+  expect_same_when_resumed(
+    edit rng,
+    sample,
+    Limits { quiet: 300, long_quiet: 5 },
+    reset_chance: 0.1,
+  )
 }
 
 test "so it does when a polling loop only pops its stack" {

@@ -1,7 +1,10 @@
 // Long waits in idle loops, through the calls that a user has. A loop that isn't skipped takes a
 // test past its limit of steps.
 
-import cablelink { Event, Handheld, Link, Pull, Setup, Side, Swap }
+import cablelink { Event, Handheld, Link, Pull, Setup, State, Swap }
+import random
+import ./any_wait { IdleLoop, any_idle_loop, turn_mark }
+import ./lockstep
 import ../assembler { assemble }
 
 fn pair(left: Str, right: Str = "halt") -> Setup {
@@ -110,4 +113,34 @@ test "a poll is skipped though its delay routine was hot before it" {
   left = cablelink.run(setup, 24h).left
   expect (left.cycle, left.registers.pc, left.port.mode) == (362_387_865_602, 29, :listening)
   expect (left.registers.c, left.registers.sp) == (105, 0xfffc)
+}
+
+// Runs single cycles until left's next turn is about to start.
+fn go_to_next_turn(edit plain: lockstep.Link) {
+  loop {
+    _ = plain.advance(1us)
+    state = plain.state(:left)
+    if state.registers.pc == turn_mark and state.cycle == plain.time.micros() { return }
+  }
+}
+
+// What single cycles would give for left. They needn't run the whole rounds, which change nothing.
+fn plain_state_after(sample: IdleLoop, duration: Duration) -> State {
+  var plain = lockstep.Link.new(sample.setup)
+  for _ in 0..2 { go_to_next_turn(edit plain) }
+  start = plain.time
+  go_to_next_turn(edit plain)
+
+  round = (plain.time - start).micros() * sample.turns
+  cycles = (duration - plain.time).micros()
+  _ = plain.advance(cycles % round * 1us)
+  State { ..plain.state(:left), cycle: plain.state(:left).cycle + cycles / round * round }
+}
+
+test "any idle loop gets through a year, to just where single cycles would" (seed: u64) {
+  var rng = random.new(seed)
+  for _ in 0..3 {
+    (sample, duration) = (any_idle_loop(edit rng), 365 * 24h + rng.below(1_000_000) * 1us)
+    expect cablelink.run(sample.setup, duration).left == plain_state_after(sample, duration)
+  }
 }

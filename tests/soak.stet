@@ -3,6 +3,7 @@
 
 import random { Rng }
 import ./any_loop { any_loop }
+import ./any_wait { any_waiting_case }
 import ./cases { Case, any_long_case }
 import ./lockstep
 import ./plain/cpu as plain_cpu
@@ -63,6 +64,10 @@ fn main() {
     }
 
     play_both(edit rng, sample) catch e { panic("seed {seed}: a link is wrong: {e}") }
+    for _ in 0..10 {
+      waiting = any_waiting_case(edit rng)
+      play_both(edit rng, waiting) catch e { panic("seed {seed}: a wait is wrong: {e}") }
+    }
   }
 
   Console.print("{count} long runs and links agree with single cycles: {reached}")
