@@ -10,7 +10,6 @@ import ./line { Line }
 import ./log { WireLog }
 import ./lookahead { Hints, frontier, port_at, register_at, settle, view_of }
 import ./processor { Processor }
-import ./retries { Retries }
 import ./timing { Cycle, Timing, never_cycle, timings }
 import ../hardware/cpu { Cpu, Pause, View }
 import ../hardware/serial { Command, Port, Side }
@@ -269,9 +268,10 @@ fn Machine.run_batch(edit self, edit other: Machine, edit log: WireLog, limits: 
     or other.line.timing.converter.after(other.line.position) <= @line.position < @line.timing.end()
 
   ahead_from = other.line.timing.cycle_there(other.line.position)
-  var backlog = 0, retries = Retries {}
+  @processor.cpu.end_retries()
+  var backlog = 0
   while backlog < limits.backlog {
-    invariant are_linked(self, other, log) and retries.is_before(@next_cycle())
+    invariant are_linked(self, other, log)
     invariant other.line.position == old other.line.position
       and @line.position >= old @line.position
     invariant 0 <= backlog <= limits.backlog
@@ -285,7 +285,9 @@ fn Machine.run_batch(edit self, edit other: Machine, edit log: WireLog, limits: 
     if cycle >= ahead_from and @line.record_count() > records { backlog += 1 }
     if cycle >= @line.cut() {
       until = min(@line.timing.outages[@line.outage].until.here, @line.timing.end())
-      retries.skip(edit @processor.cpu, @line.outage, until)
+      @processor.cpu.skip_retries(until)
+    } else {
+      @processor.cpu.end_retries()
     }
 
     if @line.record_count() > @write_log_at { @write_log(edit other, edit log, limits) }

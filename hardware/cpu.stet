@@ -3,6 +3,7 @@
 
 must not panic
 
+import ./idle { IdleLoops, page_size }
 import ./serial { Command, busy_code }
 
 pub const memory_size = 1 << 16
@@ -65,19 +66,18 @@ pub data Registers {
 // A handheld crashes on a byte that isn't an opcode.
 pub type Activity = running | halted | crashed
 
-// `cycle` is when the instruction at `registers.pc` starts, or when it halted or crashed. `changes`
-// goes up whenever memory changes, so that a loop that gets nowhere can be recognized.
+// `cycle` is when the instruction at `registers.pc` starts, or when it halted or crashed. `idle`
+// has to be told of each change to memory, so only this module can make one.
 pub type Cpu {
   pub registers: Registers = Registers {},
-  pub memory: Box<Memory>,
+  pub readonly memory: Box<Memory>,
   pub readonly cycle: Int = 0,
   pub readonly activity: Activity = :running,
-  pub changes: u64 = 0,
   countdowns: [u16; countdown_count],
-  last_poll: Poll = no_poll,
-  polled_at: Int = -1,
+  idle: IdleLoops = IdleLoops.new(),
+  last_status: u8 = 0,
 }
-  claim -1 <= @polled_at < @cycle <= max_cycles + 2
+  claim 0 <= @cycle <= max_cycles + 2
 
 // Each loop has a countdown of its turns, by the low bits of its top's address. At 0, it's hot.
 const countdown_count = 1 << 12
@@ -98,12 +98,24 @@ pub fn Cpu.new(program: [u8], warm_up: u16 = default_warm_up) -> Cpu {
 }
 
 // Changes memory from outside, between two runs. Nothing else has to be told: a hot loop's code is
-// checked each time it's used, and a polling loop is only watched within a run.
+// checked each time it's used, and an idle loop is only watched within a run.
 pub fn Cpu.write_bytes(edit self, address: Int, bytes: [u8]) {
   proved require 0 <= address <= memory_size - bytes.size
 
   @memory.value[address..address + bytes.size].copy_from(bytes)
-  @changes = @changes +% 1
+}
+
+// Does a write of the program's own, for a hot loop.
+pub inline fn Cpu.store(edit self, at: u16, value: u8) {
+  write(edit @memory.value, at, value, edit @idle)
+}
+
+// The same, for a run of bytes that's short enough to be in at most two pages.
+pub inline fn Cpu.store_all(edit self, from: u16, bytes: [u8]) {
+  proved require 0 < bytes.size <= min(page_size, memory_size - from)
+
+  @memory.value[from..from + bytes.size].copy_from(bytes)
+  for at in [from, u16(from + bytes.size - 1)] { @idle.note_write(at, 0xff) }
 }
 
 // Starts again from address 0 in `cycle`, with memory as it is.
@@ -111,8 +123,20 @@ pub fn Cpu.reset(edit self, cycle: Int) {
   proved require 0 <= cycle <= max_cycles
 
   (@registers, @activity, @cycle) = (Registers {}, :running, cycle)
-  (@last_poll, @polled_at) = (no_poll, -1)
 }
+
+// Call this after a command that found the cable out, as it is until the cycle `until`. If the
+// program is in an idle loop, it skips the whole rounds that end by then.
+pub inline fn Cpu.skip_retries(edit self, until: Int) {
+  proved require @cycle <= until <= max_cycles
+
+  claim old @cycle <= @cycle <= until and @activity == old @activity
+
+  @cycle += @idle.cycles_to_skip(:retrying, @registers, @memory.value, @cycle, until)
+}
+
+// Call this after any other command, and before a batch.
+pub inline fn Cpu.end_retries(edit self) { @idle.forget(:retrying) }
 
 // Counts cycles whose work has been done some other way, or that change nothing.
 pub inline fn Cpu.skip(edit self, cycles: Int) {
@@ -176,7 +200,6 @@ pub fn Cpu.run(edit self, end: Int, view: View) -> Pause {
   while left > 0 {
     invariant pause == :finished and @activity == :running
     invariant min(end - old @cycle, -2) <= left <= end - old @cycle
-    invariant -1 <= @polled_at < end - left
     decreases left
 
     match memory[pc] {
@@ -191,7 +214,7 @@ pub fn Cpu.run(edit self, end: Int, view: View) -> Pause {
       }
       4 => {  // store
         address = address_at(memory, pc +% 1)
-        write(edit memory, address, a, edit @changes)
+        write(edit memory, address, a, edit @idle)
         step(edit pc, edit left, 3)
       }
       5 => {  // point
@@ -203,7 +226,7 @@ pub fn Cpu.run(edit self, end: Int, view: View) -> Pause {
         step(edit pc, edit left, 1)
       }
       7 => {  // store_x
-        write(edit memory, x, a, edit @changes)
+        write(edit memory, x, a, edit @idle)
         step(edit pc, edit left, 1)
       }
       8 => {  // inc_x
@@ -305,8 +328,8 @@ pub fn Cpu.run(edit self, end: Int, view: View) -> Pause {
       25 => {  // call
         (back, sp) = (pc +% 3, @registers.sp -% 2)
         (pc, left, @registers.sp) = (address_at(memory, pc +% 1), left - 3, sp)
-        write(edit memory, sp, u8.wrap(back), edit @changes)
-        write(edit memory, sp +% 1, u8(back >> 8), edit @changes)
+        write(edit memory, sp, u8.wrap(back), edit @idle)
+        write(edit memory, sp +% 1, u8(back >> 8), edit @idle)
       }
       26 => {  // ret
         (pc, left) = (address_at(memory, @registers.sp), left - 1)
@@ -328,27 +351,24 @@ pub fn Cpu.run(edit self, end: Int, view: View) -> Pause {
 
         is_busy = cycle < view.status.from
         until = if is_busy { min(view.status.from, view.status.until) } else { view.status.until }
-        var skipped = 0
-        if is_busy and is_plain_poll(memory, pc) {
-          skipped = idle_cycles(plain_poll_size, until - cycle, left)
-          if skipped > 0 { (a, flags) = (busy_code, 0) }
-        } else {
-          poll = Poll.new(pc, is_busy, b, c, x, y, @registers.sp, @changes)
-          if poll == @last_poll {
-            skipped = idle_cycles(cycle - @polled_at, until - cycle, left)
-          }
-
-          (@last_poll, @polled_at) = (poll, cycle)
-        }
-
-        if skipped > 0 {
-          (left, @last_poll.place) = (left - skipped, no_poll.place)
-          continue
-        }
-
         a = if is_busy { busy_code } else { view.status.value }
         flags = u32(a)
+        if is_busy and is_plain_poll(memory, pc) {
+          skipped = idle_cycles(plain_poll_size, until - cycle, left)
+          if skipped > 0 {
+            (flags, left) = (0, left - skipped)
+            continue
+          }
+        }
+
         step(edit pc, edit left, 1)
+        if a != @last_status {
+          @last_status = a
+          @idle.forget(:polling)
+        }
+
+        now = Registers { a, b, c, x, y, sp: @registers.sp, pc, is_zero: a == 0 }
+        left -= @idle.cycles_to_skip(:polling, now, memory, cycle + 1, min(until, end))
       }
       31 => {  // wait
         wake = min(min(view.status.from, view.status.until), end)
@@ -359,7 +379,8 @@ pub fn Cpu.run(edit self, end: Int, view: View) -> Pause {
           break
         }
 
-        (a, flags, @last_poll.place) = (view.status.value, u32(view.status.value), no_poll.place)
+        (a, flags) = (view.status.value, u32(view.status.value))
+        @idle.forget(:polling)
         step(edit pc, edit left, 1)
       }
       32 => {  // receive
@@ -368,7 +389,8 @@ pub fn Cpu.run(edit self, end: Int, view: View) -> Pause {
           break
         }
 
-        (a, @last_poll.place) = (view.register.value, no_poll.place)
+        a = view.register.value
+        @idle.forget(:polling)
         step(edit pc, edit left, 1)
       }
       33 => {  // swap_xy
@@ -385,7 +407,7 @@ pub fn Cpu.run(edit self, end: Int, view: View) -> Pause {
   (is_zero, has_carry) = (u8.wrap(flags) == 0, flags > 0xff)
   @registers = Registers { a, b, c, x, y, sp: @registers.sp, pc, is_zero, has_carry }
   @cycle = end - left
-  if pause is not :hot_loop(_) { @last_poll.place = no_poll.place }
+  if pause is not :hot_loop(_) { @idle.forget(:polling) }
   pause
 }
 
@@ -420,26 +442,6 @@ inline fn go_if(
   true
 }
 
-// All that decides what a program does after a `status`, which overwrites `a` and the flags. If
-// it's the same twice running, the program will go round that loop until the status changes.
-pub data Poll { place: u32, registers: u64, changes: u64 }
-
-const no_poll = Poll { place: u32.max_value(), registers: 0, changes: 0 }
-
-inline fn Poll.new(
-  pc: u16,
-  is_busy: Bool,
-  b: u8,
-  c: u8,
-  x: u16,
-  y: u16,
-  sp: u16,
-  changes: u64,
-) -> Poll {
-  registers = (u64(b) << 56) | (u64(c) << 48) | (u64(x) << 32) | (u64(y) << 16) | u64(sp)
-  Poll { place: u32(pc) * 2 + u32(is_busy), registers, changes }
-}
-
 const plain_poll_size = 6
 
 // Whether the `status` at `pc` starts the shortest polling loop, which needs no watching: it's
@@ -460,8 +462,8 @@ inline fn idle_cycles(period: Int, to_change: Int, to_end: Int) -> Int {
   }
 }
 
-inline fn write(edit memory: Memory, at: u16, value: u8, edit changes: u64) {
-  changes = changes +% u64(memory[at] != value)
+inline fn write(edit memory: Memory, at: u16, value: u8, edit idle: IdleLoops) {
+  idle.note_write(at, memory[at] ^ value)
   memory[at] = value
 }
 

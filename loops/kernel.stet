@@ -37,7 +37,6 @@ pub type Kernel {
   x: Place,
   y: Place,
   is_counted: Bool,
-  writes_memory: Bool,
   moving_spans: List<Span>,
   fixed_spans: List<Span>,
   streams: List<Stream>,
@@ -128,7 +127,6 @@ pub fn Kernel.new(memory: Memory, top: u16, bottom: u16) -> Kernel? {
     x: path.x,
     y: path.y,
     is_counted,
-    writes_memory: spans.any(span => span.is_written),
     moving_spans: spans.filter(span => span.base != :fixed),
     fixed_spans,
     streams: planner.streams,
@@ -211,8 +209,8 @@ pub simd fn Kernel.run(edit self, edit cpu: Cpu, end: Int) -> ignorable Int {
   claim 0 <= result <= 1 << 60
 
   simd512.enable()
-  edit r = cpu.registers
-  edit memory = cpu.memory.value
+  var r = cpu.registers
+  memory = cpu.memory.value
 
   // A loop that points x or y at a fixed place must find it there, or the first turn is different.
   if (@x.base == :fixed and r.x != @x.offset) or (@y.base == :fixed and r.y != @y.offset) {
@@ -257,7 +255,7 @@ pub simd fn Kernel.run(edit self, edit cpu: Cpu, end: Int) -> ignorable Int {
   if turns == 0 or not 0 < spent <= end - cpu.cycle { return cost }
 
   for (slot, stream) in @stores {
-    store(columns[slot], edit memory, address_of(stream.place, bases), stream.stride, turns)
+    store(columns[slot], edit cpu, address_of(stream.place, bases), stream.stride, turns)
   }
 
   for outcome in @results {
@@ -273,15 +271,15 @@ pub simd fn Kernel.run(edit self, edit cpu: Cpu, end: Int) -> ignorable Int {
       trace.c_cell => r.c = value
       trace.zero_cell => r.is_zero = value != 0
       trace.carry_cell => r.has_carry = value != 0
-      else => memory[address_of(@streams[cell - first_memory_cell].place, bases)] = value
+      else => cpu.store(address_of(@streams[cell - first_memory_cell].place, bases), value)
     }
   }
 
   if @x.base == :x { r.x = u16.wrap(r.x + turns * @x.offset) }
   if @y.base == :y { r.y = u16.wrap(r.y + turns * @y.offset) }
   if has_ended { r.pc = @after }
+  cpu.registers = r
   cpu.skip(spent)
-  cpu.changes = cpu.changes +% u64(@writes_memory)
   cost
 }
 
@@ -349,10 +347,12 @@ inline fn load(edit column: Column, memory: Memory, from: u16, stride: u16, turn
   }
 }
 
-inline fn store(column: Column, edit memory: Memory, from: u16, stride: u16, turns: Turns) {
+inline fn store(column: Column, edit cpu: Cpu, from: u16, stride: u16, turns: Turns) {
+  proved require turns > 0
+
   if stride == 1 and from <= memory_size - turns {
-    memory[from..from + turns].copy_from(column[..turns])
+    cpu.store_all(from, column[..turns])
   } else {
-    for turn in 0..turns { memory[from +% u16(turn) *% stride] = column[turn] }
+    for turn in 0..turns { cpu.store(from +% u16(turn) *% stride, column[turn]) }
   }
 }

@@ -1,0 +1,198 @@
+// Recognizes an idle loop: one that comes round to the same registers and memory while its port has
+// nothing new to say. The cycles that this takes are its round, which may be many turns.
+//
+// Each time that a loop has used its port, it's compared with a snapshot from an earlier such time.
+// Only the pages of memory that it changes are copied or compared.
+
+must not panic
+
+import hint
+import masks
+import ./cpu { Memory, Registers, max_cycles, memory_size }
+
+type Cycles = Int where 0 <= it <= max_cycles
+type Round = Int where 0 < it <= max_cycles
+
+const page_count = 64
+pub const page_size = memory_size / page_count
+
+// A set of pages, with a bit for each.
+type Pages = u64
+
+// A polling loop is watched at each `status`, for as long as they all read the same and nothing
+// else uses the port. A retrying loop is watched at each command, for as long as the cable is out
+// for them all. A command then replaces all of the port's state, and reaches nobody.
+pub type Kind = polling | retrying
+
+// There's a watch for each Kind. `flipped` isn't 0 for a page that has changed since they were last
+// told. It costs a write less than a set of pages would.
+pub type IdleLoops { watches: [Watch; 2], flipped: [u8; page_count] = [0; page_count] }
+
+pub fn IdleLoops.new() -> IdleLoops { IdleLoops { watches: [Watch {}, Watch {}] } }
+
+// `flipped` has the bits that may have changed at that address.
+pub inline fn IdleLoops.note_write(edit self, at: u16, flipped: u8) {
+  @flipped[at / page_size] |= flipped
+}
+
+// For when the handheld may no longer do what it has been seen to.
+pub inline fn IdleLoops.forget(edit self, kind: Kind) {
+  edit watch = @watches[Int(kind)]
+  (watch.progress, watch.due) = (:unstarted, 0)
+}
+
+// Looks at a handheld that has just used its port, and is now in `cycle`. If it's in an idle loop,
+// this returns the cycles in as many whole rounds as end by the cycle `until`.
+pub inline fn IdleLoops.cycles_to_skip(
+  edit self,
+  kind: Kind,
+  registers: Registers,
+  memory: Memory,
+  cycle: Int,
+  until: Int,
+) -> Int {
+  proved require 0 <= cycle <= until <= max_cycles
+
+  claim 0 <= result <= until - cycle
+
+  // A loop that isn't idle seldom gets past this.
+  edit watch = @watches[Int(kind)]
+  if cycle < watch.due and not watch.snapshot.resembles(registers, memory) { return 0 }
+
+  match watch.progress {
+    :unstarted => watch.progress = :started
+    :started | :searching(_) => @search(kind, registers, memory, cycle)
+    :idle(_) => {}
+  }
+
+  :idle(round) = @watches[Int(kind)].progress else return 0
+  if round > until - cycle { 0 } else { (until - cycle) / round * round }
+}
+
+fn IdleLoops.search(edit self, kind: Kind, registers: Registers, memory: Memory, cycle: Cycles) {
+  hint.no_inline()
+
+  changed = masks.bitmask_x64(page => @flipped[page] != 0)
+  for edit watch in @watches { watch.snapshot.changed |= changed }
+  @flipped = [0; page_count]
+  @watches[Int(kind)].search(registers, memory, cycle)
+}
+
+// A search begins at the second use of the port, and holds the cycle that it began in.
+type Progress = unstarted | started | searching(Cycles) | idle(Round)
+
+// A snapshot has to last a round to be of use, so each lasts longer than the one before.
+//
+// During a search, `due` is when it expires. Otherwise it's 0.
+type Watch { progress: Progress = :unstarted, due: Int = 0, snapshot: Snapshot = Snapshot {} }
+
+const shortest_life = 256
+const longest_life = 1 << 61
+
+inline fn Watch.search(edit self, registers: Registers, memory: Memory, cycle: Cycles) {
+  if @progress is :searching(began) {
+    life = shortest_life + 3 * (cycle - began).clamp(0, longest_life / 4)
+    if @snapshot.compare(registers, memory, cycle, life) is some(round) {
+      (@progress, @due) = (:idle(round), 0)
+      return
+    }
+  } else {
+    @progress = :searching(cycle)
+    @snapshot.retake(registers, memory, cycle, shortest_life, 0)
+  }
+
+  @due = @snapshot.expires
+}
+
+// The handheld as it was in `cycle`. `copies` has its pages that are `saved`, frozen so that copies
+// of a link needn't each have their own. Memory can differ only in the pages that have `changed`.
+//
+// `digest` and `witness` are for telling quickly that it's different. The witness is the address at
+// which memory last differed, such as a counter's.
+type Snapshot {
+  digest: u64 = 0,
+  witness: u16 = 0,
+  witness_byte: u8 = 0,
+  registers: Registers = Registers {},
+  cycle: Cycles = 0,
+  expires: Int = 0,
+  changed: Pages = 0,
+  saved: Pages = 0,
+  copies: Frozen<List<Page>>? = none,
+}
+
+data Page { number: u8, bytes: List<u8> } where number < page_count and bytes.size == page_size
+
+inline fn digest_of(r: Registers) -> u64 {
+  (u64(r.a) << 48) | (u64(r.b) << 40) | (u64(r.c) << 32) | (u64(r.x) << 16) | u64(r.y)
+}
+
+inline fn Snapshot.resembles(self, registers: Registers, memory: Memory) -> Bool {
+  digest_of(registers) == @digest and memory[@witness] == @witness_byte
+}
+
+// Returns the round, if the handheld is just as it was. A new snapshot would last for `life`.
+inline fn Snapshot.compare(
+  edit self,
+  registers: Registers,
+  memory: Memory,
+  cycle: Cycles,
+  life: Int,
+) -> Round? {
+  proved require 0 <= life <= longest_life
+
+  if @resembles(registers, memory) and registers == @registers {
+    if @first_difference(memory) is some((at, byte)) {
+      (@witness, @witness_byte) = (at, byte)
+    } else if @changed & ~@saved == 0 {
+      return Round.of(cycle - @cycle)
+    } else {
+      // It changed a page that wasn't saved, so there's no telling until next time.
+      @retake(registers, memory, cycle, life, @saved | @changed)
+    }
+  }
+
+  if cycle >= @expires { @retake(registers, memory, cycle, life, 0) }
+  none
+}
+
+inline fn Snapshot.retake(
+  edit self,
+  registers: Registers,
+  memory: Memory,
+  cycle: Cycles,
+  life: Int,
+  pages: Pages,
+) {
+  proved require 0 <= life <= longest_life
+
+  (@digest, @witness_byte, @registers) = (digest_of(registers), memory[@witness], registers)
+  (@cycle, @expires, @changed, @saved) = (cycle, cycle + life, 0, pages)
+  @copies = if pages == 0 { none } else { Frozen.of(copy_of(memory, pages)) }
+}
+
+fn copy_of(memory: Memory, pages: Pages) -> List<Page> {
+  var copies = List<Page>(), rest = pages
+  while rest != 0 {
+    decreases rest
+
+    number = masks.first_set_bit(rest)
+    copies.push(Page { number: u8(number), bytes: memory.chunk(number, page_size) })
+    rest = masks.clear_first_set_bit(rest)
+  }
+
+  copies
+}
+
+// The first saved byte that memory no longer has, with its address.
+fn Snapshot.first_difference(self, memory: Memory) -> (u16, u8)? {
+  for page in (try @copies).value {
+    now = memory.chunk(page.number, page_size)
+    if now != page.bytes {
+      at = now.common_prefix(page.bytes).size
+      return (u16(Int(page.number) * page_size + at), page.bytes[at])
+    }
+  }
+
+  none
+}
