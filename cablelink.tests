@@ -142,6 +142,35 @@ test "a listener that's too slow to read its port again still gets the pulses be
   expect run(setup, 1s).left.port == Port { mode: :pulled, offered: 0, register: 3, pulses: 2 }
 }
 
+// The cycles so far that weren't skipped as part of an idle loop.
+fn Link.cycles_run(self, side: Side) -> Int {
+  machine = if side == :left { @engine.left } else { @engine.right }
+  machine.processor.cpu.cycle - machine.processor.cpu.idle.skipped
+}
+
+test "an idle retry is soon skipped, though the program retried for long before it" {
+  // The first loop takes 25.4 million cycles.
+  source = """
+           set 128
+           swap
+    busy:  send
+           set 0
+    pause: count 0
+    tick:  repeat tick
+           add 255
+           jump_nonzero pause
+           swap
+           add 255
+           swap
+           jump_nonzero busy
+    idle:  send
+           jump idle
+    """
+  var link = Link.new(Setup { ..pair(source, "halt"), pulls: [Pull { at: 0s }] })
+  _ = link.advance(1h)
+  expect link.cycles_run(:left) < 25_400_000 + 5_000_000
+}
+
 test "a link keeps nothing of a stretch that's over" {
   var setup = pair("top: send\nwait\njump top", "top: listen\nwait\njump top")
   setup.pulls = List.filled_by(100, at => Pull { at: at * 3ms, lasting: 1us })

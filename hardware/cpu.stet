@@ -73,8 +73,8 @@ pub type Cpu {
   pub readonly memory: Box<Memory>,
   pub readonly cycle: Int = 0,
   pub readonly activity: Activity = :running,
+  pub readonly idle: IdleLoops = IdleLoops.new(),
   countdowns: [u16; countdown_count],
-  idle: IdleLoops = IdleLoops.new(),
   last_status: u8 = 0,
 }
   claim 0 <= @cycle <= max_cycles + 2

@@ -25,8 +25,9 @@ type Pages = u64
 pub type Kind = polling | retrying
 
 // There's a watch for each Kind. `flipped` isn't 0 for a page that has changed since they were last
-// told. It costs a write less than a set of pages would.
-pub type IdleLoops { watches: [Watch; 2], flipped: [u8; page_count] = [0; page_count] }
+// told. It costs a write less than a set of pages would. `skipped` lets a test see how many cycles
+// weren't run.
+pub type IdleLoops { watches: [Watch; 2], flipped: [u8; page_count] = [0; page_count], pub readonly skipped: Int = 0 }
 
 pub fn IdleLoops.new() -> IdleLoops { IdleLoops { watches: [Watch {}, Watch {}] } }
 
@@ -66,7 +67,11 @@ pub inline fn IdleLoops.cycles_to_skip(
   }
 
   :idle(round) = @watches[Int(kind)].progress else return 0
-  if round > until - cycle { 0 } else { (until - cycle) / round * round }
+  if round > until - cycle { return 0 }
+
+  cycles = (until - cycle) / round * round
+  @skipped = @skipped +% cycles
+  cycles
 }
 
 fn IdleLoops.search(edit self, kind: Kind, registers: Registers, memory: Memory, cycle: Cycles) {
