@@ -1,4 +1,6 @@
+import random
 import ./assembler { assemble }
+import ./tests/any_wait { any_idle_loop, longest_busy_turn }
 
 fn pair(left: Str, right: Str) -> Setup {
   Setup {
@@ -169,6 +171,15 @@ test "an idle retry is soon skipped, though the program retried for long before 
   var link = Link.new(Setup { ..pair(source, "halt"), pulls: [Pull { at: 0s }] })
   _ = link.advance(1h)
   expect link.cycles_run(:left) < 25_400_000 + 5_000_000
+}
+
+test "any idle loop is skipped within 5 million cycles, whatever came before it" (seed: u64) {
+  set_time_limit(120s)
+  var rng = random.new(seed)
+  busy_turns = u8(rng.below(160))
+  var link = Link.new(any_idle_loop(edit rng, busy_turns).setup)
+  _ = link.advance(1h)
+  expect link.cycles_run(:left) < Int(busy_turns) * longest_busy_turn + 5_000_000
 }
 
 test "a link keeps nothing of a stretch that's over" {

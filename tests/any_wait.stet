@@ -11,18 +11,20 @@ pub data IdleLoop { setup: Setup, turns: Int }
 
 pub const turn_mark: u16 = 3
 
-// Left waits for good at 1 MHz, and right has halted.
-pub fn any_idle_loop(edit rng: Rng) -> IdleLoop {
+// Left waits for good at 1 MHz, and right has halted. First, left uses its port in the same way for
+// `busy_turns` of a loop that isn't idle.
+pub fn any_idle_loop(edit rng: Rng, busy_turns: u8 = 0) -> IdleLoop {
   is_retry = rng.chance(0.5)
   turns = if rng.chance(0.3) { 256 } else { 1 }
   var parts = List.filled_by(rng.below(4), at => any_undone_work(edit rng, at, 250 / turns + 3))
   if turns > 1 { parts.push(any_counter(edit rng)) }
-  parts.push(if is_retry { any_retry(edit rng) } else { any_poll(edit rng) })
+  use_port = if is_retry { any_retry(edit rng) } else { any_poll(edit rng) }
+  parts.push(use_port)
   rng.shuffle(edit parts)
 
   history =
     one_of(edit rng, ["", "", "set 17\nwarm: count 0\ncall pause\nadd 255\njump_nonzero warm"])
-  start = "{history}\n{one_of(edit rng, ["", "listen"])}"
+  start = "{history}\n{one_of(edit rng, ["", "listen"])}\n{busy_loop(use_port, busy_turns)}"
   setup = Setup {
     left: Handheld { program: program_of(start, parts), hertz: 1_000_000 },
     right: Handheld { program: [], hertz: 1_000_000 },
@@ -30,6 +32,26 @@ pub fn any_idle_loop(edit rng: Rng) -> IdleLoop {
   }
 
   IdleLoop { setup, turns }
+}
+
+pub const longest_busy_turn = 200_000
+
+fn busy_loop(use_port: Str, turns: u8) -> Text {
+  if turns == 0 { return "" }
+
+  """
+    busy:  {use_port}
+           set 0
+    spell: count 0
+    tick:  repeat tick
+           add 255
+           jump_nonzero spell
+           load 0x302
+           add 1
+           store 0x302
+           compare {turns}
+           jump_nonzero busy
+    """
 }
 
 // Both wait in loops that are idle, or that only look it for a while. The cable is often out.
