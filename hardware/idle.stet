@@ -27,7 +27,11 @@ pub type Kind = polling | retrying
 // There's a watch for each Kind. `flipped` isn't 0 for a page that has changed since they were last
 // told. It costs a write less than a set of pages would. `skipped` lets a test see how many cycles
 // weren't run.
-pub type IdleLoops { watches: [Watch; 2], flipped: [u8; page_count] = [0; page_count], pub readonly skipped: Int = 0 }
+pub type IdleLoops {
+  watches: [Watch; 2],
+  flipped: [u8; page_count] = [0; page_count],
+  pub readonly skipped: Int = 0,
+}
 
 pub fn IdleLoops.new() -> IdleLoops { IdleLoops { watches: [Watch {}, Watch {}] } }
 
@@ -58,7 +62,11 @@ pub inline fn IdleLoops.cycles_to_skip(
 
   // A loop that isn't idle seldom gets past this.
   edit watch = @watches[Int(kind)]
-  if cycle < watch.due and not watch.snapshot.resembles(registers, memory) { return 0 }
+  if cycle < watch.due
+      and not watch.recent.resembles(registers, memory)
+      and not watch.distant.resembles(registers, memory) {
+    return 0
+  }
 
   match watch.progress {
     :unstarted => watch.progress = :started
@@ -78,7 +86,11 @@ fn IdleLoops.search(edit self, kind: Kind, registers: Registers, memory: Memory,
   hint.no_inline()
 
   changed = masks.bitmask_x64(page => @flipped[page] != 0)
-  for edit watch in @watches { watch.snapshot.changed |= changed }
+  for edit watch in @watches {
+    watch.recent.changed |= changed
+    watch.distant.changed |= changed
+  }
+
   @flipped = [0; page_count]
   @watches[Int(kind)].search(registers, memory, cycle)
 }
@@ -86,27 +98,38 @@ fn IdleLoops.search(edit self, kind: Kind, registers: Registers, memory: Memory,
 // A search begins at the second use of the port, and holds the cycle that it began in.
 type Progress = unstarted | started | searching(Cycles) | idle(Round)
 
-// A snapshot has to last a round to be of use, so each lasts longer than the one before.
+// A snapshot has to last a round to be of use, so each lasts longer than the one before. But one
+// from before the loop began is useless for as long as it lasts. So `recent` lasts at most
+// `longest_recent`, and `distant` is there for the rounds that are longer.
 //
-// During a search, `due` is when it expires. Otherwise it's 0.
-type Watch { progress: Progress = :unstarted, due: Int = 0, snapshot: Snapshot = Snapshot {} }
+// During a search, `due` is when the first of them expires. Otherwise it's 0.
+type Watch {
+  progress: Progress = :unstarted,
+  due: Int = 0,
+  recent: Snapshot = Snapshot {},
+  distant: Snapshot = Snapshot {},
+}
 
 const shortest_life = 256
+const longest_recent = 1 << 22
 const longest_life = 1 << 61
 
 inline fn Watch.search(edit self, registers: Registers, memory: Memory, cycle: Cycles) {
   if @progress is :searching(began) {
     life = shortest_life + 3 * (cycle - began).clamp(0, longest_life / 4)
-    if @snapshot.compare(registers, memory, cycle, life) is some(round) {
-      (@progress, @due) = (:idle(round), 0)
+    round = @recent.compare(registers, memory, cycle, min(life, longest_recent))
+      else @distant.compare(registers, memory, cycle, life)
+    if round is some(cycles) {
+      (@progress, @due) = (:idle(cycles), 0)
       return
     }
   } else {
     @progress = :searching(cycle)
-    @snapshot.retake(registers, memory, cycle, shortest_life, 0)
+    @recent.retake(registers, memory, cycle, shortest_life, 0)
+    (@distant.digest, @distant.expires) = (no_digest, cycle + longest_recent)
   }
 
-  @due = @snapshot.expires
+  @due = min(@recent.expires, @distant.expires)
 }
 
 // The handheld as it was in `cycle`. `copies` has its pages that are `saved`, frozen so that copies
@@ -115,7 +138,7 @@ inline fn Watch.search(edit self, registers: Registers, memory: Memory, cycle: C
 // `digest` and `witness` are for telling quickly that it's different. The witness is the address at
 // which memory last differed, such as a counter's.
 type Snapshot {
-  digest: u64 = 0,
+  digest: u64 = no_digest,
   witness: u16 = 0,
   witness_byte: u8 = 0,
   registers: Registers = Registers {},
@@ -127,6 +150,9 @@ type Snapshot {
 }
 
 data Page { number: u8, bytes: List<u8> } where number < page_count and bytes.size == page_size
+
+// No registers have this one, so a snapshot that has it resembles nothing.
+const no_digest = u64.max_value()
 
 inline fn digest_of(r: Registers) -> u64 {
   (u64(r.a) << 48) | (u64(r.b) << 40) | (u64(r.c) << 32) | (u64(r.x) << 16) | u64(r.y)

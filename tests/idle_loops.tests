@@ -115,6 +115,17 @@ test "a poll is skipped though its delay routine was hot before it" {
   expect (left.registers.c, left.registers.sp) == (105, 0xfffc)
 }
 
+test "a loop that takes millions of cycles to come round is skipped too" {
+  // A turn takes 100 cycles, and 65,536 of them bring `x` and 0x200 back.
+  source = "top: inc_x\nload 0x200\nadd 1\nstore 0x200\ncount 28\ntick: repeat tick\nnop"
+  var setup = unplugged(pair("{source}\n{each("status", "send")}\njump top"))
+  setup.left.hertz = 1_000_000
+  turns = 123_456_789_012
+  left = cablelink.run(setup, turns * 100us).left
+  expect (left.cycle, left.registers.pc) == (100 * turns, 0)
+  expect (left.registers.x, left.memory[0x200]) == (u16.wrap(turns), u8.wrap(turns))
+}
+
 // Runs single cycles until left's next turn is about to start.
 fn go_to_next_turn(edit plain: lockstep.Link) {
   loop {
