@@ -182,6 +182,44 @@ test "any idle loop is skipped within 5 million cycles, whatever came before it"
   expect link.cycles_run(:left) < Int(busy_turns) * longest_busy_turn + 5_000_000
 }
 
+// Each side's loop comes round after 256 turns of 8 cycles.
+fn talkers_unplugged() -> Link {
+  setup =
+    pair("top: add 7\nsend\nwait\nreceive\njump top", "top: add 7\nlisten\nwait\nreceive\njump top")
+  Link.new(Setup { ..setup, pulls: [Pull { at: 0s }] })
+}
+
+fn Link.play(edit self, frames: Int) -> List<Event> {
+  var log = List<Event>()
+  for _ in 0..frames { log.append(@advance(16_667us)) }
+  log
+}
+
+fn place(state: State) -> (Int, u16, Mode, u8) {
+  (state.cycle, state.registers.pc, state.port.mode, state.port.register)
+}
+
+test "ten minutes of frames with the cable out run only what's left over of a round" {
+  var link = talkers_unplugged()
+  expect link.play(36_000) == [:unplugged(0s)]
+  expect place(link.state(:left)) == (2_516_632_732, 4, :pulled, 12)
+  expect place(link.state(:right)) == (2_514_050_280, 0, :pulled, 75)
+
+  // A frame is 34 rounds, and 274 cycles on the left or 203 on the right.
+  for side in Side.all { expect link.cycles_run(side) < 36_000 * 300 }
+}
+
+test "so they do with a write and a reset in the middle" {
+  var link = talkers_unplugged()
+  expect link.play(18_000) == [:unplugged(0s)]
+  link.write(:left, 1, [9])
+  link.reset(:right)
+  expect link.play(18_000) == []
+  expect place(link.state(:left)) == (2_516_632_732, 4, :pulled, 160)
+  expect place(link.state(:right)) == (2_514_050_280, 4, :pulled, 169)
+  for side in Side.all { expect link.cycles_run(side) < 36_000 * 300 }
+}
+
 test "a link keeps nothing of a stretch that's over" {
   var setup = pair("top: send\nwait\njump top", "top: listen\nwait\njump top")
   setup.pulls = List.filled_by(100, at => Pull { at: at * 3ms, lasting: 1us })

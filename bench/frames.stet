@@ -80,6 +80,7 @@ fn main() {
   }
 
   time("talking", talkers())
+  time("cable out", Setup { ..talkers(), pulls: [Pull { at: 0s }] })
   pulls = List.filled_by(100_000, at => Pull { at: at * 6ms, lasting: 10us })
   time("100,000 pulls", Setup { ..talkers(), pulls })
   time("usual work", session(:sleeping, :usual, 512, frames * frame))
