@@ -1,6 +1,7 @@
 import random
 import ./assembler { assemble }
 import ./tests/any_wait { any_idle_loop, longest_busy_turn }
+import ./tests/lockstep
 
 fn pair(left: Str, right: Str) -> Setup {
   Setup {
@@ -218,6 +219,31 @@ test "so they do with a write and a reset in the middle" {
   expect place(link.state(:left)) == (2_516_632_732, 4, :pulled, 160)
   expect place(link.state(:right)) == (2_514_050_280, 4, :pulled, 169)
   for side in Side.all { expect link.cycles_run(side) < 36_000 * 300 }
+}
+
+test "no advance has to find an idle loop again, if nothing has disturbed it" (seed: u64) {
+  var rng = random.new(seed)
+  for _ in 0..3 {
+    sample = any_idle_loop(edit rng)
+    var link = Link.new(sample.setup), plain = lockstep.Link.new(sample.setup)
+    round = sample.measure_round(edit plain)
+    _ = link.advance(1h)
+
+    for _ in 0..10 {
+      match rng.below(5) {
+        0 => link.write(:left, 0x200, link.state(:left).memory[0x200..0x1000])
+        1 => link.write(:right, 0x200, [u8(rng.below(256))])
+        2 => link.reset(:right)
+        else => {}
+      }
+
+      // It runs up to its port, and what's left over at the end. A poll also stops after the
+      // scheduler's 4,000 quiet cycles.
+      before = link.cycles_run(:left)
+      _ = link.advance(rng.below(1_000_000) * 1us)
+      expect link.cycles_run(:left) - before <= 2 * round / sample.turns + round + 4000
+    }
+  }
 }
 
 test "a link keeps nothing of a stretch that's over" {

@@ -3,13 +3,31 @@
 import cablelink { Handheld, Pull, Setup }
 import random { Rng }
 import ./cases { Case }
+import ./lockstep
 import ../assembler { assemble }
 
 // Its loop has the `nop` at `turn_mark` in each turn, and every turn takes as long. From the second
 // on, the handheld comes round to the same registers and memory after `turns` of them.
 pub data IdleLoop { setup: Setup, turns: Int }
 
-pub const turn_mark: u16 = 3
+const turn_mark: u16 = 3
+
+// Runs single cycles until the loop has settled, and returns the cycles that it takes to come
+// round.
+pub fn IdleLoop.measure_round(self, edit plain: lockstep.Link) -> Int {
+  for _ in 0..2 { go_to_next_turn(edit plain) }
+  start = plain.time
+  go_to_next_turn(edit plain)
+  (plain.time - start).micros() * @turns
+}
+
+fn go_to_next_turn(edit plain: lockstep.Link) {
+  loop {
+    _ = plain.advance(1us)
+    state = plain.state(:left)
+    if state.registers.pc == turn_mark and state.cycle == plain.time.micros() { return }
+  }
+}
 
 // Left waits for good at 1 MHz, and right has halted. First, left uses its port in the same way for
 // `busy_turns` of a loop that isn't idle.

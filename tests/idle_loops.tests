@@ -3,7 +3,7 @@
 
 import cablelink { Event, Handheld, Link, Pull, Setup, State, Swap }
 import random
-import ./any_wait { IdleLoop, any_idle_loop, turn_mark }
+import ./any_wait { IdleLoop, any_idle_loop }
 import ./lockstep
 import ../assembler { assemble }
 
@@ -126,23 +126,10 @@ test "a loop that takes millions of cycles to come round is skipped too" {
   expect (left.registers.x, left.memory[0x200]) == (u16.wrap(turns), u8.wrap(turns))
 }
 
-// Runs single cycles until left's next turn is about to start.
-fn go_to_next_turn(edit plain: lockstep.Link) {
-  loop {
-    _ = plain.advance(1us)
-    state = plain.state(:left)
-    if state.registers.pc == turn_mark and state.cycle == plain.time.micros() { return }
-  }
-}
-
 // What single cycles would give for left. They needn't run the whole rounds, which change nothing.
 fn plain_state_after(sample: IdleLoop, duration: Duration) -> State {
   var plain = lockstep.Link.new(sample.setup)
-  for _ in 0..2 { go_to_next_turn(edit plain) }
-  start = plain.time
-  go_to_next_turn(edit plain)
-
-  round = (plain.time - start).micros() * sample.turns
+  round = sample.measure_round(edit plain)
   cycles = (duration - plain.time).micros()
   _ = plain.advance(cycles % round * 1us)
   State { ..plain.state(:left), cycle: plain.state(:left).cycle + cycles / round * round }
