@@ -268,7 +268,6 @@ fn Machine.run_batch(edit self, edit other: Machine, edit log: WireLog, limits: 
     or other.line.timing.converter.after(other.line.position) <= @line.position < @line.timing.end()
 
   ahead_from = other.line.timing.cycle_there(other.line.position)
-  @processor.cpu.end_retries()
   var backlog = 0
   while backlog < limits.backlog {
     invariant are_linked(self, other, log)

@@ -97,12 +97,15 @@ pub fn Cpu.new(program: [u8], warm_up: u16 = default_warm_up) -> Cpu {
   Cpu { memory, countdowns: [warm_up; countdown_count] }
 }
 
-// Changes memory from outside, between two runs. Nothing else has to be told: a hot loop's code is
-// checked each time it's used, and an idle loop is only watched within a run.
+// Changes memory from outside, between two runs. A hot loop needn't be told, since its code is
+// checked each time it's used.
 pub fn Cpu.write_bytes(edit self, address: Int, bytes: [u8]) {
   proved require 0 <= address <= memory_size - bytes.size
 
-  @memory.value[address..address + bytes.size].copy_from(bytes)
+  edit target = @memory.value[address..address + bytes.size]
+  if target != bytes { @idle.forget_both() }
+
+  target.copy_from(bytes)
 }
 
 // Does a write of the program's own, for a hot loop.
@@ -123,6 +126,7 @@ pub fn Cpu.reset(edit self, cycle: Int) {
   proved require 0 <= cycle <= max_cycles
 
   (@registers, @activity, @cycle) = (Registers {}, :running, cycle)
+  @idle.forget_both()
 }
 
 // Call this after a command that found the cable out, as it is until the cycle `until`. If the
@@ -135,7 +139,7 @@ pub inline fn Cpu.skip_retries(edit self, until: Int) {
   @cycle += @idle.cycles_to_skip(:retrying, @registers, @memory.value, @cycle, until)
 }
 
-// Call this after any other command, and before a batch.
+// Call this after any other command.
 pub inline fn Cpu.end_retries(edit self) { @idle.forget(:retrying) }
 
 // Counts cycles whose work has been done some other way, or that change nothing.
@@ -339,6 +343,7 @@ pub fn Cpu.run(edit self, end: Int, view: View) -> Pause {
         opcode = memory[pc]
         pause =
           :gave(if opcode == 27 { :send(a) } else if opcode == 28 { :listen(a) } else { :stop })
+        @idle.forget(:polling)
         step(edit pc, edit left, 1)
         break
       }
@@ -407,7 +412,6 @@ pub fn Cpu.run(edit self, end: Int, view: View) -> Pause {
   (is_zero, has_carry) = (u8.wrap(flags) == 0, flags > 0xff)
   @registers = Registers { a, b, c, x, y, sp: @registers.sp, pc, is_zero, has_carry }
   @cycle = end - left
-  if pause is not :hot_loop(_) { @idle.forget(:polling) }
   pause
 }
 

@@ -2,7 +2,8 @@
 // nothing new to say. The cycles that this takes are its round, which may be many turns.
 //
 // Each time that a loop has used its port, it's compared with a snapshot from an earlier such time.
-// Only the pages of memory that it changes are copied or compared.
+// Only the pages of memory that it changes are copied or compared. Once its round is known, whole
+// rounds can be skipped from any point of it, in any later batch, until something disturbs it.
 
 must not panic
 
@@ -44,6 +45,11 @@ pub inline fn IdleLoops.note_write(edit self, at: u16, flipped: u8) {
 pub inline fn IdleLoops.forget(edit self, kind: Kind) {
   edit watch = @watches[Int(kind)]
   (watch.progress, watch.due) = (:unstarted, 0)
+}
+
+// For a change that the program didn't make itself.
+pub fn IdleLoops.forget_both(edit self) {
+  for kind in Kind.all { @forget(kind) }
 }
 
 // Looks at a handheld that has just used its port, and is now in `cycle`. If it's in an idle loop,

@@ -115,6 +115,44 @@ test "a poll is skipped though its delay routine was hot before it" {
   expect (left.registers.c, left.registers.sp) == (105, 0xfffc)
 }
 
+test "a write, a reset or the cable's return is seen by a loop that's known to be idle" {
+  // It comes round after 256 turns, once it has counted 0x200 down to 0.
+  var setup = unplugged(pair("""
+           set 40
+           store 0x200
+    top:   load 0x202
+           add 1
+           store 0x202
+           {each("status", "send\nwait")}
+           load 0x200
+           compare 0
+           jump_zero top
+           add 255
+           store 0x200
+           jump top
+    """))
+  setup.cycles_per_pulse = 3
+  var link = Link.new(setup), plain = lockstep.Link.new(setup)
+  expect link.advance(20ms) == plain.advance(20ms)
+  match each("write", "reset", "plug in") {
+    "write" => {
+      link.write(:left, 0x200, [200])
+      plain.write(:left, 0x200, [200])
+    }
+    "reset" => {
+      link.reset(:left)
+      plain.reset(:left)
+    }
+    else => {
+      link.plug_in()
+      plain.plug_in()
+    }
+  }
+
+  expect link.advance(20ms) == plain.advance(20ms)
+  expect link.state(:left) == plain.state(:left)
+}
+
 test "a loop that takes millions of cycles to come round is skipped too" {
   // A turn takes 100 cycles, and 65,536 of them bring `x` and 0x200 back.
   source = "top: inc_x\nload 0x200\nadd 1\nstore 0x200\ncount 28\ntick: repeat tick\nnop"
