@@ -193,6 +193,45 @@ test "so it does when a polling loop or a retry is nearly idle" {
   expect_same_as_plain(sample, warm_up: 5)
 }
 
+test "so it does when all that changes is one byte that a hot loop writes, on either page" {
+  source = """
+          set 1
+          store {each(0x3fe, 0x401)}
+    top:  point 0x3f0
+          count 40
+    next: load_x
+          compare 0
+          jump_zero same
+          add 2
+    same: store_x
+          inc_x
+          repeat next
+          status
+          jump top
+    """
+  expect_same_as_plain(alone(source, 10ms), warm_up: 5)
+}
+
+test "so it does when a poll counts for millions of cycles, and then sends and starts again" {
+  source = """
+    top:  send
+          wait
+    poll: count 20
+    tick: repeat tick
+          status
+          load 0x200
+          add 1
+          store 0x200
+          jump_nonzero poll
+          load 0x201
+          add 1
+          store 0x201
+          jump_nonzero poll
+          jump top
+    """
+  expect_same_as_plain(alone(source, 4s))
+}
+
 test "so it does in generated waits, whose inner loops are soon hot" (seed: u64) {
   var rng = random.new(seed)
   sample = any_waiting_case(edit rng)

@@ -160,13 +160,14 @@ fn any_undone_work(edit rng: Rng, at: Int, most: Int) -> Text {
   }
 }
 
-// It comes round within 256 turns.
+// It comes round within 256 turns. The second kind changes two bytes by turns.
 fn any_counter(edit rng: Rng) -> Text {
-  (address, step) = (any_address(edit rng), [1, 7, 64, 128][rng.below(4)])
-  if rng.chance(0.3) {
-    "swap\nadd {step}\nswap"
-  } else {
-    "load {address}\nadd {step}\nstore {address}"
+  (address, other) = (any_address(edit rng), any_address(edit rng))
+  step = [1, 7, 64, 128][rng.below(4)]
+  match rng.below(4) {
+    0 => "swap\nadd {step}\nswap"
+    1 => "load {address}\nswap\nload {other}\nadd 128\nstore {address}\nset 0\nswap\nstore {other}"
+    else => "load {address}\nadd {step}\nstore {address}"
   }
 }
 
