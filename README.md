@@ -114,6 +114,7 @@ bench/frames.stet plays ten minutes, as 36,000 advances of 16,667 µs. These are
 |-|-:|-:|-:|
 | Unbroken traffic, with 5,520,276 entries | 117 ms | 154 ms | 319 ms |
 | The same with 100,000 pulls | 231 ms | 234 ms | 352 ms |
+| The same with the cable out | under 1 ms | 53 ms | 188 ms |
 | Trading with `usual` work (see Speed) | 123 ms | 148 ms | 325 ms |
 | Trading with `irregular` work | 563 ms | 678 ms | 938 ms |
 
@@ -132,7 +133,7 @@ Each port has an 8-bit shift register. One side gives `send`, and its port then 
 
 The register can be read at any time, so it may hold half of each byte: check the status first. A port that's sending ignores commands. A listener obeys them at once, even in mid-byte.
 
-The log has every `pulse`, then each byte's ending (`swapped`, `unanswered` or `cut_off`), and each time that the cable is `unplugged` or `plugged_in`. A run keeps it whole, with no limit, so use a link if it won't fit in memory. An hour of unbroken traffic takes about 600 MB at 4 MHz and 512 cycles a pulse, and faster pulses take more in proportion.
+The log has every `pulse`, then each byte's ending (`swapped`, `unanswered` or `cut_off`), and each time that the cable is `unplugged` or `plugged_in`. It has no limit, in a run or in one advance. An hour of unbroken traffic takes about 600 MB at 4 MHz and 512 cycles a pulse, and faster pulses take more in proportion. If it won't fit in memory, a link helps only if your advances are short. With `p: send`, `jump p` on both sides, at 4,194,304 Hz and 1 cycle a pulse, 10 s takes 1.5 GB as one advance, and under 15 MB as 600 frames.
 
 ## The handheld
 It has 64 KiB of memory with the program at 0, the bytes `a`, `b` and `c`, the pointers `x` and `y`, a stack that grows down from the top, and zero and carry flags. Everything starts at zero, and arithmetic and addresses wrap. An instruction takes one cycle for each of its bytes, and does its work in the first. Below, `n` is a byte, `addr` is two with the low one first, and `*` marks those that set both flags.
@@ -161,7 +162,7 @@ The one that's ahead leaves its commands for the other, and reads its port as if
 ## Speed
 None of these changes a result or the number of switches:
 - A transfer is worked out whole, and not a pulse at a time (engine/).
-- A loop that retries while the cable is out is skipped if its turns change nothing. So is one that polls, if its only use of the port is a single `status`.
+- An idle loop is skipped (see below).
 - A hot loop that doesn't use the port runs up to 256 turns side by side, with its branches and calls (loops/). Its pointers have to move alike in every turn, and it mustn't write to its own code. Anything else is interpreted.
 - When both handhelds have a lot to compute, they do it at once on two cores. `STET_CORES=1` prevents that.
 
@@ -183,6 +184,17 @@ bench/main.stet runs 10 emulated seconds. Alternating single cycles takes 83.8 m
 | Trading 10,000 bytes with `wait` | 10,223 | 2 ms |
 | The same, by polling | 20,404 | 2 ms |
 | Polling, with a pulse every 8 cycles | 1,047,502 | 110 ms |
+
+### Idle loops
+A loop that retries while the cable is out is idle if it comes round to the same registers and memory, whatever it wrote on the way. So is one that polls, if it uses its port only for `status`. An idle loop is skipped, whatever the program did before it, so waiting a year takes no longer than waiting a minute.
+
+There's no limit on how much a turn may write, or on how many turns it takes to come round. A loop that counts its tries in a byte comes round after 256, and those make one *round*. These are the limits:
+- **A loop is run until it's recognized.** That takes a few rounds, and at most 4,194,304 cycles more if the program was polling or retrying in another loop just before. If a round is itself longer than that, the extra can be three times as long as the other loop ran.
+- **Only whole rounds are skipped.** Each advance runs what's left over, which is up to a round, and for a poll up to a few. With the cable out, the first session above has a round of 2,048 cycles, so a frame takes from 1 to 10 µs, by how its length divides.
+- **A link remembers an idle loop until it's disturbed.** It's recognized afresh after a reset of that handheld, a write that changes its memory, or a change in what its port does.
+- **Switches aren't skipped.** If both handhelds listen and poll with the cable in, either could send next, so they switch about once a byte's time. An hour of that is 3.7 million switches, and takes 0.1 s.
+
+To recognize a loop, it keeps up to four copies of each 1 KiB page that the loop changes.
 
 ## What's proved, and what's tested
 In short, it's proved that the emulator can't panic or hang. For transfers, and for matching single cycles, the main steps are proved one at a time, and whole runs are only tested. The headings number the rules as NOTES.md does.
@@ -219,9 +231,13 @@ Two parts are proved:
 
 The rule as a whole is only tested, against an independent plain version (tests/lockstep.stet), on generated programs, clocks and pulls. That includes skipping idle loops, running turns side by side and using two cores.
 - test/soak.sh compares 600 generated runs of up to 250 ms, and up to 5,000 cycles a pulse, in an optimized build with vectors and two cores. It fails if too few of them reach a hot loop, a second core, a full backlog or a swap. It also generates 18,000 loops, and holds those that can run side by side to the plain processor.
+- Generated loops that are idle, or only nearly, are played against single cycles with writes, resets, pulls and rewinds, and against the plain scheduler for their switches. test/soak.sh plays 6,000 of them.
 - test/sessions.sh holds the benchmark's long sessions to the plain scheduler's answers.
 
 Those use only vector instructions that the machine has, and test/soak.sh runs again without AVX-512.
+
+### Idle loops (rules 11 and 12)
+Both rules are only tested. tests/idle_loops.tests runs generated idle loops for a year, and holds them to where single cycles would be. cablelink.tests bounds the cycles that are run before one is recognized, and in each advance after that. The real times were measured by hand.
 
 ### No needless switch (rule 5)
 It's proved that a batch doesn't end until its handheld has finished or is ahead of the other. That it goes as far as it can is only tested. In generated runs, the engine stops at the same cycle as the plain scheduler in tests/plain, at every switch. At each of that one's switches in a short run, a test finds something that the other handheld could have done to change the read. Another checks that a backlog never overflows, and stops a handheld only when it's full.
@@ -248,7 +264,7 @@ These are the tests:
 - tests/play.stet makes generated advances, pulls, writes, resets and rewinds on a link and on single cycles, and compares them after each advance. If it made no writes or resets, it also compares the whole with one run. test/soak.sh does that with its long runs too.
 - A resumed engine switches as often as the plain scheduler does, after each advance, with or without resets.
 - tests/port_rules.tests resets both sides at random. It checks that no program is told `done` with a wrong byte, that the log ends every byte, and that later bytes get through.
-- test/frames.sh holds the four sessions above to one run, and test/readme.sh runs this page's examples.
+- test/frames.sh holds the five sessions above to one run, and test/readme.sh runs this page's examples.
 
 A test checks that old entries, transfers and pulls don't pile up in a link. Its time and its peak memory were measured by hand.
 
