@@ -7,7 +7,6 @@
 
 must not panic
 
-import hint
 import masks
 import ./cpu { Memory, Registers, max_cycles, memory_size }
 
@@ -89,8 +88,6 @@ pub inline fn IdleLoops.cycles_to_skip(
 }
 
 fn IdleLoops.search(edit self, kind: Kind, registers: Registers, memory: Memory, cycle: Cycles) {
-  hint.no_inline()
-
   changed = masks.bitmask_x64(page => @flipped[page] != 0)
   for edit watch in @watches {
     watch.recent.changed |= changed
@@ -101,7 +98,8 @@ fn IdleLoops.search(edit self, kind: Kind, registers: Registers, memory: Memory,
   @watches[Int(kind)].search(registers, memory, cycle)
 }
 
-// A search begins at the second use of the port, and holds the cycle that it began in.
+// A search holds the cycle that it began in. That's at the second use of the port, so a loop that's
+// forgotten in each turn never pays for a snapshot.
 type Progress = unstarted | started | searching(Cycles) | idle(Round)
 
 // A snapshot has to last a round to be of use, so each lasts longer than the one before. But one
@@ -118,7 +116,7 @@ type Watch {
 
 const shortest_life = 256
 const longest_recent = 1 << 22
-const longest_life = 1 << 61
+const longest_life = 1 << 61  // This only keeps `expires` from overflowing.
 
 inline fn Watch.search(edit self, registers: Registers, memory: Memory, cycle: Cycles) {
   if @progress is :searching(began) {
