@@ -234,7 +234,7 @@ The rule as a whole is only tested, against an independent plain version (tests/
 - Generated loops that are idle, or only nearly, are played against single cycles with writes, resets, pulls and rewinds, and against the plain scheduler for their switches. test/soak.sh plays 6,000 of them.
 - test/sessions.sh holds the benchmark's long sessions to the plain scheduler's answers.
 
-Those use only vector instructions that the machine has, and test/soak.sh runs again without AVX-512.
+Those use only vector instructions that the machine has, and test/soak_without_avx512.sh does the soak again without AVX-512.
 
 ### Idle loops (rules 11 and 12)
 Both rules are only tested. tests/idle_loops.tests runs generated idle loops for a year, and holds them to where single cycles would be. cablelink.tests bounds the cycles that are run before one is recognized, and in each advance after that. The real times were measured by hand.
