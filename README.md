@@ -197,9 +197,9 @@ There's no limit on how much a turn may write, or on how many turns it takes to 
 To recognize a loop, it keeps up to four copies of each 1 KiB page that the loop changes.
 
 ## What's proved, and what's tested
-In short, it's proved that the emulator can't panic or hang. For transfers, and for matching single cycles, the main steps are proved one at a time, and whole runs are only tested. The headings number the rules as NOTES.md does.
+In short, it's proved that the emulator can't panic or hang. For transfers, and for matching single cycles, the main steps are proved one at a time, and whole runs are only tested.
 
-### No crash or hang (rule 6)
+### No crash or hang
 It's proved that `run`, `assemble` and a link's calls can't panic and always end, whatever they're given and in any order. That covers the interpreter, loops/ and engine/. It doesn't say how long a run takes, or that its log fits in memory.
 
 For hot loops, that rests on checks at run time. A loop's plan is checked when it's made, and the cycles that it counts are checked on every call. If a check fails, or planning would recurse more than 600 deep, the loop is interpreted. Those checks rule out a panic or a hang, but not a wrong answer.
@@ -209,7 +209,7 @@ Your own function that calls them can claim `terminates` and `never panics excep
 ### A run goes to its end
 It's proved that `run` fails only if a program is larger than memory, a time is negative, or a clock would count more than 2^62 cycles. Otherwise each handheld comes back halted, crashed, or with no instruction left that starts before the duration has passed.
 
-### Transfers (rules 2 to 4)
+### Transfers
 A run keeps a record of each side's sends and listens, and works out the ports and the log from those. These are proved of the code that does so (engine/ and proved.stet):
 - A send pairs with at most one listen, and a listen with at most one send. If its partner is on record, it's found.
 - A sender and its listener are told `done` on the same condition, at the same pulse, and each then has exactly the byte that the other offered.
@@ -220,11 +220,11 @@ A run keeps a record of each side's sends and listens, and works out the ports a
 - As far as the log has been written, it says `swapped` for just the sends that were completed, with both bytes.
 - Dropping old records takes no partner from a send that's left, or from a port that's still listening.
 
-Rules 2 to 4 are also proved of a plain pair of shift registers (hardware/serial.stet). A run uses a formula in their place. Given how many pulses the listener answered, that formula is proved to give what they would hold at each pulse, and after a pull.
+The rules of a transfer are also proved of a plain pair of shift registers (hardware/serial.stet). A run uses a formula in their place. Given how many pulses the listener answered, that formula is proved to give what they would hold at each pulse, and after a pull.
 
-Each of those proofs is about one step. What joins the steps into a run is only tested: that your settings and each command reach the records, that an instruction reads what was worked out for it, and that the log gets through every send. tests/port_rules.tests checks rules 2 to 4 from inside the programs of whole runs.
+Each of those proofs is about one step. What joins the steps into a run is only tested: that your settings and each command reach the records, that an instruction reads what was worked out for it, and that the log gets through every send. tests/port_rules.tests checks those rules from inside the programs of whole runs.
 
-### The same result as single cycles (rule 1)
+### The same result as single cycles
 Two parts are proved:
 - It's safe to run ahead. Once a read of the port is taken as certain, no command from the handheld that's behind can change it, or make it uncertain again.
 - One clock's cycles are converted to the other's exactly, even in a tie.
@@ -236,13 +236,13 @@ The rule as a whole is only tested, against an independent plain version (tests/
 
 Those use only vector instructions that the machine has, and test/soak_without_avx512.sh does the soak again without AVX-512.
 
-### Idle loops (rules 11 and 12)
-Both rules are only tested. tests/idle_loops.tests runs generated idle loops for a year, and holds them to where single cycles would be. cablelink.tests bounds the cycles that are run before one is recognized, and in each advance after that. The real times were measured by hand.
+### Idle loops
+That skipping a loop changes no answer, and that it saves the time, are only tested. tests/idle_loops.tests runs generated idle loops for a year, and holds them to where single cycles would be. cablelink.tests bounds the cycles that are run before one is recognized, and in each advance after that. The real times were measured by hand.
 
-### No needless switch (rule 5)
+### No needless switch
 It's proved that a batch doesn't end until its handheld has finished or is ahead of the other. That it goes as far as it can is only tested. In generated runs, the engine stops at the same cycle as the plain scheduler in tests/plain, at every switch. At each of that one's switches in a short run, a test finds something that the other handheld could have done to change the read. Another checks that a backlog never overflows, and stops a handheld only when it's full.
 
-### A link (rules 7 to 10)
+### A link
 These are proved:
 - A link is refused at the start for just the reasons that a run is. An advance, a pull or a write is refused for just the reasons above, and then changes nothing.
 - An advance moves the time by exactly its duration. Each handheld is then halted, crashed, or has no instruction left that starts before that time.
