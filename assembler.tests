@@ -11,6 +11,10 @@ test "labels can be used before and after their lines" {
   expect assemble(source) == [3, 8, 0, 10, 42, 21, 0, 0, 7, 255, 8]
 }
 
+test "lines can end with CR LF, and a label can have an instruction's name" {
+  expect assemble("send:\r\n\tsend\r\n\tjump send ; again: and again\r\n") == [27, 21, 0, 0]
+}
+
 fn mistake_in(source: Str) -> Text {
   _ = assemble(source) catch e { return "{e}" }
   "none"
@@ -32,6 +36,13 @@ test mistake_in {
 test "a number that's too large for any operand is still a number" {
   word = each("9223372036854775808", "0x10000000000000000")
   expect assemble("set {word}") fails AssemblyError { mistake: :operand_too_large(_), .. }
+}
+
+test "a label can be a byte, if its address fits in one" {
+  program = assemble("jump end\nbytes end\n{"nop\n".repeat(251)}end:")
+  expect program.size == 255 and program[..4] == [21, 255, 0, 255]
+  expect mistake_in("jump end\nbytes end\n{"nop\n".repeat(252)}end:")
+    == "line 2: end is too large here"
 }
 
 test "a program can fill memory, but no more" {

@@ -42,6 +42,15 @@ test "a port carries on after its handheld has halted" {
   expect outcome.left.activity == :halted and outcome.left.cycle == 3
 }
 
+test "`receive` keeps the flags, and `status` sets both" {
+  source = "set 3\ncompare 5\nreceive\njump_zero out\njump_carry on\nout: halt\non: status\nhalt"
+  var setup = pair(source, "halt")
+  (setup.left.hertz, setup.right.hertz, setup.cycles_per_pulse) = (1_000_000, 1_000_000, 10)
+  left = run(setup, 100us).left
+  expect (left.activity, left.cycle) == (:halted, 12)
+  expect left.registers == Registers { a: 1, pc: 13, is_zero: false, has_carry: false }
+}
+
 test "handhelds that never use their ports run once each" {
   outcome = run(pair("spin: jump spin", "spin: jump spin"), 10ms)
   expect outcome.switches == 1 and outcome.log == []

@@ -180,3 +180,36 @@ test "any idle loop gets through a year, to just where single cycles would" (see
     expect cablelink.run(sample.setup, duration).left == plain_state_after(sample, duration)
   }
 }
+
+fn at_one_megahertz(take setup: Setup) -> Setup {
+  (setup.left.hertz, setup.right.hertz, setup.cycles_per_pulse) = (1_000_000, 1_000_000, 10)
+  setup
+}
+
+// This goes wrong if a watch that starts again keeps its `distant` snapshot.
+test "a reset in a long round leaves nothing of the old round to compare with" {
+  source = "top: inc_x\ncount 30\ntick: repeat tick\nstatus\njump top"
+  var link = Link.new(at_one_megahertz(pair(source)))
+  _ = link.advance(5s)
+  link.reset(:left)
+  _ = link.advance(1h)
+  left = link.state(:left)
+  expect (left.cycle, left.registers.pc) == (3_605_000_000, 3)
+  expect (left.registers.x, left.registers.c) == (20_027, 29)
+}
+
+test "a copy of an idle link stays idle when the original is written to" {
+  source = "top: load 0x200\nadd 1\nstore 0x200\nsend\njump top"
+  var link = Link.new(unplugged(at_one_megahertz(pair(source))))
+  _ = link.advance(1h)
+  before = link.state(:left)
+  expect (before.cycle, before.registers.pc, before.memory[0x200]) == (3_600_000_000, 0, 0)
+
+  var saved = copy link
+  link.write(:left, 4, [2])
+  _ = link.advance(1s)
+  _ = saved.advance(1s)
+  (written, kept) = (link.state(:left), saved.state(:left))
+  expect (written.cycle, written.registers.pc, written.memory[0x200]) == (3_601_000_001, 5, 10)
+  expect (kept.cycle, kept.registers.pc, kept.memory[0x200]) == (3_601_000_001, 5, 133)
+}

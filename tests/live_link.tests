@@ -95,6 +95,22 @@ test "a tug just after the last pulse doesn't" {
   expect ports(link) == [(:done, 0x3c), (:done, 0xa5)]
 }
 
+test "a pull on two senders cuts off left's byte, and then right's" {
+  setup = pair("set 0xf0\nsend\nhalt", "set 0x0f\nsend\nhalt")
+  var link = Link.new(Setup { ..setup, pulls: [Pull { at: 35us, lasting: 0s }] })
+  pulses = [12, 22, 32].flat_map(cycle => Side.all.map(sender => Event.pulse(Pulse {
+    sender,
+    cycle,
+    sent: sender == :left,
+    answer: none,
+  })))
+
+  right_cut_off = Event.cut_off(CutOff { sender: :right, pulses: 3 })
+  expect link.advance(100us)
+    == pulses + [:unplugged(35us), left_cut_off(3), right_cut_off, :plugged_in(35us)]
+  expect ports(link) == [(:pulled, 0x87), (:pulled, 0x7f)]
+}
+
 test "a new pull joins one that ends just now, and plugging in leaves later ones" {
   pulls = [Pull { at: 5us, lasting: 15us }, Pull { at: 60us, lasting: 10us }]
   var link = Link.new(Setup { ..one_byte(), pulls })
@@ -140,6 +156,21 @@ test "a write can replace a hot loop's code, or the `wait` that a handheld is as
   }
 
   expect (right.activity, right.cycle, right.port.mode) == (:halted, 1_000_001, :listening)
+}
+
+test "a write to the stack changes where a sleeping subroutine returns to" {
+  source = "listen\ncall sleep\nhalt\nset 7\nstore 0x100\nhalt\nsleep: wait\nret"
+  var link = Link.new(pair(source, "halt"))
+  _ = link.advance(100us)
+  asleep = link.state(:left)
+  expect (asleep.activity, asleep.registers.pc, asleep.registers.sp) == (:running, 11, 0xfffe)
+
+  link.write(:left, 0xfffe, [5])
+  link.pull(Pull { at: 100us, lasting: 0s })
+  expect link.advance(100us) == [:unplugged(100us), :plugged_in(100us)]
+  left = link.state(:left)
+  expect (left.activity, left.cycle, left.registers.pc) == (:halted, 107, 10)
+  expect (left.memory[0x100], left.port.mode) == (7, :pulled)
 }
 
 test "a write ends a polling loop or a retry whose turns were being skipped" {

@@ -1,4 +1,4 @@
-// Rules 2 to 4 of NOTES.md, as the programs of a whole run see them. No other emulator is asked, so
+// The rules of a transfer, as the programs of a whole run see them. No other emulator is asked, so
 // these would catch a mistake that the plain versions shared.
 
 import cablelink { Handheld, Hertz, Link, Pull, Setup, Side, State }
