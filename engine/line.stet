@@ -163,6 +163,13 @@ pub fn Line.record_count(self) -> Int { @sends.size + @listens.size }
 // When the cable comes out, or came out, for the latest command.
 pub fn Line.cut(self) -> Cycle { @timing.outages[@outage].from.here }
 
+// If the cable was out for the command that it has just obeyed, this is the cycle in which the
+// cable goes back in, or else the end.
+pub inline fn Line.cable_out_until(self) -> Cycle? {
+  if @position < @cut() { return none }
+  min(@timing.outages[@outage].until.here, @timing.end())
+}
+
 // The first of this line's cycles that isn't behind both handhelds.
 pub fn Line.horizon(self, far: Line) -> Cycle {
   min(min(@position, @timing.end()), far.timing.cycle_there(far.position))

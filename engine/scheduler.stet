@@ -282,13 +282,7 @@ fn Machine.run_batch(edit self, edit other: Machine, edit log: WireLog, limits: 
     records = @line.record_count()
     @line.obey(cycle, command)
     if cycle >= ahead_from and @line.record_count() > records { backlog += 1 }
-    if cycle >= @line.cut() {
-      until = min(@line.timing.outages[@line.outage].until.here, @line.timing.end())
-      @processor.cpu.skip_retries(until)
-    } else {
-      @processor.cpu.end_retries()
-    }
-
+    @processor.cpu.finish_command(@line.cable_out_until())
     if @line.record_count() > @write_log_at { @write_log(edit other, edit log, limits) }
   }
 

@@ -3,7 +3,7 @@
 
 must not panic
 
-import ./idle { IdleLoops, page_size }
+import ./idle { IdleLoops, page_size, plain_poll_cycles }
 import ./serial { Command, busy_code }
 
 pub const memory_size = 1 << 16
@@ -75,7 +75,6 @@ pub type Cpu {
   pub readonly activity: Activity = :running,
   pub readonly idle: IdleLoops = IdleLoops.new(),
   countdowns: [u16; countdown_count],
-  last_status: u8 = 0,
 }
   claim 0 <= @cycle <= max_cycles + 2
 
@@ -103,7 +102,7 @@ pub fn Cpu.write_bytes(edit self, address: Int, bytes: [u8]) {
   proved require 0 <= address <= memory_size - bytes.size
 
   edit target = @memory.value[address..address + bytes.size]
-  if target != bytes { @idle.forget_both() }
+  if target != bytes { @idle.disturb(:outside_change) }
 
   target.copy_from(bytes)
 }
@@ -126,21 +125,18 @@ pub fn Cpu.reset(edit self, cycle: Int) {
   proved require 0 <= cycle <= max_cycles
 
   (@registers, @activity, @cycle) = (Registers {}, :running, cycle)
-  @idle.forget_both()
+  @idle.disturb(:outside_change)
 }
 
-// Call this after a command that found the cable out, as it is until the cycle `until`. If the
-// program is in an idle loop, it skips the whole rounds that end by then.
-pub inline fn Cpu.skip_retries(edit self, until: Int) {
-  proved require @cycle <= until <= max_cycles
+// Call this after each command, before running on. If the cable was out for it, and stays out until
+// the cycle `out_until`, an idle loop skips the whole rounds that end by then.
+pub inline fn Cpu.finish_command(edit self, out_until: Int?) {
+  proved require @cycle <= (out_until else @cycle) <= max_cycles
 
-  claim old @cycle <= @cycle <= until and @activity == old @activity
+  claim old @cycle <= @cycle <= (out_until else old @cycle) and @activity == old @activity
 
-  @cycle += @idle.cycles_to_skip(:retrying, @registers, @memory.value, @cycle, until)
+  @cycle += @idle.after_command(@registers, @memory.value, @cycle, out_until)
 }
-
-// Call this after any other command.
-pub inline fn Cpu.end_retries(edit self) { @idle.forget(:retrying) }
 
 // Counts cycles whose work has been done some other way, or that change nothing.
 pub inline fn Cpu.skip(edit self, cycles: Int) {
@@ -343,7 +339,6 @@ pub fn Cpu.run(edit self, end: Int, view: View) -> Pause {
         opcode = memory[pc]
         pause =
           :gave(if opcode == 27 { :send(a) } else if opcode == 28 { :listen(a) } else { :stop })
-        @idle.forget(:polling)
         step(edit pc, edit left, 1)
         break
       }
@@ -358,22 +353,15 @@ pub fn Cpu.run(edit self, end: Int, view: View) -> Pause {
         until = if is_busy { min(view.status.from, view.status.until) } else { view.status.until }
         a = if is_busy { busy_code } else { view.status.value }
         flags = u32(a)
-        if is_busy and is_plain_poll(memory, pc) {
-          skipped = idle_cycles(plain_poll_size, until - cycle, left)
-          if skipped > 0 {
-            (flags, left) = (0, left - skipped)
-            continue
-          }
+        skipped = if is_busy { plain_poll_cycles(memory, pc, until - cycle, left) } else { 0 }
+        if skipped > 0 {
+          (flags, left) = (0, left - skipped)
+          continue
         }
 
         step(edit pc, edit left, 1)
-        if a != @last_status {
-          @last_status = a
-          @idle.forget(:polling)
-        }
-
         now = Registers { a, b, c, x, y, sp: @registers.sp, pc, is_zero: a == 0 }
-        left -= @idle.cycles_to_skip(:polling, now, memory, cycle + 1, min(until, end))
+        left -= @idle.after_status(now, memory, cycle + 1, min(until, end))
       }
       31 => {  // wait
         wake = min(min(view.status.from, view.status.until), end)
@@ -385,7 +373,7 @@ pub fn Cpu.run(edit self, end: Int, view: View) -> Pause {
         }
 
         (a, flags) = (view.status.value, u32(view.status.value))
-        @idle.forget(:polling)
+        @idle.disturb(:other_read)
         step(edit pc, edit left, 1)
       }
       32 => {  // receive
@@ -395,7 +383,7 @@ pub fn Cpu.run(edit self, end: Int, view: View) -> Pause {
         }
 
         a = view.register.value
-        @idle.forget(:polling)
+        @idle.disturb(:other_read)
         step(edit pc, edit left, 1)
       }
       33 => {  // swap_xy
@@ -446,31 +434,11 @@ inline fn go_if(
   true
 }
 
-const plain_poll_size = 6
-
-// Whether the `status` at `pc` starts the shortest polling loop, which needs no watching: it's
-// followed by `compare 2` and a `jump_zero` back.
-inline fn is_plain_poll(memory: Memory, pc: u16) -> Bool {
-  memory[pc +% 1] == Int(Opcode.compare)
-    and memory[pc +% 2] == busy_code
-    and memory[pc +% 3] == Int(Opcode.jump_zero)
-    and address_at(memory, pc +% 4) == pc
-}
-
-// The whole turns of a loop that take it to a change in `to_change` cycles, but not past the end.
-inline fn idle_cycles(period: Int, to_change: Int, to_end: Int) -> Int {
-  if to_change <= to_end - period {
-    to_change.ceil_div(period) * period
-  } else {
-    min(to_change, to_end) / period * period
-  }
-}
-
 inline fn write(edit memory: Memory, at: u16, value: u8, edit idle: IdleLoops) {
   idle.note_write(at, memory[at] ^ value)
   memory[at] = value
 }
 
-inline fn address_at(memory: Memory, at: u16) -> u16 {
+pub inline fn address_at(memory: Memory, at: u16) -> u16 {
   u16(memory[at]) | (u16(memory[at +% 1]) << 8)
 }

@@ -8,7 +8,8 @@
 must not panic
 
 import masks
-import ./cpu { Memory, Registers, max_cycles, memory_size }
+import ./cpu { Memory, Opcode, Registers, address_at, max_cycles, memory_size }
+import ./serial { busy_code }
 
 type Cycles = Int where 0 <= it <= max_cycles
 type Round = Int where 0 < it <= max_cycles
@@ -22,7 +23,20 @@ type Pages = u64
 // A polling loop is watched at each `status`, for as long as they all read the same and nothing
 // else uses the port. A retrying loop is watched at each command, for as long as the cable is out
 // for them all. A command then replaces all of the port's state, and reaches nobody.
-pub type Kind = polling | retrying
+type Kind = polling | retrying
+
+// Everything that ends a watch, because the handheld may no longer do what it has been seen to. A
+// skip is only right if each of these has been reported to `disturb`.
+//
+// `outside_change` is a reset, or a write from outside that changes a byte. `new_status` is a
+// `status` that reads differently from the last, and `other_read` is a `wait` or a `receive`.
+pub table Disturbance    | ends_polling: Bool | ends_retrying: Bool {
+  outside_change         | true               | true
+  command_with_cable_in  | true               | true
+  command_with_cable_out | true               | false
+  new_status             | true               | false
+  other_read             | true               | false
+}
 
 // There's a watch for each Kind. `flipped` isn't 0 for a page that has changed since they were last
 // told. It costs a write less than a set of pages would. `skipped` lets a test see how many cycles
@@ -30,6 +44,7 @@ pub type Kind = polling | retrying
 pub type IdleLoops {
   watches: [Watch; 2],
   flipped: [u8; page_count] = [0; page_count],
+  last_status: u8 = 0,
   pub readonly skipped: Int = 0,
 }
 
@@ -40,20 +55,78 @@ pub inline fn IdleLoops.note_write(edit self, at: u16, flipped: u8) {
   @flipped[at / page_size] |= flipped
 }
 
-// For when the handheld may no longer do what it has been seen to.
-pub inline fn IdleLoops.forget(edit self, kind: Kind) {
-  edit watch = @watches[Int(kind)]
-  (watch.progress, watch.due) = (:unstarted, 0)
+pub inline fn IdleLoops.disturb(edit self, cause: Disturbance) {
+  if cause.ends_polling { @watches[Int(Kind.polling)].forget() }
+  if cause.ends_retrying { @watches[Int(Kind.retrying)].forget() }
 }
 
-// For a change that the program didn't make itself.
-pub fn IdleLoops.forget_both(edit self) {
-  for kind in Kind.all { @forget(kind) }
+// Returns the cycles to skip after a `status`, which is in `registers.a` and holds until `until`.
+pub inline fn IdleLoops.after_status(
+  edit self,
+  registers: Registers,
+  memory: Memory,
+  cycle: Int,
+  until: Int,
+) -> Int {
+  proved require 0 <= cycle <= until <= max_cycles
+
+  claim 0 <= result <= until - cycle
+
+  if registers.a != @last_status {
+    @last_status = registers.a
+    @disturb(:new_status)
+  }
+
+  @cycles_to_skip(:polling, registers, memory, cycle, until)
+}
+
+// Returns the cycles to skip after a command. If the cable was out for it, it stays out until the
+// cycle `out_until`.
+pub inline fn IdleLoops.after_command(
+  edit self,
+  registers: Registers,
+  memory: Memory,
+  cycle: Int,
+  out_until: Int?,
+) -> Int {
+  proved require 0 <= cycle <= (out_until else cycle) <= max_cycles
+
+  claim 0 <= result <= (out_until else cycle) - cycle
+
+  if out_until is some(until) {
+    @disturb(:command_with_cable_out)
+    @cycles_to_skip(:retrying, registers, memory, cycle, until)
+  } else {
+    @disturb(:command_with_cable_in)
+    0
+  }
+}
+
+const plain_poll_size = 6
+
+// The shortest poll is `status`, `compare 2` and a `jump_zero` back. It's so common that it's known
+// by its code, which is quicker than watching it.
+//
+// Given a `status` at `pc` that's about to read a busy port, this returns the cycles in the whole
+// turns that take it to a change in `to_change` cycles, but not past the end. It's 0 for other
+// code.
+pub inline fn plain_poll_cycles(memory: Memory, pc: u16, to_change: Int, to_end: Int) -> Int {
+  is_plain_poll = memory[pc +% 1] == Int(Opcode.compare)
+    and memory[pc +% 2] == busy_code
+    and memory[pc +% 3] == Int(Opcode.jump_zero)
+    and address_at(memory, pc +% 4) == pc
+  if not is_plain_poll { return 0 }
+
+  if to_change <= to_end - plain_poll_size {
+    to_change.ceil_div(plain_poll_size) * plain_poll_size
+  } else {
+    min(to_change, to_end) / plain_poll_size * plain_poll_size
+  }
 }
 
 // Looks at a handheld that has just used its port, and is now in `cycle`. If it's in an idle loop,
 // this returns the cycles in as many whole rounds as end by the cycle `until`.
-pub inline fn IdleLoops.cycles_to_skip(
+inline fn IdleLoops.cycles_to_skip(
   edit self,
   kind: Kind,
   registers: Registers,
@@ -117,6 +190,9 @@ type Watch {
 const shortest_life = 256
 const longest_recent = 1 << 22
 const longest_life = 1 << 61  // This only keeps `expires` from overflowing.
+
+// Its snapshots stay until the next search begins, which replaces one and blanks the other.
+inline fn Watch.forget(edit self) { (@progress, @due) = (:unstarted, 0) }
 
 inline fn Watch.search(edit self, registers: Registers, memory: Memory, cycle: Cycles) {
   if @progress is :searching(began) {
