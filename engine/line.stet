@@ -165,7 +165,7 @@ pub fn Line.cut(self) -> Cycle { @timing.outages[@outage].from.here }
 
 // If the cable was out for the command that it has just obeyed, this is the cycle in which the
 // cable goes back in, or else the end.
-pub inline fn Line.cable_out_until(self) -> Cycle? {
+pub inline fn Line.cable_out_until(self) -> Int? {
   if @position < @cut() { return none }
   min(@timing.outages[@outage].until.here, @timing.end())
 }

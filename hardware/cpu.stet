@@ -135,7 +135,8 @@ pub inline fn Cpu.finish_command(edit self, out_until: Int?) {
 
   claim old @cycle <= @cycle <= (out_until else old @cycle) and @activity == old @activity
 
-  @cycle += @idle.after_command(@registers, @memory.value, @cycle, out_until)
+  until = out_until else return @idle.disturb(:command_with_cable_in)
+  @cycle += @idle.after_retry(@registers, @memory.value, @cycle, until)
 }
 
 // Counts cycles whose work has been done some other way, or that change nothing.

@@ -80,26 +80,20 @@ pub inline fn IdleLoops.after_status(
   @cycles_to_skip(:polling, registers, memory, cycle, until)
 }
 
-// Returns the cycles to skip after a command. If the cable was out for it, it stays out until the
-// cycle `out_until`.
-pub inline fn IdleLoops.after_command(
+// Returns the cycles to skip after a command that found the cable out, as it is until `until`.
+pub inline fn IdleLoops.after_retry(
   edit self,
   registers: Registers,
   memory: Memory,
   cycle: Int,
-  out_until: Int?,
+  until: Int,
 ) -> Int {
-  proved require 0 <= cycle <= (out_until else cycle) <= max_cycles
+  proved require 0 <= cycle <= until <= max_cycles
 
-  claim 0 <= result <= (out_until else cycle) - cycle
+  claim 0 <= result <= until - cycle
 
-  if out_until is some(until) {
-    @disturb(:command_with_cable_out)
-    @cycles_to_skip(:retrying, registers, memory, cycle, until)
-  } else {
-    @disturb(:command_with_cable_in)
-    0
-  }
+  @disturb(:command_with_cable_out)
+  @cycles_to_skip(:retrying, registers, memory, cycle, until)
 }
 
 const plain_poll_size = 6
