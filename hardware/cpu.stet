@@ -188,244 +188,174 @@ pub fn Cpu.run(edit self, end: Int, view: View) -> Pause {
 
   if @activity != :running { return :finished }
 
-  // These are separate locals so that they stay in the host's registers. `flags` is the last
-  // result, with its carry above the low byte, and `left` is the cycles until the end.
-  r = @registers
-  var a = r.a, b = r.b, c = r.c, x = r.x, y = r.y, pc = r.pc, left = end - @cycle
-  var flags = u32(not r.is_zero) + 256 * u32(r.has_carry), pause = Pause.finished
+  var core = Core.new(@registers, end - @cycle), pause = Pause.finished
   edit memory = @memory.value
 
   // Each arm steps by a constant. Looking the size up would make every instruction wait for the
   // last one's fetch. Opcodes are matched by number, since only then does each arm get its own
   // dispatch.
-  while left > 0 {
+  while core.left > 0 {
     invariant pause == :finished and @activity == :running
-    invariant min(end - old @cycle, -2) <= left <= end - old @cycle
-    decreases left
+    invariant min(end - old @cycle, -2) <= core.left <= end - old @cycle
+    decreases core.left
 
-    match memory[pc] {
-      1 => step(edit pc, edit left, 1)  // nop
-      2 => {                            // set
-        a = memory[pc +% 1]
-        step(edit pc, edit left, 2)
+    match memory[core.pc] {
+      1 => core.step(1)                                // nop
+      2 => core.a = core.take_byte(memory)             // set
+      3 => core.a = memory[core.take_address(memory)]  // load
+      4 => {                                           // store
+        address = core.take_address(memory)
+        write(edit memory, address, core.a, edit @idle)
       }
-      3 => {  // load
-        a = memory[address_at(memory, pc +% 1)]
-        step(edit pc, edit left, 3)
-      }
-      4 => {  // store
-        address = address_at(memory, pc +% 1)
-        write(edit memory, address, a, edit @idle)
-        step(edit pc, edit left, 3)
-      }
-      5 => {  // point
-        x = address_at(memory, pc +% 1)
-        step(edit pc, edit left, 3)
-      }
-      6 => {  // load_x
-        a = memory[x]
-        step(edit pc, edit left, 1)
+      5 => core.x = core.take_address(memory)  // point
+      6 => {                                   // load_x
+        core.a = memory[core.x]
+        core.step(1)
       }
       7 => {  // store_x
-        write(edit memory, x, a, edit @idle)
-        step(edit pc, edit left, 1)
+        write(edit memory, core.x, core.a, edit @idle)
+        core.step(1)
       }
       8 => {  // inc_x
-        x = x +% 1
-        step(edit pc, edit left, 1)
+        core.x = core.x +% 1
+        core.step(1)
       }
       9 => {  // swap
-        (a, b) = (b, a)
-        step(edit pc, edit left, 1)
+        (core.a, core.b) = (core.b, core.a)
+        core.step(1)
       }
-      10 => {  // add
-        flags = u32(a) + memory[pc +% 1]
-        a = u8.wrap(flags)
-        step(edit pc, edit left, 2)
-      }
-      11 => {  // compare
-        flags = u32(a) -% u32(memory[pc +% 1])
-        step(edit pc, edit left, 2)
-      }
-      12 => {  // add_b
-        flags = u32(a) + b
-        a = u8.wrap(flags)
-        step(edit pc, edit left, 1)
-      }
-      13 => {  // sub_b
-        flags = u32(a) -% u32(b)
-        a = u8.wrap(flags)
-        step(edit pc, edit left, 1)
-      }
-      14 => {  // and_b
-        flags = u32(a & b)
-        a = u8.wrap(flags)
-        step(edit pc, edit left, 1)
-      }
-      15 => {  // or_b
-        flags = u32(a | b)
-        a = u8.wrap(flags)
-        step(edit pc, edit left, 1)
-      }
-      16 => {  // xor_b
-        flags = u32(a ^ b)
-        a = u8.wrap(flags)
-        step(edit pc, edit left, 1)
-      }
-      17 => {  // shift_left
-        flags = u32(a) * 2
-        a = u8.wrap(flags)
-        step(edit pc, edit left, 1)
-      }
-      18 => {  // shift_right
-        flags = u32(a).rotate_right(1)
-        a = u8.wrap(flags)
-        step(edit pc, edit left, 1)
-      }
-      19 => {  // count
-        c = memory[pc +% 1]
-        step(edit pc, edit left, 2)
-        if @countdowns[pc % countdown_count] == 0 {
+      10 => core.calculate(u32(core.a) + memory[core.pc +% 1], 2)    // add
+      11 => core.flags = u32(core.a) -% u32(core.take_byte(memory))  // compare
+      12 => core.calculate(u32(core.a) + core.b)                     // add_b
+      13 => core.calculate(u32(core.a) -% u32(core.b))               // sub_b
+      14 => core.calculate(u32(core.a & core.b))                     // and_b
+      15 => core.calculate(u32(core.a | core.b))                     // or_b
+      16 => core.calculate(u32(core.a ^ core.b))                     // xor_b
+      17 => core.calculate(u32(core.a) * 2)                          // shift_left
+      18 => core.calculate(u32(core.a).rotate_right(1))              // shift_right
+      19 => {                                                        // count
+        core.c = core.take_byte(memory)
+        if @countdowns[core.pc % countdown_count] == 0 {
           pause = :hot_loop(none)
           break
         }
       }
       20 => {  // repeat
-        c = c -% 1
-        if not go_if(c != 0, memory, edit pc, edit left, edit @countdowns, edit pause) { break }
+        core.c = core.c -% 1
+        if not core.jump_if(core.c != 0, memory, edit @countdowns, edit pause) { break }
       }
-      21 => {  // jump
-        if not go_if(true, memory, edit pc, edit left, edit @countdowns, edit pause) { break }
-      }
-      22 => {  // jump_zero
-        if not go_if(
-          u8.wrap(flags) == 0,
-          memory,
-          edit pc,
-          edit left,
-          edit @countdowns,
-          edit pause,
-        ) {
-          break
-        }
-      }
-      23 => {  // jump_nonzero
-        if not go_if(
-          u8.wrap(flags) != 0,
-          memory,
-          edit pc,
-          edit left,
-          edit @countdowns,
-          edit pause,
-        ) {
-          break
-        }
-      }
-      24 => {  // jump_carry
-        if not go_if(flags > 0xff, memory, edit pc, edit left, edit @countdowns, edit pause) {
-          break
-        }
-      }
-      25 => {  // call
-        (back, sp) = (pc +% 3, @registers.sp -% 2)
-        (pc, left, @registers.sp) = (address_at(memory, pc +% 1), left - 3, sp)
-        write(edit memory, sp, u8.wrap(back), edit @idle)
-        write(edit memory, sp +% 1, u8(back >> 8), edit @idle)
-      }
-      26 => {  // ret
-        (pc, left) = (address_at(memory, @registers.sp), left - 1)
-        @registers.sp = @registers.sp +% 2
-      }
+
+      // These four are jump, jump_zero, jump_nonzero and jump_carry.
+      21 => if not core.jump_if(true, memory, edit @countdowns, edit pause) { break }
+      22 => if not core.jump_if(core.is_zero(), memory, edit @countdowns, edit pause) { break }
+      23 => if not core.jump_if(not core.is_zero(), memory, edit @countdowns, edit pause) { break }
+      24 => if not core.jump_if(core.has_carry(), memory, edit @countdowns, edit pause) { break }
+      25 => core.call(edit memory, edit @registers.sp, edit @idle)
+      26 => core.ret(memory, edit @registers.sp)
       27..=29 => {  // send, listen and stop
-        opcode = memory[pc]
-        pause =
-          :gave(if opcode == 27 { :send(a) } else if opcode == 28 { :listen(a) } else { :stop })
-        step(edit pc, edit left, 1)
+        pause = :gave(core.take_command(memory))
         break
       }
-      30 => {  // status
-        cycle = end - left
-        if cycle >= view.status.until {
-          pause = :needs(:status)
-          break
-        }
-
-        is_busy = cycle < view.status.from
-        until = if is_busy { min(view.status.from, view.status.until) } else { view.status.until }
-        a = if is_busy { busy_code } else { view.status.value }
-        flags = u32(a)
-        skipped = if is_busy { plain_poll_cycles(memory, pc, until - cycle, left) } else { 0 }
-        if skipped > 0 {
-          (flags, left) = (0, left - skipped)
-          continue
-        }
-
-        step(edit pc, edit left, 1)
-        now = Registers { a, b, c, x, y, sp: @registers.sp, pc, is_zero: a == 0 }
-        left -= @idle.after_status(now, memory, cycle + 1, min(until, end))
+      30 => if not core.status(view.status, end, memory, @registers.sp, edit @idle) {
+        pause = :needs(:status)
+        break
       }
-      31 => {  // wait
-        wake = min(min(view.status.from, view.status.until), end)
-        if wake > end - left { left = end - wake }
-        if left == 0 { break }
-        if end - left >= view.status.until {
-          pause = :needs(:status)
-          break
-        }
-
-        (a, flags) = (view.status.value, u32(view.status.value))
-        @idle.disturb(:other_read)
-        step(edit pc, edit left, 1)
+      31 => if not core.wait(view.status, end, edit @idle) {
+        pause = :needs(:status)
+        break
       }
-      32 => {  // receive
-        if not (view.register.from <= end - left < view.register.until) {
-          pause = :needs(:register)
-          break
-        }
-
-        a = view.register.value
-        @idle.disturb(:other_read)
-        step(edit pc, edit left, 1)
+      32 => if not core.receive(view.register, end, edit @idle) {
+        pause = :needs(:register)
+        break
       }
       33 => {  // swap_xy
-        (x, y) = (y, x)
-        step(edit pc, edit left, 1)
+        (core.x, core.y) = (core.y, core.x)
+        core.step(1)
       }
       else => {
-        @activity = if memory[pc] == 0 { :halted } else { :crashed }
+        @activity = if memory[core.pc] == 0 { :halted } else { :crashed }
         break
       }
     }
   }
 
-  (is_zero, has_carry) = (u8.wrap(flags) == 0, flags > 0xff)
-  @registers = Registers { a, b, c, x, y, sp: @registers.sp, pc, is_zero, has_carry }
-  @cycle = end - left
+  (@registers, @cycle) = (core.registers(@registers.sp), end - core.left)
   pause
 }
 
-inline fn step(edit pc: u16, edit left: Int, size: u16) { (pc, left) = (pc +% size, left - size) }
+// What the interpreter keeps in the host's registers, so all of its methods have to be inline.
+// `flags` is the last result, with its carry above the low byte, and `left` is the cycles until the
+// end. The stack pointer is used too seldom to be worth a place.
+data Core { a: u8, b: u8, c: u8, x: u16, y: u16, pc: u16, flags: u32, left: Int }
 
-// Finishes a jump. It returns false, and sets `pause`, if that went back to the top of a hot loop.
-inline fn go_if(
+inline fn Core.new(r: Registers, left: Int) -> Core {
+  flags = u32(not r.is_zero) + 256 * u32(r.has_carry)
+  Core { a: r.a, b: r.b, c: r.c, x: r.x, y: r.y, pc: r.pc, flags, left }
+}
+
+inline fn Core.registers(self, sp: u16) -> Registers {
+  (is_zero, has_carry) = (@is_zero(), @has_carry())
+  Registers { a: @a, b: @b, c: @c, x: @x, y: @y, sp, pc: @pc, is_zero, has_carry }
+}
+
+inline fn Core.is_zero(self) -> Bool { u8.wrap(@flags) == 0 }
+
+inline fn Core.has_carry(self) -> Bool { @flags > 0xff }
+
+inline fn Core.step(edit self, size: u16) { (@pc, @left) = (@pc +% size, @left - size) }
+
+// This and the next two step past an instruction, and return its operand or its command.
+inline fn Core.take_byte(edit self, memory: Memory) -> u8 {
+  byte = memory[@pc +% 1]
+  @step(2)
+  byte
+}
+
+inline fn Core.take_address(edit self, memory: Memory) -> u16 {
+  address = address_at(memory, @pc +% 1)
+  @step(3)
+  address
+}
+
+inline fn Core.take_command(edit self, memory: Memory) -> Command {
+  opcode = memory[@pc]
+  command: Command = if opcode == 27 {
+    :send(@a)
+  } else if opcode == 28 {
+    :listen(@a)
+  } else {
+    :stop
+  }
+
+  @step(1)
+  command
+}
+
+// Finishes an instruction of `size` bytes whose answer goes in `a` and sets the flags.
+inline fn Core.calculate(edit self, answer: u32, size: u16 = 1) {
+  (@a, @flags) = (u8.wrap(answer), answer)
+  @step(size)
+}
+
+// It returns false, and sets `pause`, if it went back to the top of a hot loop.
+inline fn Core.jump_if(
+  edit self,
   condition: Bool,
   memory: Memory,
-  edit pc: u16,
-  edit left: Int,
   edit countdowns: [u16; countdown_count],
   edit pause: Pause,
 ) -> Bool {
-  from = pc
-  left -= 3
+  from = @pc
+  @left -= 3
   if not condition {
-    pc = pc +% 3
+    @pc = from +% 3
     return true
   }
 
-  pc = address_at(memory, from +% 1)
-  if pc > from { return true }
+  @pc = address_at(memory, from +% 1)
+  if @pc > from { return true }
 
-  edit countdown = countdowns[pc % countdown_count]
+  edit countdown = countdowns[@pc % countdown_count]
   if countdown == 0 {
     pause = :hot_loop(from)
     return false
@@ -433,6 +363,75 @@ inline fn go_if(
 
   countdown -= 1
   true
+}
+
+inline fn Core.call(edit self, edit memory: Memory, edit sp: u16, edit idle: IdleLoops) {
+  (back, top) = (@pc +% 3, sp -% 2)
+  (@pc, @left, sp) = (address_at(memory, @pc +% 1), @left - 3, top)
+  write(edit memory, top, u8.wrap(back), edit idle)
+  write(edit memory, top +% 1, u8(back >> 8), edit idle)
+}
+
+inline fn Core.ret(edit self, memory: Memory, edit sp: u16) {
+  (@pc, @left) = (address_at(memory, sp), @left - 1)
+  sp = sp +% 2
+}
+
+// Each of the three reads of the port returns false, and isn't run, if `known` doesn't reach to its
+// cycle. This one also skips a loop that's only polling.
+inline fn Core.status(
+  edit self,
+  known: Reading,
+  end: Int,
+  memory: Memory,
+  sp: u16,
+  edit idle: IdleLoops,
+) -> Bool {
+  cycle = end - @left
+  if cycle >= known.until { return false }
+
+  (status, until) = known.status_in(cycle)
+  skipped = if cycle < known.from {
+    plain_poll_cycles(memory, @pc, until - cycle, @left)
+  } else {
+    0
+  }
+
+  if skipped > 0 {
+    // The last turn leaves the flags of its `compare`.
+    (@a, @flags, @left) = (status, 0, @left - skipped)
+  } else {
+    @calculate(u32(status))
+    @left -= idle.after_status(@registers(sp), memory, cycle + 1, min(until, end))
+  }
+
+  true
+}
+
+// It may sleep right up to the end, and then it's still to be run.
+inline fn Core.wait(edit self, known: Reading, end: Int, edit idle: IdleLoops) -> Bool {
+  wake = min(min(known.from, known.until), end)
+  if wake > end - @left { @left = end - wake }
+  if @left == 0 { return true }
+  if end - @left >= known.until { return false }
+
+  idle.disturb(:other_read)
+  @calculate(u32(known.value))
+  true
+}
+
+inline fn Core.receive(edit self, known: Reading, end: Int, edit idle: IdleLoops) -> Bool {
+  if not (known.from <= end - @left < known.until) { return false }
+
+  idle.disturb(:other_read)
+  @a = known.value
+  @step(1)
+  true
+}
+
+// What a `status` reads in `cycle`, and the cycle until which it would read the same.
+inline fn Reading.status_in(self, cycle: Int) -> (u8, Int) {
+  if cycle < @from { (busy_code, min(@from, @until)) } else { (@value, @until) }
 }
 
 inline fn write(edit memory: Memory, at: u16, value: u8, edit idle: IdleLoops) {
