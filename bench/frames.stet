@@ -3,20 +3,11 @@
 //
 // Given a number, it only plays that many frames and drops their entries, for measuring memory.
 import cablelink { Handheld, Link, Outcome, Pull, Setup, Side }
-import ../assembler { assemble }
+import ../tests/setups { talkers, unplugged }
 import ../tests/traders { session }
 
 const frame = 16_667us
 const frames = 36_000
-
-fn talkers() -> Setup {
-  Setup {
-    left: Handheld { program: talker("send"), hertz: 4_194_304 },
-    right: Handheld { program: talker("listen"), hertz: 4_190_000 },
-  }
-}
-
-fn talker(command: Str) -> List<u8> { assemble("top: add 7\n{command}\nwait\nreceive\njump top") }
 
 // Returns how many entries there were.
 fn play(setup: Setup, count: Int, between_frames: fn(Link)) -> Int {
@@ -80,7 +71,7 @@ fn main() {
   }
 
   time("talking", talkers())
-  time("cable out", Setup { ..talkers(), pulls: [Pull { at: 0s }] })
+  time("cable out", unplugged(talkers()))
   pulls = List.filled_by(100_000, at => Pull { at: at * 6ms, lasting: 10us })
   time("100,000 pulls", Setup { ..talkers(), pulls })
   time("usual work", session(:sleeping, :usual, 512, frames * frame))

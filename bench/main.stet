@@ -1,29 +1,15 @@
 // Times batches against single cycles, on 10 emulated seconds of two 4 MHz handhelds, and checks
 // that they agree.
 import cablelink { Handheld, Pull, Setup }
-import ../assembler { assemble }
 import ../tests/lockstep
+import ../tests/setups { drifting_pair, talkers }
 
 const duration = 10s
 
 const work =
   "count 200\nmix: load_x\nadd_b\nswap\nxor_b\nshift_left\ninc_x\nstore 0x8000\nrepeat mix"
 
-const sleep = "wait"
 const poll = "poll: status\ncompare 2\njump_zero poll"
-
-fn talker(command: Str, meanwhile: Str) -> List<u8> {
-  assemble("top: add 7\n{command}\n{meanwhile}\nreceive\njump top")
-}
-
-fn pair(take left: List<u8>, take right: List<u8>) -> Setup {
-  Setup {
-    left: Handheld { program: left, hertz: 4_194_304 },
-    right: Handheld { program: right, hertz: 4_190_000 },
-  }
-}
-
-fn traders(meanwhile: Str) -> Setup { pair(talker("send", meanwhile), talker("listen", meanwhile)) }
 
 fn time(name: Str, setup: Setup) {
   start = Clock.monotonic()
@@ -43,12 +29,12 @@ fn time(name: Str, setup: Setup) {
 
 fn main() {
   Console.print("                       switches     plain      ms   plain")
-  alone = assemble("top: nop\n{work}\njump top")
-  time("no traffic", pair(alone, alone))
-  time("sleeping traders", traders(sleep))
-  time("polling traders", traders(poll))
-  time("working traders", traders("{work}\nwait"))
+  alone = "top: nop\n{work}\njump top"
+  time("no traffic", drifting_pair(alone, alone))
+  time("sleeping traders", talkers())
+  time("polling traders", talkers(poll))
+  time("working traders", talkers("{work}\nwait"))
   pulls = List.filled_by(1000, i => Pull { at: i * 10ms, lasting: 3ms })
-  time("1,000 pulls", Setup { ..traders(poll), pulls })
-  time("a pulse each 8 cycles", Setup { ..traders(poll), cycles_per_pulse: 8 })
+  time("1,000 pulls", Setup { ..talkers(poll), pulls })
+  time("a pulse each 8 cycles", Setup { ..talkers(poll), cycles_per_pulse: 8 })
 }

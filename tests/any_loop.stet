@@ -3,6 +3,7 @@
 
 import cablelink { Registers }
 import random { Rng }
+import ./choices { one_of }
 import ../assembler { assemble }
 
 // `registers.pc` is the loop's top, and the instruction at `bottom` jumps back there.
@@ -58,8 +59,6 @@ pub fn with_data(edit rng: Rng, source: Str) -> List<u8> {
   while program.size < 0x800 { program.push(any_byte(edit rng)) }
   program
 }
-
-fn one_of(edit rng: Rng, choices: [Str]) -> Text { choices[rng.below(choices.size)] }
 
 fn any_byte(edit rng: Rng) -> u8 {
   if rng.chance(0.1) { u8.wrap(rng.below(4) - 2) } else { u8(rng.below(256)) }

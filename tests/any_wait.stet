@@ -3,6 +3,7 @@
 import cablelink { Handheld, Pull, Setup }
 import random { Rng }
 import ./cases { Case }
+import ./choices { one_of }
 import ./lockstep
 import ../assembler { assemble }
 
@@ -74,7 +75,7 @@ fn busy_loop(use_port: Str, turns: u8) -> Text {
 
 // Both wait in loops that are idle, or that only look it for a while. The cable is often out.
 pub fn any_waiting_case(edit rng: Rng) -> Case {
-  span = [1000, 5000, 40_000][rng.below(3)]
+  span = one_of(edit rng, [1000, 5000, 40_000])
   var pulls = List.filled_by(rng.below(4), _ => Pull {
     at: rng.below(span) * 1us,
     lasting: rng.below(span / 2) * 1us,
@@ -88,14 +89,14 @@ pub fn any_waiting_case(edit rng: Rng) -> Case {
     left: any_waiter(edit rng),
     right: any_waiter(edit rng),
     pulls,
-    cycles_per_pulse: [u32(1), 20, 512][rng.below(3)],
+    cycles_per_pulse: one_of(edit rng, [u32(1), 20, 512]),
   }
 
   Case { setup, duration: span * 1us }
 }
 
 fn any_waiter(edit rng: Rng) -> Handheld {
-  most = [3, 3, 60][rng.below(3)]
+  most = one_of(edit rng, [3, 3, 60])
   var parts = List.filled_by(rng.below(3), at => any_undone_work(edit rng, at, most))
   if rng.chance(0.3) { parts.push(any_counter(edit rng)) }
   if rng.chance(0.5) { parts.push(any_progress(edit rng)) }
@@ -106,7 +107,7 @@ fn any_waiter(edit rng: Rng) -> Handheld {
 
   rng.shuffle(edit parts)
   start = "load 0x301\nadd 1\nstore 0x301\n{one_of(edit rng, ["", "listen", "listen", "send"])}"
-  Handheld { program: program_of(start, parts), hertz: [u32(1_000_000), 999_999][rng.below(2)] }
+  Handheld { program: program_of(start, parts), hertz: one_of(edit rng, [u32(1_000_000), 999_999]) }
 }
 
 fn program_of(start: Str, parts: [Text]) -> List<u8> {
@@ -163,7 +164,7 @@ fn any_undone_work(edit rng: Rng, at: Int, most: Int) -> Text {
 // It comes round within 256 turns. The second kind changes two bytes by turns.
 fn any_counter(edit rng: Rng) -> Text {
   (address, other) = (any_address(edit rng), any_address(edit rng))
-  step = [1, 7, 64, 128][rng.below(4)]
+  step = one_of(edit rng, [1, 7, 64, 128])
   match rng.below(4) {
     0 => "swap\nadd {step}\nswap"
     1 => "load {address}\nswap\nload {other}\nadd 128\nstore {address}\nset 0\nswap\nstore {other}"
@@ -173,7 +174,7 @@ fn any_counter(edit rng: Rng) -> Text {
 
 // Work that gets somewhere, though it hardly shows in the registers or in most of memory.
 fn any_progress(edit rng: Rng) -> Text {
-  (low, high, step) = (any_address(edit rng), any_address(edit rng), [1, 64, 128][rng.below(3)])
+  (low, high, step) = (any_address(edit rng), any_address(edit rng), one_of(edit rng, [1, 64, 128]))
   tick = "load {low}\nadd {step}\nstore {low}\njump_nonzero kept"
   work = match rng.below(6) {
     0 => "{tick}\nload {high}\nadd 1\nstore {high}"
@@ -191,5 +192,3 @@ fn any_progress(edit rng: Rng) -> Text {
 fn any_address(edit rng: Rng) -> Int {
   rng.between(1, 62) * 0x400 - rng.below(if rng.chance(0.5) { 4 } else { 0x100 })
 }
-
-fn one_of(edit rng: Rng, choices: [Str]) -> Text { choices[rng.below(choices.size)] }

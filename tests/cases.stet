@@ -3,6 +3,7 @@
 import cablelink { Handheld, Hertz, Pull, Setup }
 import random { Rng }
 import ./any_loop { any_work, with_data }
+import ./choices { one_of }
 import ../assembler { assemble }
 import ../hardware/cpu { Opcode }
 
@@ -116,8 +117,6 @@ fn any_flood(edit rng: Rng) -> List<u8> {
   assemble("top: add {rng.below(256)}\n{command}\njump top") catch e { panic("{e}") }
 }
 
-fn one_of(edit rng: Rng, choices: [Int]) -> Int { choices[rng.below(choices.size)] }
-
 fn any_handheld(edit rng: Rng) -> Handheld {
   hertz = one_of(edit rng, [1_000_000, 1_000_000, 999_999, 1_010_000, 1_500_000, 3_000_001, 90_000])
   program = if rng.chance(0.15) { any_opcodes(edit rng) } else { any_dialog(edit rng) }
@@ -152,7 +151,7 @@ fn any_filler(edit rng: Rng, at: Int) -> Text {
     "receive\nswap\nadd_b\nswap",
     "load 0x800\nadd 1\nstore 0x800",
   ]
-  fillers[rng.below(fillers.size)]
+  one_of(edit rng, fillers)
 }
 
 fn any_dialog(edit rng: Rng) -> List<u8> {

@@ -5,16 +5,8 @@ import cablelink { Event, Handheld, Link, Pull, Setup, State, Swap }
 import random
 import ./any_wait { IdleLoop, any_idle_loop }
 import ./lockstep
+import ./setups { drifting_pair, megahertz_pair, unplugged }
 import ../assembler { assemble }
-
-fn pair(left: Str, right: Str = "halt") -> Setup {
-  Setup {
-    left: Handheld { program: assemble(left), hertz: 4_194_304 },
-    right: Handheld { program: assemble(right), hertz: 4_190_000 },
-  }
-}
-
-fn unplugged(setup: Setup) -> Setup { Setup { ..setup, pulls: [Pull { at: 0s }] } }
 
 // Whether the entries are a byte's eight pulses, from the cycle `first`, and then its swap.
 fn is_one_swap(entries: [Event], first: Int, swap: Swap) -> Bool {
@@ -35,7 +27,7 @@ const two_calls = """
   """
 
 test "a retry that calls two subroutines is skipped" {
-  outcome = cablelink.run(unplugged(pair("retry: {two_calls}")), 1h)
+  outcome = cablelink.run(unplugged(drifting_pair("retry: {two_calls}")), 1h)
   left = outcome.left
   expect (left.activity, left.cycle, left.registers.pc) == (:running, 15_099_494_400, 0)
   expect (left.registers.a, left.port.mode, left.memory[0xfffe]) == (4, :pulled, 6)
@@ -43,7 +35,8 @@ test "a retry that calls two subroutines is skipped" {
 }
 
 test "it gets through when the cable comes back" {
-  setup = pair("retry: {two_calls}", "again: set 9\nlisten\nwait\njump_nonzero again\nhalt")
+  setup =
+    drifting_pair("retry: {two_calls}", "again: set 9\nlisten\nwait\njump_nonzero again\nhalt")
   outcome = cablelink.run(Setup { ..setup, pulls: [Pull { at: 0s, lasting: 1h }] }, 1h + 10ms)
   expect outcome.log[..2] == [:unplugged(0s), :plugged_in(1h)]
   expect is_one_swap(outcome.log[2..], 15_099_494_917, Swap { sender: :left, sent: 5, answer: 9 })
@@ -52,7 +45,7 @@ test "it gets through when the cable comes back" {
 }
 
 test "a poll that calls two subroutines is skipped, and sees a byte arrive" {
-  var link = Link.new(pair("""
+  var link = Link.new(drifting_pair("""
            listen
     poll:  call idle
            call check
@@ -81,20 +74,20 @@ test "a poll that calls two subroutines is skipped, and sees a byte arrive" {
 test "a poll that sets a flag and clears it is skipped" {
   source =
     "listen\npoll: set 1\nstore 0x200\nset 0\nstore 0x200\nstatus\ncompare 2\njump_zero poll\nhalt"
-  left = cablelink.run(pair(source), 1h).left
+  left = cablelink.run(drifting_pair(source), 1h).left
   expect (left.cycle, left.registers.pc) == (15_099_494_401, 1)
   expect (left.port.mode, left.memory[0x200]) == (:listening, 0)
 }
 
 test "a retry that counts its tries loses none" {
-  setup = unplugged(pair("retry: load 0x200\nadd 1\nstore 0x200\n{two_calls}"))
+  setup = unplugged(drifting_pair("retry: load 0x200\nadd 1\nstore 0x200\n{two_calls}"))
   left = cablelink.run(setup, 1s).left
   expect (left.cycle, left.registers.pc) == (4_194_306, 3)
   expect (left.registers.a, left.memory[0x200]) == (89, 89)
 }
 
 test "a poll is skipped though its delay routine was hot before it" {
-  setup = pair("""
+  setup = drifting_pair("""
            set 30
     warm:  call delay
            add 255
@@ -117,7 +110,7 @@ test "a poll is skipped though its delay routine was hot before it" {
 
 test "a write, a reset or the cable's return is seen by a loop that's known to be idle" {
   // It comes round after 256 turns, once it has counted 0x200 down to 0.
-  var setup = unplugged(pair("""
+  var setup = unplugged(drifting_pair("""
            set 40
            store 0x200
     top:   load 0x202
@@ -156,7 +149,7 @@ test "a write, a reset or the cable's return is seen by a loop that's known to b
 test "a loop that takes millions of cycles to come round is skipped too" {
   // A turn takes 100 cycles, and 65,536 of them bring `x` and 0x200 back.
   source = "top: inc_x\nload 0x200\nadd 1\nstore 0x200\ncount 28\ntick: repeat tick\nnop"
-  var setup = unplugged(pair("{source}\n{each("status", "send")}\njump top"))
+  var setup = unplugged(drifting_pair("{source}\n{each("status", "send")}\njump top"))
   setup.left.hertz = 1_000_000
   turns = 123_456_789_012
   left = cablelink.run(setup, turns * 100us).left
@@ -181,15 +174,10 @@ test "any idle loop gets through a year, to just where single cycles would" (see
   }
 }
 
-fn at_one_megahertz(take setup: Setup) -> Setup {
-  (setup.left.hertz, setup.right.hertz, setup.cycles_per_pulse) = (1_000_000, 1_000_000, 10)
-  setup
-}
-
 // This goes wrong if a watch that starts again keeps its `distant` snapshot.
 test "a reset in a long round leaves nothing of the old round to compare with" {
   source = "top: inc_x\ncount 30\ntick: repeat tick\nstatus\njump top"
-  var link = Link.new(at_one_megahertz(pair(source)))
+  var link = Link.new(megahertz_pair(source))
   _ = link.advance(5s)
   link.reset(:left)
   _ = link.advance(1h)
@@ -200,7 +188,7 @@ test "a reset in a long round leaves nothing of the old round to compare with" {
 
 test "a copy of an idle link stays idle when the original is written to" {
   source = "top: load 0x200\nadd 1\nstore 0x200\nsend\njump top"
-  var link = Link.new(unplugged(at_one_megahertz(pair(source))))
+  var link = Link.new(unplugged(megahertz_pair(source)))
   _ = link.advance(1h)
   before = link.state(:left)
   expect (before.cycle, before.registers.pc, before.memory[0x200]) == (3_600_000_000, 0, 0)

@@ -2,20 +2,13 @@
 
 import cablelink { CutOff, Event, Handheld, Link, LinkError, ProgramTooLarge, Pull, Pulse }
 import cablelink { Mode, Port, Registers, Setup, Side, State, Swap }
+import ./setups { megahertz_pair, unplugged }
 import ../assembler { assemble }
-
-fn pair(left: Str, right: Str) -> Setup {
-  Setup {
-    left: Handheld { program: assemble(left), hertz: 1_000_000 },
-    right: Handheld { program: assemble(right), hertz: 1_000_000 },
-    cycles_per_pulse: 10,
-  }
-}
 
 const keep_answer = "wait\nreceive\nstore 0x100\nhalt"
 const listener = "set 0x3c\nlisten\n{keep_answer}"
 
-fn one_byte() -> Setup { pair("set 0xa5\nsend\n{keep_answer}", listener) }
+fn one_byte() -> Setup { megahertz_pair("set 0xa5\nsend\n{keep_answer}", listener) }
 
 // All nine entries for a byte that left swaps for 0x3c. The first pulse is in the cycle `first`.
 fn swap_entries(sent: u8 = 0xa5, first: Int = 12) -> List<Event> {
@@ -57,7 +50,12 @@ test "a byte can straddle several advances" {
 test "a listener that leaves in mid-byte has still answered, wherever the time is cut" {
   sender = "set 0xa5\nsend\n{keep_answer}"
   leaver = "set 0x12\nlisten\ncount 12\nstay: repeat stay\n{each("stop", "listen", "send")}"
-  setup = if each(true, false) { pair(sender, leaver) } else { pair(leaver, sender) }
+  setup = if each(true, false) {
+    megahertz_pair(sender, leaver)
+  } else {
+    megahertz_pair(leaver, sender)
+  }
+
   whole = cablelink.run(setup, 130us)
   expect [whole.left, whole.right].any(state => state.memory[0x100] == 0x1f)
 
@@ -96,7 +94,7 @@ test "a tug just after the last pulse doesn't" {
 }
 
 test "a pull on two senders cuts off left's byte, and then right's" {
-  setup = pair("set 0xf0\nsend\nhalt", "set 0x0f\nsend\nhalt")
+  setup = megahertz_pair("set 0xf0\nsend\nhalt", "set 0x0f\nsend\nhalt")
   var link = Link.new(Setup { ..setup, pulls: [Pull { at: 35us, lasting: 0s }] })
   pulses = [12, 22, 32].flat_map(cycle => Side.all.map(sender => Event.pulse(Pulse {
     sender,
@@ -133,7 +131,7 @@ test "plugging in does nothing if no pull has started" {
 
 test "a button is seen by the first load that starts after it's written" {
   waits_for_button = "again: load 0x200\ncompare 0\njump_zero again\nsend\n{keep_answer}"
-  var link = Link.new(pair(waits_for_button, listener))
+  var link = Link.new(megahertz_pair(waits_for_button, listener))
   expect link.advance(1_000_001us) == []
   link.write(:left, 0x200, [7])
   expect link.advance(1ms) == swap_entries(7, 1_000_026)
@@ -144,7 +142,7 @@ test "a button is seen by the first load that starts after it's written" {
 
 test "a write can replace a hot loop's code, or the `wait` that a handheld is asleep on" {
   fills = "again: point 0x1000\ncount 200\nfill: set 1\nstore_x\ninc_x\nrepeat fill\njump again"
-  var link = Link.new(pair(fills, "listen\nwait\nhalt"))
+  var link = Link.new(megahertz_pair(fills, "listen\nwait\nhalt"))
   _ = link.advance(1s)
   link.write(:left, 6, [2])
   link.write(:right, 1, [1])
@@ -160,7 +158,7 @@ test "a write can replace a hot loop's code, or the `wait` that a handheld is as
 
 test "a write to the stack changes where a sleeping subroutine returns to" {
   source = "listen\ncall sleep\nhalt\nset 7\nstore 0x100\nhalt\nsleep: wait\nret"
-  var link = Link.new(pair(source, "halt"))
+  var link = Link.new(megahertz_pair(source, "halt"))
   _ = link.advance(100us)
   asleep = link.state(:left)
   expect (asleep.activity, asleep.registers.pc, asleep.registers.sp) == (:running, 11, 0xfffe)
@@ -175,8 +173,8 @@ test "a write to the stack changes where a sleeping subroutine returns to" {
 
 test "a write ends a polling loop or a retry whose turns were being skipped" {
   use_port = each("status", "send")
-  setup = pair("top: {use_port}\nload 0x200\ncompare 0\njump_zero top", "")
-  var link = Link.new(Setup { ..setup, pulls: [Pull { at: 0s }] })
+  setup = megahertz_pair("top: {use_port}\nload 0x200\ncompare 0\njump_zero top", "")
+  var link = Link.new(unplugged(setup))
   _ = link.advance(9h)
   link.write(:left, 0x200, [1])
   _ = link.advance(1h)
@@ -184,7 +182,7 @@ test "a write ends a polling loop or a retry whose turns were being skipped" {
 }
 
 test "a handheld that has halted or crashed stays so, whatever is written" {
-  var link = Link.new(pair("halt", "bytes 0xff"))
+  var link = Link.new(megahertz_pair("halt", "bytes 0xff"))
   _ = link.advance(1us)
   for side in Side.all { link.write(side, 0, assemble("send")) }
   expect link.advance(1ms) == []
@@ -246,7 +244,7 @@ test "a refusal says what's wrong" {
 }
 
 test "a new link looks like a run of no time" {
-  setup = Setup { ..one_byte(), pulls: [Pull { at: 0s }] }
+  setup = unplugged(one_byte())
   outcome = cablelink.run(setup, 0s)
   expect looks(Link.new(setup)) == (0s, true, 0, outcome.left, outcome.right)
 }
@@ -262,7 +260,7 @@ test "a link is refused for the same reasons as a run" {
 
 test "a link can last just as long as a run, whichever of its limits comes first" {
   (hertz, longest) = each((1 << 31, Duration.from_seconds(1 << 31)), (1_000_000, (1 << 60) * 1us))
-  var setup = pair("listen\nwait", "listen\nwait")
+  var setup = megahertz_pair("listen\nwait", "listen\nwait")
   (setup.right.hertz, setup.pulls) = (u32(hertz), [Pull { at: longest - 2us }])
   var link = Link.new(setup)
   expect link.advance(longest - 1us) == [:unplugged(longest - 2us)]
@@ -275,7 +273,7 @@ test "a link can last just as long as a run, whichever of its limits comes first
 }
 
 test "the first advance switches as a run does, and each later one goes on with the same side" {
-  setup = pair("spin: jump spin", "spin: jump spin")
+  setup = megahertz_pair("spin: jump spin", "spin: jump spin")
   var link = Link.new(setup)
   for count in 1..=5 {
     _ = link.advance(10ms)
@@ -338,7 +336,7 @@ test "resetting one handheld leaves the other as it was" {
 }
 
 test "a reset starts a crashed handheld on whatever its memory now holds" {
-  var link = Link.new(pair("bytes 0xff", "halt"))
+  var link = Link.new(megahertz_pair("bytes 0xff", "halt"))
   _ = link.advance(10us)
   expect (link.state(:left).activity, link.state(:left).cycle) == (:crashed, 0)
 
@@ -353,7 +351,7 @@ test "a reset starts a crashed handheld on whatever its memory now holds" {
 }
 
 test "a reset drops the cycles that an instruction had left, and keeps its work" {
-  var setup = pair("load 0x100\nadd 1\nstore 0x100\ncall spin\nspin: jump spin", "halt")
+  var setup = megahertz_pair("load 0x100\nadd 1\nstore 0x100\ncall spin\nspin: jump spin", "halt")
   setup.left.hertz = 4_194_304
   var link = Link.new(setup)
   _ = link.advance(1ms)
@@ -371,7 +369,7 @@ test "a reset drops the cycles that an instruction had left, and keeps its work"
 
 test "a reset wakes a sleeper" {
   sleeper = "load 0x200\ncompare 0\njump_nonzero out\nlisten\nwait\nout: halt"
-  var link = Link.new(pair("halt", sleeper))
+  var link = Link.new(megahertz_pair("halt", sleeper))
   expect link.advance(50us) == []
   expect link.state(:right).registers.pc == 9 and link.state(:right).port.mode == :listening
 
@@ -428,7 +426,7 @@ test "a listener that has had no pulse of a reset sender's byte gets the next on
 }
 
 test "a listener that's reset answers no pulse from then on, however slow its clock" {
-  var setup = pair("set 0xa5\nsend\n{keep_answer}", listener), answered = each(1..8)
+  var setup = megahertz_pair("set 0xa5\nsend\n{keep_answer}", listener), answered = each(1..8)
   setup.right.hertz = each(1_000_000, 250_000)
   var link = Link.new(setup)
 
@@ -453,7 +451,7 @@ test "a reset just after the last pulse leaves the byte swapped" {
 }
 
 test "resets come before a pull at the same time, and left's before right's" {
-  var link = Link.new(pair("send", "send"))
+  var link = Link.new(megahertz_pair("send", "send"))
   _ = link.advance(25us)
   link.pull(Pull { at: 25us })
   first = each(Side.all)
@@ -463,7 +461,7 @@ test "resets come before a pull at the same time, and left's before right's" {
 }
 
 test "a reset works at a link's very last time" {
-  var setup = pair("halt", "listen\nwait")
+  var setup = megahertz_pair("halt", "listen\nwait")
   setup.right.hertz = 1 << 31
   var link = Link.new(setup)
   _ = link.advance(Duration.from_seconds(1 << 31) - 1us)

@@ -1,6 +1,6 @@
-import cablelink { Handheld, Setup }
 import ./any_wait { any_waiting_case }
 import ./cases { any_case, any_long_case, any_lopsided_case }
+import ./setups { raw_pair }
 
 test "a link gives the same as single cycles, whatever is done between advances" (seed: u64) {
   var rng = random.new(seed)
@@ -26,11 +26,5 @@ test "so it does in loops that are idle, or nearly" (seed: u64) {
 
 test "so it does with any bytes at all" (left: List<u8>, right: List<u8>, seed: u64) {
   var rng = random.new(seed)
-  setup = Setup {
-    left: Handheld { program: left, hertz: 1_000_000 },
-    right: Handheld { program: right, hertz: 1_000_001 },
-    cycles_per_pulse: 1,
-  }
-
-  play_both(edit rng, Case { setup, duration: 300us })
+  play_both(edit rng, Case { setup: raw_pair(left, right), duration: 300us })
 }

@@ -2,6 +2,7 @@ import cablelink { Handheld, Setup }
 import random
 import ./cases { any_case, any_long_case, any_lopsided_case }
 import ./lockstep
+import ./setups { raw_pair }
 
 fn expect_same(setup: Setup, duration: Duration) {
   (batched, plain) = (cablelink.run(setup, duration), lockstep.run(setup, duration))
@@ -37,13 +38,7 @@ test "so do runs in which one clock is far slower than the other" (seed: u64) {
 }
 
 test "so do any bytes at all" (left: List<u8>, right: List<u8>) {
-  setup = Setup {
-    left: Handheld { program: left, hertz: 1_000_000 },
-    right: Handheld { program: right, hertz: 1_000_001 },
-    cycles_per_pulse: 1,
-  }
-
-  expect_same(setup, 300us)
+  expect_same(raw_pair(left, right), 300us)
 }
 
 test "so do the most extreme clocks" {
