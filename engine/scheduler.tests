@@ -9,17 +9,10 @@ import ../tests/traders { Manner, Work, session }
 import ../tests/cases { Case, any_case, any_long_case, any_lopsided_case }
 import ../tests/plain/cpu as plain_cpu
 import ../tests/plain/scheduler as plain_scheduler
-import ../tests/plain/wire as plain_wire
+import ../tests/schedulers { plain_scheduler_for, scheduler_for }
 
 fn both_for(sample: Case, limits: Limits, warm_up: u16) -> (Scheduler, plain_scheduler.Scheduler) {
-  (left, right, gap) = (sample.setup.left, sample.setup.right, sample.setup.cycles_per_pulse)
-  times = Timeline.new(left.hertz, right.hertz, sample.setup.pulls, sample.duration)
-  (left_cpu, right_cpu) = (Cpu.new(left.program, warm_up), Cpu.new(right.program, warm_up))
-  cpus = [plain_cpu.Cpu.new(left.program), plain_cpu.Cpu.new(right.program)]
-  (
-    Scheduler.new(times, gap, left_cpu, right_cpu, limits),
-    plain_scheduler.Scheduler.new(times, plain_wire.Wire.new(times, gap), cpus, limits.backlog),
-  )
+  (scheduler_for(sample, limits, warm_up), plain_scheduler_for(sample, limits.backlog))
 }
 
 // The plain scheduler's own tests show that none of its stops is needless.
@@ -268,17 +261,17 @@ test "a backlog never overflows, and cuts a batch short only when it's full" (se
   var rng = random.new(seed)
   for backlog in [1, 2, 5, 30] {
     limits = Limits { backlog, unlogged: rng.below(4) }
-    var (link, _) = both_for(any_case(edit rng), limits, default_warm_up)
+    var engine = scheduler_for(any_case(edit rng), limits)
     var side = Side.left
-    link.right.park()
-    while link.line(side).position != never_cycle {
-      var unlimited = Scheduler { ..link, limits: Limits { backlog: 1 << 30 } }
+    engine.right.park()
+    while engine.line(side).position != never_cycle {
+      var unlimited = Scheduler { ..engine, limits: Limits { backlog: 1 << 30 } }
       unlimited.run_batch(side)
-      link.run_batch(side)
+      engine.run_batch(side)
 
-      kept = kept_ahead(link.line(side), link.line(side.other()))
+      kept = kept_ahead(engine.line(side), engine.line(side.other()))
       expect kept <= backlog
-      expect kept == backlog or link.line(side).position == unlimited.line(side).position
+      expect kept == backlog or engine.line(side).position == unlimited.line(side).position
       side = side.other()
     }
   }
@@ -288,8 +281,8 @@ test "the lines drop their records once the log has them" {
   var sample = Case { setup: session(:sleeping, :usual, 16, 0s), duration: 100ms }
   sample.setup.left.program = assemble("top: nop\nsend\nwait\njump top")
   sample.setup.right.program = assemble("top: listen\nwait\njump top")
-  var (link, _) = both_for(sample, Limits {}, default_warm_up)
-  link.run()
-  expect link.log.events.count(event => event is :swapped(_)) > 3000
-  expect max(link.left.line.sends.size, link.right.line.listens.size) < 300
+  var engine = scheduler_for(sample)
+  engine.run()
+  expect engine.log.events.count(event => event is :swapped(_)) > 3000
+  expect max(engine.left.line.sends.size, engine.right.line.listens.size) < 300
 }

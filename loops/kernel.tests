@@ -1,27 +1,16 @@
 import random
 import ../assembler { assemble }
 import ../tests/any_loop { Loop, any_loop, with_data }
-import ../tests/plain/cpu as plain_cpu
-
-// Returns the cycles that the kernel ran.
-fn expect_same_as_plain(sample: Loop, end: Int) -> ignorable Int {
-  var fast = Cpu.new(sample.program), plain = plain_cpu.Cpu.new(sample.program)
-  (fast.registers, plain.registers) = (sample.registers, sample.registers)
-  var kernel = Kernel.new(fast.memory.value, sample.registers.pc, sample.bottom) else return 0
-  kernel.run(edit fast, end)
-
-  _ = plain.run(fast.cycle, plain_cpu.View {})
-  expect fast.cycle <= end
-  expect (fast.registers, fast.cycle) == (plain.registers, plain.cycle)
-  expect fast.memory == plain.memory
-  fast.cycle
-}
+import ../tests/comparisons { compare_kernel_with_plain }
 
 test "a kernel leaves the processor as the plain one does" (seed: u64) {
   var rng = random.new(seed)
   for _ in 0..10 {
     sample = any_loop(edit rng)
-    expect_same_as_plain(sample, if rng.chance(0.2) { rng.below(500) } else { 1 << 20 })
+    expect compare_kernel_with_plain(
+      sample,
+      if rng.chance(0.2) { rng.below(500) } else { 1 << 20 },
+    ) succeeds
   }
 }
 
@@ -52,24 +41,24 @@ test "so it does with shapes that are seldom generated" {
       "repeat on\non:",
     ),
   )
-  expect expect_same_as_plain(loop_of(body, helper), 1 << 20) > 0
+  expect compare_kernel_with_plain(loop_of(body, helper)) > 0
 }
 
 test "a first turn whose pointer isn't yet where the loop leaves it is interpreted" {
   body = each("load_x\npoint 0x500", "swap_xy\nload_x\npoint 0x500\nswap_xy")
-  expect expect_same_as_plain(loop_of("{body}\nadd_b\nswap"), 1 << 20) == 0
+  expect compare_kernel_with_plain(loop_of("{body}\nadd_b\nswap")) == 0
 }
 
 test "so is a loop whose stack wraps around to where a pointer is" {
   var sample = loop_of("call helper\nload_x")
   (sample.registers.sp, sample.registers.x) = (1, 0xffff)
-  expect expect_same_as_plain(sample, 1 << 20) == 0
+  expect compare_kernel_with_plain(sample) == 0
 }
 
 test "so is one that uses more bytes in a turn than can be planned" {
   stores = List.filled_by(59, at => "store {0x700 + at}")
-  expect expect_same_as_plain(loop_of(stores[1..].join("\n")), 1 << 20) > 0
-  expect expect_same_as_plain(loop_of(stores.join("\n")), 1 << 20) == 0
+  expect compare_kernel_with_plain(loop_of(stores[1..].join("\n"))) > 0
+  expect compare_kernel_with_plain(loop_of(stores.join("\n"))) == 0
 }
 
 // How many turns a kernel does of a loop of 200, with `x` at 0x1000.

@@ -3,11 +3,9 @@
 import cablelink { Event, Link, Pull, Side }
 import random { Rng }
 import ./cases { Case }
+import ./comparisons { compare, compare_items, compare_states }
 import ./lockstep
 import ../hardware/cpu { Opcode }
-
-// What was the first to differ, and when.
-pub data Difference { what: Text, time: Duration }
 
 pub fn play_both(edit rng: Rng, sample: Case) {
   has_writes = rng.chance(0.5)
@@ -24,8 +22,9 @@ pub fn play_both(edit rng: Rng, sample: Case) {
 
     step = min(any_time(edit rng, stride), sample.duration - plain.time)
     entries = link.advance(step)
-    if entries != plain.advance(step) { fail Difference { what: "the log", time: plain.time } }
-    compare(link, plain)
+    plain_entries = plain.advance(step)
+    compare_items("at {plain.time}, entries", entries, plain_entries)
+    compare_links(link, plain)
     log.append(entries)
   }
 
@@ -33,9 +32,9 @@ pub fn play_both(edit rng: Rng, sample: Case) {
 
   // What each advance told is still so, now that all of the pulls are known.
   whole = cablelink.run(plain.setup(), sample.duration)
-  if whole.log != log or whole.left != link.state(:left) or whole.right != link.state(:right) {
-    fail Difference { what: "one run", time: plain.time }
-  }
+  compare_items("against one run, log", log, whole.log)
+  compare_states("against one run, left's", link.state(:left), whole.left)
+  compare_states("against one run, right's", link.state(:right), whole.right)
 }
 
 fn meddle(edit rng: Rng, edit link: Link, edit plain: lockstep.Link, stride: Int) {
@@ -59,7 +58,7 @@ fn meddle(edit rng: Rng, edit link: Link, edit plain: lockstep.Link, stride: Int
       _ = link.advance(any_time(edit rng, stride))
       link = saved
     }
-    else => compare(link, plain)
+    else => compare_links(link, plain)
   }
 }
 
@@ -67,7 +66,7 @@ fn reset_any(edit rng: Rng, edit link: Link, edit plain: lockstep.Link) {
   side = Side.all[rng.below(2)]
   link.reset(side)
   plain.reset(side)
-  compare(link, plain)
+  compare_links(link, plain)
 }
 
 // Most land on the next instruction or in the loop around it. They're opcodes, and often
@@ -88,14 +87,9 @@ fn any_time(edit rng: Rng, stride: Int) -> Duration {
   rng.below(if rng.chance(0.4) { 3 } else { stride }) * 1us
 }
 
-fn compare(link: Link, plain: lockstep.Link) {
-  if (link.time(), link.is_plugged_in()) != (plain.time, plain.is_plugged_in()) {
-    fail Difference { what: "the cable", time: plain.time }
-  }
-
+fn compare_links(link: Link, plain: lockstep.Link) {
+  compare("the cable", (link.time(), link.is_plugged_in()), (plain.time, plain.is_plugged_in()))
   for side in Side.all {
-    if link.state(side) != plain.state(side) {
-      fail Difference { what: side.name, time: plain.time }
-    }
+    compare_states("at {plain.time}, {side.name}'s", link.state(side), plain.state(side))
   }
 }

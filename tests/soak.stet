@@ -1,54 +1,31 @@
 // Holds generated programs to the plain versions in an optimized build, which is the only way to
 // use vectors and two real cores. Its arguments are the first seed and how many to try.
 
-import random { Rng }
+import random
 import ./any_loop { any_loop }
 import ./any_wait { any_waiting_case }
 import ./cases { Case, any_long_case }
-import ./lockstep
-import ./plain/cpu as plain_cpu
+import ./comparisons { compare_kernel_with_plain, compare_run_with_lockstep }
 import ./play { play_both }
-import ../cablelink
+import ./schedulers { scheduler_for }
 import ../engine/scheduler { Limits, Scheduler }
-import ../hardware/cpu { Cpu }
-import ../hardware/timeline { Timeline }
-import ../loops/kernel { Kernel }
 
 // How many of the long runs got to each thing that short ones don't.
 data Reached { hot_loop: Int = 0, second_core: Int = 0, full_backlog: Int = 0, swap: Int = 0 }
 
-fn is_same_as_lockstep(sample: Case) -> Bool {
-  batched = cablelink.run(sample.setup, sample.duration)
-  plain = lockstep.run(sample.setup, sample.duration)
-  batched.left == plain.left and batched.right == plain.right and batched.log == plain.log
-}
-
 // An Outcome doesn't say how it was worked out, so this runs the engine itself.
 fn Reached.count(edit self, sample: Case) {
-  link = scheduled(sample, Limits {})
-  @hot_loop += Int(link.left.processor.loops.saved > 0 or link.right.processor.loops.saved > 0)
-  @second_core += Int(link.left.has_run_early or link.right.has_run_early)
-  @full_backlog += Int(scheduled(sample, Limits { backlog: 1 << 30 }).switches != link.switches)
-  @swap += Int(link.log.events.any(event => event is :swapped(_)))
+  engine = scheduled(sample, Limits {})
+  @hot_loop += Int(engine.left.processor.loops.saved > 0 or engine.right.processor.loops.saved > 0)
+  @second_core += Int(engine.left.has_run_early or engine.right.has_run_early)
+  @full_backlog += Int(scheduled(sample, Limits { backlog: 1 << 30 }).switches != engine.switches)
+  @swap += Int(engine.log.events.any(event => event is :swapped(_)))
 }
 
 fn scheduled(sample: Case, limits: Limits) -> Scheduler {
-  (left, right, gap) = (sample.setup.left, sample.setup.right, sample.setup.cycles_per_pulse)
-  times = Timeline.new(left.hertz, right.hertz, sample.setup.pulls, sample.duration)
-  var link = Scheduler.new(times, gap, Cpu.new(left.program), Cpu.new(right.program), limits)
-  link.run()
-  link
-}
-
-// A long run has only two loops, so many more are tried alone.
-fn is_kernel_same_as_plain(edit rng: Rng) -> Bool {
-  sample = any_loop(edit rng)
-  var fast = Cpu.new(sample.program), plain = plain_cpu.Cpu.new(sample.program)
-  (fast.registers, plain.registers) = (sample.registers, sample.registers)
-  var kernel = Kernel.new(fast.memory.value, sample.registers.pc, sample.bottom) else return true
-  kernel.run(edit fast, 1 << 20)
-  _ = plain.run(fast.cycle, plain_cpu.View {})
-  (fast.registers, fast.cycle) == (plain.registers, plain.cycle) and fast.memory == plain.memory
+  var engine = scheduler_for(sample, limits)
+  engine.run()
+  engine
 }
 
 fn main() {
@@ -57,10 +34,16 @@ fn main() {
   for seed in first..first + count {
     var rng = random.new(u64(seed))
     sample = any_long_case(edit rng)
-    if not is_same_as_lockstep(sample) { panic("seed {seed}: batches and single cycles differ") }
+    compare_run_with_lockstep(sample.setup, sample.duration) catch e {
+      panic("seed {seed}: a run is wrong: {e}")
+    }
+
     reached.count(sample)
+
+    // A long run has only two loops, so many more are tried alone.
     for _ in 0..30 {
-      if not is_kernel_same_as_plain(edit rng) { panic("seed {seed}: a kernel is wrong") }
+      alone = any_loop(edit rng)
+      _ = compare_kernel_with_plain(alone) catch e { panic("seed {seed}: a kernel is wrong: {e}") }
     }
 
     play_both(edit rng, sample) catch e { panic("seed {seed}: a link is wrong: {e}") }

@@ -1,12 +1,6 @@
 import random
-import ../cases { Case, any_case }
-
-fn scheduler_for(sample: Case, backlog_limit: Size = default_backlog_limit) -> Scheduler {
-  (left, right) = (sample.setup.left, sample.setup.right)
-  times = Timeline.new(left.hertz, right.hertz, sample.setup.pulls, sample.duration)
-  cable = Wire.new(times, sample.setup.cycles_per_pulse)
-  Scheduler.new(times, cable, [Cpu.new(left.program), Cpu.new(right.program)], backlog_limit)
-}
+import ../cases { any_case }
+import ../schedulers { plain_scheduler_for }
 
 // What a stopped handheld would read if the other gave just this command, at this cycle. It's none
 // if the other would still be asleep then.
@@ -47,10 +41,10 @@ fn Scheduler.could_be_affected(self, side: Side) -> Bool {
 test "a handheld only stops at a read that the other could still change" (seed: u64) {
   var rng = random.new(seed)
   for _ in 0..5 {
-    var link = scheduler_for(any_case(edit rng)), side = Side.left
-    while link.position(side) != never_instant {
-      link.run_batch(side)
-      expect link.position(side) == never_instant or link.could_be_affected(side)
+    var plain = plain_scheduler_for(any_case(edit rng)), side = Side.left
+    while plain.position(side) != never_instant {
+      plain.run_batch(side)
+      expect plain.position(side) == never_instant or plain.could_be_affected(side)
       side = side.other()
     }
   }
@@ -60,7 +54,7 @@ test "a full backlog changes nothing but the switches" (seed: u64) {
   var rng = random.new(seed)
   for limit in 1..=8 {
     sample = any_case(edit rng)
-    var roomy = scheduler_for(sample), tight = scheduler_for(sample, limit)
+    var roomy = plain_scheduler_for(sample), tight = plain_scheduler_for(sample, limit)
     roomy.run()
     tight.run()
     expect tight.log == roomy.log and tight.wire == roomy.wire and tight.cpus == roomy.cpus
