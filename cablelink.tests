@@ -1,6 +1,3 @@
-import random
-import ./tests/any_wait { any_idle_loop, longest_busy_turn }
-import ./tests/lockstep
 import ./tests/setups { drifting_pair, megahertz_pair, talkers, unplugged }
 
 // Offers a byte, and then leaves the status at 0x100 and the shift register at 0x101.
@@ -128,118 +125,11 @@ test "a refusal says what's wrong" {
   expect run(drifting_pair("", ""), -1s) fails :negative_duration
 }
 
-test "polling through a year costs nothing" {
-  outcome = run(drifting_pair("poll: status\njump poll", "nop\npoll: status\njump poll"), 365 * 24h)
-  expect outcome.left.cycle == 365 * 86_400 * 4_194_304 and outcome.switches == 1
-  expect outcome.right.cycle == 365 * 86_400 * 4_190_000 + 1
-}
-
-test "retrying through a day with the cable out costs nothing" {
-  retry = "top: stop\nsend\nwait\njump_nonzero top"
-  outcome = run(unplugged(drifting_pair(retry, "halt")), 24h)
-  expect outcome.left.cycle == 86_400 * 4_194_304 and outcome.log == [:unplugged(0s)]
-}
-
 test "a listener that's too slow to read its port again still gets the pulses before a pull" {
   var setup = drifting_pair("listen\nspin: jump spin", "set 0xff\nsend")
   (setup.left.hertz, setup.right.hertz, setup.cycles_per_pulse) = (1, 1000, 10)
   setup.pulls = [Pull { at: 30ms }]
   expect run(setup, 1s).left.port == Port { mode: :pulled, offered: 0, register: 3, pulses: 2 }
-}
-
-// The cycles so far that weren't skipped as part of an idle loop.
-fn Link.cycles_run(self, side: Side) -> Int {
-  machine = if side == :left { @engine.left } else { @engine.right }
-  machine.processor.cpu.cycle - machine.processor.cpu.idle.skipped
-}
-
-test "an idle retry is soon skipped, though the program retried for long before it" {
-  // The first loop takes 25.4 million cycles.
-  source = """
-           set 128
-           swap
-    busy:  send
-           set 0
-    pause: count 0
-    tick:  repeat tick
-           add 255
-           jump_nonzero pause
-           swap
-           add 255
-           swap
-           jump_nonzero busy
-    idle:  send
-           jump idle
-    """
-  var link = Link.new(unplugged(drifting_pair(source, "halt")))
-  _ = link.advance(1h)
-  expect link.cycles_run(:left) < 25_400_000 + 5_000_000
-}
-
-test "any idle loop is skipped within 5 million cycles, whatever came before it" (seed: u64) {
-  set_time_limit(120s)
-  var rng = random.new(seed)
-  busy_turns = u8(rng.below(160))
-  var link = Link.new(any_idle_loop(edit rng, busy_turns).setup)
-  _ = link.advance(1h)
-  expect link.cycles_run(:left) < Int(busy_turns) * longest_busy_turn + 5_000_000
-}
-
-fn Link.play(edit self, frames: Int) -> List<Event> {
-  var log = List<Event>()
-  for _ in 0..frames { log.append(@advance(16_667us)) }
-  log
-}
-
-fn place(state: State) -> (Int, u16, Mode, u8) {
-  (state.cycle, state.registers.pc, state.port.mode, state.port.register)
-}
-
-test "ten minutes of frames with the cable out run only what's left over of a round" {
-  var link = Link.new(unplugged(talkers()))
-  expect link.play(36_000) == [:unplugged(0s)]
-  expect place(link.state(:left)) == (2_516_632_732, 4, :pulled, 12)
-  expect place(link.state(:right)) == (2_514_050_280, 0, :pulled, 75)
-
-  // A round is 256 turns of 8 cycles. A frame is 34 rounds, and 274 cycles on the left or 203 on
-  // the right.
-  for side in Side.all { expect link.cycles_run(side) < 36_000 * 300 }
-}
-
-test "so they do with a write and a reset in the middle" {
-  var link = Link.new(unplugged(talkers()))
-  expect link.play(18_000) == [:unplugged(0s)]
-  link.write(:left, 1, [9])
-  link.reset(:right)
-  expect link.play(18_000) == []
-  expect place(link.state(:left)) == (2_516_632_732, 4, :pulled, 160)
-  expect place(link.state(:right)) == (2_514_050_280, 4, :pulled, 169)
-  for side in Side.all { expect link.cycles_run(side) < 36_000 * 300 }
-}
-
-test "no advance has to find an idle loop again, if nothing has disturbed it" (seed: u64) {
-  var rng = random.new(seed)
-  for _ in 0..3 {
-    sample = any_idle_loop(edit rng)
-    var link = Link.new(sample.setup), plain = lockstep.Link.new(sample.setup)
-    round = sample.measure_round(edit plain)
-    _ = link.advance(1h)
-
-    for _ in 0..10 {
-      match rng.below(5) {
-        0 => link.write(:left, 0x200, link.state(:left).memory[0x200..0x1000])
-        1 => link.write(:right, 0x200, [u8(rng.below(256))])
-        2 => link.reset(:right)
-        else => {}
-      }
-
-      // It runs up to its port, and what's left over at the end. A poll also stops after the
-      // scheduler's 4,000 quiet cycles.
-      before = link.cycles_run(:left)
-      _ = link.advance(rng.below(1_000_000) * 1us)
-      expect link.cycles_run(:left) - before <= 2 * round / sample.turns + round + 4000
-    }
-  }
 }
 
 test "a link keeps nothing of a stretch that's over" {
@@ -252,4 +142,11 @@ test "a link keeps nothing of a stretch that's over" {
   for line in [link.engine.left.line, link.engine.right.line] {
     expect line.record_count() <= 3 and line.timing.outages.size == 1
   }
+}
+
+// The cycles so far that weren't skipped as part of an idle loop. It's here because only this file
+// can see inside a Link, and tests/idle_loops.tests uses it.
+pub fn cycles_run(link: Link, side: Side) -> Int {
+  machine = if side == :left { link.engine.left } else { link.engine.right }
+  machine.processor.cpu.cycle - machine.processor.cpu.idle.skipped
 }

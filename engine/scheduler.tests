@@ -4,9 +4,8 @@ import ../hardware/timeline { Pull, never_instant }
 import ../hardware/serial { Side }
 import ../hardware/cpu { default_warm_up }
 import ../tests/any_loop { any_loop }
-import ../tests/any_wait { any_waiting_case }
 import ../tests/traders { Manner, Work, session }
-import ../tests/cases { Case, any_case, any_long_case, any_lopsided_case }
+import ../tests/cases { Case, alone, any_case, any_long_case, any_lopsided_case }
 import ../tests/plain/cpu as plain_cpu
 import ../tests/plain/scheduler as plain_scheduler
 import ../tests/schedulers { plain_scheduler_for, scheduler_for }
@@ -37,7 +36,11 @@ fn Scheduler.run_batch(edit self, side: Side) {
   }
 }
 
-fn expect_same_as_plain(sample: Case, limits: Limits = Limits {}, warm_up: u16 = default_warm_up) {
+pub fn expect_same_as_plain(
+  sample: Case,
+  limits: Limits = Limits {},
+  warm_up: u16 = default_warm_up,
+) {
   expect_same_stops(sample, limits, warm_up)
 
   var (fast, plain) = both_for(sample, limits, warm_up)
@@ -108,7 +111,12 @@ test "so it does when the other handheld runs early at every chance" (seed: u64)
 }
 
 // The plain scheduler keeps its wire and every pull, so it has nothing to carry over.
-fn expect_same_when_resumed(edit rng: Rng, sample: Case, limits: Limits, reset_chance: F64 = 0.0) {
+pub fn expect_same_when_resumed(
+  edit rng: Rng,
+  sample: Case,
+  limits: Limits,
+  reset_chance: F64 = 0.0,
+) {
   (left, right, pulls) = (sample.setup.left, sample.setup.right, sample.setup.pulls)
   var (fast, plain) = both_for(Case { ..sample, duration: 0s }, limits, u16(rng.below(30)))
   fast.run()
@@ -154,13 +162,6 @@ test "so it does when handhelds are reset in between" (seed: u64) {
   }
 }
 
-fn alone(source: Str, duration: Duration) -> Case {
-  var setup = session(:sleeping, :usual, 16, 0s)
-  setup.left.program = assemble(source) catch e { panic("{e}") }
-  setup.right.program = []
-  Case { setup, duration }
-}
-
 test "so it does with more hot loops than it keeps" {
   loops = List.filled_by(70, at => "count 40\nloop{at}: add {at}\nstore_x\ninc_x\nrepeat loop{at}")
   expect_same_as_plain(alone("top: point 0x1000\n{loops.join("\n")}\njump top", 20ms), warm_up: 5)
@@ -170,80 +171,6 @@ test "so it does when a hot loop is rewritten between its runs" {
   source =
     "top: count 50\npoint 0x1000\nnext: add 1\nstore_x\ninc_x\nrepeat next\nstore 6\njump top"
   expect_same_as_plain(alone(source, 1s), warm_up: 5)
-}
-
-// Each of these changes just one thing in a turn, so skipping its turns would be wrong.
-const barely_changing: List<Text> = [
-  "swap_xy\ninc_x\nswap_xy",
-  "count 50\nagain: load 0x800\nadd 1\nstore 0x800\nrepeat again\nset 0",
-  "load 0xfffe\ncompare 0\njump_nonzero out\ncall back\njump top\nback: ret",
-]
-
-test "so it does when a polling loop or a retry is nearly idle" {
-  use_port = each("status", "set 0\nsend")
-  var sample = alone("top: {use_port}\n{each(barely_changing)}\njump top\nout:", 5ms)
-  sample.setup.pulls = [Pull { at: 0s }]
-  expect_same_as_plain(sample, warm_up: 5)
-}
-
-test "so it does when all that changes is one byte that a hot loop writes, on either page" {
-  source = """
-          set 1
-          store {each(0x3fe, 0x401)}
-    top:  point 0x3f0
-          count 40
-    next: load_x
-          compare 0
-          jump_zero same
-          add 2
-    same: store_x
-          inc_x
-          repeat next
-          status
-          jump top
-    """
-  expect_same_as_plain(alone(source, 10ms), warm_up: 5)
-}
-
-test "so it does when a poll counts for millions of cycles, and then sends and starts again" {
-  source = """
-    top:  send
-          wait
-    poll: count 20
-    tick: repeat tick
-          status
-          load 0x200
-          add 1
-          store 0x200
-          jump_nonzero poll
-          load 0x201
-          add 1
-          store 0x201
-          jump_nonzero poll
-          jump top
-    """
-  expect_same_as_plain(alone(source, 4s))
-}
-
-test "so it does in generated waits, whose inner loops are soon hot" (seed: u64) {
-  var rng = random.new(seed)
-  sample = any_waiting_case(edit rng)
-  expect_same_as_plain(sample, warm_up: u16(rng.below(30)))
-  expect_same_when_resumed(
-    edit rng,
-    sample,
-    Limits { quiet: 300, long_quiet: 5 },
-    reset_chance: 0.1,
-  )
-}
-
-test "so it does when a polling loop only pops its stack" {
-  // The first `ret` pops the program's own two bytes, and the rest pop zeros.
-  expect_same_as_plain(alone("status\nret\n{"bytes 0\n".repeat(0x1a1c)}jump 0", 500us))
-}
-
-test "so it does when a loop only looks like the shortest kind of poll" {
-  expect_same_as_plain(alone("listen\ntop: status\ncompare {each(0..5)}\njump_zero top", 1ms))
 }
 
 fn Scheduler.line(self, side: Side) -> read Line {

@@ -4,10 +4,16 @@ import cablelink { Handheld, Hertz, Pull, Setup }
 import random { Rng }
 import ./any_loop { any_work, with_data }
 import ./choices { one_of }
+import ./setups { drifting_pair }
 import ../assembler { assemble }
 import ../hardware/cpu { Opcode }
 
 pub data Case { setup: Setup, duration: Duration }
+
+// Left runs `source`, and right halts at once.
+pub fn alone(source: Str, duration: Duration) -> Case {
+  Case { setup: Setup { ..drifting_pair(source), cycles_per_pulse: 16 }, duration }
+}
 
 // Clocks near 1 MHz often tie with each other and with the pulls, which are in microseconds.
 pub fn any_case(edit rng: Rng) -> Case {

@@ -171,16 +171,6 @@ test "a write to the stack changes where a sleeping subroutine returns to" {
   expect (left.memory[0x100], left.port.mode) == (7, :pulled)
 }
 
-test "a write ends a polling loop or a retry whose turns were being skipped" {
-  use_port = each("status", "send")
-  setup = megahertz_pair("top: {use_port}\nload 0x200\ncompare 0\njump_zero top", "")
-  var link = Link.new(unplugged(setup))
-  _ = link.advance(9h)
-  link.write(:left, 0x200, [1])
-  _ = link.advance(1h)
-  expect link.state(:left).cycle == (9h).micros() + 9 and link.state(:left).activity == :halted
-}
-
 test "a handheld that has halted or crashed stays so, whatever is written" {
   var link = Link.new(megahertz_pair("halt", "bytes 0xff"))
   _ = link.advance(1us)

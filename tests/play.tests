@@ -1,4 +1,3 @@
-import ./any_wait { any_waiting_case }
 import ./cases { any_case, any_long_case, any_lopsided_case }
 import ./setups { raw_pair }
 
@@ -17,11 +16,6 @@ test "so it does when loops get hot" (seed: u64) {
   var rng = random.new(seed)
   sample = any_long_case(edit rng)
   play_both(edit rng, Case { ..sample, duration: min(sample.duration, 20ms) })
-}
-
-test "so it does in loops that are idle, or nearly" (seed: u64) {
-  var rng = random.new(seed)
-  for _ in 0..2 { play_both(edit rng, any_waiting_case(edit rng)) }
 }
 
 test "so it does with any bytes at all" (left: List<u8>, right: List<u8>, seed: u64) {
