@@ -79,7 +79,7 @@ test "a handheld that only gives commands stops for its backlog alone" {
   expect switches_in(drifting_pair("top: listen\njump top", "spin: jump spin"), 100ms) == 2
 }
 
-test "it stops at exactly 65,536 listens ahead" {
+test "a handheld stops at exactly 65,536 listens ahead" {
   // Its commands are in every fourth cycle, and the first isn't ahead.
   var setup = drifting_pair("top: listen\njump top", "spin: jump spin")
   (setup.left.hertz, setup.right.hertz) = (1_000_000, 1_000_000)

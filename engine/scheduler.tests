@@ -1,3 +1,5 @@
+// Holds the engine to the plain scheduler in tests/plain, switch for switch.
+
 import random { Rng }
 import ../assembler { assemble }
 import ../hardware/timeline { Pull, never_instant }
@@ -63,7 +65,7 @@ fn expect_same_processor(fast: Cpu, plain: plain_cpu.Cpu) {
   expect fast.memory == plain.memory
 }
 
-test "it switches just where the plain scheduler does, whatever the limits" (seed: u64) {
+test "the engine switches just where the plain scheduler does, whatever the limits" (seed: u64) {
   var rng = random.new(seed)
   for backlog in [1, 2, 5, 30, 1 << 16, 1 << 16, 1 << 16] {
     expect_same_as_plain(
@@ -74,34 +76,34 @@ test "it switches just where the plain scheduler does, whatever the limits" (see
   }
 }
 
-test "so it does with loops that run side by side, or change their own code" (seed: u64) {
+test "the schedulers agree on loops that run side by side, or change their own code" (seed: u64) {
   var rng = random.new(seed), sample = any_case(edit rng)
   sample.setup.left.program = any_loop(edit rng).program
   sample.setup.left.hertz = 30_000_000
   expect_same_as_plain(sample, warm_up: u16(rng.below(3)))
 }
 
-test "so it does in long runs, at the limits that `run` uses" (seed: u64) {
+test "the schedulers agree on long runs, at the limits that `run` uses" (seed: u64) {
   set_time_limit(120s)
   var rng = random.new(seed)
   sample = any_long_case(edit rng)
   expect_same_as_plain(Case { ..sample, duration: min(sample.duration, 40ms) })
 }
 
-test "so it does when one clock is far slower than the other" (seed: u64) {
+test "the schedulers agree when one clock is far slower than the other" (seed: u64) {
   var rng = random.new(seed)
   for _ in 0..5 {
     expect_same_as_plain(any_lopsided_case(edit rng), Limits { unlogged: 0 })
   }
 }
 
-test "so it does in a trading session" {
+test "the schedulers agree on a trading session" {
   var setup = session(each(Manner.all), each(Work.all), 16, 0s)
   setup.pulls = [Pull { at: 3ms, lasting: 5us }, Pull { at: 5ms, lasting: 1ms }]
   expect_same_as_plain(Case { setup, duration: 70ms }, warm_up: 300)
 }
 
-test "so it does when the other handheld runs early at every chance" (seed: u64) {
+test "the schedulers agree when the other handheld runs early at every chance" (seed: u64) {
   var rng = random.new(seed)
   for backlog in [3, 1 << 16, 1 << 16, 1 << 16] {
     (quiet, least_work) = (rng.between(1, 8), rng.below(2) * 10)
@@ -144,7 +146,7 @@ pub fn expect_same_when_resumed(
   }
 }
 
-test "so it does when a run is resumed, again and again" (seed: u64) {
+test "the schedulers agree after each of many advances" (seed: u64) {
   var rng = random.new(seed)
   for backlog in [1, 3, 1 << 16, 1 << 16] {
     limits = Limits { backlog, unlogged: rng.below(4), quiet: rng.between(1, 100), long_quiet: 5 }
@@ -153,7 +155,7 @@ test "so it does when a run is resumed, again and again" (seed: u64) {
   }
 }
 
-test "so it does when handhelds are reset in between" (seed: u64) {
+test "the schedulers agree when handhelds are reset between advances" (seed: u64) {
   var rng = random.new(seed)
   for backlog in [1, 3, 1 << 16, 1 << 16] {
     limits = Limits { backlog, unlogged: rng.below(4), quiet: rng.between(1, 100), long_quiet: 5 }
@@ -162,12 +164,12 @@ test "so it does when handhelds are reset in between" (seed: u64) {
   }
 }
 
-test "so it does with more hot loops than it keeps" {
+test "the schedulers agree when there are more hot loops than the engine keeps" {
   loops = List.filled_by(70, at => "count 40\nloop{at}: add {at}\nstore_x\ninc_x\nrepeat loop{at}")
   expect_same_as_plain(alone("top: point 0x1000\n{loops.join("\n")}\njump top", 20ms), warm_up: 5)
 }
 
-test "so it does when a hot loop is rewritten between its runs" {
+test "the schedulers agree when a hot loop is rewritten between its runs" {
   source =
     "top: count 50\npoint 0x1000\nnext: add 1\nstore_x\ninc_x\nrepeat next\nstore 6\njump top"
   expect_same_as_plain(alone(source, 1s), warm_up: 5)

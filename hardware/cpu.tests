@@ -56,7 +56,7 @@ test "a byte that isn't an opcode crashes the handheld" {
   expect cpu.activity == :crashed and cpu.registers.pc == 1
 }
 
-test "it pauses after a command, and before a read that it can't answer" {
+test "the processor pauses after a command, and before a read that it can't answer" {
   var cpu = Cpu.new([op(:set), 9, op(:send), op(:status), op(:receive)])
   expect cpu.run(100, View {}) == :gave(:send(9)) and cpu.cycle == 3
   expect cpu.run(100, View {}) == :needs(:status) and cpu.cycle == 3

@@ -26,7 +26,7 @@ fn loop_of(body: Str, helper: Str = "") -> Loop {
   }
 }
 
-test "so it does with shapes that are seldom generated" {
+test "a kernel matches the plain processor on shapes that are seldom generated" {
   (body, helper) = each(
     // A flag that decides whether it's overwritten itself.
     ("load_x\ninc_x\njump_carry on\ncompare 9\non:", ""),
@@ -49,13 +49,13 @@ test "a first turn whose pointer isn't yet where the loop leaves it is interpret
   expect compare_kernel_with_plain(loop_of("{body}\nadd_b\nswap")) == 0
 }
 
-test "so is a loop whose stack wraps around to where a pointer is" {
+test "a loop whose stack wraps around to where a pointer is stays interpreted" {
   var sample = loop_of("call helper\nload_x")
   (sample.registers.sp, sample.registers.x) = (1, 0xffff)
   expect compare_kernel_with_plain(sample) == 0
 }
 
-test "so is one that uses more bytes in a turn than can be planned" {
+test "a loop that uses more bytes in a turn than can be planned stays interpreted" {
   stores = List.filled_by(59, at => "store {0x700 + at}")
   expect compare_kernel_with_plain(loop_of(stores[1..].join("\n"))) > 0
   expect compare_kernel_with_plain(loop_of(stores.join("\n"))) == 0

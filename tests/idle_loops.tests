@@ -54,7 +54,7 @@ test "a retry that calls two subroutines is skipped" {
   expect outcome.log == [:unplugged(0s)] and outcome.switches == 1
 }
 
-test "it gets through when the cable comes back" {
+test "a retry that was skipped gets through when the cable comes back" {
   setup =
     drifting_pair("retry: {two_calls}", "again: set 9\nlisten\nwait\njump_nonzero again\nhalt")
   outcome = cablelink.run(Setup { ..setup, pulls: [Pull { at: 0s, lasting: 1h }] }, 1h + 10ms)
@@ -289,7 +289,7 @@ test "ten minutes of frames with the cable out run only what's left over of a ro
   for side in Side.all { expect cycles_run(link, side) < 36_000 * 300 }
 }
 
-test "so they do with a write and a reset in the middle" {
+test "frames with the cable out still skip their rounds after a write and a reset" {
   var link = Link.new(unplugged(talkers()))
   expect play_frames(edit link, 18_000) == [:unplugged(0s)]
   link.write(:left, 1, [9])
@@ -334,14 +334,14 @@ const barely_changing: List<Text> = [
   "load 0xfffe\ncompare 0\njump_nonzero out\ncall back\njump top\nback: ret",
 ]
 
-test "so it does when a polling loop or a retry is nearly idle" {
+test "a poll or a retry that changes just one thing in a turn isn't taken for idle" {
   use_port = each("status", "set 0\nsend")
   var sample = alone("top: {use_port}\n{each(barely_changing)}\njump top\nout:", 5ms)
   sample.setup.pulls = [Pull { at: 0s }]
   expect_same_as_plain(sample, warm_up: 5)
 }
 
-test "so it does when all that changes is one byte that a hot loop writes, on either page" {
+test "a poll isn't taken for idle if its hot loop changes one byte, on either page" {
   source = """
           set 1
           store {each(0x3fe, 0x401)}
@@ -360,7 +360,7 @@ test "so it does when all that changes is one byte that a hot loop writes, on ei
   expect_same_as_plain(alone(source, 10ms), warm_up: 5)
 }
 
-test "so it does when a poll counts for millions of cycles, and then sends and starts again" {
+test "a poll that counts for millions of cycles, and then sends, loses no turn" {
   source = """
     top:  send
           wait
@@ -380,7 +380,7 @@ test "so it does when a poll counts for millions of cycles, and then sends and s
   expect_same_as_plain(alone(source, 4s))
 }
 
-test "so it does in generated waits, whose inner loops are soon hot" (seed: u64) {
+test "the schedulers agree on generated waits, whose inner loops are soon hot" (seed: u64) {
   var rng = random.new(seed)
   sample = any_waiting_case(edit rng)
   expect_same_as_plain(sample, warm_up: u16(rng.below(30)))
@@ -392,16 +392,16 @@ test "so it does in generated waits, whose inner loops are soon hot" (seed: u64)
   )
 }
 
-test "so it does when a polling loop only pops its stack" {
+test "a poll that only pops its stack isn't taken for idle" {
   // The first `ret` pops the program's own two bytes, and the rest pop zeros.
   expect_same_as_plain(alone("status\nret\n{"bytes 0\n".repeat(0x1a1c)}jump 0", 500us))
 }
 
-test "so it does when a loop only looks like the shortest kind of poll" {
+test "a loop that only looks like the shortest poll isn't skipped as one" {
   expect_same_as_plain(alone("listen\ntop: status\ncompare {each(0..5)}\njump_zero top", 1ms))
 }
 
-test "so it does in loops that are idle, or nearly" (seed: u64) {
+test "a link matches single cycles in loops that are idle, or nearly" (seed: u64) {
   var rng = random.new(seed)
   for _ in 0..2 { play_both(edit rng, any_waiting_case(edit rng)) }
 }

@@ -84,7 +84,7 @@ test "a tug at the last pulse breaks the byte" {
   expect ports(link) == [(:pulled, 0x9e), (:pulled, 0x52)]
 }
 
-test "a tug just after the last pulse doesn't" {
+test "a tug just after the last pulse leaves the byte swapped" {
   var link = Link.new(one_byte())
   expect link.advance(83us) == swap_entries()
   link.pull(Pull { at: 83us })

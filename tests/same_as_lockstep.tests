@@ -11,14 +11,14 @@ test "batches give the same result as single cycles" (seed: u64) {
   }
 }
 
-test "so do long runs, whose loops get hot" (seed: u64) {
+test "a long run matches single cycles when its loops get hot" (seed: u64) {
   set_time_limit(120s)
   var rng = random.new(seed)
   sample = any_long_case(edit rng)
   expect compare_run_with_lockstep(sample.setup, min(sample.duration, 40ms)) succeeds
 }
 
-test "so do runs in which one clock is far slower than the other" (seed: u64) {
+test "a run matches single cycles when one clock is far slower than the other" (seed: u64) {
   var rng = random.new(seed)
   for _ in 0..10 {
     sample = any_lopsided_case(edit rng)
@@ -26,11 +26,14 @@ test "so do runs in which one clock is far slower than the other" (seed: u64) {
   }
 }
 
-test "so do any bytes at all" (left: List<u8>, right: List<u8>) {
+test "a run matches single cycles with any bytes at all as its programs" (
+  left: List<u8>,
+  right: List<u8>,
+) {
   expect compare_run_with_lockstep(raw_pair(left, right), 300us) succeeds
 }
 
-test "so do the most extreme clocks" {
+test "a run matches single cycles at the most extreme clocks" {
   var rng = random.new(each(0..4))
   var setup = any_case(edit rng).setup
   setup.left.hertz = each(1, 0xffff_fffe)

@@ -23,7 +23,7 @@ test "a pull at the very time of the last pulse cuts the byte off" {
   expect log[7..] == [:unplugged(85us), :cut_off(CutOff { sender: :left, pulses: 7 })]
 }
 
-test "a pull just after the last pulse doesn't" {
+test "a pull just after the last pulse leaves the byte swapped" {
   log = log_of_one_byte([Pull { at: 86us }])
   expect log[8..] == [:swapped(Swap { sender: :left, sent: 0xc5, answer: 0x3a }), :unplugged(86us)]
 }
