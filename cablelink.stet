@@ -106,7 +106,7 @@ fn state_of(machine: Machine) -> State {
   State {
     memory: copy machine.processor.cpu.memory.value[..],
     registers: machine.processor.cpu.registers,
-    port: machine.final_port,
+    port: machine.port,
     activity: machine.processor.cpu.activity,
     cycle: machine.processor.cpu.cycle,
   }

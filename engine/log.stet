@@ -14,7 +14,7 @@ import ../hardware/wire { CutOff, Event, Pulse, PulseCycles, Swap }
 pub data Place { send: Size = 0, pulses: PulseCount = 0, listen: Size = 0 } where pulses < 8
 
 // `outage` is the first that isn't written yet. What happened before the time `from` was written
-// before the run was resumed.
+// in an earlier stretch.
 pub data WireLog {
   changes: List<CableChange>,
   from: Duration = 0s,

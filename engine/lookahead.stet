@@ -132,7 +132,7 @@ pub fn register_at(
 }
 
 // The port as an instruction in `cycle` finds it, and the cycle of its next pulse. At the end of
-// the run, it's the port's final state.
+// the stretch, it's what the next one starts from.
 pub fn port_at(near: Line, far: Line, cycle: Int, edit hints: Hints) -> (Port, Int) {
   proved require near.timing.faces(far.timing), 0 <= cycle <= near.timing.end()
 

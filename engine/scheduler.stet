@@ -2,6 +2,10 @@
 //
 // Only its port can tell a handheld that the other exists, so it runs alone between its commands,
 // which are left on its line. It stops only at a read that the lookahead says is in doubt.
+//
+// Time is run a stretch at a time. `cablelink.run` has one stretch, and a link has one for each
+// advance. The timings, the lines and the log's changes are those of the latest stretch, and all
+// else lasts from one to the next.
 
 must not panic
 
@@ -31,15 +35,18 @@ pub data Limits {
   long_quiet: Size = 1 << 21,
 } where backlog > 0
 
+// `port` is the port as it is between two stretches: a reset edits it, and the next stretch starts
+// from it. During a stretch it's out of date, and the port is worked out from the lines.
+//
 // `early_command` is one that the processor reached before its batch, and that the line hasn't had
 // yet. `has_run_early` lets a test see that it got as far as using a second core.
 pub data Machine {
   processor: Processor,
   line: Line,
+  port: Port = Port {},
   hints: Hints = Hints {},
   early_command: Command? = none,
   has_run_early: Bool = false,
-  final_port: Port = Port {},
   write_log_at: Int = 0,
 }
 
@@ -51,9 +58,7 @@ pub spec fn Machine.has_finished(self) -> Bool {
 }
 
 // The eighth pulse ends a transfer.
-spec fn Machine.has_possible_port(self) -> Bool {
-  not @final_port.is_busy() or @final_port.pulses < 8
-}
+spec fn Machine.has_possible_port(self) -> Bool { not @port.is_busy() or @port.pulses < 8 }
 
 // Its line may lag behind its processor, but is never ahead.
 spec fn Machine.is_sound(self) -> Bool {
@@ -132,7 +137,7 @@ pub fn Scheduler.new(
   }
 }
 
-// Gives a run that has finished at the time `from` a later end. `timeline` needn't have the pulls
+// Starts the stretch after one that finished at the time `from`. `timeline` needn't have the pulls
 // that were over before then.
 pub fn Scheduler.resume(edit self, timeline: Timeline, from: Duration) {
   proved require @has_finished()
@@ -157,11 +162,11 @@ fn Machine.resume(edit self, take timing: Timing) {
   claim terminates
   claim @is_sound() and @line.timing == timing and @progress() >= old @line.timing.end()
 
-  @line = @line.carried_over(timing, @final_port)
+  @line = @line.carried_over(timing, @port)
   @line.move_to(@position(), @processor.cpu.is_waiting())
 }
 
-// Resets a handheld at the end of a finished run. Its line needn't be told, since `resume` carries
+// Resets a handheld between two stretches. Its line needn't be told, since `resume` carries
 // nothing over for a port that isn't busy.
 pub fn Scheduler.reset(edit self, side: Side) {
   proved require @has_finished()
@@ -176,16 +181,22 @@ pub fn Scheduler.reset(edit self, side: Side) {
 }
 
 fn Machine.reset(edit self, edit other: Machine, edit log: WireLog) {
-  if @final_port.mode == :sending { log.abandon_send(@line.timing.side) }
+  if @port.mode == :sending { log.abandon_send(@line.timing.side) }
 
   // The rest of its byte will never come, and the next send mustn't make up for it.
-  if other.final_port.mode == :receiving { other.final_port.mode = :pulled }
+  if other.port.mode == :receiving { other.port.mode = :pulled }
 
-  @final_port = Port {}
+  @port = Port {}
   @processor.cpu.reset(@line.timing.end())
 }
 
-// Left runs the first batch. After `resume`, the one that ran last goes on.
+// Left runs the first batch of all, and every change of sides after that is counted as a switch. So
+// the count says whose turn it is, even from one stretch to the next.
+fn Scheduler.turn(self) -> Side {
+  if @switches % 2 == 0 { :left } else { :right }
+}
+
+// Runs the stretch to its end. It starts with the handheld that ran last, which isn't a switch.
 pub fn Scheduler.run(edit self) {
   proved require @is_ready()
 
@@ -193,15 +204,14 @@ pub fn Scheduler.run(edit self) {
   claim @has_finished() and @switches >= old @switches
   claim @left.line.timing == old @left.line.timing and @right.line.timing == old @right.line.timing
 
-  if @switches % 2 == 0 {
+  if @turn() == :left {
     take_turns(edit @left, edit @right, edit @log, @limits, edit @switches)
   } else {
     take_turns(edit @right, edit @left, edit @log, @limits, edit @switches)
   }
 
-  @left.final_port = port_at(@left.line, @right.line, @left.line.timing.end(), edit @left.hints).0
-  @right.final_port =
-    port_at(@right.line, @left.line, @right.line.timing.end(), edit @right.hints).0
+  @left.port = port_at(@left.line, @right.line, @left.line.timing.end(), edit @left.hints).0
+  @right.port = port_at(@right.line, @left.line, @right.line.timing.end(), edit @right.hints).0
   @log.catch_up(@left.line, @right.line)
 }
 

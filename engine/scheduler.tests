@@ -54,7 +54,7 @@ pub fn expect_same_as_plain(
 fn expect_same_outcome(fast: Scheduler, plain: plain_scheduler.Scheduler) {
   expect fast.switches == plain.switches
   expect fast.log.events == plain.log
-  expect [fast.left.final_port, fast.right.final_port] == plain.wire.serial.ports
+  expect [fast.left.port, fast.right.port] == plain.wire.serial.ports
   expect_same_processor(fast.left.processor.cpu, plain.cpus[0])
   expect_same_processor(fast.right.processor.cpu, plain.cpus[1])
 }

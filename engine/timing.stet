@@ -1,4 +1,4 @@
-// The times that are fixed before a run starts, on one handheld's clock.
+// The times that are fixed before a stretch starts, on one handheld's clock.
 
 must not panic
 
@@ -45,7 +45,7 @@ pub spec fn Mark.is_by(self, later: Mark) -> Bool { @here <= later.here and @the
 
 pub spec fn Mark.mirrors(self, far: Mark) -> Bool { @here == far.there and @there == far.here }
 
-// Whether these are the two sides of one run.
+// Whether these are the two sides of one stretch.
 pub spec fn Timing.faces(self, far: Timing) -> Bool {
   @side != far.side
     and @converter.is_opposite_of(far.converter)
@@ -57,8 +57,8 @@ pub spec fn Timing.faces(self, far: Timing) -> Bool {
     }
 }
 
-// Whether it has the run's clock and its time between pulses, and each of the cable's changes takes
-// effect in this handheld's first cycle from then on.
+// Whether it has the timeline's clock and this time between pulses, and each of the cable's changes
+// takes effect in this handheld's first cycle from then on.
 pub spec fn Timing.keeps_to(self, timeline: Timeline, gap: PulseCycles) -> Bool {
   @converter == timeline.converter(@side)
     and @gap == gap
