@@ -76,12 +76,11 @@ pub fn run(setup: Setup, duration: Duration) -> Outcome fails ProgramTooLarge | 
   }
 
   var engine = power_on(setup, duration)
-  engine.run()
-
+  log = engine.run()
   Outcome {
     left: state_of(engine.left),
     right: state_of(engine.right),
-    log: engine.log.events.take(),
+    log,
     switches: engine.switches,
   }
 }

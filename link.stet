@@ -38,7 +38,7 @@ pub fn Link.new(setup: Setup) -> Link fails ProgramTooLarge | TimingError {
   }
 
   var engine = power_on(setup, 0s)
-  engine.run()
+  _ = engine.run()
   Link {
     engine,
     cable: Cable.new(setup.pulls),
@@ -67,15 +67,15 @@ pub fn Link.advance(edit self, duration: Duration) -> List<Event> fails LinkErro
   // A byte that a reset has just cut off belongs to the stretch that covers the present time.
   if duration == 0s { return [] }
 
-  @run_until(until)
+  entries = @run_until(until)
 
   // The engine would otherwise hold this stretch's pulls until the next advance, and so would a
   // copy. A stretch of no time has at most one.
-  if @engine.log.changes.size > 2 { @run_until(until) }
-  @engine.log.events.take()
+  if @engine.log.changes.size > 2 { _ = @run_until(until) }
+  entries
 }
 
-fn Link.run_until(edit self, until: Duration) {
+fn Link.run_until(edit self, until: Duration) -> List<Event> {
   proved require until >= @time(), is_possible(@left_hertz, @right_hertz, [], until)
 
   claim terminates
@@ -160,7 +160,7 @@ pub fn Link.reset(edit self, side: Side) {
     }
 
   claim identical(@cable, old @cable) and @switches() == (old self).switches()
-  claim near.port.mode == :sending or @engine.log.events == old @engine.log.events
+  claim near.port.mode == :sending or identical(@engine.log, old @engine.log)
 
   // No saved game is lost, nobody is left with half a byte to finish, and nobody is told `done`.
   claim every each_side: Side {

@@ -14,13 +14,14 @@ import ../hardware/wire { CutOff, Event, Pulse, PulseCycles, Swap }
 pub data Place { send: Size = 0, pulses: PulseCount = 0, listen: Size = 0 } where pulses < 8
 
 // `outage` is the first that isn't written yet. What happened before the time `from` was written
-// in an earlier stretch.
+// in an earlier stretch. `abandoned` has each side's byte that a reset has cut off since the last.
 pub data WireLog {
   changes: List<CableChange>,
   from: Duration = 0s,
   events: List<Event> = [],
   outage: Size = 0,
   places: [Place; 2] = [Place {}; 2],
+  abandoned: [CutOff?; 2] = [none, none],
 }
 
 pub spec fn WireLog.is_for(self, timing: Timing) -> Bool {
@@ -67,18 +68,20 @@ spec fn WireLog.pulses_left(self, near: Line) -> Int {
   8 * (near.sends.size - @written(near)) - @places[Int(near.timing.side)].pulses + 8
 }
 
-// Goes on with lines that were carried over. A send that's partly written is now its line's first.
+// Starts a stretch, with lines that were carried over. A send that's partly written is now its
+// line's first. The bytes that were abandoned end before all else, and left's before right's.
 pub fn WireLog.resume(edit self, take changes: List<CableChange>, from: Duration) {
   (@changes, @from, @outage) = (changes, from, 0)
   @places = [Place { pulses: @places[0].pulses }, Place { pulses: @places[1].pulses }]
+  for edit byte in @abandoned {
+    if byte.take() is some(ending) { @events.push(:cut_off(ending)) }
+  }
 }
 
-// Ends the byte that a finished run left `sender` in the middle of. Between two runs, `events` can
-// hold only the other side's ending, and left's goes first.
+// Gives up on the byte that a stretch left `sender` in the middle of. The next one reports that.
 pub fn WireLog.abandon_send(edit self, sender: Side) {
   edit place = @places[Int(sender)]
-  at = if sender == :left { 0 } else { @events.size }
-  @events.insert(at, :cut_off(CutOff { sender, pulses: place.pulses }))
+  @abandoned[Int(sender)] = CutOff { sender, pulses: place.pulses }
   place.pulses = 0
 }
 

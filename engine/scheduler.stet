@@ -18,7 +18,7 @@ import ./timing { Cycle, Timing, never_cycle, timings }
 import ../hardware/cpu { Cpu, Pause, View }
 import ../hardware/serial { Command, Port, Side }
 import ../hardware/timeline { Timeline }
-import ../hardware/wire { PulseCycles }
+import ../hardware/wire { Event, PulseCycles }
 
 // A handheld stops when it has started `backlog` transfers ahead of the other. Each leaves a
 // record, so one that never read its port would otherwise use memory for as long as it ran. The log
@@ -197,7 +197,8 @@ fn Scheduler.turn(self) -> Side {
 }
 
 // Runs the stretch to its end. It starts with the handheld that ran last, which isn't a switch.
-pub fn Scheduler.run(edit self) {
+// It returns the stretch's entries in the log, and doesn't keep them.
+pub fn Scheduler.run(edit self) -> List<Event> {
   proved require @is_ready()
 
   claim terminates
@@ -213,6 +214,7 @@ pub fn Scheduler.run(edit self) {
   @left.port = port_at(@left.line, @right.line, @left.line.timing.end(), edit @left.hints).0
   @right.port = port_at(@right.line, @left.line, @right.line.timing.end(), edit @right.hints).0
   @log.catch_up(@left.line, @right.line)
+  @log.events.take()
 }
 
 // The handheld that's behind can always go on, so every batch after the first makes progress.

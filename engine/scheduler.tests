@@ -46,14 +46,13 @@ pub fn expect_same_as_plain(
   expect_same_stops(sample, limits, warm_up)
 
   var (fast, plain) = both_for(sample, limits, warm_up)
-  fast.run()
   plain.run()
-  expect_same_outcome(fast, plain)
+  expect fast.run() == plain.log
+  expect_same_machines(fast, plain)
 }
 
-fn expect_same_outcome(fast: Scheduler, plain: plain_scheduler.Scheduler) {
+fn expect_same_machines(fast: Scheduler, plain: plain_scheduler.Scheduler) {
   expect fast.switches == plain.switches
-  expect fast.log.events == plain.log
   expect [fast.left.port, fast.right.port] == plain.wire.serial.ports
   expect_same_processor(fast.left.processor.cpu, plain.cpus[0])
   expect_same_processor(fast.right.processor.cpu, plain.cpus[1])
@@ -121,28 +120,29 @@ pub fn expect_same_when_resumed(
 ) {
   (left, right, pulls) = (sample.setup.left, sample.setup.right, sample.setup.pulls)
   var (fast, plain) = both_for(Case { ..sample, duration: 0s }, limits, u16(rng.below(30)))
-  fast.run()
+  _ = fast.run()
   cuts = List.filled_by(rng.below(20), _ => rng.below(sample.duration.micros()) * 1us)
   var from = 0s
   for until in cuts.sorted() + [sample.duration] {
     not_over = pulls.filter(pull => pull.at + (pull.lasting else from) >= from)
     fast.resume(Timeline.new(left.hertz, right.hertz, not_over, until), from)
     plain.resume(Timeline.new(left.hertz, right.hertz, pulls, until))
-    fast.run()
     plain.run()
-    expect_same_outcome(fast, plain)
+    expect fast.run() == plain.log.take()
+    expect_same_machines(fast, plain)
     from = until
 
     if not rng.chance(reset_chance) { continue }
 
-    // A link has handed its entries over by the time of a reset.
-    (fast.log.events, plain.log) = ([], [])
     for side in Side.all.filter(_ => rng.chance(0.6)) {
       fast.reset(side)
       plain.reset(side)
     }
 
-    expect_same_outcome(fast, plain)
+    // The plain scheduler logs a byte that's cut off at once, and the engine in its next stretch.
+    expect fast.log.abandoned.filter_map(byte => byte.map(ending => Event.cut_off(ending)))
+      == plain.log
+    expect_same_machines(fast, plain)
   }
 }
 
@@ -211,7 +211,6 @@ test "the lines drop their records once the log has them" {
   sample.setup.left.program = assemble("top: nop\nsend\nwait\njump top")
   sample.setup.right.program = assemble("top: listen\nwait\njump top")
   var engine = scheduler_for(sample)
-  engine.run()
-  expect engine.log.events.count(event => event is :swapped(_)) > 3000
+  expect engine.run().count(event => event is :swapped(_)) > 3000
   expect max(engine.left.line.sends.size, engine.right.line.listens.size) < 300
 }

@@ -8,24 +8,20 @@ import ./cases { Case, any_long_case }
 import ./comparisons { compare_kernel_with_plain, compare_run_with_lockstep }
 import ./play { play_both }
 import ./schedulers { scheduler_for }
-import ../engine/scheduler { Limits, Scheduler }
+import ../engine/scheduler { Limits }
 
 // How many of the long runs got to each thing that short ones don't.
 data Reached { hot_loop: Int = 0, second_core: Int = 0, full_backlog: Int = 0, swap: Int = 0 }
 
 // An Outcome doesn't say how it was worked out, so this runs the engine itself.
 fn Reached.count(edit self, sample: Case) {
-  engine = scheduled(sample, Limits {})
+  var engine = scheduler_for(sample), roomy = scheduler_for(sample, Limits { backlog: 1 << 30 })
+  log = engine.run()
+  _ = roomy.run()
   @hot_loop += Int(engine.left.processor.loops.saved > 0 or engine.right.processor.loops.saved > 0)
   @second_core += Int(engine.left.has_run_early or engine.right.has_run_early)
-  @full_backlog += Int(scheduled(sample, Limits { backlog: 1 << 30 }).switches != engine.switches)
-  @swap += Int(engine.log.events.any(event => event is :swapped(_)))
-}
-
-fn scheduled(sample: Case, limits: Limits) -> Scheduler {
-  var engine = scheduler_for(sample, limits)
-  engine.run()
-  engine
+  @full_backlog += Int(roomy.switches != engine.switches)
+  @swap += Int(log.any(event => event is :swapped(_)))
 }
 
 fn main() {
