@@ -67,25 +67,10 @@ pub fn Link.advance(edit self, duration: Duration) -> List<Event> fails LinkErro
   // A byte that a reset has just cut off belongs to the stretch that covers the present time.
   if duration == 0s { return [] }
 
-  entries = @run_until(until)
-
-  // The engine would otherwise hold this stretch's pulls until the next advance, and so would a
-  // copy. A stretch of no time has at most one.
-  if @engine.log.changes.size > 2 { _ = @run_until(until) }
-  entries
-}
-
-fn Link.run_until(edit self, until: Duration) -> List<Event> {
-  proved require until >= @time(), is_possible(@left_hertz, @right_hertz, [], until)
-
-  claim terminates
-  claim @time() == until
-
   from = @time()
   pulls = @cable.advance(until)
   times = Timeline.new(@left_hertz, @right_hertz, pulls, until) catch _ { never }
-  @engine.resume(times, from)
-  @engine.run()
+  @engine.advance(times, from)
 }
 
 // Adds a pull that starts now or later. It shows in the advance that covers its time.

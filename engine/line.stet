@@ -113,7 +113,7 @@ pub fn Line.new(take timing: Timing) -> Line { Line { timing } }
 // The line to go on with, once a stretch has left this one's port as `now`. A record's times depend
 // on the pulls and on when the stretch ends, so a command that still matters is given again under
 // the new timing.
-pub fn Line.carried_over(self, take timing: Timing, now: Port) -> Line {
+pub inline fn Line.carried_over(self, take timing: Timing, now: Port) -> Line {
   proved require timing.end() >= @timing.end(), timing.gap == @timing.gap
   proved require not now.is_busy() or now.pulses < 8
 

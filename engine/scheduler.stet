@@ -137,9 +137,39 @@ pub fn Scheduler.new(
   }
 }
 
-// Starts the stretch after one that finished at the time `from`. `timeline` needn't have the pulls
-// that were over before then.
-pub fn Scheduler.resume(edit self, timeline: Timeline, from: Duration) {
+// Runs the stretch after one that finished at the time `from`, and returns its entries. `timeline`
+// needn't have the pulls that were over before then.
+pub fn Scheduler.advance(edit self, timeline: Timeline, from: Duration) -> List<Event> {
+  proved require @has_finished()
+  proved require timeline.converter(:left).end >= @left.line.timing.end()
+  proved require timeline.converter(:right).end >= @right.line.timing.end()
+
+  claim terminates
+  claim @has_finished()
+  claim @left.line.timing.converter == timeline.converter(:left)
+  claim @right.line.timing.converter == timeline.converter(:right)
+
+  @resume(timeline, from)
+  entries = @run()
+
+  // A single pull takes less room than is worth the time to free.
+  if timeline.changes.size > 2 { @drop_pulls() }
+  entries
+}
+
+// Frees a finished stretch's pulls, which would otherwise be held until the next, and by each copy.
+// A port that's still busy has met none of them, so its transfer stays as it is.
+fn Scheduler.drop_pulls(edit self) {
+  proved require @has_finished()
+
+  claim @has_finished()
+
+  @left.resume(@left.line.timing.without_outages())
+  @right.resume(@right.line.timing.without_outages())
+  @log.changes = []
+}
+
+fn Scheduler.resume(edit self, timeline: Timeline, from: Duration) {
   proved require @has_finished()
   proved require timeline.converter(:left).end >= @left.line.timing.end()
   proved require timeline.converter(:right).end >= @right.line.timing.end()
@@ -155,7 +185,7 @@ pub fn Scheduler.resume(edit self, timeline: Timeline, from: Duration) {
   @log.resume(timeline.changes, from)
 }
 
-fn Machine.resume(edit self, take timing: Timing) {
+inline fn Machine.resume(edit self, take timing: Timing) {
   proved require @has_finished(), timing.end() >= @line.timing.end()
   proved require timing.gap == @line.timing.gap, @has_possible_port()
 

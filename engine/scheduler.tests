@@ -125,10 +125,10 @@ pub fn expect_same_when_resumed(
   var from = 0s
   for until in cuts.sorted() + [sample.duration] {
     not_over = pulls.filter(pull => pull.at + (pull.lasting else from) >= from)
-    fast.resume(Timeline.new(left.hertz, right.hertz, not_over, until), from)
+    entries = fast.advance(Timeline.new(left.hertz, right.hertz, not_over, until), from)
     plain.resume(Timeline.new(left.hertz, right.hertz, pulls, until))
     plain.run()
-    expect fast.run() == plain.log.take()
+    expect entries == plain.log.take()
     expect_same_machines(fast, plain)
     from = until
 

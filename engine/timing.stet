@@ -115,6 +115,10 @@ fn mark_of(timeline: Timeline, side: Side, at: Int) -> Mark {
   }
 }
 
+pub fn Timing.without_outages(self) -> Timing {
+  Timing { side: @side, gap: @gap, converter: @converter, outages: [Outage {}] }
+}
+
 // The first cycle that isn't run.
 pub inline fn Timing.end(self) -> Int { @converter.end }
 

@@ -105,6 +105,8 @@ const plain_poll_size = 6
 // turns that take it to a change in `to_change` cycles, but not past the end. It's 0 for other
 // code.
 pub inline fn plain_poll_cycles(memory: Memory, pc: u16, to_change: Int, to_end: Int) -> Int {
+  proved require to_change > 0, to_end > 0
+
   is_plain_poll = memory[pc +% 1] == Int(Opcode.compare)
     and memory[pc +% 2] == busy_code
     and memory[pc +% 3] == Int(Opcode.jump_zero)

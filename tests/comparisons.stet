@@ -5,7 +5,7 @@ import cablelink { Setup, State }
 import ./any_loop { Loop }
 import ./lockstep
 import ./plain/cpu as plain_cpu
-import ../hardware/cpu { Cpu }
+import ../hardware/cpu { Cpu, max_cycles }
 import ../loops/kernel { Kernel }
 
 // The first thing that differed, and what each version had for it.
@@ -42,6 +42,8 @@ pub fn compare_run_with_lockstep(setup: Setup, duration: Duration) {
 
 // Returns the cycles that the loop's kernel ran, which is 0 if it has none.
 pub fn compare_kernel_with_plain(sample: Loop, end: Int = 1 << 20) -> Int {
+  require 0 <= end <= max_cycles
+
   var fast = Cpu.new(sample.program), plain = plain_cpu.Cpu.new(sample.program)
   (fast.registers, plain.registers) = (sample.registers, sample.registers)
   var kernel = Kernel.new(fast.memory.value, sample.registers.pc, sample.bottom) else return 0
