@@ -28,35 +28,40 @@ data Code { at: u16, bytes: List<u8> } where at + bytes.size <= memory_size
 
 type TurnCycles = Int where -longest_turn <= it <= longest_turn
 
-// `is_followed` is the column of turns that keep to the traced paths, and `goes_on` of those that
-// aren't the last. Each is none if it needn't be computed. `results` are for cells that stay put,
-// and `stores` for those that move, in the order to write them.
+// What the turns leave behind. `results` are for cells that stay put, and `stores` for those that
+// move, in the order to write them.
+data Outputs { results: List<Result> = [], stores: List<(Slot, Stream)> = [] }
+
+// What stops the turns. A counted loop ends only when its `repeat` has run `c` down. `goes_on` is
+// the column of turns that aren't the last, and `is_followed` of those that keep to the traced
+// paths. Each is none if it needn't be computed.
+data Ending { is_counted: Bool, goes_on: Slot?, is_followed: Slot? }
+
+// A turn takes `usual` cycles, and each of the `extras` whose column is true for it.
+data Cycles { usual: TurnCycles, most: TurnCycles, extras: List<(Slot, TurnCycles)> }
+
+// `after` is where the loop comes out, and `x` and `y` are where a turn leaves the pointers.
 pub type Kernel {
   after: u16,
   code: List<Code>,
   x: Place,
   y: Place,
-  is_counted: Bool,
   moving_spans: List<Span>,
   fixed_spans: List<Span>,
   streams: List<Stream>,
   turn_cost: u16,
   steps: List<Step>,
   columns: List<Column>,
-  is_followed: Slot?,
-  goes_on: Slot?,
-  results: List<Result>,
-  stores: List<(Slot, Stream)>,
-  cycles: TurnCycles,
-  most_cycles: TurnCycles,
-  extras: List<(Slot, TurnCycles)>,
+  outputs: Outputs,
+  ending: Ending,
+  cycles: Cycles,
 }
-  claim @most_cycles > 0
+  claim @cycles.most > 0
   claim every step in @steps { step.fits(@columns.size, @streams.size) }
-  claim every outcome in @results { outcome.fits(@columns.size, @streams.size) }
-  claim every (slot, _) in @stores { slot < @columns.size }
-  claim every (slot, _) in @extras { slot < @columns.size }
-  claim fits(@is_followed, @columns.size) and fits(@goes_on, @columns.size)
+  claim every outcome in @outputs.results { outcome.fits(@columns.size, @streams.size) }
+  claim every (slot, _) in @outputs.stores { slot < @columns.size }
+  claim every (slot, _) in @cycles.extras { slot < @columns.size }
+  claim fits(@ending.is_followed, @columns.size) and fits(@ending.goes_on, @columns.size)
 
 fn Result.fits(self, columns: Size, streams: Size) -> Bool {
   holds_a_byte(@cell, streams) and @value < columns and fits(@is_written, columns)
@@ -72,74 +77,30 @@ pub fn Kernel.new(memory: Memory, top: u16, bottom: u16) -> Kernel? {
   claim terminates
 
   turn = try trace_turn(memory, top, bottom)
-  path = turn.path
-  code = code_at(memory, path.code.keys().sorted())
+  code = code_at(memory, turn.path.code.keys().sorted())
   spans = spans_of(turn)
-  var fixed_spans = spans.filter(span => span.base == :fixed)
-  for span in fixed_spans {
-    if span.is_written and path.code.has(u16.wrap(span.from)) { return none }
-  }
-
-  for piece in code {
-    until = piece.at + piece.bytes.size
-    fixed_spans.push(Span { base: :fixed, from: piece.at, until, is_written: false })
-  }
+  if writes_own_code(turn, spans) { return none }
 
   var planner = try Planner.new(turn)
-  var results = List<Result>(), stores = List<(Slot, Stream)>()
-  for cell, id in path.values {
-    if cell == goes_on_cell or planner.node(id) == :entry(cell) { continue }
-
-    if planner.streams.get(cell - first_memory_cell) is some(stream) and stream.stride > 0 {
-      stores.push((planner.column_for(id), stream))
-    } else if planner.overwrite_of(cell) is some((condition, written)) {
-      (value, is_written) = (planner.column_for(written), planner.column_for(condition))
-      results.push(Result { cell, value, is_written })
-    } else {
-      results.push(Result { cell, value: planner.column_for(id) })
-    }
-  }
-
-  // A later turn reaches an address by a lower offset, and has to win.
-  stores.sort_by(((_, stream)) => -stream.place.offset)
-
-  (count, goes_on) =
-    (planner.graph.entry(c_cell), path.values.get(goes_on_cell) else fail BadPlan {})
-  is_counted = goes_on == repeats_after(edit planner.graph, count)
-    and path.values.get(c_cell) == planner.graph.apply(:add, count, yes)
-  goes_on_slot = if is_counted or goes_on == yes { none } else { planner.column_for(goes_on) }
-  is_followed = if path.condition == yes { none } else { planner.column_for(path.condition) }
-  extras = path.extras.map(extra => (planner.column_for(extra.condition), TurnCycles(extra.cycles)))
-
-  (column_count, stream_count) = (planner.columns.size, planner.streams.size)
-  is_sound = path.most_cycles > 0
-    and planner.steps.all(step => step.fits(column_count, stream_count))
-    and results.all(outcome => outcome.fits(column_count, stream_count))
-    and stores.all(((slot, _)) => slot < column_count)
-    and extras.all(((slot, _)) => slot < column_count)
-    and fits(is_followed, column_count)
-    and fits(goes_on_slot, column_count)
-  if not is_sound { fail BadPlan {} }
+  outputs = plan_outputs(edit planner, turn.path)
+  ending = plan_ending(edit planner, turn.path)
+  cycles = plan_cycles(edit planner, turn.path)
+  if not is_sound(planner, outputs, ending, cycles) { fail BadPlan {} }
 
   Kernel {
     after: bottom +% 3,
-    code,
-    x: path.x,
-    y: path.y,
-    is_counted,
+    x: turn.path.x,
+    y: turn.path.y,
     moving_spans: spans.filter(span => span.base != :fixed),
-    fixed_spans,
+    fixed_spans: spans.filter(span => span.base == :fixed) + code.map(piece => piece.span()),
+    code,
     streams: planner.streams,
     turn_cost: cost_per_turn(planner.steps),
     steps: planner.steps,
     columns: planner.columns,
-    is_followed,
-    goes_on: goes_on_slot,
-    results,
-    stores,
-    cycles: path.cycles,
-    most_cycles: path.most_cycles,
-    extras,
+    outputs,
+    ending,
+    cycles,
   }
 }
 
@@ -154,6 +115,10 @@ fn code_at(memory: Memory, addresses: [u16]) -> List<Code> {
   }
 
   code
+}
+
+fn Code.span(self) -> Span {
+  Span { base: :fixed, from: @at, until: @at + @bytes.size, is_written: false }
 }
 
 // Each pointer gets one span, and each fixed address its own.
@@ -171,6 +136,63 @@ fn spans_of(turn: Turn) -> List<Span> {
   }
 
   spans
+}
+
+// A write through a pointer can't be judged until the loop runs, in `turns_apart`.
+fn writes_own_code(turn: Turn, spans: [Span]) -> Bool {
+  spans.any(
+    span => span.base == :fixed and span.is_written and turn.path.code.has(u16.wrap(span.from))
+  )
+}
+
+fn plan_outputs(edit planner: Planner, path: trace.Path) -> Outputs {
+  var outputs = Outputs {}
+  for cell, id in path.values {
+    if cell == goes_on_cell or planner.node(id) == :entry(cell) { continue }
+
+    if planner.streams.get(cell - first_memory_cell) is some(stream) and stream.stride > 0 {
+      outputs.stores.push((planner.column_for(id), stream))
+    } else if planner.overwrite_of(cell) is some((condition, written)) {
+      (value, is_written) = (planner.column_for(written), planner.column_for(condition))
+      outputs.results.push(Result { cell, value, is_written })
+    } else {
+      outputs.results.push(Result { cell, value: planner.column_for(id) })
+    }
+  }
+
+  // A later turn reaches an address by a lower offset, and has to win.
+  outputs.stores.sort_by(((_, stream)) => -stream.place.offset)
+  outputs
+}
+
+fn plan_ending(edit planner: Planner, path: trace.Path) -> Ending {
+  count = planner.graph.entry(c_cell)
+  goes_on = path.values.get(goes_on_cell) else fail BadPlan {}
+  is_counted = goes_on == repeats_after(edit planner.graph, count)
+    and path.values.get(c_cell) == planner.graph.apply(:add, count, yes)
+
+  Ending {
+    is_counted,
+    goes_on: if is_counted or goes_on == yes { none } else { planner.column_for(goes_on) },
+    is_followed: if path.condition == yes { none } else { planner.column_for(path.condition) },
+  }
+}
+
+fn plan_cycles(edit planner: Planner, path: trace.Path) -> Cycles {
+  extras = path.extras.map(extra => (planner.column_for(extra.condition), TurnCycles(extra.cycles)))
+  Cycles { usual: path.cycles, most: path.most_cycles, extras }
+}
+
+// Whether a turn takes some time, and the plan uses only columns and streams that are there.
+fn is_sound(planner: Planner, outputs: Outputs, ending: Ending, cycles: Cycles) -> Bool {
+  (columns, streams) = (planner.columns.size, planner.streams.size)
+  cycles.most > 0
+    and planner.steps.all(step => step.fits(columns, streams))
+    and outputs.results.all(outcome => outcome.fits(columns, streams))
+    and outputs.stores.all(((slot, _)) => slot < columns)
+    and cycles.extras.all(((slot, _)) => slot < columns)
+    and fits(ending.is_followed, columns)
+    and fits(ending.goes_on, columns)
 }
 
 // Whether the program still has the code that this was made from.
@@ -220,8 +242,8 @@ pub simd fn Kernel.run(edit self, edit cpu: Cpu, end: Int) -> ignorable Int {
   // A call's two bytes are under `sp`, so an empty stack is at the top and not at 0.
   bases: Bases = [0, Address(r.x), Address(r.y), if r.sp == 0 { memory_size } else { Int(r.sp) }]
   count = Int(r.c -% 1) + 1
-  var most = @turns_apart(bases, if @is_counted { count } else { most_turns })
-  if end - cpu.cycle < most * @most_cycles { most = (end - cpu.cycle) / @most_cycles }
+  var most = @turns_apart(bases, if @ending.is_counted { count } else { most_turns })
+  if end - cpu.cycle < most * @cycles.most { most = (end - cpu.cycle) / @cycles.most }
   if most <= 0 { return call_cost }
 
   cost = call_cost + step_cost * @steps.size + most * @turn_cost
@@ -242,23 +264,26 @@ pub simd fn Kernel.run(edit self, edit cpu: Cpu, end: Int) -> ignorable Int {
     }
   }
 
-  if @is_followed is some(slot) { turns = min(turns, first_false(columns[slot])) }
-  var has_ended = @is_counted and turns == count
-  if @goes_on is some(slot) {
+  if @ending.is_followed is some(slot) { turns = min(turns, first_false(columns[slot])) }
+  var has_ended = @ending.is_counted and turns == count
+  if @ending.goes_on is some(slot) {
     last = first_false(columns[slot])
     if last < turns { (turns, has_ended) = (last + 1, true) }
   }
 
   // A wrong plan mustn't be able to stop the clock, turn it back or take it past the end.
-  var spent = turns * @cycles
-  for (slot, cycles) in @extras { spent = spent +% cycles * count_true(columns[slot], turns) }
+  var spent = turns * @cycles.usual
+  for (slot, cycles) in @cycles.extras {
+    spent = spent +% cycles * count_true(columns[slot], turns)
+  }
+
   if turns == 0 or not 0 < spent <= end - cpu.cycle { return cost }
 
-  for (slot, stream) in @stores {
+  for (slot, stream) in @outputs.stores {
     store(columns[slot], edit cpu, address_of(stream.place, bases), stream.stride, turns)
   }
 
-  for outcome in @results {
+  for outcome in @outputs.results {
     var last = turns - 1
     if outcome.is_written is some(slot) {
       last = columns[slot][..turns].find_last(0xff) else continue
