@@ -231,23 +231,49 @@ pub simd fn Kernel.run(edit self, edit cpu: Cpu, end: Int) -> ignorable Int {
   claim 0 <= result <= 1 << 60
 
   simd512.enable()
-  var r = cpu.registers
-  memory = cpu.memory.value
-
-  // A loop that points x or y at a fixed place must find it there, or the first turn is different.
-  if (@x.base == :fixed and r.x != @x.offset) or (@y.base == :fixed and r.y != @y.offset) {
-    return call_cost
-  }
-
-  // A call's two bytes are under `sp`, so an empty stack is at the top and not at 0.
-  bases: Bases = [0, Address(r.x), Address(r.y), if r.sp == 0 { memory_size } else { Int(r.sp) }]
-  count = Int(r.c -% 1) + 1
-  var most = @turns_apart(bases, if @ending.is_counted { count } else { most_turns })
-  if end - cpu.cycle < most * @cycles.most { most = (end - cpu.cycle) / @cycles.most }
+  bases = bases_of(cpu.registers)
+  most = @turns_to_try(cpu.registers, bases, end - cpu.cycle)
   if most <= 0 { return call_cost }
 
   cost = call_cost + step_cost * @steps.size + most * @turn_cost
-  var turns = Turns(most)
+  @run_steps(cpu.registers, cpu.memory.value, bases, Turns(most))
+  (turns, has_ended) = @turns_that_count(Turns(most), cpu.registers)
+
+  // A wrong plan mustn't be able to stop the clock, turn it back or take it past the end.
+  spent = @cycles_in(turns)
+  if turns == 0 or not 0 < spent <= end - cpu.cycle { return cost }
+
+  @write_back(edit cpu, bases, turns, has_ended)
+  cpu.skip(spent)
+  cost
+}
+
+// The stages of `run` are all inline, so that they're built with its vector instructions.
+
+inline fn bases_of(r: Registers) -> Bases {
+  // A call's two bytes are under `sp`, so an empty stack is at the top and not at 0.
+  [0, Address(r.x), Address(r.y), if r.sp == 0 { memory_size } else { Int(r.sp) }]
+}
+
+// The turns that a `repeat` has left.
+inline fn count_of(r: Registers) -> Int { Int(r.c -% 1) + 1 }
+
+// How many turns can run side by side in `cycles_left`, however they branch. None can if it's not
+// above 0.
+inline fn Kernel.turns_to_try(self, r: Registers, bases: Bases, cycles_left: Int) -> Int {
+  claim result <= most_turns
+
+  // A loop that points x or y at a fixed place must find it there, or the first turn is different.
+  if (@x.base == :fixed and r.x != @x.offset) or (@y.base == :fixed and r.y != @y.offset) {
+    return 0
+  }
+
+  most = @turns_apart(bases, if @ending.is_counted { count_of(r) } else { most_turns })
+  if cycles_left < most * @cycles.most { cycles_left / @cycles.most } else { most }
+}
+
+// Fills the columns for that many turns. It changes nothing in the processor.
+inline fn Kernel.run_steps(edit self, r: Registers, memory: Memory, bases: Bases, turns: Turns) {
   edit columns = @columns[..]
   for step in @steps {
     match step {
@@ -263,33 +289,46 @@ pub simd fn Kernel.run(edit self, edit cpu: Cpu, end: Int) -> ignorable Int {
       :recur(steps, carries) => recur(edit columns, steps, carries, turns)
     }
   }
+}
 
-  if @ending.is_followed is some(slot) { turns = min(turns, first_false(columns[slot])) }
-  var has_ended = @ending.is_counted and turns == count
+// How many of the turns that were tried really happen, and whether the loop ends with them. They
+// stop before one that leaves the traced paths, or after the loop's last.
+inline fn Kernel.turns_that_count(self, tried: Turns, r: Registers) -> (Turns, Bool) {
+  var turns = tried
+  if @ending.is_followed is some(slot) { turns = min(turns, first_false(@columns[slot])) }
   if @ending.goes_on is some(slot) {
-    last = first_false(columns[slot])
-    if last < turns { (turns, has_ended) = (last + 1, true) }
+    last = first_false(@columns[slot])
+    if last < turns { return (last + 1, true) }
   }
 
-  // A wrong plan mustn't be able to stop the clock, turn it back or take it past the end.
-  var spent = turns * @cycles.usual
+  (turns, @ending.is_counted and turns == count_of(r))
+}
+
+inline fn Kernel.cycles_in(self, turns: Turns) -> Int {
+  var total = turns * @cycles.usual
   for (slot, cycles) in @cycles.extras {
-    spent = spent +% cycles * count_true(columns[slot], turns)
+    total = total +% cycles * count_true(@columns[slot], turns)
   }
 
-  if turns == 0 or not 0 < spent <= end - cpu.cycle { return cost }
+  total
+}
+
+// Leaves memory and the registers as they are after that many turns.
+inline fn Kernel.write_back(self, edit cpu: Cpu, bases: Bases, turns: Turns, has_ended: Bool) {
+  proved require turns > 0
 
   for (slot, stream) in @outputs.stores {
-    store(columns[slot], edit cpu, address_of(stream.place, bases), stream.stride, turns)
+    store(@columns[slot], edit cpu, address_of(stream.place, bases), stream.stride, turns)
   }
 
+  var r = cpu.registers
   for outcome in @outputs.results {
     var last = turns - 1
     if outcome.is_written is some(slot) {
-      last = columns[slot][..turns].find_last(0xff) else continue
+      last = @columns[slot][..turns].find_last(0xff) else continue
     }
 
-    (cell, value) = (outcome.cell, columns[outcome.value][last])
+    (cell, value) = (outcome.cell, @columns[outcome.value][last])
     match cell {
       trace.a_cell => r.a = value
       trace.b_cell => r.b = value
@@ -304,8 +343,6 @@ pub simd fn Kernel.run(edit self, edit cpu: Cpu, end: Int) -> ignorable Int {
   if @y.base == :y { r.y = u16.wrap(r.y + turns * @y.offset) }
   if has_ended { r.pc = @after }
   cpu.registers = r
-  cpu.skip(spent)
-  cost
 }
 
 inline fn address_of(place: Place, bases: Bases) -> u16 {
