@@ -220,7 +220,7 @@ A run keeps a record of each side's sends and listens, and works out the ports a
 - As far as the log has been written, it says `swapped` for just the sends that were completed, with both bytes.
 - Dropping old records takes no partner from a send that's left, or from a port that's still listening.
 
-The rules of a transfer are also proved of a plain pair of shift registers (hardware/serial.stet). A run uses a formula in their place. Given how many pulses the listener answered, that formula is proved to give what they would hold at each pulse, and after a pull.
+The rules of a transfer are also proved of a plain pair of shift registers (model/serial.stet). A run uses a formula in their place. Given how many pulses the listener answered, that formula is proved to give what they would hold at each pulse, and after a pull.
 
 Each of those proofs is about one step. What joins the steps into a run is only tested: that your settings and each command reach the records, that an instruction reads what was worked out for it, and that the log gets through every send. tests/port_rules.tests checks those rules from inside the programs of whole runs.
 

@@ -11,15 +11,14 @@ part link
 import ./engine/scheduler { Machine, Scheduler }
 import ./hardware/cable { Cable }
 import ./hardware/cpu { Cpu }
-import ./hardware/serial
+import ./hardware/ports
 import ./hardware/timeline { Timeline, first_cycle, is_possible, is_too_long }
 import ./hardware/wire
 
-pub type PulseCount = serial.PulseCount
-
-pub type Side = serial.Side
-pub type Port = serial.Port
-pub type Mode = serial.Mode
+pub type PulseCount = ports.PulseCount
+pub type Side = ports.Side
+pub type Port = ports.Port
+pub type Mode = ports.Mode
 pub type Registers = cpu.Registers
 pub type Activity = cpu.Activity
 pub type Hertz = timeline.Hertz

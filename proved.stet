@@ -4,8 +4,9 @@ import ./engine/line { Line }
 import ./engine/lookahead { Hints, lookahead_is_safe, port_at, tells_done, view_of }
 import ./engine/timing { Cycle }
 import ./hardware/cpu { View }
-import ./hardware/serial { Command, PulseCount, Serial, Side, done_code }
+import ./hardware/ports { Command, PulseCount, Side, done_code }
 import ./hardware/transfer { Transfer, pulled }
+import ./model/serial { Serial }
 
 // Whatever came before, a send and a listen that nothing interrupts swap their bytes.
 pub fn swap_bytes(edit serial: Serial, sender: Side, sent: u8, answer: u8) {

@@ -8,7 +8,7 @@ must not panic
 part proofs/line
 
 import ./timing { Cycle, Timing, never_cycle }
-import ../hardware/serial { Command, Port, PulseCount }
+import ../hardware/ports { Command, Port, PulseCount }
 import ../hardware/transfer { Transfer }
 
 // `first` and `last` are when its pulses are due, and `cut` is when the outage numbered `outage`

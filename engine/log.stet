@@ -4,7 +4,7 @@ must not panic
 
 import ./line { Line, Send }
 import ./timing { Cycle, Timing, never_cycle }
-import ../hardware/serial { PulseCount, Side }
+import ../hardware/ports { PulseCount, Side }
 import ../hardware/transfer { Transfer }
 import ../hardware/timeline { CableChange }
 import ../hardware/wire { CutOff, Event, Pulse, PulseCycles, Swap }

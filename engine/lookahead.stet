@@ -10,7 +10,7 @@ part proofs/lookahead
 import ./line { Line, Listen, Send, partner_after, send_after, share_an_outage }
 import ./timing { Cycle, never_cycle }
 import ../hardware/cpu { Reading, View }
-import ../hardware/serial { Port, PulseCount, done_code }
+import ../hardware/ports { Port, PulseCount, done_code }
 import ../hardware/transfer { Transfer, pulled }
 
 // Where each search of the lines last ended. They only make the next search quicker.

@@ -16,7 +16,7 @@ import ./lookahead { Hints, frontier, port_at, register_at, settle, view_of }
 import ./processor { Processor }
 import ./timing { Cycle, Timing, never_cycle, timings }
 import ../hardware/cpu { Cpu, Pause, View }
-import ../hardware/serial { Command, Port, Side }
+import ../hardware/ports { Command, Port, Side }
 import ../hardware/timeline { Timeline }
 import ../hardware/wire { Event, PulseCycles }
 

@@ -3,7 +3,7 @@
 import random { Rng }
 import ../assembler { assemble }
 import ../hardware/timeline { Pull, never_instant }
-import ../hardware/serial { Side }
+import ../hardware/ports { Side }
 import ../hardware/cpu { default_warm_up }
 import ../tests/any_loop { any_loop }
 import ../tests/traders { Manner, Work, session }

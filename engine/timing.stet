@@ -3,7 +3,7 @@
 must not panic
 
 import ../hardware/cpu { max_cycles }
-import ../hardware/serial { Side }
+import ../hardware/ports { Side }
 import ../hardware/timeline { Converter, Timeline, converters_are_opposite, instants_meet }
 import ../hardware/wire { PulseCycles }
 

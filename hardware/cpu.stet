@@ -4,7 +4,7 @@
 must not panic
 
 import ./idle { IdleLoops, page_size, plain_poll_cycles }
-import ./serial { Command, busy_code }
+import ./ports { Command, busy_code }
 
 pub const memory_size = 1 << 16
 

@@ -9,7 +9,7 @@ must not panic
 
 import masks
 import ./cpu { Memory, Opcode, Registers, address_at, max_cycles, memory_size }
-import ./serial { busy_code }
+import ./ports { busy_code }
 
 type Cycles = Int where 0 <= it <= max_cycles
 type Round = Int where 0 < it <= max_cycles

@@ -5,7 +5,7 @@ must not panic
 part proofs/timeline
 
 import ./cpu { max_cycles }
-import ./serial { Side }
+import ./ports { Side }
 
 pub type Hertz = u32 where it >= 1
 

@@ -1,9 +1,9 @@
 // A byte's transfer as a whole, so that the ports can be read after any pulse without stepping
-// through the earlier ones. proved.stet shows that this agrees with serial.stet.
+// through the earlier ones. proved.stet shows that this agrees with model/serial.stet.
 
 must not panic
 
-import ./serial { Port, PulseCount }
+import ./ports { Port, PulseCount }
 
 // The listener offered `answer`, and took part in the first `answered` pulses.
 pub data Transfer { sent: u8, answer: u8 = 0, answered: PulseCount = 0 }

@@ -1,6 +1,6 @@
 // What can be seen on the wire.
 
-import ./serial { PulseCount, Side }
+import ./ports { PulseCount, Side }
 
 // How many of the sender's cycles there are between pulses.
 pub type PulseCycles = u32 where it >= 1

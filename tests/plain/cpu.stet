@@ -1,7 +1,7 @@
 // The plain processor, which runs every instruction and asks about its port at each change.
 
 import /hardware/cpu { Activity, Opcode, Registers, max_cycles, memory_size }
-import /hardware/serial { Command, busy_code }
+import /hardware/ports { Command, busy_code }
 
 // `cycle` is when the instruction at `registers.pc` starts, or when it halted or crashed.
 pub data Cpu {

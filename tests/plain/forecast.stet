@@ -4,7 +4,7 @@
 // the first instant at which a command could make that wrong. Until then, it's the truth.
 
 import ./cpu { Reading, View }
-import /hardware/serial { Command, Side }
+import /hardware/ports { Command, Side }
 import /hardware/timeline { Instant, Timeline, never_instant }
 import ./wire { Wire }
 

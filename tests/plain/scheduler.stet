@@ -8,7 +8,7 @@
 
 import ./forecast { Forecast }
 import ./cpu { Cpu, Reading, View }
-import /hardware/serial { Command, Side }
+import /hardware/ports { Command, Side }
 import /hardware/timeline { Instant, Timeline, never_instant }
 import ./wire { Wire }
 import /hardware/wire as events { Event }

@@ -1,9 +1,10 @@
 // The serial ports as time passes: when each pulse is due, and what goes in the wire log. A Wire
 // owns no memory, so it's cheap to copy one and run the copy ahead.
 
-import /hardware/serial { Command, Serial, Side }
+import /hardware/ports { Command, Side }
 import /hardware/wire { CutOff, Event, Pulse, PulseCycles, Swap }
 import /hardware/timeline { Instant, Timeline, never_instant }
+import /model/serial { Serial }
 
 // A moment on one side's clock.
 pub data Due { cycle: Int, instant: Instant }

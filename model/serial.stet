@@ -1,36 +1,12 @@
-// The two serial ports and the cable between them. Nothing here knows about time: the caller says
-// what happens next, and the claims hold for every order that it could choose.
+// A model of the two shift registers and the cable, for proofs and tests. No run uses it: the
+// engine works out whole bytes by hardware/transfer.stet, and must never share this code.
+//
+// Nothing here knows about time. The caller says what happens next, and the claims hold for every
+// order that it could choose.
 
 must not panic
 
-pub type Side = left | right
-
-pub fn Side.other(self) -> Side {
-  if self == :left { :right } else { :left }
-}
-
-// What a port is doing, or how its last transfer ended. `code` is what a program reads.
-pub table Mode | code: u8 {
-  done         | 0
-  idle         | 1
-  listening    | 2
-  receiving    | 2
-  sending      | 2
-  unanswered   | 3
-  pulled       | 4
-}
-
-pub const done_code: u8 = 0
-pub const busy_code: u8 = 2
-
-pub type Command = send(u8) | listen(u8) | stop
-
-pub type PulseCount = Int where 0 <= it <= 8
-
-// `offered` is the byte that the program gave, and `pulses` counts the shifts since then.
-pub data Port { mode: Mode = :idle, offered: u8 = 0, register: u8 = 0, pulses: PulseCount = 0 }
-
-pub fn Port.is_busy(self) -> Bool { @mode.code == busy_code }
+import ../hardware/ports { Command, Mode, Port, PulseCount, Side }
 
 // The bits that crossed in one pulse. `answer` is none if the other port wasn't taking part.
 pub data Bits { sent: Bool, answer: Bool? }
@@ -89,9 +65,9 @@ pub fn Serial.pulse(edit self, sender: Side) -> Bits {
     answer: if is_answered { far.register >= 0x80 } else { none },
   }
 
-  near.shift_in(bits.answer else true)
+  shift_in(edit near, bits.answer else true)
   if is_answered {
-    far.shift_in(bits.sent)
+    shift_in(edit far, bits.sent)
     far.mode = if far.pulses == 8 { :done } else { :receiving }
   }
 
@@ -103,11 +79,11 @@ pub fn Serial.pulse(edit self, sender: Side) -> Bits {
   bits
 }
 
-fn Port.shift_in(edit self, bit: Bool) {
-  require @pulses < 8
+fn shift_in(edit shifter: Port, bit: Bool) {
+  require shifter.pulses < 8
 
-  @register = (@register <<% 1) | u8(bit)
-  @pulses += 1
+  shifter.register = (shifter.register <<% 1) | u8(bit)
+  shifter.pulses += 1
 }
 
 // Both ports sense a pull at once. Their registers keep whatever had been shifted so far.
