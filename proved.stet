@@ -123,7 +123,7 @@ pub fn offer_bytes(
   answer: u8,
 ) -> (View, View) {
   spec clock = old sender.timing
-  spec last_pulse = send_at + 8 * clock.gap
+  spec last_pulse = send_at + 8 * clock.cycles_per_pulse
   spec is_interrupted = clock.outages.any(
     outage => outage.from.here <= last_pulse
       and (outage.until.here > send_at or outage.until.there > listen_at)
@@ -134,7 +134,7 @@ pub fn offer_bytes(
   proved require max(listener.position, listener.sending_until) <= listen_at < listener.timing.end()
   proved require sender.timing.converter.after(sender.sending_until)
     <= listen_at
-    < sender.timing.converter.after(send_at + sender.timing.gap)
+    < sender.timing.converter.after(send_at + sender.timing.cycles_per_pulse)
 
   claim if is_interrupted {
     result.0.status.value != done_code and result.1.status.value != done_code

@@ -77,7 +77,9 @@ pub type Line {
   claim match @task {
     :sending => @sends.size > 0
       and @sends[@sends.size - 1].outage == @outage
-      and every listen in @listens { listen.until <= @sends[@sends.size - 1].first - @timing.gap }
+      and every listen in @listens {
+        listen.until <= @sends[@sends.size - 1].first - @timing.cycles_per_pulse
+      }
     :listening => @listens.size > 0
       and @listens[@listens.size - 1].until == never_cycle
       and @timing.plugged_in(@outage).here <= @listens[@listens.size - 1].from
@@ -90,8 +92,10 @@ pub type Line {
 pub spec fn Send.is_timed_by(self, timing: Timing) -> Bool {
   @outage < timing.outages.size
     and @cut == timing.outages[@outage].from.here
-    and timing.plugged_in(@outage).here <= @first - timing.gap < min(@cut, timing.end())
-    and @last == @first + 7 * timing.gap
+    and timing.plugged_in(@outage).here
+      <= @first - timing.cycles_per_pulse
+      < min(@cut, timing.end())
+    and @last == @first + 7 * timing.cycles_per_pulse
     and timing.plugged_in(@outage).there <= @open_from <= @open_until
     and @open_until == min(timing.converter.after(@first), timing.outages[@outage].from.there)
     and @done_at == timing.converter.after(@last)
@@ -114,7 +118,7 @@ pub fn Line.new(take timing: Timing) -> Line { Line { timing } }
 // on the pulls and on when the stretch ends, so a command that still matters is given again under
 // the new timing.
 pub inline fn Line.carried_over(self, take timing: Timing, now: Port) -> Line {
-  proved require timing.end() >= @timing.end(), timing.gap == @timing.gap
+  proved require timing.end() >= @timing.end(), timing.cycles_per_pulse == @timing.cycles_per_pulse
   proved require not now.is_busy() or now.pulses < 8
 
   claim terminates
@@ -146,7 +150,7 @@ pub inline fn Line.carried_over(self, take timing: Timing, now: Port) -> Line {
   if not now.is_busy() {
     next.settle(now)
   } else if @task is :sending {
-    next.obey(@last_send().first - @timing.gap, :send(@last_send().byte))
+    next.obey(@last_send().first - @timing.cycles_per_pulse, :send(@last_send().byte))
     if edit next.sends.last() is some(send) {
       send.early_bits = u8.wrap(u32(now.register) << (8 - now.pulses))
       send.early_pulses = now.pulses
@@ -217,7 +221,7 @@ pub spec fn Line.follows(self, before: Line) -> Bool {
       (@sends == sends
           or (@sends.size == sends.size + 1
             and @sends[..sends.size] == sends
-            and @sends[sends.size].first == @position + @timing.gap))
+            and @sends[sends.size].first == @position + @timing.cycles_per_pulse))
         and (@listens.size == listens.size
           or (@listens.size == listens.size + 1 and @listens[listens.size].from == @position))
         and every at, listen in listens { @listens[at] == listen.ended_by(@position) }
@@ -244,8 +248,8 @@ pub inline fn Line.obey(edit self, cycle: Cycle, command: Command) {
   // With the cable in, a port that isn't sending starts just what it's told to.
   claim if old @sending_until <= cycle < (old self).cut() {
     @outage == old @outage and match command {
-      :send(byte) =>
-        @task is :sending and (@last_send().byte, @last_send().first) == (byte, cycle + @timing.gap)
+      :send(byte) => @task is :sending
+        and (@last_send().byte, @last_send().first) == (byte, cycle + @timing.cycles_per_pulse)
       :listen(byte) => @task is :listening and @last_listen() == Listen { byte, from: cycle }
       :stop => @task == :settled(Port {})
     }
@@ -292,7 +296,8 @@ inline fn Line.start_send(edit self, byte: u8) {
   proved require @sending_until <= @position < min(@timing.end(), @cut())
   proved require every listen in @listens { listen.until < never_cycle }
 
-  (first, last) = (@position + @timing.gap, @position + 8 * Int(@timing.gap))
+  (first, last) =
+    (@position + @timing.cycles_per_pulse, @position + 8 * Int(@timing.cycles_per_pulse))
   cut = @timing.outages[@outage].from
   open_from = max(@last_open_until, @timing.plugged_in(@outage).there)
   open_until = min(@timing.cycle_there(first), cut.there)
@@ -339,12 +344,12 @@ pub fn Line.drop_listens(edit self, cycle: Cycle, send: Send?) {
 
 // How many of a send's pulses come before `cycle`. None comes once the cable is out.
 pub fn Line.pulses_before(self, send: Send, cycle: Int) -> PulseCount {
-  proved require send.last == send.first + 7 * @timing.gap
+  proved require send.last == send.first + 7 * @timing.cycles_per_pulse
 
   spec until = min(cycle, min(send.cut, @timing.end()))
   claim (result == 8) == (send.last < until)
-  claim result == 0 or send.first + (result - 1) * @timing.gap < until
-  claim result == 8 or send.first + result * @timing.gap >= until
+  claim result == 0 or send.first + (result - 1) * @timing.cycles_per_pulse < until
+  claim result == 8 or send.first + result * @timing.cycles_per_pulse >= until
 
   limit = min(cycle, min(send.cut, @timing.end()))
   if limit > send.last {
@@ -352,7 +357,7 @@ pub fn Line.pulses_before(self, send: Send, cycle: Int) -> PulseCount {
   } else if limit <= send.first {
     0
   } else {
-    (limit - send.first).ceil_div(@timing.gap)
+    (limit - send.first).ceil_div(@timing.cycles_per_pulse)
   }
 }
 

@@ -11,7 +11,7 @@ import ../hardware/wire { CutOff, Event, Pulse, PulseCycles, Swap }
 
 // How far the log has got through one line: the send that's next, how many of its pulses are
 // written, and where to resume the search for its listener.
-pub data Place { send: Size = 0, pulses: PulseCount = 0, listen: Size = 0 } where pulses < 8
+pub data Cursor { send: Size = 0, pulses: PulseCount = 0, listen: Size = 0 } where pulses < 8
 
 // `outage` is the first that isn't written yet. What happened before the time `from` was written
 // in an earlier stretch. `abandoned` has each side's byte that a reset has cut off since the last.
@@ -20,7 +20,7 @@ pub data WireLog {
   from: Duration = 0s,
   events: List<Event> = [],
   outage: Size = 0,
-  places: [Place; 2] = [Place {}; 2],
+  cursors: [Cursor; 2] = [Cursor {}; 2],
   abandoned: [CutOff?; 2] = [none, none],
 }
 
@@ -29,7 +29,7 @@ pub spec fn WireLog.is_for(self, timing: Timing) -> Bool {
 }
 
 // How many of a line's sends are written whole.
-pub spec fn WireLog.written(self, near: Line) -> Int { @places[Int(near.timing.side)].send }
+pub spec fn WireLog.written(self, near: Line) -> Int { @cursors[Int(near.timing.side)].send }
 
 // Whether the log has kept behind both handhelds in writing `near`'s sends.
 pub spec fn WireLog.is_behind(self, near: Line, far: Line) -> Bool {
@@ -65,14 +65,14 @@ pub spec fn WireLog.reports(self, near: Line, far: Line, earlier: [Swap]) -> Boo
 }
 
 spec fn WireLog.pulses_left(self, near: Line) -> Int {
-  8 * (near.sends.size - @written(near)) - @places[Int(near.timing.side)].pulses + 8
+  8 * (near.sends.size - @written(near)) - @cursors[Int(near.timing.side)].pulses + 8
 }
 
 // Starts a stretch, with lines that were carried over. A send that's partly written is now its
 // line's first. The bytes that were abandoned end before all else, and left's before right's.
 pub fn WireLog.resume(edit self, take changes: List<CableChange>, from: Duration) {
   (@changes, @from, @outage) = (changes, from, 0)
-  @places = [Place { pulses: @places[0].pulses }, Place { pulses: @places[1].pulses }]
+  @cursors = [Cursor { pulses: @cursors[0].pulses }, Cursor { pulses: @cursors[1].pulses }]
   for edit byte in @abandoned {
     if byte.take() is some(ending) { @events.push(:cut_off(ending)) }
   }
@@ -80,9 +80,9 @@ pub fn WireLog.resume(edit self, take changes: List<CableChange>, from: Duration
 
 // Gives up on the byte that a stretch left `sender` in the middle of. The next one reports that.
 pub fn WireLog.abandon_send(edit self, sender: Side) {
-  edit place = @places[Int(sender)]
-  @abandoned[Int(sender)] = CutOff { sender, pulses: place.pulses }
-  place.pulses = 0
+  edit cursor = @cursors[Int(sender)]
+  @abandoned[Int(sender)] = CutOff { sender, pulses: cursor.pulses }
+  cursor.pulses = 0
 }
 
 // Writes all that has happened before both lines' positions.
@@ -122,9 +122,9 @@ pub fn WireLog.catch_up(edit self, left: Line, right: Line) {
 
 // The cycle of a line's next pulse, if it has one before the next outage.
 inline fn WireLog.next_pulse(self, near: Line) -> Cycle {
-  place = @places[Int(near.timing.side)]
-  send = near.sends.get(place.send) else return never_cycle
-  cycle = send.first + place.pulses * near.timing.gap
+  cursor = @cursors[Int(near.timing.side)]
+  send = near.sends.get(cursor.send) else return never_cycle
+  cycle = send.first + cursor.pulses * near.timing.cycles_per_pulse
   if send.outage == @outage and cycle < send.cut { cycle } else { never_cycle }
 }
 
@@ -135,7 +135,7 @@ fn WireLog.write_pulses(edit self, near: Line, far: Line, limit: Int) {
 
   claim terminates
   claim @is_behind(near, far) and @pulses_left(near) < (old self).pulses_left(near)
-  claim @places[Int(far.timing.side)] == old @places[Int(far.timing.side)]
+  claim @cursors[Int(far.timing.side)] == old @cursors[Int(far.timing.side)]
   claim swaps_in(@events, far.timing.side) == swaps_in(old @events, far.timing.side)
   claim swaps_in(@events, near.timing.side)
     == swaps_in(old @events, near.timing.side)
@@ -143,23 +143,31 @@ fn WireLog.write_pulses(edit self, near: Line, far: Line, limit: Int) {
   claim @written(near) >= (old self).written(near)
 
   sender = near.timing.side
-  var place = @places[Int(sender)]
-  spec start = place
-  while near.sends.get(place.send) is some(send) and send.outage == @outage {
-    invariant start.send <= place.send <= near.sends.size
-    invariant place.send > start.send or place.pulses == start.pulses
-    invariant place.send == start.send or place.pulses == 0
-    invariant every at in 0..place.send { near.is_past(far, near.sends[at]) }
+  var cursor = @cursors[Int(sender)]
+  spec start = cursor
+  while near.sends.get(cursor.send) is some(send) and send.outage == @outage {
+    invariant start.send <= cursor.send <= near.sends.size
+    invariant cursor.send > start.send or cursor.pulses == start.pulses
+    invariant cursor.send == start.send or cursor.pulses == 0
+    invariant every at in 0..cursor.send { near.is_past(far, near.sends[at]) }
     invariant swaps_in(@events, far.timing.side) == swaps_in(old @events, far.timing.side)
     invariant swaps_in(@events, sender)
-      == swaps_in(old @events, sender) + swaps_between(near, far, start.send, place.send)
-    decreases near.sends.size - place.send
+      == swaps_in(old @events, sender) + swaps_between(near, far, start.send, cursor.send)
+    decreases near.sends.size - cursor.send
 
-    transfer = near.transfer(far, send, far.listen_for(send, edit place.listen))
+    transfer = near.transfer(far, send, far.listen_for(send, edit cursor.listen))
     pulses = near.pulses_before(send, limit)
-    write_byte(edit @events, sender, send.first, near.timing.gap, transfer, place.pulses, pulses)
+    write_byte(
+      edit @events,
+      sender,
+      send.first,
+      near.timing.cycles_per_pulse,
+      transfer,
+      cursor.pulses,
+      pulses,
+    )
     if pulses < 8 {
-      place.pulses = pulses
+      cursor.pulses = pulses
       break
     }
 
@@ -170,10 +178,10 @@ fn WireLog.write_pulses(edit self, near: Line, far: Line, limit: Int) {
         []
       }
 
-    (place.send, place.pulses) = (place.send + 1, 0)
+    (cursor.send, cursor.pulses) = (cursor.send + 1, 0)
   }
 
-  @places[Int(sender)] = place
+  @cursors[Int(sender)] = cursor
 }
 
 // Writes the pulses in `from..until` of a byte whose first is in the cycle `first`, and how it
@@ -182,7 +190,7 @@ inline fn write_byte(
   edit events: List<Event>,
   sender: Side,
   first: Cycle,
-  gap: PulseCycles,
+  cycles_per_pulse: PulseCycles,
   transfer: Transfer,
   from: PulseCount,
   until: PulseCount,
@@ -203,7 +211,7 @@ inline fn write_byte(
     for at in 0..8 {
       mask = u8(0x80) >> at
       (sent, answer) = ((transfer.sent & mask) != 0, (transfer.answer & mask) != 0)
-      events.push(:pulse(Pulse { sender, cycle: first + at * gap, sent, answer }))
+      events.push(:pulse(Pulse { sender, cycle: first + at * cycles_per_pulse, sent, answer }))
     }
 
     return events.push(:swapped(swap))
@@ -215,7 +223,7 @@ inline fn write_byte(
     mask = u8(0x80) >> at
     answer = if at < transfer.answered { (transfer.answer & mask) != 0 } else { none }
     sent = (transfer.sent & mask) != 0
-    events.push(:pulse(Pulse { sender, cycle: first + at * gap, sent, answer }))
+    events.push(:pulse(Pulse { sender, cycle: first + at * cycles_per_pulse, sent, answer }))
   }
 
   if until == 8 {
@@ -256,19 +264,19 @@ fn WireLog.write_cut_off(edit self, near: Line, far: Line) {
   proved require near.timing.outages[@outage].from.there <= far.horizon(near)
 
   claim @is_behind(near, far)
-  claim @places[Int(far.timing.side)] == old @places[Int(far.timing.side)]
+  claim @cursors[Int(far.timing.side)] == old @cursors[Int(far.timing.side)]
   claim every side: Side { swaps_in(@events, side) == swaps_in(old @events, side) }
   claim swaps_between(near, far, 0, @written(near))
     == swaps_between(near, far, 0, (old self).written(near))
 
-  edit place = @places[Int(near.timing.side)]
-  send = near.sends.get(place.send) else return
+  edit cursor = @cursors[Int(near.timing.side)]
+  send = near.sends.get(cursor.send) else return
   if send.outage != @outage { return }
 
   prove send.last >= send.cut
   prove swap_of(near, far, send) == []
-  @events.push(:cut_off(CutOff { sender: near.timing.side, pulses: place.pulses }))
-  (place.send, place.pulses) = (place.send + 1, 0)
+  @events.push(:cut_off(CutOff { sender: near.timing.side, pulses: cursor.pulses }))
+  (cursor.send, cursor.pulses) = (cursor.send + 1, 0)
 }
 
 // Drops `near`'s sends that are written, and `far`'s listens that no other send could need.
@@ -278,7 +286,7 @@ pub fn WireLog.drop_written(edit self, edit near: Line, edit far: Line) {
 
   claim @written(near) == 0
   claim near.sends == (old near.sends)[(old self).written(near)..]
-  claim @places[Int(far.timing.side)] == old @places[Int(far.timing.side)]
+  claim @cursors[Int(far.timing.side)] == old @cursors[Int(far.timing.side)]
 
   // A port that's still listening keeps the send that it has joined.
   claim if far.task is :listening {
@@ -293,11 +301,11 @@ pub fn WireLog.drop_written(edit self, edit near: Line, edit far: Line) {
       or (listen.until < far.horizon(near) and every send in near.sends { not listen.joins(send) })
   }
 
-  edit place = @places[Int(near.timing.side)]
-  near.drop_sends(place.send)
+  edit cursor = @cursors[Int(near.timing.side)]
+  near.drop_sends(cursor.send)
 
   // The first send may be open for a very long time, so it keeps only the listen that joins it.
   second_closes = near.sends.get(1)?.open_until else never_cycle
   far.drop_listens(min(far.horizon(near), second_closes), near.sends.first())
-  (place.send, place.listen) = (0, 0)
+  (cursor.send, cursor.listen) = (0, 0)
 }

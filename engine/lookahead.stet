@@ -185,7 +185,7 @@ pub fn port_at(near: Line, far: Line, cycle: Int, edit hints: Hints) -> (Port, I
       partner = far.listen_for(send, edit hints.far_listen)
       transfer = near.transfer(far, send, partner)
       pulses = near.pulses_before(send, cycle + 1)
-      (transfer.sender_after(pulses), send.first + pulses * near.timing.gap)
+      (transfer.sender_after(pulses), send.first + pulses * near.timing.cycles_per_pulse)
     }
     :listening => {
       listen = near.last_listen()
@@ -202,7 +202,7 @@ pub fn port_at(near: Line, far: Line, cycle: Int, edit hints: Hints) -> (Port, I
         prove near.cut() == far.timing.outages[send.outage].from.there
         (
           joined(send, listen).listener_after(pulses),
-          far.timing.cycle_there(send.first + pulses * far.timing.gap),
+          far.timing.cycle_there(send.first + pulses * far.timing.cycles_per_pulse),
         )
       } else {
         (unjoined(listen), never_cycle)
@@ -273,8 +273,9 @@ inline fn listener_doubts(near: Line, far: Line, listen: Listen, free_from: Int)
 
   claim min(result.status, result.register) >= frontier(near, far)
 
-  first = max(free_from + far.timing.gap, near.timing.cycle_there(listen.from))
-  (last, cut) = (first + 7 * Int(far.timing.gap), near.timing.outages[near.outage].from.there)
+  first = max(free_from + far.timing.cycles_per_pulse, near.timing.cycle_there(listen.from))
+  (last, cut) =
+    (first + 7 * Int(far.timing.cycles_per_pulse), near.timing.outages[near.outage].from.there)
   Doubts {
     status: if last < cut { far.timing.cycle_there(last) } else { never_cycle },
     register: if first < cut { far.timing.cycle_there(first) } else { never_cycle },
@@ -305,7 +306,7 @@ inline fn sender_doubts(
     pulses = near.pulses_before(send, far.timing.cycle_there(free_from))
     sure_pulses = pulses + (~u8.wrap(u32(listen.byte) << pulses)).leading_zeros()
     register = if sure_pulses < 8 {
-      send.first + sure_pulses * near.timing.gap
+      send.first + sure_pulses * near.timing.cycles_per_pulse
     } else {
       never_cycle
     }

@@ -91,7 +91,7 @@ spec fn is_possible_count(switches: Int, cycles: Int) -> Bool { 0 <= switches < 
 pub spec fn Scheduler.is_ready(self) -> Bool {
   are_linked(@left, @right, @log)
     and is_possible_count(@switches, @left.progress() + @right.progress())
-    and @left.line.timing.gap == @right.line.timing.gap
+    and @left.line.timing.cycles_per_pulse == @right.line.timing.cycles_per_pulse
     and @right.line.timing.converter.after(0) > 0
     and @left.early_command is none
     and @right.early_command is none
@@ -104,7 +104,7 @@ pub spec fn Scheduler.has_finished(self) -> Bool {
     and @right.has_possible_port()
     and @left.line.timing.faces(@right.line.timing)
     and @right.line.timing.faces(@left.line.timing)
-    and @left.line.timing.gap == @right.line.timing.gap
+    and @left.line.timing.cycles_per_pulse == @right.line.timing.cycles_per_pulse
     and is_possible_count(@switches, @left.line.timing.end() + @right.line.timing.end())
 }
 
@@ -118,17 +118,17 @@ pub data Scheduler {
 
 pub fn Scheduler.new(
   timeline: Timeline,
-  gap: PulseCycles,
+  cycles_per_pulse: PulseCycles,
   take left: Cpu,
   take right: Cpu,
   limits: Limits = Limits {},
 ) -> Scheduler {
   claim result.is_ready() and result.left.line.timing.side == :left
   claim (result.switches, result.left.line.position, result.right.line.position) == (0, 0, 0)
-  claim result.left.line.timing.keeps_to(timeline, gap)
-    and result.right.line.timing.keeps_to(timeline, gap)
+  claim result.left.line.timing.keeps_to(timeline, cycles_per_pulse)
+    and result.right.line.timing.keeps_to(timeline, cycles_per_pulse)
 
-  (left_timing, right_timing) = timings(timeline, gap)
+  (left_timing, right_timing) = timings(timeline, cycles_per_pulse)
   Scheduler {
     left: Machine { processor: Processor { cpu: left }, line: Line.new(left_timing) },
     right: Machine { processor: Processor { cpu: right }, line: Line.new(right_timing) },
@@ -174,12 +174,13 @@ fn Scheduler.resume(edit self, timeline: Timeline, from: Duration) {
   proved require timeline.converter(:left).end >= @left.line.timing.end()
   proved require timeline.converter(:right).end >= @right.line.timing.end()
 
-  spec gap = old @left.line.timing.gap
+  spec cycles_per_pulse = old @left.line.timing.cycles_per_pulse
   claim terminates
   claim @is_ready()
-  claim @left.line.timing.keeps_to(timeline, gap) and @right.line.timing.keeps_to(timeline, gap)
+  claim @left.line.timing.keeps_to(timeline, cycles_per_pulse)
+    and @right.line.timing.keeps_to(timeline, cycles_per_pulse)
 
-  (left_timing, right_timing) = timings(timeline, @left.line.timing.gap)
+  (left_timing, right_timing) = timings(timeline, @left.line.timing.cycles_per_pulse)
   @left.resume(left_timing)
   @right.resume(right_timing)
   @log.resume(timeline.changes, from)
@@ -187,7 +188,7 @@ fn Scheduler.resume(edit self, timeline: Timeline, from: Duration) {
 
 inline fn Machine.resume(edit self, take timing: Timing) {
   proved require @has_finished(), timing.end() >= @line.timing.end()
-  proved require timing.gap == @line.timing.gap, @has_possible_port()
+  proved require timing.cycles_per_pulse == @line.timing.cycles_per_pulse, @has_possible_port()
 
   claim terminates
   claim @is_sound() and @line.timing == timing and @progress() >= old @line.timing.end()

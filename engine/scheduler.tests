@@ -182,7 +182,7 @@ fn Scheduler.line(self, side: Side) -> read Line {
 // The sends and listens that one line keeps for the other handheld, which hasn't got to them yet.
 fn kept_ahead(near: Line, far: Line) -> Int {
   from = far.timing.cycle_there(far.position)
-  near.sends.count(send => send.first - near.timing.gap >= from)
+  near.sends.count(send => send.first - near.timing.cycles_per_pulse >= from)
     + near.listens.count(listen => listen.from >= from)
 }
 

@@ -20,7 +20,7 @@ pub data Outage { from: Mark = Mark {}, until: Mark = Mark {} }
 // `outages` ends with one that never comes.
 pub type Timing {
   pub readonly side: Side,
-  pub readonly gap: PulseCycles,
+  pub readonly cycles_per_pulse: PulseCycles,
   pub readonly converter: Converter,
   pub readonly outages: List<Outage>,
 }
@@ -59,9 +59,9 @@ pub spec fn Timing.faces(self, far: Timing) -> Bool {
 
 // Whether it has the timeline's clock and this time between pulses, and each of the cable's changes
 // takes effect in this handheld's first cycle from then on.
-pub spec fn Timing.keeps_to(self, timeline: Timeline, gap: PulseCycles) -> Bool {
+pub spec fn Timing.keeps_to(self, timeline: Timeline, cycles_per_pulse: PulseCycles) -> Bool {
   @converter == timeline.converter(@side)
-    and @gap == gap
+    and @cycles_per_pulse == cycles_per_pulse
     and @outages.size == (timeline.changes.size + 1) / 2 + 1
     and every at, change in timeline.changes {
       (if at % 2 == 0 { @outages[at / 2].from } else { @outages[at / 2].until }).here
@@ -70,18 +70,21 @@ pub spec fn Timing.keeps_to(self, timeline: Timeline, gap: PulseCycles) -> Bool 
 }
 
 // Left's and right's.
-pub fn timings(timeline: Timeline, gap: PulseCycles) -> (Timing, Timing) {
+pub fn timings(timeline: Timeline, cycles_per_pulse: PulseCycles) -> (Timing, Timing) {
   claim result.0.side == :left and result.0.faces(result.1) and result.1.faces(result.0)
   claim result.1.converter.after(0) > 0  // Left's first cycle comes first.
-  claim result.0.keeps_to(timeline, gap) and result.1.keeps_to(timeline, gap)
+  claim result.0.keeps_to(timeline, cycles_per_pulse)
+    and result.1.keeps_to(timeline, cycles_per_pulse)
 
   proof converters_are_opposite(timeline, :left)
   proof converters_are_opposite(timeline, :right)
-  (Timing.new(timeline, :left, gap), Timing.new(timeline, :right, gap))
+  (Timing.new(timeline, :left, cycles_per_pulse), Timing.new(timeline, :right, cycles_per_pulse))
 }
 
-fn Timing.new(timeline: Timeline, side: Side, gap: PulseCycles) -> Timing {
-  claim result.side == side and result.gap == gap and result.converter == timeline.converter(side)
+fn Timing.new(timeline: Timeline, side: Side, cycles_per_pulse: PulseCycles) -> Timing {
+  claim result.side == side
+    and result.cycles_per_pulse == cycles_per_pulse
+    and result.converter == timeline.converter(side)
   claim result.outages.size == (timeline.changes.size + 1) / 2 + 1
   claim every at, outage in result.outages {
     outage.from == mark_of(timeline, side, 2 * at)
@@ -99,7 +102,7 @@ fn Timing.new(timeline: Timeline, side: Side, gap: PulseCycles) -> Timing {
     }
   }
 
-  Timing { side, gap, converter: timeline.converter(side), outages }
+  Timing { side, cycles_per_pulse, converter: timeline.converter(side), outages }
 }
 
 // When the cable changes for the time numbered `at`, which may be never.
@@ -116,7 +119,12 @@ fn mark_of(timeline: Timeline, side: Side, at: Int) -> Mark {
 }
 
 pub fn Timing.without_outages(self) -> Timing {
-  Timing { side: @side, gap: @gap, converter: @converter, outages: [Outage {}] }
+  Timing {
+    side: @side,
+    cycles_per_pulse: @cycles_per_pulse,
+    converter: @converter,
+    outages: [Outage {}],
+  }
 }
 
 // The first cycle that isn't run.

@@ -7,7 +7,8 @@ pub proof fn no_pull_interrupts(timing: Timing, send: Send, listen: Listen, at: 
   require send.is_timed_by(timing), listen.completes(send), at < timing.outages.size
 
   spec outage = timing.outages[at]
-  claim (outage.until.here <= send.first - timing.gap and outage.until.there <= listen.from)
+  claim (outage.until.here <= send.first - timing.cycles_per_pulse
+      and outage.until.there <= listen.from)
     or (outage.from.here > send.last and outage.from.there >= send.done_at)
 }
 
@@ -40,5 +41,5 @@ pub proof fn send_after(before: Line, after: Line, cycle: Cycle) {
   claim after.send_at(cycle) == before.send_at(cycle)
     or (before.send_at(cycle) is none
       and after.position >= before.sending_until
-      and after.send_at(cycle)?.first == after.position + after.timing.gap)
+      and after.send_at(cycle)?.first == after.position + after.timing.cycles_per_pulse)
 }
