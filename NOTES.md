@@ -19,11 +19,8 @@ Each holds for a run, and for a link whatever I do between advances.
 - If both are reset while sending, left's `cut_off` comes first, whichever was reset first.
 - A listener that's reset leaves at that very time, and not at its next cycle.
 - A sender's first pulse comes `cycles_per_pulse` cycles after its `send`.
-- Pulls may be in any order. Those that overlap or touch count as one, and one that lasts no time still breaks a transfer.
 - A `send` with the cable out puts nothing in the log.
 - A port carries on after its handheld has halted or crashed.
 - Left runs the first batch, and an advance goes on with the handheld that ran last. Neither is a switch, and an advance of no time counts none.
-- A run is refused if a program is larger than memory, a time is negative, or a clock would count more than 2^62 cycles.
-- A link's time stops at 2^60 µs, as a Duration does. An advance that would take the total past that is refused, and never cut short.
 - A write of no bytes is allowed at any address from 0 to 65,536.
 - Neither an advance's time nor a link's memory grows with how long it has run, or with pulls that are over.

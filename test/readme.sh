@@ -10,13 +10,10 @@ block() {
     is_inside' README.md
 }
 
-run_example() {
-  block stet "$1" | sed 's|^import local/|import |' > "tmp/example$1.stet"
-  stet build "tmp/example$1.stet" --dev -o "tmp/example$1" >&2
-  "tmp/example$1" > "tmp/example$1.txt"
-}
-
-run_example 1
-echo '133 25' | diff - tmp/example1.txt
-run_example 2
-block text 1 | diff - tmp/example2.txt
+# Each example is followed by what it prints.
+for n in 1 2; do
+  block stet $n | sed 's|^import local/|import |' > tmp/example$n.stet
+  stet build tmp/example$n.stet --dev -o tmp/example$n >&2
+  tmp/example$n > tmp/example$n.txt
+  block text $n | diff - tmp/example$n.txt
+done
