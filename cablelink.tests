@@ -138,6 +138,10 @@ test "a link keeps nothing of a stretch that's over" {
   var link = Link.new(setup)
   expect link.advance(1s).size > 8000
   expect link.engine.log.events == [] and link.engine.log.changes == []
+  for machine in [link.engine.left, link.engine.right] {
+    expect machine.line.timing.outages.size == 1
+  }
+
   for _ in 0..1000 { _ = link.advance(1ms) }
   for line in [link.engine.left.line, link.engine.right.line] {
     expect line.record_count() <= 3 and line.timing.outages.size == 1
