@@ -366,10 +366,11 @@ inline fn Core.jump_if(
 }
 
 inline fn Core.call(edit self, edit memory: Memory, edit sp: u16, edit idle: IdleLoops) {
-  (back, top) = (@pc +% 3, sp -% 2)
-  (@pc, @left, sp) = (address_at(memory, @pc +% 1), @left - 3, top)
-  write(edit memory, top, u8.wrap(back), edit idle)
-  write(edit memory, top +% 1, u8(back >> 8), edit idle)
+  target = @take_address(memory)
+  sp = sp -% 2
+  write(edit memory, sp, u8.wrap(@pc), edit idle)
+  write(edit memory, sp +% 1, u8(@pc >> 8), edit idle)
+  @pc = target
 }
 
 inline fn Core.ret(edit self, memory: Memory, edit sp: u16) {
